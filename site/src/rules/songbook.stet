@@ -1,0 +1,100 @@
+// The record of every bird that has grown up. The brief's three rules are claims on this type.
+import json { Json }
+import ./bird { Bird, BirdId, Hearing, Spot, Syllable, borrowed_from, max_syllables }
+import ./sound { Sound }
+
+// Other files can't write `birds`, and `enroll` is the only function here that does.
+pub type Songbook { pub readonly birds: List<Bird> }
+  claim @birds.size >= 1
+  claim every bird in @birds { 1 <= bird.song.size <= max_syllables }
+  claim every id, bird in @birds {
+    every tutor, _ in bird.heard { tutor < id }
+  }
+  // allow(slow-guard): The inner loop is over one song, which has eight syllables at most.
+  claim every bird in @birds { borrows_only_what_it_heard(bird.song, bird.heard, @birds) }
+  claim every bird in @birds { favors_clearer_tutors(bird.song, bird.heard) }
+
+pub Songbook is Json
+
+// Each borrowed syllable names a tutor that the chick heard, and a syllable that this tutor sings.
+pub fn borrows_only_what_it_heard(song: [Syllable], heard: Hearing, birds: [Bird]) -> Bool {
+  song.all(syllable => match syllable.origin {
+    :invented => true
+    :learned(source) => heard.has(source.bird) and is_sung(source, birds)
+  })
+}
+
+// A tutor never gives more syllables than one that was heard more clearly.
+pub fn favors_clearer_tutors(song: [Syllable], heard: Hearing) -> Bool {
+  heard.all((tutor, clarity) => heard.all((other, other_clarity) => {
+    clarity <= other_clarity or borrowed_from(song, tutor) >= borrowed_from(song, other)
+  }))
+}
+
+fn is_sung(spot: Spot, birds: [Bird]) -> Bool {
+  spot.bird < birds.size and spot.slot < birds[spot.bird].song.size
+}
+
+// Begins a book with the old finch. It had no tutor, so all its syllables are marked as invented.
+pub fn Songbook.new(tune: [Sound]) -> Songbook {
+  require 1 <= tune.size <= max_syllables
+  claim result.birds.size == 1
+  claim result.birds[0].song == tune.map(sound => Syllable { sound, origin: :invented })
+
+  song = tune.map(sound => Syllable { sound, origin: :invented })
+  Songbook { birds: [Bird { generation: 0, food: :millet, heard: Map(), song }] }
+}
+
+// Adds a bird that has just matured. No bird that matured before it changes at all.
+pub fn Songbook.enroll(edit self, take bird: Bird) {
+  proved require 1 <= bird.song.size <= max_syllables
+  proved require every tutor, _ in bird.heard { tutor < @birds.size }
+  proved require borrows_only_what_it_heard(bird.song, bird.heard, @birds)
+  proved require favors_clearer_tutors(bird.song, bird.heard)
+  claim identical(@birds, old @birds + [bird])
+
+  @birds.push(bird)
+}
+
+pub fn Songbook.has(self, spot: Spot) -> Bool { is_sung(spot, @birds) }
+
+pub fn Songbook.syllable(self, spot: Spot) -> Syllable { @birds[spot.bird].song[spot.slot] }
+
+// Follows a syllable back through every bird that passed it on, to the one that invented it.
+pub fn Songbook.lineage(self, start: Spot) -> List<Spot> {
+  require @has(start)
+  claim result.size >= 1 and result[0] == start
+  claim every spot in result { @has(spot) }
+  claim every i in 1..result.size { @syllable(result[i - 1]).origin == :learned(result[i]) }
+  claim @syllable(result[result.size - 1]).origin == :invented
+  claim terminates
+
+  var spots: List<Spot> = [start], spot = start
+  while @syllable(spot).origin is :learned(source) {
+    invariant spots.size >= 1 and spots[spots.size - 1] == spot
+    invariant every i in 1..spots.size { @syllable(spots[i - 1]).origin == :learned(spots[i]) }
+    decreases spot.bird
+
+    spots.push(source)
+    spot = source
+  }
+
+  spots
+}
+
+// Where a syllable was invented. Syllables that have the same root are one family.
+pub fn Songbook.root(self, spot: Spot) -> Spot {
+  spots = @lineage(spot)
+  spots[spots.size - 1]
+}
+
+pub fn Songbook.latest_generation(self) -> Size { @birds[@birds.size - 1].generation }
+
+pub fn Songbook.brood(self, generation: Int) -> List<BirdId> {
+  var ids = List<BirdId>()
+  for id, bird in @birds {
+    if bird.generation == generation { ids.push(id) }
+  }
+
+  ids
+}
