@@ -1,0 +1,50 @@
+// How a chick gets from babble to a song of its own.
+//
+// It babbles low in its range, and each bout of practice takes it part of the way to what it
+// remembers. It settles wherever it has got to when its stamina runs out. So a hungry chick settles
+// flat, and teaches that to the next generation, which is why an aviary's pitch sinks.
+import random { Rng }
+import ./bird { Syllable }
+import ./sound { Shape, Sound, highest_pitch, longest_length, shortest_length }
+
+const percent_learned_per_bout = 40
+const chance_of_finding_shape = 0.45
+const pitch_wobble = 28
+const length_wobble = 10
+
+// One syllable at each stage of being learned.
+pub data Study { memory: Syllable, babbled: Sound, practiced: Sound, settled: Sound }
+
+pub fn study(memory: Syllable, stamina: Size, edit rng: Rng) -> Study {
+  claim result.memory == memory
+
+  babbled = babble(edit rng)
+  early_bouts = stamina / 3
+  practiced = rehearse(babbled, memory.sound, early_bouts, edit rng)
+  settled = rehearse(practiced, memory.sound, stamina - early_bouts, edit rng)
+  Study { memory, babbled, practiced, settled }
+}
+
+// Practice changes how a syllable sounds, and never where it came from.
+pub fn Study.outcome(self) -> Syllable { Syllable { sound: @settled, origin: @memory.origin } }
+
+fn babble(edit rng: Rng) -> Sound {
+  shape = Shape.all[rng.below(Shape.all.size)]
+  pitch = rng.between(400, 1500)
+  Sound { shape, pitch, length: rng.between(80, 260) }
+}
+
+fn rehearse(start: Sound, goal: Sound, bouts: Size, edit rng: Rng) -> Sound {
+  var attempt = start
+  for _ in 0..bouts {
+    pitch = approach(attempt.pitch, goal.pitch) + rng.between(-pitch_wobble, pitch_wobble)
+    length = approach(attempt.length, goal.length) + rng.between(-length_wobble, length_wobble)
+    attempt.pitch = pitch.clamp(0, highest_pitch)
+    attempt.length = length.clamp(shortest_length, longest_length)
+    if rng.chance(chance_of_finding_shape) { attempt.shape = goal.shape }
+  }
+
+  attempt
+}
+
+fn approach(from: Int, goal: Int) -> Int { from + (goal - from) * percent_learned_per_bout / 100 }

@@ -1,0 +1,26 @@
+import ./bird { Food }
+import ./samples { note }
+
+fn studies(food: Food) -> List<Study> {
+  var rng = random.new(1)
+  memory = Syllable { sound: note(:trill, 2450), origin: :invented }
+  List.filled_by(1000, _ => study(memory, food.stamina, edit rng))
+}
+
+// Babble averages 1,500 cents below the goal, and each bout leaves three fifths of the gap.
+test "the less a chick is fed, the flatter it settles" {
+  (food, expected) = each((Food.husks, 194), (Food.millet, 70), (Food.grubs, 15))
+  flatness = 2450 - studies(food).sum(it => it.settled.pitch) / 1000
+  expect (flatness - expected).abs() <= 6
+}
+
+test "each stage is closer to the goal than the one before" {
+  for it in studies(each(Food.husks, Food.millet, Food.grubs)) {
+    expect it.babbled.pitch < it.practiced.pitch < it.settled.pitch
+  }
+}
+
+test "a hungry chick more often settles on the wrong shape" {
+  expect 50 < studies(:husks).count(it => it.settled.shape != :trill) < 100
+  expect studies(:grubs).count(it => it.settled.shape != :trill) < 10
+}
