@@ -1,0 +1,155 @@
+// The birds that live in the aviary now, and how one generation gives way to the next.
+import json { Json }
+import random
+import ./bird { Bird, BirdId, Food, Hearing, borrowed_from, founder, max_syllables }
+import ./memory { memorize }
+import ./perches { Perch, all_perches, clarity, nearest, position, swing }
+import ./practice { Study, study }
+import ./songbook { Songbook, borrows_only_what_it_heard, favors_clearer_tutors }
+import ./sound { Sound }
+
+pub const max_chicks = 5
+
+// An elder flies off once it has been there for this many broods.
+const broods_taught = 2
+
+pub data Elder is Json { id: BirdId, perch: Perch, is_hushed: Bool = false }
+pub data Chick is Json { perch: Perch, food: Food = :millet }
+
+pub type Aviary {
+  pub readonly book: Songbook,
+  pub readonly elders: List<Elder>,
+  pub readonly chicks: List<Chick>,
+  seed: u32,
+}
+  claim every elder in @elders { elder.id < @book.birds.size }
+  claim 1 <= @chicks.size <= max_chicks
+  // allow(slow-guard): There are never more birds than perches.
+  claim is_one_to_a_perch(@elders, @chicks)
+
+pub Aviary is Json
+
+// No two birds share a perch, and no elder is on two at once.
+fn is_one_to_a_perch(elders: [Elder], chicks: [Chick]) -> Bool {
+  (every i, a in elders {
+    every j, b in elders { i == j or (a.perch != b.perch and a.id != b.id) }
+  })
+    and (every i, a in chicks {
+      every j, b in chicks { i == j or a.perch != b.perch }
+    })
+    and (elders.all(elder => chicks.all(chick => elder.perch != chick.perch)))
+}
+
+// The old finch starts on the swing, with two chicks within earshot in each tree.
+pub fn Aviary.new(tune: [Sound], seed: u32) -> Aviary {
+  require 1 <= tune.size <= max_syllables
+
+  Aviary {
+    book: Songbook(tune),
+    elders: [Elder { id: founder, perch: swing }],
+    chicks: [Chick { perch: 2 }, Chick { perch: 6 }, Chick { perch: 16 }, Chick { perch: 19 }],
+    seed,
+  }
+}
+
+// A chick is known by the id that it will have in the book.
+pub fn Aviary.chick_id(self, index: Size) -> BirdId { @book.birds.size + index }
+
+pub fn Aviary.chick(self, id: BirdId) -> Chick? { @chicks.get(id - @book.birds.size) }
+
+pub fn Aviary.elder(self, id: BirdId) -> Elder? { @elders.first_where(elder => elder.id == id) }
+
+// The elders that can be heard from a perch.
+pub fn Aviary.hearing(self, perch: Perch) -> Hearing {
+  claim every tutor, heard in result {
+    any elder in @elders {
+      elder.id == tutor and not elder.is_hushed and clarity(elder.perch, perch) == heard
+    }
+  }
+
+  claim every elder in @elders {
+    elder.is_hushed or clarity(elder.perch, perch) is none or result.has(elder.id)
+  }
+
+  var heard: Hearing = Map()
+  for elder in @elders {
+    if elder.is_hushed { continue }
+    heard[elder.id] = clarity(elder.perch, perch) else continue
+  }
+
+  heard
+}
+
+// How a bird learns its song. The answer depends only on the arguments and on songs that never
+// change, so a grown bird's childhood can be played again without having been saved.
+pub fn Aviary.upbringing(self, id: BirdId, heard: Hearing, food: Food) -> List<Study> {
+  require heard.all((tutor, _) => tutor < @book.birds.size)
+  claim 1 <= result.size <= max_syllables
+  claim borrows_only_what_it_heard(result.map(it => it.outcome()), heard, @book.birds)
+  claim favors_clearer_tutors(result.map(it => it.outcome()), heard)
+
+  var rng = random.stream(@seed, id)
+  var studies = List<Study>()
+  memorized = memorize(@book, heard, food.stamina, edit rng)
+  for at, syllable in memorized {
+    invariant every tutor: BirdId {
+      borrowed_from(studies.map(it => it.outcome()), tutor) == borrowed_from(memorized[..at], tutor)
+    }
+
+    studies.push(study(syllable, food.stamina, edit rng))
+  }
+
+  studies
+}
+
+// The chicks grow up and hop aside, the oldest elders fly off, and new chicks hatch on the same
+// perches, with the same food.
+pub fn Aviary.raise_brood(edit self) {
+  spec first = old @book.birds.size
+  claim @book.birds.size == first + @chicks.size and @chicks == old @chicks
+  claim every id in 0..first { identical(@book.birds[id], (old @book).birds[id]) }
+  claim every i, chick in @chicks {
+    @book.birds[first + i].heard == (old self).hearing(chick.perch)
+  }
+
+  first_graduate = @book.birds.size
+  @book = @book_with_brood()
+  oldest_to_stay = @book.latest_generation() + 1 - broods_taught
+  @elders = @elders.filter(elder => @book.birds[elder.id].generation >= oldest_to_stay)
+  for i in 0..@chicks.size {
+    invariant is_one_to_a_perch(@elders, @chicks)
+    invariant every elder in @elders { elder.id < first_graduate + i }
+
+    perch = @free_perch_near(@chicks[i].perch)
+    @elders.push(Elder { id: first_graduate + i, perch })
+  }
+}
+
+fn Aviary.book_with_brood(self) -> Songbook {
+  claim result.birds.size == @book.birds.size + @chicks.size
+  claim every id, bird in @book.birds { identical(result.birds[id], bird) }
+  claim every i, chick in @chicks {
+    result.birds[@book.birds.size + i].heard == @hearing(chick.perch)
+  }
+
+  generation = @book.latest_generation() + 1
+  var book = @book
+  for i, chick in @chicks {
+    heard = @hearing(chick.perch)
+    song = @upbringing(@chick_id(i), heard, chick.food).map(it => it.outcome())
+    book.enroll(Bird { generation, food: chick.food, heard, song })
+  }
+
+  book
+}
+
+pub fn Aviary.is_free(self, perch: Perch) -> Bool {
+  @elders.all(elder => elder.perch != perch) and @chicks.all(chick => chick.perch != perch)
+}
+
+fn Aviary.free_perch_near(self, perch: Perch) -> Perch {
+  claim @is_free(result)
+
+  nearest(all_perches().filter(other => @is_free(other)), position(perch))
+    else panic("there are more perches than three broods can fill")
+}
