@@ -3,7 +3,7 @@ import json { Json }
 import random
 import ./bird { Bird, BirdId, Food, Hearing, borrowed_from, founder, max_syllables }
 import ./memory { memorize }
-import ./perches { Perch, all_perches, clarity, nearest, position, swing }
+import ./perches { Perch, all_perches, clarity, is_near, nearest, position, swing }
 import ./practice { Study, study }
 import ./songbook { Songbook, borrows_only_what_it_heard, favors_clearer_tutors }
 import ./sound { Sound }
@@ -112,6 +112,15 @@ pub fn Aviary.raise_brood(edit self) {
     @book.birds[first + i].heard == (old self).hearing(chick.perch)
   }
 
+  // Said without the book's records: no syllable comes from a bird that's gone, silent or far away.
+  claim every i, chick in @chicks {
+    every syllable in @book.birds[first + i].song {
+      syllable.origin == :invented or any elder in old @elders {
+        syllable.is_from(elder.id) and not elder.is_hushed and is_near(elder.perch, chick.perch)
+      }
+    }
+  }
+
   first_graduate = @book.birds.size
   @book = @book_with_brood()
   oldest_to_stay = @book.latest_generation() + 1 - broods_taught
@@ -129,7 +138,7 @@ fn Aviary.book_with_brood(self) -> Songbook {
   claim result.birds.size == @book.birds.size + @chicks.size
   claim every id, bird in @book.birds { identical(result.birds[id], bird) }
   claim every i, chick in @chicks {
-    result.birds[@book.birds.size + i].heard == @hearing(chick.perch)
+    identical(result.birds[@book.birds.size + i].heard, @hearing(chick.perch))
   }
 
   generation = @book.latest_generation() + 1
@@ -152,4 +161,49 @@ fn Aviary.free_perch_near(self, perch: Perch) -> Perch {
 
   nearest(all_perches().filter(other => @is_free(other)), position(perch))
     else panic("there are more perches than three broods can fill")
+}
+
+// Everyone who lives here now, from the oldest to the youngest.
+pub fn Aviary.residents(self) -> List<BirdId> {
+  @elders.map(elder => elder.id) + List.filled_by(@chicks.size, i => @chick_id(i))
+}
+
+pub fn Aviary.perch_of(self, id: BirdId) -> Perch? {
+  if @chick(id) is some(chick) { return chick.perch }
+  @elder(id)?.perch
+}
+
+// All that the keeper can do between one brood and the next.
+pub type Change =
+  | move(id: BirdId, to: Perch)
+  | feed(id: BirdId, food: Food)
+  | hush(id: BirdId, is_hushed: Bool)
+  | add_chick
+  | remove_chick
+
+// Does nothing if the change doesn't apply, as when its bird has flown.
+pub fn Aviary.arrange(edit self, change: Change) {
+  claim identical(@book, old @book)
+
+  match change {
+    :move(id, to) => @swap_perches(@perch_of(id) else return, to)
+    :feed(id, food) => if @chick(id) is not none { @chicks[id - @book.birds.size].food = food }
+    :hush(id, is_hushed) => {
+      index = @elders.find_where(elder => elder.id == id) else return
+      @elders[index].is_hushed = is_hushed
+    }
+    :add_chick => if @chicks.size < max_chicks {
+      @chicks.push(Chick { perch: @free_perch_near(swing) })
+    }
+    :remove_chick => if @chicks.size > 1 { @chicks.truncate(@chicks.size - 1) }
+  }
+}
+
+fn Aviary.swap_perches(edit self, a: Perch, b: Perch) {
+  for edit elder in @elders { elder.perch = swapped(elder.perch, a, b) }
+  for edit chick in @chicks { chick.perch = swapped(chick.perch, a, b) }
+}
+
+fn swapped(perch: Perch, a: Perch, b: Perch) -> Perch {
+  if perch == a { b } else if perch == b { a } else { perch }
 }

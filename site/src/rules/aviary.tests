@@ -28,3 +28,69 @@ test "a childhood that's played again ends in the song that the bird sings" {
     expect aviary.upbringing(id, bird.heard, bird.food).map(it => it.outcome()) == bird.song
   }
 }
+
+test "a bird that's moved to a taken perch trades places" {
+  var aviary = new_aviary(1)
+  aviary.arrange(:move(1, swing))
+  expect aviary.residents().filter_map(id => aviary.perch_of(id)) == [2, swing, 6, 16, 19]
+}
+
+test "nothing is borrowed from an elder that's hushed, or too far off" {
+  var aviary = new_aviary(1)
+  aviary.arrange(each(Change.hush(founder, true), Change.move(1, 0)))
+  aviary.raise_brood()
+  expect aviary.book.birds[1].song.all(syllable => syllable.origin == :invented)
+}
+
+test "a full aviary has room for each new brood" {
+  var aviary = new_aviary(1)
+  for _ in 0..3 { aviary.arrange(:add_chick) }
+  for _ in 0..4 { aviary.raise_brood() }
+  expect aviary.chicks.size == 5 and aviary.residents().size == 15
+}
+
+type Step = move(u8, Perch) | feed(u8, Food) | hush(u8, Bool) | add | remove | raise
+
+test "whatever the keeper does, a song comes from earshot and then never changes" (
+  seed: u32,
+  steps: List<Step>,
+) {
+  var aviary = new_aviary(seed)
+  for step in steps + [:raise] {
+    before = copy aviary
+    ids = aviary.residents()
+    match step {
+      :move(who, to) => aviary.arrange(:move(ids[Int(who) % ids.size], to))
+      :feed(who, food) => aviary.arrange(:feed(ids[Int(who) % ids.size], food))
+      :hush(who, is_hushed) => aviary.arrange(:hush(ids[Int(who) % ids.size], is_hushed))
+      :add => aviary.arrange(:add_chick)
+      :remove => aviary.arrange(:remove_chick)
+      :raise => aviary.raise_brood()
+    }
+
+    expect aviary.book.birds[..before.book.birds.size] == before.book.birds
+    for i, bird in aviary.book.birds[before.book.birds.size..] {
+      expect bird.food == before.chicks[i].food
+      expect_learned_nearby(bird, before, before.chicks[i].perch)
+    }
+  }
+}
+
+// This goes by plain distances, and not by the clarities that the book records.
+fn expect_learned_nearby(bird: Bird, aviary: Aviary, perch: Perch) {
+  var lent = List<(F64, Int)>()
+  for elder in aviary.elders {
+    (a, b) = (position(elder.perch), position(perch))
+    distance = F64(a.x - b.x).hypot(F64(a.y - b.y))
+    if distance < 250.0 and not elder.is_hushed {
+      lent.push((distance, borrowed_from(bird.song, elder.id)))
+    }
+  }
+
+  borrowed = bird.song.count(syllable => syllable.origin != :invented)
+  expect borrowed == lent.sum(it => it.1) and (borrowed > 0) == (lent.size > 0)
+  for (near, from_near) in lent {
+    // Clarity is a whole percentage, so tutors that are within a few steps can tie.
+    for (far, from_far) in lent { expect near + 5.0 > far or from_near >= from_far }
+  }
+}

@@ -7,11 +7,13 @@ pub const earshot = 250
 pub const perch_count = 23
 
 pub type Perch = Int where 0 <= it < perch_count
-pub data Point { x: Int, y: Int }
+pub type Across = Int where 0 <= it <= aviary_width
+pub type Down = Int where 0 <= it <= aviary_height
+pub data Point { x: Across, y: Down }
 
 // The apple tree's perches come first, then the pear tree's, and then the three between them. The
 // two trees are out of each other's earshot, so a song can only cross by way of the middle.
-const points: List<(Int, Int)> = [
+const points: List<(Across, Down)> = [
   (150, 128), (235, 118), (320, 122),
   (120, 248), (202, 240), (284, 244), (366, 232),
   (160, 366), (245, 360), (330, 350),
@@ -42,7 +44,13 @@ pub fn squared_distance(a: Point, b: Point) -> Int {
 
 // How clearly a song from one perch is heard on another, or none if it's out of earshot.
 pub fn clarity(singer: Perch, listener: Perch) -> Clarity? {
+  claim (result is not none) == is_near(singer, listener)
+
   clarity_across(squared_distance(position(singer), position(listener)))
+}
+
+pub spec fn is_near(a: Perch, b: Perch) -> Bool {
+  squared_distance(position(a), position(b)) < earshot * earshot
 }
 
 fn clarity_across(squared: Int) -> Clarity? {

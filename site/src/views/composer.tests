@@ -1,0 +1,38 @@
+import test_tabs { BrowserTab, css, open_tab }
+
+with test_tabs
+
+fn notes(tab: BrowserTab) -> List<Text> { tab.texts(css(".note p")) }
+
+test "syllables are added, tuned, stretched and removed" {
+  tab = open_tab("/")
+  tab.click("Question")
+  expect notes(tab) == ["D7 280 ms", "B6 160 ms", "G6 80 ms", "E7 320 ms"]
+  tab.click("Add trill")
+  tab.type("Pitch of syllable 2", "12")
+  tab.type("Length of syllable 2", "200")
+  tab.click("Remove syllable 1")
+  expect notes(tab) == ["C6 200 ms", "G6 80 ms", "E7 320 ms", "E7 300 ms"]
+
+  // C6 is a third of the way up a lane that's 150 high.
+  path = tab.attribute(css(".notes li:first-child .stroke"), "d") else ""
+  expect path.starts_with("M21.0 100.0") and path.ends_with("L59.0 100.0")
+}
+
+test "syllables can be put in another order" {
+  tab = open_tab("/")
+  tab.click("Question")
+  tab.press_in(css(".notes li:first-child > button"), "space")
+  tab.press("right")
+  tab.press("space")
+  expect notes(tab) == ["B6 160 ms", "D7 280 ms", "G6 80 ms", "E7 320 ms"]
+}
+
+test "a song can be neither too long nor empty" {
+  tab = open_tab("/")
+  tab.click("Add chirp")
+  tab.click("Add chirp")
+  expect tab.is_visible("8 of 8 syllables") and tab.is_disabled("Add chirp")
+  tab.click("Blank")
+  expect tab.has_text(css(".composer"), "Not a peep yet")
+}

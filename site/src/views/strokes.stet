@@ -1,0 +1,44 @@
+// A syllable is drawn as a sonogram shows it, with time running across and pitch running up.
+import ../rules/bird { Spot, founder }
+import ../rules/sound { Sound, highest_pitch }
+
+// Every stroke has the same number of points, so that a browser can morph one into another.
+const segments = 32
+
+pub data Scale { per_millisecond: F64, height: F64 }
+
+pub fn Scale.width(self, milliseconds: Int) -> F64 { F64(milliseconds) * @per_millisecond }
+
+pub fn Scale.y(self, cents: F64) -> F64 { @height * (1.0 - cents / F64(highest_pitch)) }
+
+// The SVG path of a syllable that begins at `left`.
+pub fn Scale.stroke(self, sound: Sound, left: F64) -> Text {
+  points = List.filled_by(segments + 1, i => {
+    progress = F64(i) / F64(segments)
+    x = left + progress * @width(sound.length)
+    y = @y(F64(sound.pitch) + sound.shape.bend(progress))
+    "{x.to_fixed(1)} {y.to_fixed(1)}"
+  })
+
+  "M" + points.join("L")
+}
+
+pub fn Scale.centered_stroke(self, sound: Sound, middle: F64) -> Text {
+  @stroke(sound, middle - @width(sound.length) / 2.0)
+}
+
+pub data Tint { hue: Int, lightness: Int }
+
+const founder_hues = [44, 10, 160, 202, 322, 88, 262, 28]
+
+// A syllable keeps the color of its root. The old finch's are vivid, and later inventions are pale.
+pub fn tint_of(root: Spot) -> Tint {
+  if root.bird == founder { return Tint { hue: founder_hues[root.slot], lightness: 64 } }
+  Tint { hue: (root.bird * 137 + root.slot * 83) % 360, lightness: 86 }
+}
+
+test "an up-slide is drawn from three semitones below its pitch to three above" {
+  scale = Scale { per_millisecond: 0.5, height: 360.0 }
+  path = scale.stroke(Sound { shape: :rise, pitch: 2400, length: 200 }, 10.0)
+  expect path.starts_with("M10.0 150.0L") and path.ends_with("L110.0 90.0")
+}
