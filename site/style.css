@@ -18,7 +18,7 @@
   color-scheme: light;
 }
 
-body { background: var(--paper); }
+html, body { background: var(--paper); }
 
 main {
   display: grid;
@@ -31,6 +31,7 @@ main {
   color: var(--ink);
 }
 
+h1, h2, h3, p { margin: 0; }
 h1, h2 { font-family: var(--font-heading); font-weight: 600; letter-spacing: 0; }
 h1 { font-size: 1.7rem; }
 h2 { font-size: 1.35rem; line-height: 1.15; }
@@ -71,6 +72,7 @@ h3 {
 }
 
 .panel { border: 1px solid var(--rule); background: var(--leaf); }
+.panel button[aria-pressed="true"] { background: var(--slate); color: var(--chalk); }
 .panel > footer { display: grid; gap: 8px; margin-top: auto; }
 .panel > footer .primary { min-height: 44px; font-size: 1rem; }
 
@@ -79,6 +81,8 @@ h3 {
 .slate header p { color: var(--soft-chalk); font-size: 0.85rem; }
 .slate button.small { border-color: #ffffff38; background: #ffffff0f; color: var(--chalk); }
 .slate button.small:hover:enabled { background: #ffffff26; }
+.slate button.small.play { background: #f6cf72; color: var(--ink); }
+.slate button.small.play:hover:enabled { background: #ffe19a; }
 
 .stroke {
   fill: none;

@@ -14,9 +14,12 @@ header button .stroke { stroke-width: 2.2; }
   background: #27403e;
 }
 
-.notes > :global(li > button), .remove {
+.notes > :global(li > button) { position: absolute; top: 0; color: var(--soft-chalk); }
+
+.remove {
   position: absolute;
   top: 0;
+  right: 0;
   display: grid;
   place-items: center;
   width: 28px;
@@ -25,10 +28,10 @@ header button .stroke { stroke-width: 2.2; }
   color: var(--soft-chalk);
 }
 
-.remove { right: 0; }
 .remove:hover { color: var(--chalk); }
 
 .note { display: grid; padding: 26px 8px 6px; text-align: center; }
+.note.sounding { border-radius: 10px; background: #ffffff1c; }
 .note p { color: var(--soft-chalk); font-size: 0.72rem; white-space: nowrap; }
 .note b { color: var(--chalk); }
 .note > input { width: 100%; min-width: 0; height: 20px; min-height: 0; accent-color: #7f9c93; }

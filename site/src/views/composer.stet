@@ -7,6 +7,7 @@ import ../rules/sound {
 }
 import ../rules/tune { Note }
 import ../state/draft
+import ../state/player
 import ./strokes { Scale, tint_of }
 
 const lane = Scale { per_millisecond: 0.19, height: 150.0 }
@@ -18,7 +19,12 @@ pub view Composer() {
       <div class="row" role="group" aria-label="Add a syllable">
         for shape in Shape.all { <AddButton shape={shape}/> }
       </div>
-      <p class="tally">"{draft.notes.size} of {max_syllables} syllables"</p>
+      <div class="row">
+        <p>"{draft.notes.size} of {max_syllables} syllables"</p>
+        <button class="small play" disabled={draft.notes.is_empty()} on.click={draft.play()}>
+          <Icon name={icons.play}/>"Listen"
+        </button>
+      </div>
     </header>
     if draft.notes.is_empty() {
       <p class="silence">"Not a peep yet. Add a chirp or a slide from the row above."</p>
@@ -71,7 +77,11 @@ view NoteCard(note: Note) {
   spot = Spot { bird: founder, slot: @slot else return }
   tint = tint_of(spot)
 
-  <div class="note" style.color="hsl({tint.hue} 85% {tint.lightness}%)">
+  <div
+    class="note"
+    class.sounding={player.is_sounding(spot)}
+    style.color="hsl({tint.hue} 85% {tint.lightness}%)"
+  >
     <button
       class="plain remove"
       aria-label="Remove syllable {spot.slot + 1}"

@@ -1,6 +1,8 @@
-import test_tabs { BrowserTab, css, open_tab }
+import test_tabs { BrowserTab, css, open_tab, wait }
+import ../state/speaker { Speaker }
+import ./helpers { FakeSpeaker, played }
 
-with test_tabs
+with test_tabs, Speaker = FakeSpeaker {}
 
 fn notes(tab: BrowserTab) -> List<Text> { tab.texts(css(".note p")) }
 
@@ -35,4 +37,23 @@ test "a song can be neither too long nor empty" {
   expect tab.is_visible("8 of 8 syllables") and tab.is_disabled("Add chirp")
   tab.click("Blank")
   expect tab.has_text(css(".composer"), "Not a peep yet")
+}
+
+test "the song is played as it's written, and each card lights up in its turn" {
+  tab = open_tab("/")
+  tab.click("Listen")
+  wait(350ms)
+  expect tab.texts(css(".note.sounding p")) == ["A6 200 ms"]
+  wait(2s)
+  expect played().map(cue => (cue.at, Int(cue.sound.pitch)))
+    == [(0, 2800), (145, 2400), (290, 2100), (545, 2800), (900, 3100), (1115, 2200)]
+  expect tab.count(css(".sounding")) == 0
+}
+
+test "a syllable is heard as it's tuned, unless the sound is off" {
+  tab = open_tab("/")
+  tab.type("Pitch of syllable 2", "12")
+  tab.click("Mute")
+  tab.type("Pitch of syllable 2", "13")
+  expect played().map(cue => Int(cue.sound.pitch)) == [1200]
 }

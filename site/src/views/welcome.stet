@@ -21,7 +21,7 @@ pub view Welcome() {
         <button
           class="small"
           aria-pressed={draft.sounds == preset.sounds()}
-          on.click={draft.load(preset.sounds())}
+          on.click={draft.choose(preset)}
         >
           {preset.label}
         </button>
