@@ -99,3 +99,7 @@ h3 {
   .stage > .panel { grid-area: auto; }
   .panel, .slate { padding: 12px; }
 }
+
+@media (prefers-reduced-motion: reduce) {
+  * { animation: none !important; transition: none !important; }
+}

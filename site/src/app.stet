@@ -1,26 +1,62 @@
 import icons { Icon }
+import widgets/dialog
 import ./state/player
+import ./state/school
 import ./state/speaker { Speaker, WebSpeaker }
 import ./views/composer { Composer }
+import ./views/scene { Rehearsal, Scene }
 import ./views/welcome { Welcome }
 
 with Speaker = WebSpeaker {}
 
+// Generations of work are never thrown away unasked.
+claim before school.start_over() { dialog.confirm returned true }
+
 view Page() {
   <main class="light">
-    <header class="masthead">
-      <h1>"The Finch Song School"</h1>
-      <button class="small ghost" on.click={player.toggle_mute()}>
-        if player.is_muted {
-          <Icon name={icons.volume_x}/>"Unmute"
-        } else {
-          <Icon name={icons.volume_2}/>"Mute"
-        }
-      </button>
-    </header>
-    <div class="stage">
-      <Composer/>
-      <Welcome/>
-    </div>
+    <Masthead/>
+    if school.current is some(aviary) {
+      <div class="stage">
+        <Scene aviary={aviary}/>
+      </div>
+    } else {
+      <div class="stage">
+        <Rehearsal/>
+        <Composer/>
+        <Welcome/>
+      </div>
+    }
+    <dialog.ConfirmDialog/>
   </main>
+}
+
+view Masthead() {
+  <header class="masthead">
+    <h1>"The Finch Song School"</h1>
+    <div class="row">
+      <button class="small ghost" on.click={player.toggle_mute()}>
+        <Icon name={if player.is_muted { icons.volume_x } else { icons.volume_2 }}/>
+        if player.is_muted { "Unmute" } else { "Mute" }
+      </button>
+      if school.current is not none {
+        <button class="small ghost" on.click={ask_to_start_over()}>
+          <Icon name={icons.rotate_ccw}/>"Start over"
+        </button>
+      }
+    </div>
+  </header>
+}
+
+action ask_to_start_over() {
+  skip if running
+
+  detail = "Their songs and their history will be lost. Your first song goes back to the composer."
+  if await dialog.confirm(
+    "Release all the birds?",
+    detail: detail,
+    accept: "Release them",
+    is_destructive: true,
+  ) {
+    school.start_over()
+  }
 }

@@ -40,3 +40,5 @@ pub fn Syllable.is_from(self, tutor: BirdId) -> Bool {
 pub fn borrowed_from(song: [Syllable], tutor: BirdId) -> Int {
   song.count(syllable => syllable.is_from(tutor))
 }
+
+pub fn Bird.sounds(self) -> List<Sound> { @song.map(syllable => syllable.sound) }

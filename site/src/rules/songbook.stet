@@ -88,6 +88,10 @@ pub fn Songbook.root(self, spot: Spot) -> Spot {
   spots[spots.size - 1]
 }
 
+pub fn Songbook.roots(self, bird: BirdId) -> List<Spot> {
+  List.filled_by(@birds[bird].song.size, slot => @root(Spot { bird, slot }))
+}
+
 pub fn Songbook.latest_generation(self) -> Size { @birds[@birds.size - 1].generation }
 
 pub fn Songbook.brood(self, generation: Int) -> List<BirdId> {

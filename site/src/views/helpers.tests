@@ -1,4 +1,5 @@
 // What the page tests share.
+import test_tabs { BrowserTab, open_tab, wait }
 import ../rules/score { Cue }
 import ../state/speaker { Speaker }
 
@@ -7,6 +8,14 @@ pub data FakeSpeaker {}
 pub FakeSpeaker is Speaker {
   fn start_over(self) {}
   fn schedule(self, _cue: Cue) {}
+}
+
+// Opens a school with the song that the composer starts with, and lets the old finch finish it.
+pub fn open_school() -> BrowserTab {
+  tab = open_tab("/")
+  tab.click("Teach it to Old Bramble")
+  wait(2s)
+  tab
 }
 
 // Every cue that has been sent to the speaker so far.

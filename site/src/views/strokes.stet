@@ -1,5 +1,6 @@
 // A syllable is drawn as a sonogram shows it, with time running across and pitch running up.
-import ../rules/bird { Spot, founder }
+import ../rules/bird { BirdId, Spot, founder }
+import ../rules/songbook { Songbook }
 import ../rules/sound { Sound, highest_pitch }
 
 // Every stroke has the same number of points, so that a browser can morph one into another.
@@ -36,6 +37,8 @@ pub fn tint_of(root: Spot) -> Tint {
   if root.bird == founder { return Tint { hue: founder_hues[root.slot], lightness: 64 } }
   Tint { hue: (root.bird * 137 + root.slot * 83) % 360, lightness: 86 }
 }
+
+pub fn tints(book: Songbook, bird: BirdId) -> List<Tint> { book.roots(bird).map(tint_of) }
 
 test "an up-slide is drawn from three semitones below its pitch to three above" {
   scale = Scale { per_millisecond: 0.5, height: 360.0 }

@@ -1,6 +1,7 @@
 // The panel that greets a visitor, and hands the finished song to the old finch.
 import ../rules/tune { Preset }
 import ../state/draft
+import ../state/school
 
 pub view Welcome() {
   <section class="panel welcome" aria-labelledby="welcome">
@@ -30,5 +31,10 @@ pub view Welcome() {
         "Blank"
       </button>
     </div>
+    <footer>
+      <button class="primary" disabled={draft.sounds.is_empty()} on.click={school.open()}>
+        "Teach it to Old Bramble"
+      </button>
+    </footer>
   </section>
 }

@@ -1,0 +1,36 @@
+.scene { overflow-x: auto; border-radius: 16px; }
+.rehearsal { border-radius: 16px; cursor: pointer; }
+svg { display: block; width: 100%; user-select: none; -webkit-user-select: none; }
+
+/* On a phone the aviary scrolls sideways, so that the birds stay large enough to pick up. */
+.scene svg { min-width: 640px; }
+
+.name {
+  fill: var(--ink);
+  stroke: #fbf4dfcc;
+  stroke-width: 4;
+  stroke-linejoin: round;
+  paint-order: stroke;
+  font: 600 15px var(--font-heading);
+  text-anchor: middle;
+}
+
+.resident { outline: none; transition: translate 500ms ease-in-out; animation: hatch 700ms; }
+.figure.left { scale: -1 1; }
+.halo { fill: transparent; }
+
+.voice { color: #a53b16; pointer-events: none; }
+.voice .stroke { stroke-width: 3; animation: float 400ms ease-out forwards; }
+
+.voice circle {
+  fill: none;
+  stroke: #fff;
+  stroke-width: 3;
+  opacity: 0;
+  transform-origin: 0 -32px;
+  animation: ripple 400ms ease-out;
+}
+
+@keyframes hatch { from, 40% { scale: 0; } 80% { scale: 1.15; } }
+@keyframes float { to { translate: 0 -14px; } }
+@keyframes ripple { from { opacity: 0.9; scale: 0.45; } }
