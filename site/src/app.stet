@@ -3,6 +3,7 @@ import widgets/dialog
 import ./state/player
 import ./state/school
 import ./state/speaker { Speaker, WebSpeaker }
+import ./views/brood { Brood }
 import ./views/composer { Composer }
 import ./views/scene { Rehearsal, Scene }
 import ./views/welcome { Welcome }
@@ -18,6 +19,7 @@ view Page() {
     if school.current is some(aviary) {
       <div class="stage">
         <Scene aviary={aviary}/>
+        <Brood aviary={aviary}/>
       </div>
     } else {
       <div class="stage">

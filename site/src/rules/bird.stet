@@ -42,3 +42,7 @@ pub fn borrowed_from(song: [Syllable], tutor: BirdId) -> Int {
 }
 
 pub fn Bird.sounds(self) -> List<Sound> { @song.map(syllable => syllable.sound) }
+
+pub fn clearest_first(heard: Hearing) -> List<BirdId> {
+  heard.keys().sorted_by(tutor => -heard[tutor])
+}

@@ -1,8 +1,9 @@
 // The aviary, which is kept in the browser, and the bird that's selected in it.
 import json { Json }
 import storage
-import ../rules/aviary { Aviary }
+import ../rules/aviary { Aviary, Change }
 import ../rules/bird { BirdId, founder }
+import ../rules/recital
 import ./draft
 import ./player
 
@@ -12,12 +13,19 @@ data Saved is Json { aviary: Aviary? = none }
 live saved = storage.slot("finch-song-school", Saved {})
 
 pub live current = @saved.value.aviary
-pub var selected: BirdId = founder
+
+var chosen: BirdId = founder
+
+// A chick that's chosen may since have been taken out of the brood.
+pub live selected: BirdId = match @current {
+  some(aviary) => min(@chosen, aviary.chick_id(aviary.chicks.size - 1))
+  none => founder
+}
 
 pub fn open() {
   if draft.sounds.is_empty() { return }
   @saved.set(Saved { aviary: Aviary(draft.sounds, u32(Random.below(1_000_000_000))) })
-  @selected = founder
+  @chosen = founder
   draft.play()
 }
 
@@ -27,4 +35,15 @@ pub fn start_over() {
   player.stop()
   draft.load(aviary.book.birds[founder].sounds())
   @saved.set(Saved {})
+}
+
+// A grown bird sings when it's selected.
+pub fn select(id: BirdId) {
+  aviary = @current else return
+  @chosen = id
+  if id < aviary.book.birds.size { player.play(recital.song(aviary, id)) }
+}
+
+pub fn arrange(change: Change) {
+  @saved.change(it => if edit it.aviary is some(aviary) { aviary.arrange(change) })
 }

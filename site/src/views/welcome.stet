@@ -3,6 +3,12 @@ import ../rules/tune { Preset }
 import ../state/draft
 import ../state/school
 
+fn open_school() {
+  school.open()
+  Window.focus("brood")
+  Window.scroll("html", 0, 0)
+}
+
 pub view Welcome() {
   <section class="panel welcome" aria-labelledby="welcome">
     <h2 id="welcome">"Every family song starts somewhere"</h2>
@@ -10,7 +16,7 @@ pub view Welcome() {
       "Finches aren’t born knowing how to sing. They copy their elders, a little imperfectly, and pass the mistakes on."
     </p>
     <ol>
-      <li><b>"Compose"</b>" a song for Old Bramble. Drag each syllable up or down to tune it."</li>
+      <li><b>"Compose"</b>" a song for Old Bramble. Drag a syllable up or down to tune it."</li>
       <li><b>"Perch and feed"</b>" the chicks who’ll learn it."</li>
       <li>
         <b>"Listen"</b>" as it drifts and splits, and follow any syllable back to its source."
@@ -32,7 +38,7 @@ pub view Welcome() {
       </button>
     </div>
     <footer>
-      <button class="primary" disabled={draft.sounds.is_empty()} on.click={school.open()}>
+      <button class="primary" disabled={draft.sounds.is_empty()} on.click={open_school()}>
         "Teach it to Old Bramble"
       </button>
     </footer>
