@@ -1,5 +1,6 @@
 import icons { Icon }
 import widgets/dialog
+import ./state/hand
 import ./state/player
 import ./state/school
 import ./state/speaker { Speaker, WebSpeaker }
@@ -16,7 +17,7 @@ claim before school.start_over() { dialog.confirm returned true }
 view Page() {
   <main class="light">
     <Masthead/>
-    if school.current is some(aviary) {
+    if hand.preview is some(aviary) {
       <div class="stage">
         <Scene aviary={aviary}/>
         <Brood aviary={aviary}/>

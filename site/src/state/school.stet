@@ -44,6 +44,8 @@ pub fn select(id: BirdId) {
   if id < aviary.book.birds.size { player.play(recital.song(aviary, id)) }
 }
 
+pub fn select_quietly(id: BirdId) { @chosen = id }
+
 pub fn arrange(change: Change) {
   @saved.change(it => if edit it.aviary is some(aviary) { aviary.arrange(change) })
 }

@@ -15,9 +15,17 @@ svg { display: block; width: 100%; user-select: none; -webkit-user-select: none;
   text-anchor: middle;
 }
 
-.resident { outline: none; transition: translate 500ms ease-in-out; animation: hatch 700ms; }
+.resident { outline: none; cursor: grab; transition: translate 500ms ease-in-out; animation: hatch 700ms; }
 .figure.left { scale: -1 1; }
+.resident.held { cursor: grabbing; transition: none; }
 .halo { fill: transparent; }
+.resident:hover .halo { fill: #ffffff59; }
+.resident.selected .halo { fill: #fffdf2b3; stroke: #d9a441; stroke-width: 2; }
+.resident:focus-visible .halo { stroke: var(--ink); stroke-width: 3; }
+
+.vacancy { cursor: pointer; }
+.mark { fill: #ffffff66; stroke: #74523a99; stroke-dasharray: 3 3; transition: scale 150ms; }
+.vacancy:hover .mark, .target .mark { fill: #f6cf72; scale: 1.8; }
 
 .voice { color: #a53b16; pointer-events: none; }
 .voice .stroke { stroke-width: 3; animation: float 400ms ease-out forwards; }

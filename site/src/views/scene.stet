@@ -1,10 +1,16 @@
 // The picture of the aviary.
+import page
 import ../rules/aviary { Aviary }
 import ../rules/bird { BirdId, Spot, founder }
 import ../rules/names { name }
-import ../rules/perches { aviary_height, aviary_width, position, swing }
+import ../rules/perches {
+  Perch, all_perches, aviary_height, aviary_width, perch_name, position, swing,
+}
 import ../state/draft
+import ../state/hand
 import ../state/player
+import ../state/school
+import ./earshot { Earshot }
 import ./finch { Chick, Finch }
 import ./scenery { Scenery }
 import ./strokes { Scale, tint_of, tints }
@@ -33,20 +39,75 @@ pub view Rehearsal() {
 }
 
 pub view Scene(aviary: Aviary) {
-  <div class="scene" id="scene">
+  <div
+    class="scene"
+    id="scene"
+    on.mount={if Window.matches_media("(max-width: 700px)") { await center_scene() }}
+  >
     <svg viewBox="0 0 {aviary_width} {aviary_height}" role="group" aria-label="The aviary">
       <Scenery/>
+      <Earshot aviary={aviary}/>
+      for perch in all_perches() {
+        if aviary.is_free(perch) or hand.target == perch { <Vacancy perch={perch}/> }
+      }
       for id in aviary.residents() {
-        point = position(aviary.perch_of(id) else continue)
-        <g class="resident" style.translate="{point.x}px {point.y}px">
-          <Resident aviary={aviary} id={id} faces_left={point.x > aviary_width / 2}/>
-        </g>
+        <Resident
+          aviary={aviary}
+          id={id}
+          perch={aviary.perch_of(id) else panic("a resident has a perch")}
+        />
       }
     </svg>
   </div>
 }
 
-view Resident(aviary: Aviary, id: BirdId, faces_left: Bool) {
+// On a narrow screen only part of the aviary shows, so begin with the swing in the middle.
+fn center_scene() {
+  await next_draw()
+  frame = page.rect("#scene") else return
+  picture = page.rect("#scene > svg") else return
+  Window.scroll("scene", ((picture.width - frame.width) / 2.0).to_int_clamped(0, aviary_width), 0)
+}
+
+view Vacancy(perch: Perch) {
+  point = position(perch)
+
+  <g
+    class="vacancy"
+    class.target={hand.target == perch}
+    data-perch={perch}
+    transform="translate({point.x} {point.y - 14})"
+    on.click={school.arrange(:move(school.selected, perch))}
+  >
+    <title>"Move {name(school.selected)} to {perch_name(perch)}"</title>
+    <circle r="28" fill="transparent"/>
+    <circle class="mark" r="8"/>
+  </g>
+}
+
+view Resident(aviary: Aviary, id: BirdId, perch: Perch) {
+  is_held = hand.held == id
+  point = if is_held { hand.feet else position(perch) } else { position(perch) }
+
+  <g
+    class="resident"
+    class.held={is_held}
+    class.selected={school.selected == id}
+    style.translate="{point.x}px {point.y}px"
+    role="button"
+    tabindex="0"
+    aria-label="{name(id)}, on {perch_name(perch)}"
+    on.pointerdown={hand.reach_for(id, event)}
+    on.touchmove={event.prevent_default()}
+    on.click={school.select(id)}
+    on.keydown.enter={school.select(id)}
+    on.keydown.space.prevent={school.select(id)}
+  >
+    <Figure aviary={aviary} id={id} faces_left={point.x > aviary_width / 2}/>
+  </g>
+}
+
+view Figure(aviary: Aviary, id: BirdId, faces_left: Bool) {
   live is_singing = player.cue_of(id) is not none
 
   <circle class="halo" cy="-22" r="38"/>
