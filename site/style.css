@@ -59,6 +59,7 @@ h3 {
   gap: 12px 16px;
 }
 
+.stage > .slate { min-height: 284px; }
 .stage > .panel { grid-area: 1 / 2 / 3; }
 
 .panel, .slate {
@@ -91,6 +92,21 @@ h3 {
   stroke-linecap: round;
   stroke-linejoin: round;
 }
+
+.stroke.faint { opacity: 0.28; }
+.stroke.sounding { stroke: #fff; filter: drop-shadow(0 0 5px currentColor); }
+
+.tile {
+  display: flex;
+  flex-direction: column;
+  gap: 2px;
+  padding: 8px 10px;
+  border-radius: 10px;
+  background: #27403e;
+}
+
+.tile b { font: 600 1rem var(--font-heading); }
+.tile small { color: var(--soft-chalk); font-size: 0.75rem; line-height: 1.25; }
 
 @media (max-width: 980px) {
   main { padding-inline: 10px; }

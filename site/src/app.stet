@@ -1,10 +1,12 @@
 import icons { Icon }
 import widgets/dialog
 import ./state/hand
+import ./state/lesson
 import ./state/player
 import ./state/school
 import ./state/speaker { Speaker, WebSpeaker }
 import ./views/brood { Brood }
+import ./views/classroom { Classroom }
 import ./views/composer { Composer }
 import ./views/scene { Rehearsal, Scene }
 import ./views/welcome { Welcome }
@@ -20,6 +22,7 @@ view Page() {
     if hand.preview is some(aviary) {
       <div class="stage">
         <Scene aviary={aviary}/>
+        if lesson.stage is some(stage) { <Classroom aviary={aviary} stage={stage}/> }
         <Brood aviary={aviary}/>
       </div>
     } else {

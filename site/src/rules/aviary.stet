@@ -80,9 +80,15 @@ pub fn Aviary.hearing(self, perch: Perch) -> Hearing {
   heard
 }
 
-// How a bird learns its song. The answer depends only on the arguments and on songs that never
-// change, so a grown bird's childhood can be played again without having been saved.
-pub fn Aviary.upbringing(self, id: BirdId, heard: Hearing, food: Food) -> List<Study> {
+// How a chick is going to learn its song, or how a grown bird did.
+pub fn Aviary.studies(self, id: BirdId) -> List<Study> {
+  if @chick(id) is some(chick) { return @upbringing(id, @hearing(chick.perch), chick.food) }
+  @upbringing(id, @book.birds[id].heard, @book.birds[id].food)
+}
+
+// The answer depends only on the arguments and on songs that never change, so a grown bird's
+// childhood can be played again without having been saved.
+fn Aviary.upbringing(self, id: BirdId, heard: Hearing, food: Food) -> List<Study> {
   require heard.all((tutor, _) => tutor < @book.birds.size)
   claim 1 <= result.size <= max_syllables
   claim borrows_only_what_it_heard(result.map(it => it.outcome()), heard, @book.birds)

@@ -2,10 +2,59 @@
 import ./aviary { Aviary }
 import ./bird { BirdId }
 import ./perches { aviary_width, position }
-import ./score { Cue, phrase }
+import ./practice { Study }
+import ./score { Cue, Voice, as_round, in_turn, phrase }
+import ./sound { Sound }
+
+pub table Stage | label: Str | voice: Voice {
+  listening     | "Listen"   | :grown
+  babbling      | "Babble"   | :babbling
+  practicing    | "Practice" | :practicing
+  settling      | "Settle"   | :grown
+}
+
+pub fn Stage.sound(self, study: Study) -> Sound {
+  match self {
+    :listening => study.memory.sound
+    :babbling => study.babbled
+    :practicing => study.practiced
+    :settling => study.settled
+  }
+}
+
+// However many tutors there are, they've all come in within this many milliseconds.
+const chorus_spread = 2400
 
 pub fn song(aviary: Aviary, id: BirdId) -> List<Cue> {
   phrase(id, aviary.book.birds[id].sounds(), pan: pan(aviary, id))
+}
+
+// What's heard at one stage of raising the brood. The chicks overlap less as they grow.
+pub fn lesson(aviary: Aviary, stage: Stage) -> List<Cue> {
+  match stage {
+    :listening => chorus(aviary)
+    :babbling => as_round(attempts(aviary, stage), 280)
+    :practicing => as_round(attempts(aviary, stage), 700)
+    :settling => in_turn(attempts(aviary, stage))
+  }
+}
+
+fn chorus(aviary: Aviary) -> List<Cue> {
+  tutors = aviary.elders.filter(elder => {
+    aviary.chicks.any(chick => aviary.hearing(chick.perch).has(elder.id))
+  })
+
+  if tutors.is_empty() { return [] }
+  as_round(tutors.map(tutor => song(aviary, tutor.id)), chorus_spread / tutors.size)
+}
+
+fn attempts(aviary: Aviary, stage: Stage) -> List<List<Cue>> {
+  List.filled_by(aviary.chicks.size, i => attempt(aviary, aviary.chick_id(i), stage))
+}
+
+fn attempt(aviary: Aviary, id: BirdId, stage: Stage) -> List<Cue> {
+  sounds = aviary.studies(id).map(study => stage.sound(study))
+  phrase(id, sounds, voice: stage.voice, pan: pan(aviary, id))
 }
 
 // A bird is heard from where it sits, or from the middle once it has flown.

@@ -5,6 +5,7 @@ import extra/sortable/dragging
 import ../rules/aviary { Aviary, Change }
 import ../rules/bird { BirdId }
 import ../rules/perches { Point, all_perches, aviary_height, aviary_width, nearest }
+import ./lesson
 import ./school
 
 // A bird is held by its body, which is this far above its feet.
@@ -28,7 +29,9 @@ live drag = dragging.drag<BirdId>(
   on.cancel: let_go(),
 )
 
-pub fn reach_for(id: BirdId, event: PointerEvent) { @drag.begin(id, event.handle, on_handle: true) }
+pub fn reach_for(id: BirdId, event: PointerEvent) {
+  if not lesson.is_running { @drag.begin(id, event.handle, on_handle: true) }
+}
 
 pub fn let_go() {
   @drag.stop()

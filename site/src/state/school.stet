@@ -5,12 +5,14 @@ import ../rules/aviary { Aviary, Change }
 import ../rules/bird { BirdId, founder }
 import ../rules/recital
 import ./draft
+import ./hand
+import ./lesson
 import ./player
 
 // There's no aviary while the first song is being composed.
 data Saved is Json { aviary: Aviary? = none }
 
-live saved = storage.slot("finch-song-school", Saved {})
+live saved = storage.slot("finch-song-school", Saved {}, on.outside_change: drop_everything())
 
 pub live current = @saved.value.aviary
 
@@ -32,13 +34,14 @@ pub fn open() {
 // The old finch's song goes back on the desk, to be tried again or changed.
 pub fn start_over() {
   aviary = @current else return
-  player.stop()
+  drop_everything()
   draft.load(aviary.book.birds[founder].sounds())
   @saved.set(Saved {})
 }
 
 // A grown bird sings when it's selected.
 pub fn select(id: BirdId) {
+  if lesson.is_running { return }
   aviary = @current else return
   @chosen = id
   if id < aviary.book.birds.size { player.play(recital.song(aviary, id)) }
@@ -47,5 +50,18 @@ pub fn select(id: BirdId) {
 pub fn select_quietly(id: BirdId) { @chosen = id }
 
 pub fn arrange(change: Change) {
+  if lesson.is_running { return }
   @saved.change(it => if edit it.aviary is some(aviary) { aviary.arrange(change) })
+}
+
+// The first of the brood is selected, so that its new song is on show.
+pub fn raise_brood() {
+  @chosen = @current?.book.birds.size else return
+  @saved.change(it => if edit it.aviary is some(aviary) { aviary.raise_brood() })
+}
+
+// When the aviary is replaced, here or by another tab, the birds that were in use may be gone.
+fn drop_everything() {
+  lesson.interrupt()
+  hand.let_go()
 }

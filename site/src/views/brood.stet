@@ -3,6 +3,7 @@ import icons { Icon }
 import ../rules/aviary { Aviary, Chick, max_chicks }
 import ../rules/bird { BirdId, Food, Hearing, clearest_first }
 import ../rules/names { name }
+import ../state/lesson
 import ../state/school
 
 pub view Brood(aviary: Aviary) {
@@ -19,11 +20,31 @@ pub view Brood(aviary: Aviary) {
         <Pupil id={aviary.chick_id(i)} chick={chick} heard={aviary.hearing(chick.perch)}/>
       }
     </ul>
+    <Bells/>
   </section>
 }
 
+view Bells() {
+  // On a phone, the birds are off the screen while these buttons are on it.
+  <footer on.click={Window.scroll_into_view("scene")}>
+    <button class="primary" id="raise" disabled={lesson.is_running} on.click={lesson.teach()}>
+      <Icon name={icons.music}/>"Raise the brood"
+    </button>
+    <button
+      disabled={lesson.stage is not none}
+      on.click={if lesson.is_hurrying { lesson.interrupt() } else { lesson.hurry() }}
+    >
+      if lesson.is_hurrying {
+        <Icon name={icons.square}/>"Stop here"
+      } else {
+        <Icon name={icons.fast_forward}/>"Hurry through {lesson.hurried_generations} generations"
+      }
+    </button>
+  </footer>
+}
+
 view BroodSize(size: Int) {
-  <fieldset class="size" aria-label="Size of the brood">
+  <fieldset class="size" disabled={lesson.is_running} aria-label="Size of the brood">
     <button
       class="small icon"
       aria-label="One chick fewer"
@@ -50,7 +71,7 @@ view Pupil(id: BirdId, chick: Chick, heard: Hearing) {
       <b>{name(id)}</b>
       <small>"stamina {chick.food.stamina}"</small>
     </button>
-    <fieldset class="food" aria-label="Food for {name(id)}">
+    <fieldset class="food" disabled={lesson.is_running} aria-label="Food for {name(id)}">
       for food in Food.all {
         <button
           class="small"

@@ -1,5 +1,7 @@
 // What the page tests share.
+import json { Json }
 import test_tabs { BrowserTab, open_tab, wait }
+import ../rules/aviary { Aviary }
 import ../rules/score { Cue }
 import ../state/speaker { Speaker }
 
@@ -20,3 +22,10 @@ pub fn open_school() -> BrowserTab {
 
 // Every cue that has been sent to the speaker so far.
 pub fn played() -> List<Cue> { Speaker.schedule.calls.map(call => call.args.cue) }
+
+data Stored is Json { aviary: Aviary }
+
+pub fn saved_aviary(tab: BrowserTab) -> Aviary {
+  text = tab.stored(:local, "finch-song-school") else panic("nothing is saved")
+  json.try_decode<Stored>(text)?.aviary else panic("what's saved can't be read")
+}

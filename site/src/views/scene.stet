@@ -8,6 +8,7 @@ import ../rules/perches {
 }
 import ../state/draft
 import ../state/hand
+import ../state/lesson
 import ../state/player
 import ../state/school
 import ./earshot { Earshot }
@@ -41,6 +42,7 @@ pub view Rehearsal() {
 pub view Scene(aviary: Aviary) {
   <div
     class="scene"
+    class.locked={lesson.is_running}
     id="scene"
     on.mount={if Window.matches_media("(max-width: 700px)") { await center_scene() }}
   >

@@ -1,0 +1,71 @@
+// Raises the brood, either a stage at a time or in a hurry.
+//
+// The stages only show what `raise_brood` is going to do, and the brood grows up in one step at the
+// end. So a lesson that's cut short by a reload leaves the chicks as they were.
+import ../rules/recital { Stage }
+import ../rules/score { Cue, duration }
+import ./hand
+import ./player
+import ./school
+
+pub const hurried_generations = 10
+
+const shortest_scene = 1200ms
+const pause = 300ms
+
+pub var stage: Stage? = none
+pub var is_hurrying = false
+
+// Nothing can be moved or fed meanwhile, since that would change what's being shown.
+pub live is_running = @stage is not none or @is_hurrying
+
+pub action teach() {
+  skip if running
+
+  if @is_running { return }
+  hand.let_go()
+  for next in Stage.all {
+    @stage = next
+    await perform(recital.lesson(school.current else break, next))
+  }
+
+  graduate()
+}
+
+pub fn skip_to_end() {
+  if @stage is none { return }
+  interrupt()
+  graduate()
+}
+
+pub action hurry() {
+  skip if running
+
+  if @is_running { return }
+  hand.let_go()
+  @is_hurrying = true
+  for _ in 0..hurried_generations {
+    school.raise_brood()
+    await perform(recital.song(school.current else break, school.selected))
+  }
+
+  @is_hurrying = false
+}
+
+pub fn interrupt() {
+  teach.stop()
+  hurry.stop()
+  player.stop()
+  (@stage, @is_hurrying) = (none, false)
+}
+
+fn graduate() {
+  @stage = none
+  school.raise_brood()
+  Window.focus("raise")
+}
+
+fn perform(score: List<Cue>) {
+  player.play(score)
+  await sleep(max(Duration.from_ms(duration(score)), shortest_scene) + pause)
+}

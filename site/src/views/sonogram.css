@@ -1,0 +1,2 @@
+.sonogram { display: block; width: 100%; overflow: visible; }
+.sung { transition: d 700ms ease-in-out; }

@@ -1,0 +1,37 @@
+// A whole song, drawn small.
+import ../rules/bird { BirdId, Spot }
+import ../rules/sound { Sound, longest_length }
+import ../state/player
+import ./strokes { Scale, Tint }
+
+const width = 220.0
+
+// `ghosts` are drawn faintly behind the syllables, as what they're aiming for.
+pub view Sonogram(
+  bird: BirdId,
+  sounds: List<Sound>,
+  tints: List<Tint>,
+  height: F64,
+  ghosts: List<Sound> = [],
+) {
+  cell = width / F64(max(tints.size, 5))
+  scale = Scale { per_millisecond: cell / F64(longest_length), height }
+
+  <svg class="sonogram" viewBox="0 0 {width} {height}" aria-hidden="true">
+    for slot, tint in tints key slot {
+      middle = cell * (F64(slot) + 0.5)
+      <g style.color="hsl({tint.hue} 85% {tint.lightness}%)">
+        if ghosts.get(slot) is some(ghost) {
+          <path class="stroke faint" d={scale.centered_stroke(ghost, middle)}/>
+        }
+        if sounds.get(slot) is some(sound) {
+          <path
+            class="stroke sung"
+            class.sounding={player.is_sounding(Spot { bird, slot })}
+            d={scale.centered_stroke(sound, middle)}
+          />
+        }
+      </g>
+    }
+  </svg>
+}

@@ -1,0 +1,11 @@
+import ../rules/samples { family }
+
+test "a song's sources are counted" {
+  recipes = family().birds.map(bird => recipe(bird.song, bird.heard))
+  expect recipes == [
+    "3 invented",
+    "2 from Old Bramble",
+    "1 from Old Bramble, 1 invented",
+    "2 from Pip, 1 from Hazel",
+  ]
+}
