@@ -78,7 +78,7 @@ h3 {
 .panel > footer .primary { min-height: 44px; font-size: 1rem; }
 
 /* Songs are drawn in colored chalk, on a school slate. */
-.slate { background: var(--slate); color: var(--chalk); --ring: var(--chalk); }
+.slate { margin: 0; border: 0; background: var(--slate); color: var(--chalk); --ring: var(--chalk); }
 .slate header p { color: var(--soft-chalk); font-size: 0.85rem; }
 .slate button.small { border-color: #ffffff38; background: #ffffff0f; color: var(--chalk); }
 .slate button.small:hover:enabled { background: #ffffff26; }
@@ -99,12 +99,16 @@ h3 {
 .tile {
   display: flex;
   flex-direction: column;
+  align-items: stretch;
+  justify-content: start;
   gap: 2px;
   padding: 8px 10px;
   border-radius: 10px;
   background: #27403e;
 }
 
+button.tile:hover:enabled { background: #335350; }
+button.tile:disabled { opacity: 1; }
 .tile b { font: 600 1rem var(--font-heading); }
 .tile small { color: var(--soft-chalk); font-size: 0.75rem; line-height: 1.25; }
 

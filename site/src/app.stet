@@ -5,6 +5,7 @@ import ./state/lesson
 import ./state/player
 import ./state/school
 import ./state/speaker { Speaker, WebSpeaker }
+import ./views/bird_card { BirdCard }
 import ./views/brood { Brood }
 import ./views/classroom { Classroom }
 import ./views/composer { Composer }
@@ -22,7 +23,11 @@ view Page() {
     if hand.preview is some(aviary) {
       <div class="stage">
         <Scene aviary={aviary}/>
-        if lesson.stage is some(stage) { <Classroom aviary={aviary} stage={stage}/> }
+        if lesson.stage is some(stage) {
+          <Classroom aviary={aviary} stage={stage}/>
+        } else {
+          <BirdCard aviary={aviary} id={school.selected}/>
+        }
         <Brood aviary={aviary}/>
       </div>
     } else {

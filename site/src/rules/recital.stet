@@ -29,6 +29,10 @@ pub fn song(aviary: Aviary, id: BirdId) -> List<Cue> {
   phrase(id, aviary.book.birds[id].sounds(), pan: pan(aviary, id))
 }
 
+pub fn growing_up(aviary: Aviary, id: BirdId) -> List<Cue> {
+  in_turn([attempt(aviary, id, :babbling), attempt(aviary, id, :practicing), song(aviary, id)])
+}
+
 // What's heard at one stage of raising the brood. The chicks overlap less as they grow.
 pub fn lesson(aviary: Aviary, stage: Stage) -> List<Cue> {
   match stage {

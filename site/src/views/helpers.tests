@@ -1,7 +1,8 @@
 // What the page tests share.
 import json { Json }
-import test_tabs { BrowserTab, open_tab, wait }
+import test_tabs { BrowserTab, open_blank_tab, open_tab, wait }
 import ../rules/aviary { Aviary }
+import ../rules/samples { family }
 import ../rules/score { Cue }
 import ../state/speaker { Speaker }
 
@@ -28,4 +29,19 @@ data Stored is Json { aviary: Aviary }
 pub fn saved_aviary(tab: BrowserTab) -> Aviary {
   text = tab.stored(:local, "finch-song-school") else panic("nothing is saved")
   json.try_decode<Stored>(text)?.aviary else panic("what's saved can't be read")
+}
+
+// Opens a school whose history is the hand-written family. Old Bramble has flown, Pip, Hazel and
+// Moss are its elders, and Tansy is a chick on the swing.
+pub fn open_family() -> BrowserTab {
+  elders = `[{"id":1,"perch":2},{"id":2,"perch":10},{"id":3,"perch":6}]`
+  aviary = `{"book":`
+    + json.encode(family())
+    + `,"elders":`
+    + elders
+    + `,"chicks":[{"perch":21}],"seed":1}`
+  tab = open_blank_tab()
+  tab.store(:local, "finch-song-school", `{"aviary":` + aviary + "}")
+  tab.visit("/")
+  tab
 }

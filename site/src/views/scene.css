@@ -5,7 +5,7 @@ svg { display: block; width: 100%; user-select: none; -webkit-user-select: none;
 /* On a phone the aviary scrolls sideways, so that the birds stay large enough to pick up. */
 .scene svg { min-width: 640px; }
 
-.name {
+.name, .snore {
   fill: var(--ink);
   stroke: #fbf4dfcc;
   stroke-width: 4;
@@ -16,6 +16,7 @@ svg { display: block; width: 100%; user-select: none; -webkit-user-select: none;
 }
 
 .resident { outline: none; cursor: grab; transition: translate 500ms ease-in-out; animation: hatch 700ms; }
+.figure.hushed { opacity: 0.5; }
 .figure.left { scale: -1 1; }
 .resident.held { cursor: grabbing; transition: none; }
 .halo { fill: transparent; }

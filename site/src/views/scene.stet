@@ -111,9 +111,10 @@ view Resident(aviary: Aviary, id: BirdId, perch: Perch) {
 
 view Figure(aviary: Aviary, id: BirdId, faces_left: Bool) {
   live is_singing = player.cue_of(id) is not none
+  live is_hushed = aviary.elder(id)?.is_hushed else false
 
   <circle class="halo" cy="-22" r="38"/>
-  <g class="figure" class.left={faces_left}>
+  <g class="figure" class.left={faces_left} class.hushed={@is_hushed}>
     if aviary.chick(id) is some(chick) {
       <Chick plumpness={chick.food.stamina} is_singing={@is_singing}/>
     } else if aviary.book.birds.get(id) is some(bird) {
@@ -122,6 +123,7 @@ view Figure(aviary: Aviary, id: BirdId, faces_left: Bool) {
     }
   </g>
   <text class="name" y="26">{name(id)}</text>
+  if @is_hushed { <text class="snore" y="-58">"z z z"</text> }
   <Voice id={id}/>
 }
 

@@ -1,8 +1,9 @@
 // A whole song, drawn small.
 import ../rules/bird { BirdId, Spot }
+import ../rules/songbook { Songbook }
 import ../rules/sound { Sound, longest_length }
 import ../state/player
-import ./strokes { Scale, Tint }
+import ./strokes { Scale, Tint, tint_of }
 
 const width = 220.0
 
@@ -33,5 +34,31 @@ pub view Sonogram(
         }
       </g>
     }
+  </svg>
+}
+
+// One syllable, drawn large, over the faint shape of the one that it was copied from.
+pub view Lane(book: Songbook, spot: Spot, height: F64) {
+  live tint = tint_of(book.root(spot))
+
+  scale = Scale { per_millisecond: 0.19, height }
+  syllable = book.syllable(spot)
+
+  <svg
+    class="sonogram"
+    viewBox="0 0 80 {height}"
+    height={height}
+    aria-hidden="true"
+    style.color="hsl({@tint.hue} 85% {@tint.lightness}%)"
+  >
+    <path class="octaves" d="M0 {height / 3.0}H80M0 {height * 2.0 / 3.0}H80"/>
+    if syllable.origin is :learned(source) {
+      <path class="stroke faint" d={scale.centered_stroke(book.syllable(source).sound, 40.0)}/>
+    }
+    <path
+      class="stroke sung"
+      class.sounding={player.is_sounding(spot)}
+      d={scale.centered_stroke(syllable.sound, 40.0)}
+    />
   </svg>
 }

@@ -1,6 +1,7 @@
 // Phrases that several views use.
-import ../rules/bird { Hearing, Syllable, borrowed_from, clearest_first }
+import ../rules/bird { Hearing, Spot, Syllable, borrowed_from, clearest_first, founder }
 import ../rules/names { name }
+import ../rules/songbook { Songbook }
 
 // Where a song came from, as in "4 from Pip, 1 from Moss, 1 invented".
 pub fn recipe(song: [Syllable], heard: Hearing) -> Text {
@@ -9,4 +10,12 @@ pub fn recipe(song: [Syllable], heard: Hearing) -> Text {
   invented = song.count(syllable => syllable.origin == :invented)
   if invented > 0 { parts.push("{invented} invented") }
   parts.join(", ")
+}
+
+pub fn provenance(book: Songbook, spot: Spot) -> Text {
+  match book.syllable(spot).origin {
+    :learned(source) => "from {name(source.bird)}"
+    :invented if spot.bird == founder => "invented by you"
+    :invented => "✦ invented"
+  }
 }

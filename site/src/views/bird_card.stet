@@ -1,0 +1,113 @@
+// The slate for the selected bird: a grown one's song, or what a chick can hear.
+import icons { Icon }
+import ../rules/aviary { Aviary }
+import ../rules/bird { Bird, BirdId, Hearing, Spot, clearest_first, founder }
+import ../rules/names { name }
+import ../rules/perches { Perch, all_perches, perch_name }
+import ../rules/recital
+import ../rules/songbook { Songbook }
+import ../rules/sound { note_name }
+import ../state/lesson
+import ../state/player
+import ../state/school
+import ./sonogram { Lane, Sonogram }
+import ./strokes { tints }
+import ./words { provenance }
+
+pub view BirdCard(aviary: Aviary, id: BirdId) {
+  <fieldset class="slate bird-card" aria-label="The selected bird" disabled={lesson.is_running}>
+    if aviary.chick(id) is some(chick) {
+      <header>
+        <h2>{name(id)}</h2>
+        <PerchPicker id={id} perch={chick.perch}/>
+      </header>
+      <Tutors book={aviary.book} heard={aviary.hearing(chick.perch)}/>
+    } else if aviary.book.birds.get(id) is some(bird) {
+      <header>
+        <h2>{name(id)}</h2>
+        <Controls aviary={aviary} id={id}/>
+      </header>
+      <p class="story">{story(aviary, id, bird)}</p>
+      <div class="song">
+        for slot in 0..bird.song.size {
+          <SyllableTile book={aviary.book} spot={Spot { bird: id, slot }}/>
+        }
+      </div>
+    }
+  </fieldset>
+}
+
+fn story(aviary: Aviary, id: BirdId, bird: Bird) -> Text {
+  past = if id == founder {
+    "The first singer."
+  } else {
+    "Generation {bird.generation}, raised on {bird.food.name} within earshot of {bird.heard.size.with_noun("tutor", "tutors")}."
+  }
+
+  elder = aviary.elder(id) else return "{past} Has since flown."
+  if elder.is_hushed { "{past} Hushed, so no chick will hear this." } else { past }
+}
+
+view Controls(aviary: Aviary, id: BirdId) {
+  <div class="row">
+    if aviary.elder(id) is some(elder) {
+      <PerchPicker id={id} perch={elder.perch}/>
+      <button class="small" on.click={school.arrange(:hush(id, not elder.is_hushed))}>
+        <Icon name={icons.moon}/>
+        if elder.is_hushed { "Wake" } else { "Hush" }
+      </button>
+    }
+    if id != founder {
+      <button class="small" on.click={player.play(recital.growing_up(aviary, id))}>
+        <Icon name={icons.egg}/>"From babble to song"
+      </button>
+    }
+    <button class="small play" on.click={school.select(id)}><Icon name={icons.play}/>"Sing"</button>
+  </div>
+}
+
+// This does what dragging does, for someone who's using the keyboard.
+view PerchPicker(id: BirdId, perch: Perch) {
+  <select
+    aria-label="Perch"
+    value={Int(perch)}
+    on.change={school.arrange(:move(id, Perch.of(value) else return))}
+  >
+    for choice in all_perches() { <option value={choice}>"On {perch_name(choice)}"</option> }
+  </select>
+}
+
+view SyllableTile(book: Songbook, spot: Spot) {
+  sound = book.syllable(spot).sound
+
+  <div class="tile">
+    <Lane book={book} spot={spot} height={130.0}/>
+    <b>{note_name(sound.pitch)}</b>
+    <small>{provenance(book, spot)}</small>
+  </div>
+}
+
+view Tutors(book: Songbook, heard: Hearing) {
+  <p class="story">
+    if heard.size == 0 {
+      "No song reaches this perch. Move the chick nearer to an elder, or let it make up its own."
+    } else {
+      "A chick with no song yet. It can hear these, and will borrow most from the clearest."
+    }
+  </p>
+  <div class="tutors">
+    for tutor in clearest_first(heard) {
+      <button class="plain tile" on.click={school.select(tutor)}>
+        <b>{name(tutor)}</b>
+        <Sonogram
+          bird={tutor}
+          sounds={book.birds[tutor].sounds()}
+          tints={tints(book, tutor)}
+          height={150.0}
+        />
+        <small>"{heard[tutor]}% clear"</small>
+        <span class="meter" style.width="{heard[tutor]}%"></span>
+      </button>
+    }
+  </div>
+}

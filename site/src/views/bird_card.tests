@@ -1,0 +1,45 @@
+import test_tabs { css, wait }
+import ../state/speaker { Speaker }
+import ./helpers { FakeSpeaker, open_family, played }
+
+with test_tabs, Speaker = FakeSpeaker {}
+
+test "a grown bird's card gives each syllable's note and source" {
+  tab = open_family()
+  expect tab.has_text(css(".story"), "The first singer. Has since flown.")
+  tab.press_in("Moss, on apple branch 7", "enter")
+  expect tab.has_text(css(".story"), "Generation 2, raised on husks within earshot of 2 tutors.")
+  expect tab.texts(css(".song .tile")) == ["G6 from Pip", "B♭6 from Pip", "B5 from Hazel"]
+  tab.press_in("Hazel, on pear branch 1", "enter")
+  expect tab.texts(css(".song .tile")) == ["A♭6 from Old Bramble", "B♭5 ✦ invented"]
+}
+
+test "a chick's card lists its tutors, as elders are moved, hushed and woken" {
+  tab = open_family()
+  tab.click("Show Tansy")
+  expect tab.texts(css(".tutors .tile")) == ["Moss 72% clear", "Pip 29% clear"]
+  tab.click(css(".tutors .tile", showing: "Moss"))
+  tab.click("Hush")
+  expect tab.texts(css(".hears")) == ["Hears Pip 29%"]
+  tab.click("Wake")
+  tab.type("Perch", "On the hoop")
+  expect tab.texts(css(".hears")) == ["Hears Moss 74%, Pip 29%"]
+}
+
+test "the card moves on when its chick is taken out of the brood" {
+  tab = open_family()
+  tab.click("One chick more")
+  tab.click("Show Fig")
+  tab.click("One chick fewer")
+  expect tab.texts(css(".bird-card h2")) == ["Tansy"]
+}
+
+test "a bird's childhood can be heard again, and ends in its song" {
+  tab = open_family()
+  tab.press_in("Pip, on apple branch 3", "enter")
+  wait(2s)
+  tab.click("From babble to song")
+  wait(8s)
+  expect played()[2].voice == :babbling
+  expect played()[played().size - 2..].map(cue => Int(cue.sound.pitch)) == [1900, 2300]
+}
