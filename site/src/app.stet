@@ -5,11 +5,13 @@ import ./state/lesson
 import ./state/player
 import ./state/school
 import ./state/speaker { Speaker, WebSpeaker }
+import ./state/tracing
 import ./views/bird_card { BirdCard }
 import ./views/brood { Brood }
 import ./views/classroom { Classroom }
 import ./views/composer { Composer }
 import ./views/scene { Rehearsal, Scene }
+import ./views/trail { Trail }
 import ./views/welcome { Welcome }
 
 with Speaker = WebSpeaker {}
@@ -18,7 +20,7 @@ with Speaker = WebSpeaker {}
 claim before school.start_over() { dialog.confirm returned true }
 
 view Page() {
-  <main class="light">
+  <main class="light" on.keydown.escape={tracing.close()}>
     <Masthead/>
     if hand.preview is some(aviary) {
       <div class="stage">
@@ -30,6 +32,7 @@ view Page() {
         }
         <Brood aviary={aviary}/>
       </div>
+      <Trail book={aviary.book} trail={tracing.trail}/>
     } else {
       <div class="stage">
         <Rehearsal/>

@@ -1,6 +1,6 @@
 // The scores that an aviary's birds perform.
 import ./aviary { Aviary }
-import ./bird { BirdId }
+import ./bird { BirdId, Spot }
 import ./perches { aviary_width, position }
 import ./practice { Study }
 import ./score { Cue, Voice, as_round, in_turn, phrase }
@@ -31,6 +31,17 @@ pub fn song(aviary: Aviary, id: BirdId) -> List<Cue> {
 
 pub fn growing_up(aviary: Aviary, id: BirdId) -> List<Cue> {
   in_turn([attempt(aviary, id, :babbling), attempt(aviary, id, :practicing), song(aviary, id)])
+}
+
+// Single syllables, each sung by its own bird.
+pub fn relay(aviary: Aviary, spots: [Spot]) -> List<Cue> {
+  var parts = List<List<Cue>>()
+  for spot in spots {
+    sound = aviary.book.syllable(spot).sound
+    parts.push([Cue { at: 0, spot, sound, pan: pan(aviary, spot.bird) }])
+  }
+
+  in_turn(parts)
 }
 
 // What's heard at one stage of raising the brood. The chicks overlap less as they grow.

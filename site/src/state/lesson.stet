@@ -7,6 +7,7 @@ import ../rules/score { Cue, duration }
 import ./hand
 import ./player
 import ./school
+import ./tracing
 
 pub const hurried_generations = 10
 
@@ -23,7 +24,7 @@ pub action teach() {
   skip if running
 
   if @is_running { return }
-  hand.let_go()
+  clear_the_room()
   for next in Stage.all {
     @stage = next
     await perform(recital.lesson(school.current else break, next))
@@ -42,7 +43,7 @@ pub action hurry() {
   skip if running
 
   if @is_running { return }
-  hand.let_go()
+  clear_the_room()
   @is_hurrying = true
   for _ in 0..hurried_generations {
     school.raise_brood()
@@ -57,6 +58,11 @@ pub fn interrupt() {
   hurry.stop()
   player.stop()
   (@stage, @is_hurrying) = (none, false)
+}
+
+fn clear_the_room() {
+  hand.let_go()
+  tracing.close()
 }
 
 fn graduate() {

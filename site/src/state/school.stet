@@ -8,6 +8,7 @@ import ./draft
 import ./hand
 import ./lesson
 import ./player
+import ./tracing
 
 // There's no aviary while the first song is being composed.
 data Saved is Json { aviary: Aviary? = none }
@@ -64,4 +65,5 @@ pub fn raise_brood() {
 fn drop_everything() {
   lesson.interrupt()
   hand.let_go()
+  tracing.close()
 }

@@ -10,6 +10,7 @@ import ../rules/sound { note_name }
 import ../state/lesson
 import ../state/player
 import ../state/school
+import ../state/tracing
 import ./sonogram { Lane, Sonogram }
 import ./strokes { tints }
 import ./words { provenance }
@@ -27,7 +28,7 @@ pub view BirdCard(aviary: Aviary, id: BirdId) {
         <h2>{name(id)}</h2>
         <Controls aviary={aviary} id={id}/>
       </header>
-      <p class="story">{story(aviary, id, bird)}</p>
+      <p class="story">"{story(aviary, id, bird)} Pick a syllable to trace it back."</p>
       <div class="song">
         for slot in 0..bird.song.size {
           <SyllableTile book={aviary.book} spot={Spot { bird: id, slot }}/>
@@ -80,11 +81,11 @@ view PerchPicker(id: BirdId, perch: Perch) {
 view SyllableTile(book: Songbook, spot: Spot) {
   sound = book.syllable(spot).sound
 
-  <div class="tile">
+  <button class="plain tile" on.click={tracing.follow(spot, :top)}>
     <Lane book={book} spot={spot} height={130.0}/>
     <b>{note_name(sound.pitch)}</b>
     <small>{provenance(book, spot)}</small>
-  </div>
+  </button>
 }
 
 view Tutors(book: Songbook, heard: Hearing) {

@@ -9,3 +9,5 @@ test "a song's sources are counted" {
     "2 from Pip, 1 from Hazel",
   ]
 }
+
+expect [-250, -4, 0, 5, 996].map(semitones) == ["−2.5", "0.0", "0.0", "+0.1", "+10.0"]

@@ -1,0 +1,26 @@
+.trail {
+  position: fixed;
+  z-index: 2;
+  left: 50%;
+  width: min(1180px, 100vw - 16px);
+  border: 1px solid #f6cf7299;
+  background: #142322;
+  box-shadow: 0 8px 40px #0008;
+  translate: -50%;
+}
+
+.at-top { top: 8px; }
+.at-bottom { bottom: 8px; }
+
+.relay { display: flex; gap: 16px; overflow-x: auto; scroll-behavior: smooth; }
+.tile { position: relative; flex: 0 0 98px; padding: 6px 4px; text-align: center; }
+.tile.playing { background: #40645f; }
+
+.tile + .tile::before {
+  content: "‹";
+  position: absolute;
+  top: 45%;
+  right: 100%;
+  width: 16px;
+  color: var(--soft-chalk);
+}
