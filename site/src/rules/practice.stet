@@ -18,7 +18,7 @@ pub data Study { memory: Syllable, babbled: Sound, practiced: Sound, settled: So
 pub fn study(memory: Syllable, stamina: Size, edit rng: Rng) -> Study {
   claim result.memory == memory
 
-  babbled = babble(edit rng)
+  babbled = babble(memory.sound, edit rng)
   early_bouts = stamina / 3
   practiced = rehearse(babbled, memory.sound, early_bouts, edit rng)
   settled = rehearse(practiced, memory.sound, stamina - early_bouts, edit rng)
@@ -28,9 +28,11 @@ pub fn study(memory: Syllable, stamina: Size, edit rng: Rng) -> Study {
 // Practice changes how a syllable sounds, and never where it came from.
 pub fn Study.outcome(self) -> Syllable { Syllable { sound: @settled, origin: @memory.origin } }
 
-fn babble(edit rng: Rng) -> Sound {
+// Babble is pitched from its goal, so a tune keeps its outline as it sinks. It stops sinking at the
+// bottom of a finch's range.
+fn babble(goal: Sound, edit rng: Rng) -> Sound {
   shape = Shape.all[rng.below(Shape.all.size)]
-  pitch = rng.between(400, 1500)
+  pitch = max(goal.pitch - rng.between(700, 1500), rng.between(300, 900))
   Sound { shape, pitch, length: rng.between(80, 260) }
 }
 

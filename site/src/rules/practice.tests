@@ -7,9 +7,9 @@ fn studies(food: Food) -> List<Study> {
   List.filled_by(1000, _ => study(memory, food.stamina, edit rng))
 }
 
-// Babble averages 1,500 cents below the goal, and each bout leaves three fifths of the gap.
+// Babble averages 1,100 cents below the goal, and each bout leaves three fifths of the gap.
 test "the less a chick is fed, the flatter it settles" {
-  (food, expected) = each((Food.husks, 194), (Food.millet, 70), (Food.grubs, 15))
+  (food, expected) = each((Food.husks, 143), (Food.millet, 51), (Food.grubs, 11))
   flatness = 2450 - studies(food).sum(it => it.settled.pitch) / 1000
   expect (flatness - expected).abs() <= 6
 }
@@ -23,4 +23,14 @@ test "each stage is closer to the goal than the one before" {
 test "a hungry chick more often settles on the wrong shape" {
   expect 50 < studies(:husks).count(it => it.settled.shape != :trill) < 100
   expect studies(:grubs).count(it => it.settled.shape != :trill) < 10
+}
+
+test "a tune that's copied ten times on husks sinks, and keeps its outline" {
+  var rng = random.new(1), high = note(:chirp, 3300), low = note(:chirp, 2300)
+  for _ in 0..10 {
+    high = study(Syllable { sound: high, origin: :invented }, 4, edit rng).settled
+    low = study(Syllable { sound: low, origin: :invented }, 4, edit rng).settled
+  }
+
+  expect high.pitch < 2200 and high.pitch - low.pitch > 500
 }
