@@ -52,13 +52,16 @@ h3 {
   --gap: 6px;
 }
 
-.stage {
+.stage, .history {
   display: grid;
   grid-template-columns: minmax(0, 1fr) 350px;
-  grid-template-rows: auto 1fr;
   gap: 12px 16px;
 }
 
+/* This leaves room to scroll the last generation clear of a syllable's trail. */
+main:has(.at-bottom) { padding-bottom: 330px; }
+
+.stage { grid-template-rows: auto 1fr; }
 .stage > .slate { min-height: 284px; }
 .stage > .panel { grid-area: 1 / 2 / 3; }
 
@@ -115,7 +118,7 @@ button.tile:disabled { opacity: 1; }
 @media (max-width: 980px) {
   main { padding-inline: 10px; }
   h1 { font-size: 1.35rem; }
-  .stage { grid-template-columns: minmax(0, 1fr); }
+  .stage, .history { grid-template-columns: minmax(0, 1fr); }
   .stage > .panel { grid-area: auto; }
   .panel, .slate { padding: 12px; }
 }

@@ -11,6 +11,7 @@ import ./views/brood { Brood }
 import ./views/classroom { Classroom }
 import ./views/composer { Composer }
 import ./views/scene { Rehearsal, Scene }
+import ./views/songlines { Songlines }
 import ./views/trail { Trail }
 import ./views/welcome { Welcome }
 
@@ -31,6 +32,9 @@ view Page() {
           <BirdCard aviary={aviary} id={school.selected}/>
         }
         <Brood aviary={aviary}/>
+      </div>
+      <div class="history">
+        <Songlines book={aviary.book}/>
       </div>
       <Trail book={aviary.book} trail={tracing.trail}/>
     } else {

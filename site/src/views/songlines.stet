@@ -1,0 +1,128 @@
+// Every song that has been sung here, with the threads that tie each syllable to its source.
+import icons { Icon }
+import ../rules/bird { Spot }
+import ../rules/names { name }
+import ../rules/songbook { Songbook }
+import ../rules/sound { longest_length }
+import ../state/player
+import ../state/school
+import ../state/tracing
+import ./strokes { Scale, tint_of }
+import ./weave { Card, Thread, card_height, row_top }
+import ./words { provenance }
+
+// A page has this many generations after its first, which it shares with the page before.
+const page_span = 12
+const name_height = 12.0
+
+pub view Songlines(book: Songbook) {
+  var pages_back = 0
+  live first = max(0, book.latest_generation() - (@pages_back + 1) * page_span)
+  live last = min(@first + page_span, book.latest_generation())
+
+  <section class="slate songlines" aria-labelledby="songlines">
+    <header>
+      <div>
+        <h2 id="songlines">"Songlines"</h2>
+        <p>
+          "A row for each generation. Threads tie syllables to their sources, and ✦ marks an invention. Pick any syllable to trace it."
+        </p>
+      </div>
+      if book.latest_generation() > page_span {
+        <div class="row">
+          <button class="small" disabled={@first == 0} on.click={@pages_back += 1}>
+            <Icon name={icons.chevron_up}/>"Earlier"
+          </button>
+          <button class="small" disabled={@pages_back == 0} on.click={@pages_back -= 1}>
+            <Icon name={icons.chevron_down}/>"Later"
+          </button>
+        </div>
+      }
+    </header>
+    <div class="cloth"><Cloth book={book} first={@first} last={@last}/></div>
+    if book.latest_generation() == 0 {
+      <p class="waiting">"Raise a brood, and its songs will appear under this one."</p>
+    }
+  </section>
+}
+
+view Cloth(book: Songbook, first: Int, last: Int) {
+  live cards = weave.cards(book, first, last)
+  live threads = weave.threads(book, @cards)
+
+  <svg
+    viewBox="0 0 {weave.width} {row_top(last - first) + card_height + 2.0}"
+    role="group"
+    aria-label="Songs by generation"
+    class.tracing={not tracing.trail.is_empty()}
+  >
+    for generation in first..=last {
+      <text class="generation" x="11" y={row_top(generation - first) + 38.0}>"{generation}"</text>
+    }
+    for thread in @threads { <Strand book={book} thread={thread}/> }
+    for card in @cards { <SongCard book={book} card={card}/> }
+  </svg>
+}
+
+view Strand(book: Songbook, thread: Thread) {
+  live tint = tint_of(book.root(thread.spot))
+
+  <path
+    class="thread"
+    class.traced={tracing.trail.has(thread.spot)}
+    d={thread.path}
+    stroke="hsl({@tint.hue} 85% {@tint.lightness}%)"
+  />
+}
+
+view SongCard(book: Songbook, card: Card) {
+  left = card.middle - card.width / 2.0
+
+  <g transform="translate(0 {card.top})">
+    <g
+      class="singer"
+      class.selected={school.selected == card.bird}
+      role="button"
+      tabindex="0"
+      aria-label="Hear {name(card.bird)}"
+      on.click={school.select(card.bird)}
+      on.keydown.enter={school.select(card.bird)}
+      on.keydown.space.prevent={school.select(card.bird)}
+    >
+      <rect x={left} width={card.width} height={card_height} rx="9"/>
+      <text x={left + 8.0} y="15">{name(card.bird)}</text>
+    </g>
+    for slot in 0..card.syllables {
+      <Knot book={book} card={card} spot={Spot { bird: card.bird, slot }}/>
+    }
+  </g>
+}
+
+view Knot(book: Songbook, card: Card, spot: Spot) {
+  live tint = tint_of(book.root(spot))
+
+  (syllable, x) = (book.syllable(spot), card.x(spot.slot))
+  scale = Scale {
+    per_millisecond: card.cell() / F64(longest_length),
+    height: card_height - name_height,
+  }
+
+  <g
+    class="knot"
+    class.traced={tracing.trail.has(spot)}
+    role="button"
+    aria-label="Trace syllable {spot.slot + 1} of {name(spot.bird)}"
+    transform="translate({x} {name_height})"
+    style.color="hsl({@tint.hue} 85% {@tint.lightness}%)"
+    on.click={tracing.follow(spot, :bottom)}
+  >
+    <title>"{syllable.sound.shape.label}, {provenance(book, spot)}"</title>
+    <rect x={card.cell() / -2.0} y="6" width={card.cell()} height={scale.height - 8.0} rx="5"/>
+    <path
+      class="stroke"
+      class.sounding={player.is_sounding(spot)}
+      d={scale.centered_stroke(syllable.sound, 0.0)}
+    />
+    if syllable.origin == :invented { <text class="star" y={scale.height - 4.0}>"✦"</text> }
+  </g>
+}

@@ -1,0 +1,36 @@
+import test_tabs { css, wait }
+import ../state/speaker { Speaker }
+import ./helpers { FakeSpeaker, open_family, open_school }
+
+with test_tabs, Speaker = FakeSpeaker {}
+
+test "each syllable has one thread or a star" {
+  tab = open_family()
+  expect tab.texts(css(".singer text")) == ["Old Bramble", "Pip", "Hazel", "Moss"]
+  expect (tab.count(css(".knot")), tab.count(css(".thread")), tab.count(css(".star"))) == (10, 6, 4)
+}
+
+// Cells are 48.7 wide. Old Bramble's and Moss's cards are centered on 444, and Pip's on 236.
+test "a traced thread runs from source to copy" {
+  tab = open_family()
+  tab.click("Trace syllable 2 of Pip")
+  expect tab.attribute(css(".thread.traced"), "d") == "M395 68C395 86 260 86 260 104V104"
+  tab.click("Trace syllable 2 of Moss")
+  expect tab.count(css(".thread.traced")) == 2 and tab.count(css(".knot.traced")) == 3
+  expect tab.texts(css(".relay b")) == ["Moss", "Pip", "Old Bramble"]
+}
+
+test "a long history is shown a page at a time" {
+  tab = open_school()
+  for _ in 0..3 { tab.click("One chick fewer") }
+  for _ in 0..2 {
+    tab.click("Hurry through 10 generations")
+    wait(30s)
+  }
+
+  expect tab.texts(css(".generation")) == List.filled_by(13, i => "{8 + i}")
+    and tab.is_disabled("Later")
+  tab.click("Earlier")
+  expect tab.texts(css(".generation")) == List.filled_by(13, i => "{i}")
+    and tab.is_disabled("Earlier")
+}
