@@ -6,6 +6,7 @@ import ./state/player
 import ./state/school
 import ./state/speaker { Speaker, WebSpeaker }
 import ./state/tracing
+import ./views/almanac { Almanac }
 import ./views/bird_card { BirdCard }
 import ./views/brood { Brood }
 import ./views/classroom { Classroom }
@@ -35,6 +36,7 @@ view Page() {
       </div>
       <div class="history">
         <Songlines book={aviary.book}/>
+        <Almanac aviary={aviary}/>
       </div>
       <Trail book={aviary.book} trail={tracing.trail}/>
     } else {

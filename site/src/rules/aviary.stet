@@ -169,9 +169,11 @@ fn Aviary.free_perch_near(self, perch: Perch) -> Perch {
     else panic("there are more perches than three broods can fill")
 }
 
+pub fn Aviary.elder_ids(self) -> List<BirdId> { @elders.map(elder => elder.id) }
+
 // Everyone who lives here now, from the oldest to the youngest.
 pub fn Aviary.residents(self) -> List<BirdId> {
-  @elders.map(elder => elder.id) + List.filled_by(@chicks.size, i => @chick_id(i))
+  @elder_ids() + List.filled_by(@chicks.size, i => @chick_id(i))
 }
 
 pub fn Aviary.perch_of(self, id: BirdId) -> Perch? {

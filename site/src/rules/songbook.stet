@@ -94,6 +94,13 @@ pub fn Songbook.roots(self, bird: BirdId) -> List<Spot> {
 
 pub fn Songbook.latest_generation(self) -> Size { @birds[@birds.size - 1].generation }
 
+// Each generation's birds, from the old finch on.
+pub fn Songbook.broods(self) -> List<List<BirdId>> {
+  var broods = Map<Size, List<BirdId>>()
+  for id, bird in @birds { broods.get_or_insert(bird.generation, []).push(id) }
+  broods.values()
+}
+
 pub fn Songbook.brood(self, generation: Int) -> List<BirdId> {
   var ids = List<BirdId>()
   for id, bird in @birds {

@@ -5,6 +5,7 @@ import ../rules/bird { BirdId, Food, Hearing, clearest_first }
 import ../rules/names { name }
 import ../state/lesson
 import ../state/school
+import ./almanac { Figures }
 
 pub view Brood(aviary: Aviary) {
   <section class="panel" aria-labelledby="brood">
@@ -20,6 +21,7 @@ pub view Brood(aviary: Aviary) {
         <Pupil id={aviary.chick_id(i)} chick={chick} heard={aviary.hearing(chick.perch)}/>
       }
     </ul>
+    <Figures aviary={aviary}/>
     <Bells/>
   </section>
 }

@@ -1,0 +1,70 @@
+// Measures how far the family song has come.
+import ./bird { BirdId, Spot, founder }
+import ./songbook { Songbook }
+
+// How many cents the average syllable of these birds is above the old finch's.
+pub fn drift(book: Songbook, birds: [BirdId]) -> Int {
+  require not birds.is_empty()
+
+  mean_pitch(book, birds) - mean_pitch(book, [founder])
+}
+
+fn mean_pitch(book: Songbook, birds: [BirdId]) -> Int {
+  sounds = birds.flat_map(id => book.birds[id].sounds())
+  sounds.sum(sound => sound.pitch) / sounds.size
+}
+
+// How many of the old finch's syllables live on among these birds, however much they've changed.
+pub fn survivors(book: Songbook, birds: [BirdId]) -> Int {
+  roots = birds.flat_map(id => book.roots(id))
+  book.roots(founder).count(original => roots.has(original))
+}
+
+// Two birds share a dialect if a chain of similar songs joins them.
+pub fn dialects(book: Songbook, birds: [BirdId]) -> List<List<BirdId>> {
+  var groups = List<List<BirdId>>()
+  for bird in birds {
+    var joined: List<BirdId> = [bird], apart = List<List<BirdId>>()
+    for group in groups {
+      if group.any(other => are_similar(book, bird, other)) {
+        joined.extend(group)
+      } else {
+        apart.push(group)
+      }
+    }
+
+    groups = apart + [joined.sorted()]
+  }
+
+  groups.sorted_by(group => (-group.size, group[0]))
+}
+
+// Songs are similar if they have over half of their syllables in common, and in the same order.
+fn are_similar(book: Songbook, a: BirdId, b: BirdId) -> Bool {
+  4 * shared_in_order(book, a, b) > book.birds[a].song.size + book.birds[b].song.size
+}
+
+// The length of the two songs' longest common subsequence.
+fn shared_in_order(book: Songbook, a: BirdId, b: BirdId) -> Int {
+  columns = book.birds[b].song.size
+  var above = List.filled(columns + 1, 0)
+  for i in 0..book.birds[a].song.size {
+    var row: List<Int> = [0]
+    for j in 0..columns {
+      is_match = sound_alike(book, Spot { bird: a, slot: i }, Spot { bird: b, slot: j })
+      row.push(if is_match { above[j] + 1 } else { max(above[j + 1], row[j]) })
+    }
+
+    above = row
+  }
+
+  above[columns]
+}
+
+// Beyond this many cents, a syllable has an accent.
+const accent = 300
+
+fn sound_alike(book: Songbook, a: Spot, b: Spot) -> Bool {
+  (one, other) = (book.syllable(a).sound, book.syllable(b).sound)
+  one.shape == other.shape and (one.pitch - other.pitch).abs() <= accent
+}

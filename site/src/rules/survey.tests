@@ -1,0 +1,27 @@
+import ./bird { Bird, Syllable }
+import ./samples { family, note }
+
+// The old finch averages 2,000 cents, the first generation 1,800, and the second 1,700.
+expect [0, 1, 2].map(generation => drift(family(), family().brood(generation))) == [0, -200, -300]
+
+test "a syllable survives a change of shape, but not being left out" {
+  expect survivors(family(), [3]) == 2 and survivors(family(), [2]) == 1
+  expect survivors(family(), [0, 1]) == 3
+}
+
+test "songs in another order, or with an accent, have less in common" {
+  expect shared_in_order(family(), 0, 0) == 3
+  expect shared_in_order(family(), 0, 1) == 1
+  expect shared_in_order(family(), 0, 2) == 0
+}
+
+test "a bird between two dialects joins them into one" {
+  var book = Songbook([note(:chirp, 2000)])
+  for pitch in [1500, 1750, 1450] {
+    song: List<Syllable> = [Syllable { sound: note(:chirp, pitch), origin: :invented }]
+    book.enroll(Bird { generation: 1, food: :millet, heard: Map(), song })
+  }
+
+  expect dialects(book, [0, 1, 3]) == [[1, 3], [0]]
+  expect dialects(book, [0, 1, 2, 3]) == [[0, 1, 2, 3]]
+}
