@@ -88,6 +88,9 @@ main:has(.at-bottom) { padding-bottom: 330px; }
 .slate button.small.play { background: #f6cf72; color: var(--ink); }
 .slate button.small.play:hover:enabled { background: #ffe19a; }
 
+/* A toast in its usual corner would cover the buttons that raise a brood. */
+.toasts { --toasts-inset: 4rem auto auto 2.2rem; }
+
 .stroke {
   fill: none;
   stroke: currentColor;

@@ -1,5 +1,6 @@
 import icons { Icon }
 import widgets/dialog
+import widgets/toasts
 import ./state/hand
 import ./state/lesson
 import ./state/player
@@ -47,6 +48,7 @@ view Page() {
       </div>
     }
     <dialog.ConfirmDialog/>
+    <toasts.ToastList/>
   </main>
 }
 

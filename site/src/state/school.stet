@@ -1,8 +1,10 @@
 // The aviary, which is kept in the browser, and the bird that's selected in it.
 import json { Json }
 import storage
+import widgets/toasts
 import ../rules/aviary { Aviary, Change }
 import ../rules/bird { BirdId, founder }
+import ../rules/field_notes { sightings }
 import ../rules/recital
 import ./draft
 import ./hand
@@ -16,6 +18,7 @@ data Saved is Json { aviary: Aviary? = none }
 live saved = storage.slot("finch-song-school", Saved {}, on.outside_change: drop_everything())
 
 pub live current = @saved.value.aviary
+pub live seen = @current.map(aviary => sightings(aviary.book)) else []
 
 var chosen: BirdId = founder
 
@@ -58,7 +61,13 @@ pub fn arrange(change: Change) {
 // The first of the brood is selected, so that its new song is on show.
 pub fn raise_brood() {
   @chosen = @current?.book.birds.size else return
+  seen_before = copy @seen
   @saved.change(it => if edit it.aviary is some(aviary) { aviary.raise_brood() })
+  for sighting in @seen {
+    if not seen_before.has(sighting) {
+      toasts.show("New field note: {sighting.title}", kind: :success)
+    }
+  }
 }
 
 // When the aviary is replaced, here or by another tab, the birds that were in use may be gone.

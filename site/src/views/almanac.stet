@@ -1,7 +1,9 @@
 // The figures that say how far the song has drifted and split.
+import icons { Icon }
 import ../rules/aviary { Aviary }
 import ../rules/names { name }
 import ../rules/bird { founder }
+import ../rules/field_notes { Sighting }
 import ../rules/survey { dialects, drift, survivors }
 import ../state/lesson
 import ../state/school
@@ -39,6 +41,7 @@ pub view Almanac(aviary: Aviary) {
     <PitchChart book={aviary.book}/>
     <h3>"Dialects sung today"</h3>
     <Dialects aviary={aviary}/>
+    <FieldNotes/>
   </section>
 }
 
@@ -60,4 +63,20 @@ view Dialects(aviary: Aviary) {
       <span>{singers.reversed().map(name).join(", ")}</span>
     </button>
   }
+}
+
+view FieldNotes() {
+  <h3>"Field notes · {school.seen.size} of {Sighting.all.size} seen"</h3>
+  <ul class="sightings">
+    for sighting in Sighting.all {
+      is_seen = school.seen.has(sighting)
+      <li class.seen={is_seen}>
+        <span role="img" aria-label={if is_seen { "Seen" } else { "Not yet seen" }}>
+          <Icon name={if is_seen { icons.check } else { icons.feather }}/>
+        </span>
+        <b>{sighting.title}</b>
+        <small>{sighting.detail}</small>
+      </li>
+    }
+  </ul>
 }

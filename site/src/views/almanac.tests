@@ -1,4 +1,4 @@
-import test_tabs { css }
+import test_tabs { css, wait }
 import ../state/speaker { Speaker }
 import ./helpers { FakeSpeaker, open_family, open_school }
 
@@ -22,4 +22,17 @@ test "the chart has a dot for each bird, and a line through each generation's av
   expect tab.texts(css(".level")) == ["+2.0", "0.0", "−2.0", "−4.0", "−6.0"]
   expect tab.attribute(css(".mean"), "points") == "38,47.5 65,85 92,103.8"
   expect tab.attribute(css(`circle.fed-husks[cx="65"]`), "cy") == "141.3"
+}
+
+test "a sighting is announced once, and ticked off" {
+  tab = open_school()
+  tab.click("Hush")
+  tab.click("Raise the brood")
+  tab.click("Skip")
+  expect tab.is_visible("New field note: The hermit")
+    and tab.texts(css(".seen b")) == ["The hermit"]
+  wait(10s)
+  tab.click("Raise the brood")
+  tab.click("Skip")
+  expect not tab.is_visible("New field note: The hermit")
 }
