@@ -39,9 +39,9 @@ pub fn dialects(book: Songbook, birds: [BirdId]) -> List<List<BirdId>> {
   groups.sorted_by(group => (-group.size, group[0]))
 }
 
-// Songs are similar if they have over half of their syllables in common, and in the same order.
+// Songs are similar if they have over three fifths of their syllables in common, in the same order.
 fn are_similar(book: Songbook, a: BirdId, b: BirdId) -> Bool {
-  4 * shared_in_order(book, a, b) > book.birds[a].song.size + book.birds[b].song.size
+  5 * 2 * shared_in_order(book, a, b) > 3 * (book.birds[a].song.size + book.birds[b].song.size)
 }
 
 // The length of the two songs' longest common subsequence.
@@ -62,7 +62,7 @@ fn shared_in_order(book: Songbook, a: BirdId, b: BirdId) -> Int {
 }
 
 // Beyond this many cents, a syllable has an accent.
-const accent = 300
+const accent = 200
 
 fn sound_alike(book: Songbook, a: Spot, b: Spot) -> Bool {
   (one, other) = (book.syllable(a).sound, book.syllable(b).sound)

@@ -17,7 +17,7 @@ test "songs in another order, or with an accent, have less in common" {
 
 test "a bird between two dialects joins them into one" {
   var book = Songbook([note(:chirp, 2000)])
-  for pitch in [1500, 1750, 1450] {
+  for pitch in [1700, 1850, 1600] {
     song: List<Syllable> = [Syllable { sound: note(:chirp, pitch), origin: :invented }]
     book.enroll(Bird { generation: 1, food: :millet, heard: Map(), song })
   }
