@@ -8,6 +8,7 @@ import ./state/school
 import ./state/speaker { Speaker, WebSpeaker }
 import ./state/tracing
 import ./views/almanac { Almanac }
+import ./views/ancestry { Ancestry }
 import ./views/bird_card { BirdCard }
 import ./views/brood { Brood }
 import ./views/classroom { Classroom }
@@ -36,7 +37,7 @@ view Page() {
         <Brood aviary={aviary}/>
       </div>
       <div class="history">
-        <Songlines book={aviary.book}/>
+        <Songlines book={aviary.book}><Ancestry aviary={aviary}/></Songlines>
         <Almanac aviary={aviary}/>
       </div>
       <Trail book={aviary.book} trail={tracing.trail}/>

@@ -25,6 +25,8 @@ pub fn Stage.sound(self, study: Study) -> Sound {
 // However many tutors there are, they've all come in within this many milliseconds.
 const chorus_spread = 2400
 
+const longest_procession = 16
+
 pub fn song(aviary: Aviary, id: BirdId) -> List<Cue> {
   phrase(id, aviary.book.birds[id].sounds(), pan: pan(aviary, id))
 }
@@ -42,6 +44,14 @@ pub fn relay(aviary: Aviary, spots: [Spot]) -> List<Cue> {
   }
 
   in_turn(parts)
+}
+
+// Whole songs, one after another. A long line is thinned evenly, to keep it to half a minute or so.
+pub fn procession(aviary: Aviary, line: [BirdId]) -> List<Cue> {
+  require line.size >= 2
+
+  count = min(line.size, longest_procession)
+  in_turn(List.filled_by(count, i => song(aviary, line[i * (line.size - 1) / (count - 1)])))
 }
 
 // What's heard at one stage of raising the brood. The chicks overlap less as they grow.

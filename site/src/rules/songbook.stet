@@ -1,6 +1,8 @@
 // The record of every bird that has grown up. The brief's three rules are claims on this type.
 import json { Json }
-import ./bird { Bird, BirdId, Hearing, Spot, Syllable, borrowed_from, max_syllables }
+import ./bird {
+  Bird, BirdId, Hearing, Spot, Syllable, borrowed_from, clearest_first, max_syllables,
+}
 import ./sound { Sound }
 
 // Other files can't write `birds`, and `enroll` is the only function here that does.
@@ -90,6 +92,13 @@ pub fn Songbook.root(self, spot: Spot) -> Spot {
 
 pub fn Songbook.roots(self, bird: BirdId) -> List<Spot> {
   List.filled_by(@birds[bird].song.size, slot => @root(Spot { bird, slot }))
+}
+
+// The line that leads down to a bird, in which each was the clearest tutor of the next.
+pub fn Songbook.line_of_tutors(self, heir: BirdId) -> List<BirdId> {
+  var line: List<BirdId> = [heir]
+  while clearest_first(@birds[line[0]].heard).first() is some(tutor) { line.insert(0, tutor) }
+  line
 }
 
 pub fn Songbook.latest_generation(self) -> Size { @birds[@birds.size - 1].generation }

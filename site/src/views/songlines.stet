@@ -15,7 +15,7 @@ import ./words { provenance }
 const page_span = 12
 const name_height = 12.0
 
-pub view Songlines(book: Songbook) {
+pub view Songlines(book: Songbook, children: view()) {
   var pages_back = 0
   live first = max(0, book.latest_generation() - (@pages_back + 1) * page_span)
   live last = min(@first + page_span, book.latest_generation())
@@ -28,16 +28,17 @@ pub view Songlines(book: Songbook) {
           "A row for each generation. Threads tie syllables to their sources, and ✦ marks an invention. Pick any syllable to trace it."
         </p>
       </div>
-      if book.latest_generation() > page_span {
-        <div class="row">
+      <div class="row">
+        children()
+        if book.latest_generation() > page_span {
           <button class="small" disabled={@first == 0} on.click={@pages_back += 1}>
             <Icon name={icons.chevron_up}/>"Earlier"
           </button>
           <button class="small" disabled={@pages_back == 0} on.click={@pages_back -= 1}>
             <Icon name={icons.chevron_down}/>"Later"
           </button>
-        </div>
-      }
+        }
+      </div>
     </header>
     <div class="cloth"><Cloth book={book} first={@first} last={@last}/></div>
     if book.latest_generation() == 0 {
