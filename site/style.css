@@ -52,6 +52,8 @@ h3 {
   --gap: 6px;
 }
 
+.masthead p { margin-right: auto; color: var(--soft-ink); font: italic 1rem var(--font-heading); }
+
 .stage, .history {
   display: grid;
   grid-template-columns: minmax(0, 1fr) 350px;
@@ -77,7 +79,18 @@ main:has(.at-bottom) { padding-bottom: 330px; }
 
 .panel { border: 1px solid var(--rule); background: var(--leaf); }
 .panel button[aria-pressed="true"] { background: var(--slate); color: var(--chalk); }
-.panel > footer { display: grid; gap: 8px; margin-top: auto; }
+
+/* The main button stays in reach in a short window. */
+.panel > footer {
+  position: sticky;
+  bottom: 0;
+  display: grid;
+  gap: 8px;
+  margin: auto 0 -8px;
+  padding: 8px 0;
+  background: var(--leaf);
+}
+
 .panel > footer .primary { min-height: 44px; font-size: 1rem; }
 
 /* Songs are drawn in colored chalk, on a school slate. */
@@ -124,6 +137,8 @@ button.tile:disabled { opacity: 1; }
   .stage, .history { grid-template-columns: minmax(0, 1fr); }
   .stage > .panel { grid-area: auto; }
   .panel, .slate { padding: 12px; }
+  .panel > footer { position: static; }
+  .masthead p { order: 1; width: 100%; }
 }
 
 @media (prefers-reduced-motion: reduce) {

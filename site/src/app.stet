@@ -56,6 +56,9 @@ view Page() {
 view Masthead() {
   <header class="masthead">
     <h1>"The Finch Song School"</h1>
+    if school.current is none {
+      <p>"Compose a song, and hear what the generations make of it."</p>
+    }
     <div class="row">
       <button class="small ghost" on.click={player.toggle_mute()}>
         <Icon name={if player.is_muted { icons.volume_x } else { icons.volume_2 }}/>

@@ -8,6 +8,7 @@ select {
   border-color: transparent;
   background-color: #2b3d3c;
   color: var(--chalk);
+  --muted-foreground: var(--soft-chalk);
   font-size: 0.82rem;
 }
 

@@ -20,7 +20,7 @@ pub view BirdCard(aviary: Aviary, id: BirdId) {
     if aviary.chick(id) is some(chick) {
       <header>
         <h2>{name(id)}</h2>
-        <PerchPicker id={id} perch={chick.perch}/>
+        <PerchPicker aviary={aviary} id={id} perch={chick.perch}/>
       </header>
       <Tutors book={aviary.book} heard={aviary.hearing(chick.perch)}/>
     } else if aviary.book.birds.get(id) is some(bird) {
@@ -52,7 +52,7 @@ fn story(aviary: Aviary, id: BirdId, bird: Bird) -> Text {
 view Controls(aviary: Aviary, id: BirdId) {
   <div class="row">
     if aviary.elder(id) is some(elder) {
-      <PerchPicker id={id} perch={elder.perch}/>
+      <PerchPicker aviary={aviary} id={id} perch={elder.perch}/>
       <button class="small" on.click={school.arrange(:hush(id, not elder.is_hushed))}>
         <Icon name={icons.moon}/>
         if elder.is_hushed { "Wake" } else { "Hush" }
@@ -67,14 +67,17 @@ view Controls(aviary: Aviary, id: BirdId) {
   </div>
 }
 
-// This does what dragging does, for someone who's using the keyboard.
-view PerchPicker(id: BirdId, perch: Perch) {
+// This does what dragging does, for someone who's using the keyboard. It leaves out the perches
+// that are taken, since arrowing past one would turn its bird off it.
+view PerchPicker(aviary: Aviary, id: BirdId, perch: Perch) {
   <select
     aria-label="Perch"
     value={Int(perch)}
     on.change={school.arrange(:move(id, Perch.of(value) else return))}
   >
-    for choice in all_perches() { <option value={choice}>"On {perch_name(choice)}"</option> }
+    for choice in all_perches().filter(other => other == perch or aviary.is_free(other)) {
+      <option value={choice}>"On {perch_name(choice)}"</option>
+    }
   </select>
 }
 
@@ -82,7 +85,7 @@ view SyllableTile(book: Songbook, spot: Spot) {
   sound = book.syllable(spot).sound
 
   <button class="plain tile" on.click={tracing.follow(spot, :top)}>
-    <Lane book={book} spot={spot} height={130.0}/>
+    <Lane book={book} spot={spot} height={144.0}/>
     <b>{note_name(sound.pitch)}</b>
     <small>{provenance(book, spot)}</small>
   </button>

@@ -57,3 +57,14 @@ test "a syllable is heard as it's tuned, unless the sound is off" {
   tab.type("Pitch of syllable 2", "13")
   expect played().map(cue => Int(cue.sound.pitch)) == [1200]
 }
+
+test "a syllable is tuned by dragging it up and down its lane" {
+  tab = open_tab("/")
+  tab.point_at("Pitch of syllable 1", 40.0, 33.0)
+  tab.pointer_down()
+  tab.point_at("Pitch of syllable 1", 40.0, 100.0)
+  expect notes(tab)[0] == "C6 90 ms"
+  tab.point_at("Pitch of syllable 1", 10.0, 50.0)
+  tab.pointer_up()
+  expect notes(tab)[0] == "C7 90 ms"
+}

@@ -9,6 +9,6 @@
   opacity: 0.3;
 }
 
-.stream.chosen { stroke: #c9501f; opacity: 0.9; animation: flow 900ms linear infinite; }
+.stream.chosen { stroke: #c9501f; opacity: 0.9; animation: flow 900ms linear 6; }
 
 @keyframes flow { to { stroke-dashoffset: -11; } }

@@ -1,5 +1,5 @@
 .scene { overflow-x: auto; border-radius: 16px; }
-.rehearsal { border-radius: 16px; cursor: pointer; }
+.rehearsal { border-radius: 16px; }
 svg { display: block; width: 100%; user-select: none; -webkit-user-select: none; }
 
 /* On a phone the aviary scrolls sideways, so that the birds stay large enough to pick up. */

@@ -28,7 +28,6 @@ pub view Rehearsal() {
     viewBox="0 0 {aviary_width} {aviary_height}"
     role="img"
     aria-label="{name(founder)} on a swing between two trees"
-    on.click={draft.play()}
   >
     <Scenery/>
     <g transform="translate({point.x} {point.y}) scale(1.7)">
@@ -76,6 +75,7 @@ view Vacancy(perch: Perch) {
 
   <g
     class="vacancy"
+    role="presentation"
     class.target={hand.target == perch}
     data-perch={perch}
     transform="translate({point.x} {point.y - 14})"

@@ -5,13 +5,14 @@
 .generation { fill: var(--soft-chalk); font: italic 15px var(--font-heading); text-anchor: middle; }
 
 .thread { fill: none; stroke-width: 1.4; opacity: 0.6; transition: opacity 200ms; }
+.thread.skipping { stroke-dasharray: 2 3; }
 .tracing .thread { opacity: 0.12; }
 .tracing .thread.traced { stroke-width: 3.5; opacity: 1; }
 
 .singer, .knot { outline: none; cursor: pointer; }
 
 /* A thread from a grandparent shows faintly through the row that it passes behind. */
-.singer rect { fill: #27403ee8; stroke-width: 1.5; }
+.singer rect { fill: #294442d4; stroke-width: 1.5; }
 .singer text { fill: var(--chalk); font: 600 12.5px var(--font-heading); }
 .singer:hover rect { stroke: var(--soft-chalk); }
 .singer.selected rect { stroke: #f6cf72; }

@@ -25,7 +25,7 @@ pub view Songlines(book: Songbook, children: view()) {
       <div>
         <h2 id="songlines">"Songlines"</h2>
         <p>
-          "A row for each generation. Threads tie syllables to their sources, and ✦ marks an invention. Pick any syllable to trace it."
+          "A row for each generation. Threads lead to a syllable’s source, dotted if that’s two rows up. ✦ marks an invention. Pick any syllable to trace it."
         </p>
       </div>
       <div class="row">
@@ -70,6 +70,7 @@ view Strand(book: Songbook, thread: Thread) {
 
   <path
     class="thread"
+    class.skipping={thread.skips_a_row}
     class.traced={tracing.trail.has(thread.spot)}
     d={thread.path}
     stroke="hsl({@tint.hue} 85% {@tint.lightness}%)"
@@ -99,6 +100,8 @@ view SongCard(book: Songbook, card: Card) {
   </g>
 }
 
+// There are too many of these to tab through. The keyboard reaches them on the selected bird's
+// card.
 view Knot(book: Songbook, card: Card, spot: Spot) {
   live tint = tint_of(book.root(spot))
 
@@ -115,7 +118,9 @@ view Knot(book: Songbook, card: Card, spot: Spot) {
     aria-label="Trace syllable {spot.slot + 1} of {name(spot.bird)}"
     transform="translate({x} {name_height})"
     style.color="hsl({@tint.hue} 85% {@tint.lightness}%)"
+    tabindex="-1"
     on.click={tracing.follow(spot, :bottom)}
+    on.keydown.enter={tracing.follow(spot, :bottom)}
   >
     <title>"{syllable.sound.shape.label}, {provenance(book, spot)}"</title>
     <rect x={card.cell() / -2.0} y="6" width={card.cell()} height={scale.height - 8.0} rx="5"/>

@@ -19,7 +19,7 @@ pub fn Card.x(self, slot: Size) -> F64 {
   @middle + (F64(slot) - F64(@syllables - 1) / 2.0) * @cell()
 }
 
-pub data Thread { key spot: Spot, path: Text }
+pub data Thread { key spot: Spot, path: Text, skips_a_row: Bool }
 
 pub fn row_top(row: Int) -> F64 { F64(row) * row_height + 2.0 }
 
@@ -50,7 +50,8 @@ pub fn threads(book: Songbook, placed: [Card]) -> List<Thread> {
       :learned(source) = syllable.origin else continue
       tutor = placed.first_where(other => other.bird == source.bird) else continue
       path = curve(tutor.x(source.slot), tutor.top + card_height, card.x(slot), card.top)
-      found.push(Thread { spot: Spot { bird: card.bird, slot }, path })
+      skips_a_row = card.top - tutor.top > row_height
+      found.push(Thread { spot: Spot { bird: card.bird, slot }, path, skips_a_row })
     }
   }
 

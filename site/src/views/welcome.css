@@ -1,4 +1,4 @@
-.welcome { gap: 18px; padding: 22px; }
+.welcome { gap: 22px; padding: 22px; }
 h2 { font-size: 1.9rem; }
 p, li { font-size: 0.98rem; line-height: 1.5; }
 

@@ -1,0 +1,33 @@
+// These run with the real speaker.
+import test_tabs { css, open_tab, wait }
+import ./views/helpers { open_family, open_school }
+
+with test_tabs
+
+test "each screen fits a phone" {
+  set_time_limit(120s)
+  tab = open_tab("/")
+  tab.resize(360, 740)
+  expect not tab.overflows_horizontally(css("html"))
+  tab.click("Teach it to Old Bramble")
+  tab.click("Raise the brood")
+  expect not tab.overflows_horizontally(css("html"))
+  tab.click("Skip")
+  tab.click("Show Fig")
+  tab.click("Trace syllable 1 of Pip")
+  expect not tab.overflows_horizontally(css("html"))
+    and tab.bounding_box(css(".trail")).width <= 360.0
+}
+
+test "a save that's damaged gives way to the composer" {
+  tab = open_school()
+  tab.store(:local, "finch-song-school", `{"aviary":{"book":{"birds":[]}}}`)
+  tab.reload()
+  expect tab.is_enabled("Teach it to Old Bramble")
+}
+
+test "random use never breaks the page" {
+  set_time_limit(180s)
+  tab = if each(true, false) { open_tab("/") } else { open_family() }
+  tab.run_random_steps(60)
+}
