@@ -31,3 +31,28 @@ test "random use never breaks the page" {
   tab = if each(true, false) { open_tab("/") } else { open_family() }
   tab.run_random_steps(60)
 }
+
+test "the school goes on when the browser can't save it" {
+  tab = open_tab("/")
+  tab.set_storage_full(true)
+  tab.click("Teach it to Old Bramble")
+  tab.click("Husks for Pip")
+  tab.click("Raise the brood")
+  tab.click("Skip")
+  expect tab.has_text(css(".story"), "Generation 1, raised on husks")
+}
+
+test "a double click that opens the school doesn't also raise a brood" {
+  tab = open_tab("/")
+  tab.double_click("Teach it to Old Bramble")
+  wait(30s)
+  expect tab.is_visible("Generation 1")
+}
+
+test "a tab that slept through another's school doesn't replace it" {
+  saved = open_family().stored(:local, "finch-song-school")
+  tab = open_tab("/", browser: "sleepy")
+  tab.store(:local, "finch-song-school", saved, is_heard: false)
+  tab.click("Teach it to Old Bramble")
+  expect tab.is_visible("Generation 3")
+}

@@ -30,9 +30,11 @@ pub live selected: BirdId = match @current {
 
 pub fn open() {
   if draft.sounds.is_empty() { return }
-  @saved.set(Saved { aviary: Aviary(draft.sounds, u32(Random.below(1_000_000_000))) })
-  @chosen = founder
-  draft.play()
+  fresh = Aviary(draft.sounds, u32(Random.below(1_000_000_000)))
+
+  // Another tab may have opened a school without this one hearing of it.
+  @saved.change(it => if it.aviary is none { it.aviary = copy fresh })
+  select(founder)
 }
 
 // The old finch's song goes back on the desk, to be tried again or changed.
