@@ -24,7 +24,8 @@ main {
   display: grid;
   grid-template-columns: minmax(0, 1fr);
   gap: 12px;
-  max-width: 1320px;
+  /* The aviary keeps its proportions, so a short window gets a narrower page. */
+  max-width: clamp(1120px, 414px + (100vh - 380px) / 0.47, 1440px);
   margin: 0 auto;
   padding: 10px 24px 32px;
   background: none;
@@ -102,7 +103,7 @@ main:has(.at-bottom) { padding-bottom: 330px; }
 .slate button.small.play:hover:enabled { background: #ffe19a; }
 
 /* A toast in its usual corner would cover the buttons that raise a brood. */
-.toasts { --toasts-inset: 4rem auto auto 2.2rem; }
+.toasts { --toasts-inset: 0 auto auto max(8px, 50vw - 260px); }
 
 .stroke {
   fill: none;

@@ -26,3 +26,11 @@ test "the same performance is saved as a WAV file" {
   expect file.body[44..44 + 200 * 64].any(byte => byte != 0)
   expect file.body[44 + 200 * 64..44 + 255 * 64].all(byte => byte == 0)
 }
+
+test "the performance can be stopped" {
+  tab = open_family()
+  tab.click("Play from Old Bramble to Moss")
+  tab.click("Stop playing")
+  wait(4s)
+  expect played().all(cue => cue.spot.bird == 0) and tab.is_disabled("Stop playing")
+}

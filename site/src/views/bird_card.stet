@@ -96,7 +96,7 @@ view Tutors(book: Songbook, heard: Hearing) {
     if heard.size == 0 {
       "No song reaches this perch. Move the chick nearer to an elder, or let it make up its own."
     } else {
-      "A chick with no song yet. It can hear these, and will borrow most from the clearest."
+      "A chick with no song yet. It can hear these, and will favor the clearest."
     }
   </p>
   <div class="tutors">

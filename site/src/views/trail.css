@@ -2,7 +2,8 @@
   position: fixed;
   z-index: 2;
   left: 50%;
-  width: min(1180px, 100vw - 16px);
+  width: max-content;
+  max-width: min(1240px, 100vw - 16px);
   border: 1px solid #f6cf7299;
   background: #142322;
   box-shadow: 0 8px 40px #0008;
