@@ -5,7 +5,7 @@ import ./bird { Bird, BirdId, Food, Hearing, borrowed_from, founder, max_syllabl
 import ./memory { memorize }
 import ./perches { Perch, all_perches, clarity, is_near, nearest, position, swing }
 import ./practice { Study, study }
-import ./songbook { Songbook, borrows_only_what_it_heard, favors_clearer_tutors }
+import ./songbook { Songbook, borrows_only_what_it_heard, favors_clearer_tutors, learns_if_it_can }
 import ./sound { Sound }
 
 pub const max_chicks = 5
@@ -93,6 +93,7 @@ fn Aviary.upbringing(self, id: BirdId, heard: Hearing, food: Food) -> List<Study
   claim 1 <= result.size <= max_syllables
   claim borrows_only_what_it_heard(result.map(it => it.outcome()), heard, @book.birds)
   claim favors_clearer_tutors(result.map(it => it.outcome()), heard)
+  claim learns_if_it_can(result.map(it => it.outcome()), heard)
 
   var rng = random.stream(@seed, id)
   var studies = List<Study>()
@@ -129,6 +130,14 @@ pub fn Aviary.raise_brood(edit self) {
 
   first_graduate = @book.birds.size
   @book = @book_with_brood()
+  prove every i, chick in @chicks {
+    every tutor, _ in @book.birds[first + i].heard {
+      any elder in old @elders {
+        elder.id == tutor and not elder.is_hushed and is_near(elder.perch, chick.perch)
+      }
+    }
+  }
+
   oldest_to_stay = @book.latest_generation() + 1 - broods_taught
   @elders = @elders.filter(elder => @book.birds[elder.id].generation >= oldest_to_stay)
   for i in 0..@chicks.size {

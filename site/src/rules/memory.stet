@@ -1,7 +1,7 @@
 // How a chick memorizes pieces of the songs that it hears.
 import random { Rng }
 import ./bird { BirdId, Hearing, Spot, Syllable, borrowed_from, max_syllables }
-import ./songbook { Songbook, borrows_only_what_it_heard, favors_clearer_tutors }
+import ./songbook { Songbook, borrows_only_what_it_heard, favors_clearer_tutors, learns_if_it_can }
 import ./sound { Shape, Sound, highest_pitch }
 
 // Each syllable that a chick takes from a tutor makes that tutor this much less interesting, in
@@ -24,10 +24,8 @@ pub fn memorize(book: Songbook, heard: Hearing, stamina: Size, edit rng: Rng) ->
   claim borrows_only_what_it_heard(result, heard, book.birds)
   claim favors_clearer_tutors(result, heard)
 
-  // The rules above can't be met by ignoring the tutors and inventing everything.
-  claim if heard.size > 0 {
-    result.count(is_invented) <= 1 and result.count(is_invented) < result.size
-  }
+  claim learns_if_it_can(result, heard)
+  claim if heard.size > 0 { result.count(is_invented) <= 1 }
 
   if heard.size == 0 { return improvise(edit rng) }
   model = book.birds[most_interesting(heard, [])].song

@@ -15,6 +15,7 @@ pub type Songbook { pub readonly birds: List<Bird> }
   // allow(slow-guard): The inner loop is over one song, which has eight syllables at most.
   claim every bird in @birds { borrows_only_what_it_heard(bird.song, bird.heard, @birds) }
   claim every bird in @birds { favors_clearer_tutors(bird.song, bird.heard) }
+  claim every bird in @birds { learns_if_it_can(bird.song, bird.heard) }
 
 pub Songbook is Json
 
@@ -31,6 +32,11 @@ pub fn favors_clearer_tutors(song: [Syllable], heard: Hearing) -> Bool {
   heard.all((tutor, clarity) => heard.all((other, other_clarity) => {
     clarity <= other_clarity or borrowed_from(song, tutor) >= borrowed_from(song, other)
   }))
+}
+
+// The two rules above can't be met by ignoring the tutors and inventing everything.
+pub fn learns_if_it_can(song: [Syllable], heard: Hearing) -> Bool {
+  heard.size == 0 or song.any(syllable => syllable.origin != :invented)
 }
 
 fn is_sung(spot: Spot, birds: [Bird]) -> Bool {
@@ -53,6 +59,7 @@ pub fn Songbook.enroll(edit self, take bird: Bird) {
   proved require every tutor, _ in bird.heard { tutor < @birds.size }
   proved require borrows_only_what_it_heard(bird.song, bird.heard, @birds)
   proved require favors_clearer_tutors(bird.song, bird.heard)
+  proved require learns_if_it_can(bird.song, bird.heard)
   claim identical(@birds, old @birds + [bird])
 
   @birds.push(bird)
