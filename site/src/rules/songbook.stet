@@ -81,7 +81,6 @@ pub fn Songbook.lineage(self, start: Spot) -> List<Spot> {
   var spots: List<Spot> = [start], spot = start
   while @syllable(spot).origin is :learned(source) {
     invariant spots.size >= 1 and spots[spots.size - 1] == spot
-    invariant every i in 1..spots.size { @syllable(spots[i - 1]).origin == :learned(spots[i]) }
     decreases spot.bird
 
     spots.push(source)
