@@ -43,3 +43,14 @@ test "a bird's childhood can be heard again, and ends in its song" {
   expect played()[2].voice == :babbling
   expect played()[played().size - 2..].map(cue => Int(cue.sound.pitch)) == [1900, 2300]
 }
+
+// A lane is 144 high, so 2,150 cents is at 58. Pip's chirp is at 2,300, and begins 400 below that.
+test "a syllable is drawn over its source, in the color of its root" {
+  tab = open_family()
+  tab.press_in("Moss, on apple branch 7", "enter")
+  tile = ".song .tile:nth-child(2)"
+  expect (tab.attribute(css("{tile} .sung"), "d") else "").starts_with("M21.0 58.0L")
+  expect (tab.attribute(css("{tile} .faint"), "d") else "").starts_with("M21.0 68.0L")
+  color = tab.attribute(css("{tile} svg"), "style")
+  expect color is not none and color == tab.attribute("Trace syllable 1 of Old Bramble", "style")
+}

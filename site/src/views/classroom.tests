@@ -8,6 +8,8 @@ fn generation(tab: BrowserTab) -> Text { tab.texts(css("#brood")).join("") }
 
 test "chicks listen, babble and practice, and keep the songs that they're heard to settle on" {
   tab = open_school()
+  tab.click("Husks for Pip")
+  tab.click("Grubs for Moss")
   tab.click("Raise the brood")
   for stage in ["Listen", "Babble", "Practice", "Settle"] {
     expect becomes_true(6s, () => tab.texts(css(`[aria-current="step"]`)) == [stage])
@@ -68,4 +70,20 @@ test "a brood that two tabs raise at once grows up once" {
   other.click("Raise the brood")
   wait(30s)
   expect generation(tab) == "Generation 2" and generation(other) == "Generation 2"
+}
+
+test "each stage draws a new attempt over the same memory" {
+  tab = open_school()
+  tab.click("Raise the brood")
+  syllable = ".desk:first-child g:first-child"
+  memory = tab.attribute(css("{syllable} .faint"), "d")
+  expect tab.count(css("{syllable} .sung")) == 0
+  var attempts = Set<Text>()
+  for stage in ["Babble", "Practice", "Settle"] {
+    expect becomes_true(6s, () => tab.texts(css(`[aria-current="step"]`)) == [stage])
+    expect tab.attribute(css("{syllable} .faint"), "d") == memory
+    attempts.add(tab.attribute(css("{syllable} .sung"), "d") else "")
+  }
+
+  expect attempts.size == 3
 }

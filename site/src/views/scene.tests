@@ -1,6 +1,6 @@
 import test_tabs { BrowserTab, css, open_tab, role, wait }
 import ../state/speaker { Speaker }
-import ./helpers { FakeSpeaker, open_school, played }
+import ./helpers { FakeSpeaker, open_family, open_school, played }
 
 with test_tabs, Speaker = FakeSpeaker {}
 
@@ -87,4 +87,14 @@ test "a grown bird sings when it's clicked" {
   tab.click("Old Bramble, on the swing")
   wait(2s)
   expect played()[before..].map(cue => Int(cue.sound.pitch)) == [2800, 2400, 2100, 2800, 3100, 2200]
+}
+
+test "a wing is barred with its song, and a clearer tutor's stream is thicker" {
+  tab = open_family()
+  first_bar = css(`[aria-label^="Pip"] .bar[transform^="translate(0 "]`)
+  expect tab.attribute(first_bar, "stroke") == "hsl(10 85% 64%)"
+
+  // Moss is heard at 72% and Pip at 29%.
+  expect tab.attribute(css(`.stream[d^="M366 "]`), "stroke-width") == "5.6"
+  expect tab.attribute(css(`.stream[d^="M320 "]`), "stroke-width") == "3.45"
 }

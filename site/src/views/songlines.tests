@@ -8,6 +8,7 @@ test "each syllable has one thread or a star" {
   tab = open_family()
   expect tab.texts(css(".singer text")) == ["Old Bramble", "Pip", "Hazel", "Moss"]
   expect (tab.count(css(".knot")), tab.count(css(".thread")), tab.count(css(".star"))) == (10, 6, 4)
+  expect tab.count(css(".thread:not(.skipping)")) == 6
 }
 
 // Cells are 48.7 wide. Old Bramble's and Moss's cards are centered on 444, and Pip's on 236.
