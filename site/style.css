@@ -25,7 +25,7 @@ main {
   grid-template-columns: minmax(0, 1fr);
   gap: 12px;
   /* The aviary keeps its proportions, so a short window gets a narrower page. */
-  max-width: clamp(1120px, 414px + (100vh - 380px) / 0.47, 1440px);
+  max-width: clamp(1190px, 414px + (100vh - 380px) / 0.47, 1440px);
   margin: 0 auto;
   padding: 10px 24px 32px;
   background: none;
