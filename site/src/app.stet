@@ -22,6 +22,11 @@ with Speaker = WebSpeaker {}
 
 // Generations of work are never thrown away unasked.
 claim before school.start_over() { dialog.confirm returned true }
+claim never uses school.start_over except [ask_to_start_over]
+claim never uses school.erase except [school.start_over]
+
+// The only other way to write the saved aviary is one that keeps every grown bird as it was.
+claim never uses Storage.set except [school.save, school.erase]
 
 view Page() {
   <main class="light" on.keydown.escape={tracing.close()}>

@@ -1,6 +1,6 @@
 // These run with the real speaker.
 import test_tabs { css, open_tab, wait }
-import ./views/helpers { open_family, open_school }
+import ./views/helpers { open_family, open_school, saved_aviary }
 
 with test_tabs
 
@@ -55,4 +55,26 @@ test "a tab that slept through another's school doesn't replace it" {
   tab.store(:local, "finch-song-school", saved, is_heard: false)
   tab.click("Teach it to Old Bramble")
   expect tab.is_visible("Generation 3")
+}
+
+test "a tab that slept through another's brood doesn't undo it" {
+  tab = open_family()
+  earlier = tab.stored(:local, "finch-song-school")
+  tab.click("Raise the brood")
+  tab.click("Skip")
+  grown = saved_aviary(tab).book.birds
+
+  sleepy = open_tab("/", browser: "sleepy")
+  sleepy.store(:local, "finch-song-school", earlier)
+  expect sleepy.is_visible("Generation 3")
+  sleepy.store(
+    :local,
+    "finch-song-school",
+    tab.stored(:local, "finch-song-school"),
+    is_heard: false,
+  )
+  (button, birds) = each(("One chick more", 5), ("Hurry through 10 generations", 6))
+  sleepy.click(button)
+  after = saved_aviary(sleepy).book.birds
+  expect after.size == birds and after[..5] == grown
 }

@@ -5,7 +5,9 @@ import ./bird { Bird, BirdId, Food, Hearing, borrowed_from, founder, max_syllabl
 import ./memory { memorize }
 import ./perches { Perch, all_perches, clarity, is_near, nearest, position, swing }
 import ./practice { Study, study }
-import ./songbook { Songbook, borrows_only_what_it_heard, favors_clearer_tutors, learns_if_it_can }
+import ./songbook {
+  Songbook, borrows_only_what_it_heard, favors_clearer_tutors, keeps_grown_birds, learns_if_it_can,
+}
 import ./sound { Sound }
 
 pub const max_chicks = 5
@@ -26,6 +28,7 @@ pub type Aviary {
   claim 1 <= @chicks.size <= max_chicks
   // allow(slow-guard): There are never more birds than perches.
   claim is_one_to_a_perch(@elders, @chicks)
+  claim every method { keeps_grown_birds(old @book, @book) }
 
 pub Aviary is Json
 

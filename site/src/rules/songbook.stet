@@ -16,6 +16,7 @@ pub type Songbook { pub readonly birds: List<Bird> }
   claim every bird in @birds { borrows_only_what_it_heard(bird.song, bird.heard, @birds) }
   claim every bird in @birds { favors_clearer_tutors(bird.song, bird.heard) }
   claim every bird in @birds { learns_if_it_can(bird.song, bird.heard) }
+  claim every method { keeps_grown_birds(old self, self) }
 
 pub Songbook is Json
 
@@ -37,6 +38,12 @@ pub fn favors_clearer_tutors(song: [Syllable], heard: Hearing) -> Bool {
 // The two rules above can't be met by ignoring the tutors and inventing everything.
 pub fn learns_if_it_can(song: [Syllable], heard: Hearing) -> Bool {
   heard.size == 0 or song.any(syllable => syllable.origin != :invented)
+}
+
+// Every bird that had matured is still in the book, with the same syllables in the same order.
+pub spec fn keeps_grown_birds(was: Songbook, now: Songbook) -> Bool {
+  was.birds.size <= now.birds.size
+    and every id, bird in was.birds { identical(now.birds[id], bird) }
 }
 
 fn is_sung(spot: Spot, birds: [Bird]) -> Bool {

@@ -5,6 +5,7 @@ import widgets/toasts
 import ../rules/aviary { Aviary, Change }
 import ../rules/bird { BirdId, founder }
 import ../rules/field_notes { sightings }
+import ../rules/progress { Progress, advance }
 import ../rules/recital
 import ./draft
 import ./hand
@@ -30,10 +31,7 @@ pub live selected: BirdId = match @current {
 
 pub fn open() {
   if draft.sounds.is_empty() { return }
-  fresh = Aviary(draft.sounds, u32(Random.below(1_000_000_000)))
-
-  // Another tab may have opened a school without this one hearing of it.
-  @saved.change(it => if it.aviary is none { it.aviary = copy fresh })
+  save(:open(Aviary(draft.sounds, u32(Random.below(1_000_000_000)))))
   select(founder)
 }
 
@@ -42,7 +40,7 @@ pub fn start_over() {
   aviary = @current else return
   drop_everything()
   draft.load(aviary.book.birds[founder].sounds())
-  @saved.set(Saved {})
+  erase()
 }
 
 // A grown bird sings when it's selected.
@@ -57,20 +55,26 @@ pub fn select_quietly(id: BirdId) { @chosen = id }
 
 pub fn arrange(change: Change) {
   if lesson.is_running { return }
-  @saved.change(it => if edit it.aviary is some(aviary) { aviary.arrange(change) })
+  save(:arrange(change))
 }
 
 // The first of the brood is selected, so that its new song is on show.
 pub fn raise_brood() {
   @chosen = @current?.book.birds.size else return
   seen_before = copy @seen
-  @saved.change(it => if edit it.aviary is some(aviary) { aviary.raise_brood() })
+  save(:raise_brood)
   for sighting in @seen {
     if not seen_before.has(sighting) {
       toasts.show("New field note: {sighting.title}", kind: :success)
     }
   }
 }
+
+// app.stet claims that only these two functions write to the browser's storage. Keep each to one
+// call, since what a save may change is proved of `advance`.
+fn save(progress: Progress) { @saved.change(it => advance(edit it.aviary, progress)) }
+
+fn erase() { @saved.set(Saved {}) }
 
 // When the aviary is replaced, here or by another tab, the birds that were in use may be gone.
 fn drop_everything() {

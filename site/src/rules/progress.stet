@@ -1,0 +1,22 @@
+// All that can happen to the saved aviary, short of starting over.
+import ./aviary { Aviary, Change }
+import ./songbook { keeps_grown_birds }
+
+pub type Progress = open(Aviary) | arrange(Change) | raise_brood
+
+// There's no aviary while the first song is being composed.
+pub fn advance(edit school: Aviary?, progress: Progress) {
+  // Once there's an aviary, it isn't erased, and none of its grown birds is lost or changed.
+  claim if old school is some(was) {
+    school is some(now) and keeps_grown_birds(was.book, now.book)
+  }
+
+  claim if progress is :open(fresh) { identical(school, some((old school) else fresh)) }
+
+  match progress {
+    // Another tab may have opened a school without this one hearing of it.
+    :open(fresh) => if school is none { school = fresh }
+    :arrange(change) => if edit school is some(aviary) { aviary.arrange(change) }
+    :raise_brood => if edit school is some(aviary) { aviary.raise_brood() }
+  }
+}
