@@ -1,19 +1,15 @@
 // The birds that live in the aviary now, and how one generation gives way to the next.
 import json { Json }
 import random
-import ./bird { Bird, BirdId, Food, Hearing, borrowed_from, founder, max_syllables }
+import ./bird { Bird, BirdId, Food, Hearing, borrowed_from, founder, max_chicks, max_syllables }
 import ./memory { memorize }
-import ./perches { Perch, all_perches, clarity, is_near, nearest, position, swing }
+import ./perches { Perch, all_perches, clarity, is_near, nearest, perch_count, position, swing }
 import ./practice { Study, study }
 import ./songbook {
-  Songbook, borrows_only_what_it_heard, favors_clearer_tutors, keeps_grown_birds, learns_if_it_can,
+  Songbook, borrows_only_what_it_heard, favors_clearer_tutors, generations_are_in_order,
+  is_elder_to, keeps_grown_birds, learns_if_it_can,
 }
 import ./sound { Sound }
-
-pub const max_chicks = 5
-
-// An elder flies off once it has been there for this many broods.
-const broods_taught = 2
 
 pub data Elder is Json { id: BirdId, perch: Perch, is_hushed: Bool = false }
 pub data Chick is Json { perch: Perch, food: Food = :millet }
@@ -24,13 +20,37 @@ pub type Aviary {
   pub readonly chicks: List<Chick>,
   seed: u32,
 }
-  claim every elder in @elders { elder.id < @book.birds.size }
+  // The elders are the birds of the last two generations: all of them, and no others.
+  claim every elder in @elders { elder.id < @book.birds.size and is_recent(@book, elder.id) }
+  // allow(slow-guard): The inner loop runs for ten birds at most.
+  claim every id in 0..@book.birds.size {
+    if is_recent(@book, id) { has_elder(@elders, id) }
+  }
   claim 1 <= @chicks.size <= max_chicks
   // allow(slow-guard): There are never more birds than perches.
   claim is_one_to_a_perch(@elders, @chicks)
   claim every method { keeps_grown_birds(old @book, @book) }
 
 pub Aviary is Json
+
+fn is_recent(book: Songbook, id: BirdId) -> Bool {
+  book.birds.get(id) is some(bird) and is_elder_to(bird.generation, book.latest_generation() + 1)
+}
+
+fn has_elder(elders: [Elder], id: BirdId) -> Bool { elders.any(elder => elder.id == id) }
+
+// This is why there's always a free perch.
+proof fn elders_are_few(aviary: Aviary) {
+  claim aviary.elders.size <= 2 * max_chicks
+
+  size = aviary.book.birds.size
+  oldest = max(size - 2 * max_chicks, 0)
+  prove every id in 0..oldest { not is_recent(aviary.book, id) } by {
+    generations_are_in_order(aviary.book, id, oldest - 1)
+  }
+
+  pigeonhole_in_range(aviary.elders, elder => elder.id, oldest, size)
+}
 
 // No two birds share a perch, and no elder is on two at once.
 fn is_one_to_a_perch(elders: [Elder], chicks: [Chick]) -> Bool {
@@ -62,8 +82,15 @@ pub fn Aviary.chick(self, id: BirdId) -> Chick? { @chicks.get(id - @book.birds.s
 
 pub fn Aviary.elder(self, id: BirdId) -> Elder? { @elders.first_where(elder => elder.id == id) }
 
+spec fn is_audible(tutor: BirdId, perch: Perch, elders: [Elder]) -> Bool {
+  any elder in elders {
+    elder.id == tutor and not elder.is_hushed and is_near(elder.perch, perch)
+  }
+}
+
 // The elders that can be heard from a perch.
 pub fn Aviary.hearing(self, perch: Perch) -> Hearing {
+  claim every tutor, _ in result { is_audible(tutor, perch, @elders) }
   claim every tutor, heard in result {
     any elder in @elders {
       elder.id == tutor and not elder.is_hushed and clarity(elder.perch, perch) == heard
@@ -125,36 +152,59 @@ pub fn Aviary.raise_brood(edit self) {
   // Said without the book's records: no syllable comes from a bird that's gone, silent or far away.
   claim every i, chick in @chicks {
     every syllable in @book.birds[first + i].song {
-      syllable.origin == :invented or any elder in old @elders {
-        syllable.is_from(elder.id) and not elder.is_hushed and is_near(elder.perch, chick.perch)
-      }
+      if syllable.origin is :learned(source) { is_audible(source.bird, chick.perch, old @elders) }
     }
   }
 
-  first_graduate = @book.birds.size
-  @book = @book_with_brood()
-  prove every i, chick in @chicks {
-    every tutor, _ in @book.birds[first + i].heard {
-      any elder in old @elders {
-        elder.id == tutor and not elder.is_hushed and is_near(elder.perch, chick.perch)
-      }
+  (@book, @elders) = (@book_with_brood(), @elders_with_brood())
+}
+
+fn Aviary.elders_with_brood(self) -> List<Elder> {
+  spec end = @book.birds.size + @chicks.size
+  claim is_one_to_a_perch(result, @chicks)
+  claim every elder in result { elder.id < end and @will_stay(elder.id) }
+  claim every id in 0..end {
+    if @will_stay(id) { has_elder(result, id) }
+  }
+
+  proof elders_are_few(self)
+  var elders = @elders.filter(elder => @will_stay(elder.id))
+  prove every id in 0..@book.birds.size {
+    if @will_stay(id) { has_elder(elders, id) }
+  } by {
+    generations_are_in_order(@book, id, @book.birds.size - 1)
+    prove is_recent(@book, id)
+    prove has_elder(@elders, id)
+  }
+
+  for i, chick in @chicks {
+    invariant elders.size <= @elders.size + i
+    invariant is_one_to_a_perch(elders, @chicks)
+    invariant every elder in elders { elder.id < @book.birds.size + i and @will_stay(elder.id) }
+    invariant every id in 0..@book.birds.size + i {
+      if @will_stay(id) { has_elder(elders, id) }
     }
+
+    perch = free_perch_near(chick.perch, elders, @chicks)
+    elders.push(Elder { id: @chick_id(i), perch })
   }
 
-  oldest_to_stay = @book.latest_generation() + 1 - broods_taught
-  @elders = @elders.filter(elder => @book.birds[elder.id].generation >= oldest_to_stay)
-  for i in 0..@chicks.size {
-    invariant is_one_to_a_perch(@elders, @chicks)
-    invariant every elder in @elders { elder.id < first_graduate + i }
+  elders
+}
 
-    perch = @free_perch_near(@chicks[i].perch)
-    @elders.push(Elder { id: first_graduate + i, perch })
-  }
+// Whether a bird will still be here for the brood after this one.
+fn Aviary.will_stay(self, id: BirdId) -> Bool {
+  bird = @book.birds.get(id) else return true
+  is_elder_to(bird.generation, @book.latest_generation() + 2)
 }
 
 fn Aviary.book_with_brood(self) -> Songbook {
   claim result.birds.size == @book.birds.size + @chicks.size
   claim every id, bird in @book.birds { identical(result.birds[id], bird) }
+  claim every id in @book.birds.size..result.birds.size {
+    result.birds[id].generation == @book.latest_generation() + 1
+  }
+
   claim every i, chick in @chicks {
     identical(result.birds[@book.birds.size + i].heard, @hearing(chick.perch))
   }
@@ -170,14 +220,21 @@ fn Aviary.book_with_brood(self) -> Songbook {
   book
 }
 
-pub fn Aviary.is_free(self, perch: Perch) -> Bool {
-  @elders.all(elder => elder.perch != perch) and @chicks.all(chick => chick.perch != perch)
+pub fn Aviary.is_free(self, perch: Perch) -> Bool { is_vacant(perch, @elders, @chicks) }
+
+fn is_vacant(perch: Perch, elders: [Elder], chicks: [Chick]) -> Bool {
+  elders.all(elder => elder.perch != perch) and chicks.all(chick => chick.perch != perch)
 }
 
-fn Aviary.free_perch_near(self, perch: Perch) -> Perch {
-  claim @is_free(result)
+fn free_perch_near(perch: Perch, elders: [Elder], chicks: [Chick]) -> Perch {
+  proved require elders.size + chicks.size < perch_count
+  claim is_vacant(result, elders, chicks)
+  claim never panics
 
-  nearest(all_perches().filter(other => @is_free(other)), position(perch))
+  spec taken = elders.map(elder => elder.perch) + chicks.map(chick => chick.perch)
+  perches = all_perches()
+  proof if perches.all(other => taken.has(other)) { pigeonhole(perches, other => other, taken) }
+  nearest(perches.filter(other => is_vacant(other, elders, chicks)), position(perch))
     else panic("there are more perches than three broods can fill")
 }
 
@@ -213,7 +270,8 @@ pub fn Aviary.arrange(edit self, change: Change) {
       @elders[index].is_hushed = is_hushed
     }
     :add_chick => if @chicks.size < max_chicks {
-      @chicks.push(Chick { perch: @free_perch_near(swing) })
+      proof elders_are_few(self)
+      @chicks.push(Chick { perch: free_perch_near(swing, @elders, @chicks) })
     }
     :remove_chick => if @chicks.size > 1 { @chicks.truncate(@chicks.size - 1) }
   }

@@ -3,6 +3,7 @@ import json { Json }
 import ./sound { Sound }
 
 pub const max_syllables = 8
+pub const max_chicks = 5
 
 // Birds are numbered in the order that they hatch, and the old finch comes first.
 pub type BirdId = Size

@@ -64,6 +64,8 @@ pub proof fn song_fades_with_distance(near: Size, far: Size) {
 }
 
 pub fn all_perches() -> List<Perch> {
+  claim result.size == perch_count and every i, perch in result { perch == i }
+
   var perches = List<Perch>()
   for perch in 0..perch_count { perches.push(perch) }
   perches

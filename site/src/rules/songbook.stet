@@ -1,7 +1,8 @@
 // The record of every bird that has grown up. The brief's three rules are claims on this type.
 import json { Json }
 import ./bird {
-  Bird, BirdId, Hearing, Spot, Syllable, borrowed_from, clearest_first, max_syllables,
+  Bird, BirdId, Hearing, Spot, Syllable, borrowed_from, clearest_first, founder, max_chicks,
+  max_syllables,
 }
 import ./sound { Sound }
 
@@ -9,9 +10,12 @@ import ./sound { Sound }
 pub type Songbook { pub readonly birds: List<Bird> }
   claim @birds.size >= 1
   claim every bird in @birds { 1 <= bird.song.size <= max_syllables }
+  claim every id, bird in @birds { hatches_in_turn(id, bird.generation, @birds) }
   claim every id, bird in @birds {
     every tutor, _ in bird.heard { tutor < id }
   }
+  // allow(slow-guard): The inner loop is over the tutors of one bird, who are ten at most.
+  claim every bird in @birds { heard_only_elders(bird, @birds) }
   // allow(slow-guard): The inner loop is over one song, which has eight syllables at most.
   claim every bird in @birds { borrows_only_what_it_heard(bird.song, bird.heard, @birds) }
   claim every bird in @birds { favors_clearer_tutors(bird.song, bird.heard) }
@@ -19,6 +23,23 @@ pub type Songbook { pub readonly birds: List<Bird> }
   claim every method { keeps_grown_birds(old self, self) }
 
 pub Songbook is Json
+
+// The old finch is alone in generation 0. The broods follow one by one, with five birds at most.
+fn hatches_in_turn(id: BirdId, generation: Size, birds: [Bird]) -> Bool {
+  if id == founder { return generation == 0 }
+  previous = birds.get(id - 1)?.generation else return false
+  previous <= generation <= previous + 1 and birds[max(id - max_chicks, 0)].generation < generation
+}
+
+// No tutor had flown by then, or was still a chick itself.
+fn heard_only_elders(bird: Bird, birds: [Bird]) -> Bool {
+  bird.heard.all(
+    (id, _) => birds.get(id) is some(tutor) and is_elder_to(tutor.generation, bird.generation)
+  )
+}
+
+// A grown bird is in the aviary for the two broods after its own, and for no other.
+pub fn is_elder_to(generation: Size, brood: Int) -> Bool { generation < brood <= generation + 2 }
 
 // Each borrowed syllable names a tutor that the chick heard, and a syllable that this tutor sings.
 pub fn borrows_only_what_it_heard(song: [Syllable], heard: Hearing, birds: [Bird]) -> Bool {
@@ -63,7 +84,8 @@ pub fn Songbook.new(tune: [Sound]) -> Songbook {
 // Adds a bird that has just matured. No bird that matured before it changes at all.
 pub fn Songbook.enroll(edit self, take bird: Bird) {
   proved require 1 <= bird.song.size <= max_syllables
-  proved require every tutor, _ in bird.heard { tutor < @birds.size }
+  proved require hatches_in_turn(@birds.size, bird.generation, @birds)
+  proved require heard_only_elders(bird, @birds)
   proved require borrows_only_what_it_heard(bird.song, bird.heard, @birds)
   proved require favors_clearer_tutors(bird.song, bird.heard)
   proved require learns_if_it_can(bird.song, bird.heard)
@@ -115,6 +137,13 @@ pub fn Songbook.line_of_tutors(self, heir: BirdId) -> List<BirdId> {
 }
 
 pub fn Songbook.latest_generation(self) -> Size { @birds[@birds.size - 1].generation }
+
+pub proof fn generations_are_in_order(book: Songbook, older: BirdId, younger: BirdId) {
+  require older <= younger < book.birds.size
+  claim book.birds[older].generation <= book.birds[younger].generation
+
+  if older < younger { generations_are_in_order(book, older, younger - 1) }
+}
 
 // Each generation's birds, from the old finch on.
 pub fn Songbook.broods(self) -> List<List<BirdId>> {

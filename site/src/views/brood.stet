@@ -1,7 +1,7 @@
 // The class register: what each chick eats, and whom it can hear.
 import icons { Icon }
-import ../rules/aviary { Aviary, Chick, max_chicks }
-import ../rules/bird { BirdId, Food, Hearing, clearest_first }
+import ../rules/aviary { Aviary, Chick }
+import ../rules/bird { BirdId, Food, Hearing, clearest_first, max_chicks }
 import ../rules/names { name }
 import ../state/lesson
 import ../state/school

@@ -40,8 +40,12 @@ pub fn open_family() -> BrowserTab {
     + `,"elders":`
     + elders
     + `,"chicks":[{"perch":21}],"seed":1}`
+  open_save(`{"aviary":` + aviary + "}")
+}
+
+pub fn open_save(text: Str) -> BrowserTab {
   tab = open_blank_tab()
-  tab.store(:local, "finch-song-school", `{"aviary":` + aviary + "}")
+  tab.store(:local, "finch-song-school", text)
   tab.visit("/")
   tab
 }

@@ -1,0 +1,111 @@
+// Saves that the page didn't write itself: one from an earlier release, and some edited by hand.
+import json { Json }
+import test_tabs { BrowserTab, css }
+import ./rules/aviary { Aviary, Chick, Elder }
+import ./rules/bird { Bird, BirdId, Spot, Syllable, founder }
+import ./rules/perches { all_perches }
+import ./rules/samples { hearing }
+import ./rules/tune { Preset }
+import ./state/speaker { Speaker }
+import ./views/helpers { FakeSpeaker, open_save, saved_aviary }
+
+with test_tabs, Speaker = FakeSpeaker {}
+
+const first_release: Str = embed "first_release.json"
+
+test "an aviary that the first release saved opens, and carries on" {
+  tab = open_save(first_release)
+  grown = saved_aviary(tab).book.birds
+  expect tab.is_visible("Generation 4") and grown.size == 7
+  tab.click("Raise the brood")
+  tab.click("Skip")
+  expect tab.is_visible("Generation 5") and saved_aviary(tab).book.birds[..7] == grown
+}
+
+// An aviary's fields without its claims, so that a test can break them.
+data Book is Json { birds: List<Bird> }
+data Forgery is Json { book: Book, elders: List<Elder>, chicks: List<Chick>, seed: u32 }
+
+// Each brood has four birds, so generation g ends with bird 4g.
+fn after_broods(count: Size) -> Forgery {
+  var aviary = Aviary(Preset.greeting.sounds(), 1)
+  for _ in 0..count { aviary.raise_brood() }
+  json.try_decode<Forgery>(json.encode(aviary)) else panic("it has an aviary's fields")
+}
+
+fn Forgery.open(self) -> BrowserTab { open_save(`{"aviary":` + json.encode(self) + "}") }
+
+fn Forgery.is_accepted(self) -> Bool {
+  tab = @open()
+  has_birds = tab.count(css(".resident")) > 0
+  expect tab.is_visible("Teach it to Old Bramble") != has_birds
+  has_birds
+}
+
+// The pupil heard only this tutor, and sings just what it does.
+fn Forgery.retutor(edit self, pupil: BirdId, tutor: BirdId) {
+  sounds = @book.birds[tutor].sounds()
+  @book.birds[pupil].heard = hearing([(tutor, 90)])
+  @book.birds[pupil].song = List.filled_by(sounds.size, slot => {
+    Syllable { sound: sounds[slot], origin: :learned(Spot { bird: tutor, slot }) }
+  })
+}
+
+// Adds an elder who heard nobody, on a free perch.
+fn Forgery.add_hermit(edit self, generation: Size) {
+  taken = @elders.map(elder => elder.perch) + @chicks.map(chick => chick.perch)
+  perch = all_perches().first_where(it => not taken.has(it)) else panic("a perch is free")
+  @elders.push(Elder { id: @book.birds.size, perch })
+  @book.birds.push(Bird { ..@book.birds[founder], generation })
+}
+
+test "a bird of generation 10 can have learned only from generations 8 and 9" {
+  var save = after_broods(10)
+  (tutor, was_there) = each((0, false), (28, false), (29, true), (36, true), (37, false))
+  save.retutor(40, tutor)
+  expect save.is_accepted() == was_there
+}
+
+// With eighteen, the old finch and four chicks, every perch is taken.
+test "a grown brood has at most five birds" {
+  var save = after_broods(1)
+  (size, is_possible) = each((5, true), (6, false), (18, false))
+  for _ in 4..size { save.add_hermit(1) }
+  expect save.is_accepted() == is_possible
+}
+
+test "generations can't be skipped or go backward" {
+  var save = after_broods(1)
+  (generation, is_next) = each((0, false), (2, true), (3, false), (1_000_000_000_000, false))
+  save.elders.retain(elder => generation == 0 or (generation == 2 and elder.id != founder))
+  save.add_hermit(generation)
+  expect save.is_accepted() == is_next
+}
+
+test "the old finch is alone in generation 0" {
+  var save = after_broods(0)
+  if each(true, false) { save.add_hermit(0) } else { save.book.birds[founder].generation = 1 }
+  expect not save.is_accepted()
+}
+
+test "an elder can't come back, leave early or share a perch" {
+  var save = after_broods(2)
+  expect save.is_accepted()
+  match each(0..3) {
+    0 => save.elders.push(Elder { id: founder, perch: 22 })
+    1 => _ = save.elders.pop()
+    else => save.elders[0].perch = save.chicks[0].perch
+  }
+
+  expect not save.is_accepted()
+}
+
+test "a refused save is left alone, and is set aside when a new school opens" {
+  var save = after_broods(1)
+  save.retutor(4, 3)
+  tab = save.open()
+  refused = tab.stored(:local, "finch-song-school") else ""
+  expect refused.contains(json.encode(save))
+  tab.click("Teach it to Old Bramble")
+  expect tab.stored(:local, "finch-song-school.unread") == refused
+}
