@@ -143,6 +143,7 @@ fn Aviary.upbringing(self, id: BirdId, heard: Hearing, food: Food) -> List<Study
 // perches, with the same food.
 pub fn Aviary.raise_brood(edit self) {
   spec first = old @book.birds.size
+  claim never panics
   claim @book.birds.size == first + @chicks.size and @chicks == old @chicks
   claim every id in 0..first { identical(@book.birds[id], (old @book).birds[id]) }
   claim every i, chick in @chicks {
@@ -209,6 +210,7 @@ fn Aviary.book_with_brood(self) -> Songbook {
     identical(result.birds[@book.birds.size + i].heard, @hearing(chick.perch))
   }
 
+  proof generations_are_in_order(@book, founder, @book.birds.size - 1)
   generation = @book.latest_generation() + 1
   var book = @book
   for i, chick in @chicks {
@@ -261,6 +263,7 @@ pub type Change =
 // Does nothing if the change doesn't apply, as when its bird has flown.
 pub fn Aviary.arrange(edit self, change: Change) {
   claim identical(@book, old @book)
+  claim never panics
 
   match change {
     :move(id, to) => @swap_perches(@perch_of(id) else return, to)

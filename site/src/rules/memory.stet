@@ -2,7 +2,7 @@
 import random { Rng }
 import ./bird { BirdId, Hearing, Spot, Syllable, borrowed_from, max_syllables }
 import ./songbook { Songbook, borrows_only_what_it_heard, favors_clearer_tutors, learns_if_it_can }
-import ./sound { Shape, Sound, highest_pitch }
+import ./sound { Pitch, Shape, Sound, highest_pitch }
 
 // Each syllable that a chick takes from a tutor makes that tutor this much less interesting, in
 // points of clarity. That's what gives a fainter tutor its turn.
@@ -44,7 +44,7 @@ fn song_size(model_size: Size, stamina: Size, edit rng: Rng) -> Size {
   model_size
 }
 
-// Which tutor each syllable will come from. A tutor's syllables are kept together, as one piece.
+// Which tutor each syllable will come from.
 fn choose_tutors(heard: Hearing, size: Size, edit rng: Rng) -> List<BirdId> {
   proved require heard.size > 0
   claim result.size == size
@@ -58,9 +58,18 @@ fn choose_tutors(heard: Hearing, size: Size, edit rng: Rng) -> List<BirdId> {
     chosen.push(most_interesting(heard, chosen))
   }
 
-  var order = heard.keys()
-  rng.shuffle(edit order)
-  chosen.sorted_by(tutor => order.find(tutor) else panic("only a tutor that's heard is chosen"))
+  in_pieces(chosen, heard.keys(), edit rng)
+}
+
+// Keeps each tutor's turns together, and puts the tutors in a random order.
+fn in_pieces(chosen: [BirdId], take tutors: List<BirdId>, edit rng: Rng) -> List<BirdId> {
+  proved require every tutor in chosen { tutors.has(tutor) }
+  claim is_permutation(result, chosen)
+  claim never panics
+
+  rng.shuffle(edit tutors)
+  prove every tutor in chosen { tutors.has(tutor) }
+  chosen.sorted_by(tutor => tutors.find(tutor) else panic("only a tutor that's heard is chosen"))
 }
 
 spec fn is_fair(chosen: [BirdId], heard: Hearing) -> Bool {
@@ -74,6 +83,10 @@ spec fn is_fair(chosen: [BirdId], heard: Hearing) -> Bool {
 fn turns(chosen: [BirdId], tutor: BirdId) -> Int { chosen.count(other => other == tutor) }
 
 fn most_interesting(heard: Hearing, chosen: [BirdId]) -> BirdId {
+  proved require heard.size > 0
+  claim never panics
+
+  prove every tutor in heard.keys() { heard.has(tutor) }
   heard.keys().max_by(tutor => heard[tutor] - boredom * turns(chosen, tutor))
     else panic("the chick hears somebody")
 }
@@ -106,6 +119,8 @@ fn borrow(book: Songbook, tutors: [BirdId], edit rng: Rng) -> List<Syllable> {
 
 // Now and then a chick swaps two neighbors, or slips in a syllable of its own.
 fn make_mistakes(edit memory: List<Syllable>, edit rng: Rng) {
+  require memory.size >= 1
+
   if memory.size >= 2 and rng.chance(swap_chance) {
     slot = rng.below(memory.size - 1)
     memory.swap(slot, slot + 1)
@@ -123,7 +138,7 @@ fn improvise(edit rng: Rng) -> List<Syllable> {
   song
 }
 
-fn invent(near_pitch: Int, edit rng: Rng) -> Syllable {
+fn invent(near_pitch: Pitch, edit rng: Rng) -> Syllable {
   shape = Shape.all[rng.below(Shape.all.size)]
   pitch = (near_pitch + rng.between(-500, 500)).clamp(0, highest_pitch)
   Syllable { sound: Sound { shape, pitch, length: shape.usual_length }, origin: :invented }

@@ -140,7 +140,7 @@ pub fn Songbook.latest_generation(self) -> Size { @birds[@birds.size - 1].genera
 
 pub proof fn generations_are_in_order(book: Songbook, older: BirdId, younger: BirdId) {
   require older <= younger < book.birds.size
-  claim book.birds[older].generation <= book.birds[younger].generation
+  claim 0 <= book.birds[younger].generation - book.birds[older].generation <= younger - older
 
   if older < younger { generations_are_in_order(book, older, younger - 1) }
 }
