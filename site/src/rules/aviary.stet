@@ -6,8 +6,8 @@ import ./memory { memorize }
 import ./perches { Perch, all_perches, clarity, is_near, nearest, perch_count, position, swing }
 import ./practice { Study, study }
 import ./songbook {
-  Songbook, borrows_only_what_it_heard, favors_clearer_tutors, generations_are_in_order,
-  is_elder_to, keeps_grown_birds, learns_if_it_can,
+  Songbook, borrows_only_what_it_heard, favors_by_a_margin, favors_clearer_tutors,
+  generations_are_in_order, is_elder_to, keeps_grown_birds, learns_if_it_can,
 }
 import ./sound { Sound }
 
@@ -123,6 +123,7 @@ fn Aviary.upbringing(self, id: BirdId, heard: Hearing, food: Food) -> List<Study
   claim 1 <= result.size <= max_syllables
   claim borrows_only_what_it_heard(result.map(it => it.outcome()), heard, @book.birds)
   claim favors_clearer_tutors(result.map(it => it.outcome()), heard)
+  claim favors_by_a_margin(result.map(it => it.outcome()), heard)
   claim learns_if_it_can(result.map(it => it.outcome()), heard)
 
   var rng = random.stream(@seed, id)

@@ -1,7 +1,9 @@
 // How a chick memorizes pieces of the songs that it hears.
 import random { Rng }
 import ./bird { BirdId, Hearing, Spot, Syllable, borrowed_from, max_syllables }
-import ./songbook { Songbook, borrows_only_what_it_heard, favors_clearer_tutors, learns_if_it_can }
+import ./songbook {
+  Songbook, borrows_only_what_it_heard, favors_by_a_margin, favors_clearer_tutors, learns_if_it_can,
+}
 import ./sound { Pitch, Shape, Sound, highest_pitch }
 
 // Each syllable that a chick takes from a tutor makes that tutor this much less interesting, in
@@ -23,7 +25,7 @@ pub fn memorize(book: Songbook, heard: Hearing, stamina: Size, edit rng: Rng) ->
   claim 1 <= result.size <= max_syllables
   claim borrows_only_what_it_heard(result, heard, book.birds)
   claim favors_clearer_tutors(result, heard)
-
+  claim favors_by_a_margin(result, heard)
   claim learns_if_it_can(result, heard)
   claim if heard.size > 0 { result.count(is_invented) <= 1 }
 
@@ -32,6 +34,7 @@ pub fn memorize(book: Songbook, heard: Hearing, stamina: Size, edit rng: Rng) ->
   tutors = choose_tutors(heard, song_size(model.size, stamina, edit rng), edit rng)
   var memory = borrow(book, tutors, edit rng)
   make_mistakes(edit memory, edit rng)
+  prove every tutor: BirdId { borrowed_from(memory, tutor) == turns(tutors, tutor) }
   memory
 }
 
@@ -49,11 +52,12 @@ fn choose_tutors(heard: Hearing, size: Size, edit rng: Rng) -> List<BirdId> {
   proved require heard.size > 0
   claim result.size == size
   claim every tutor in result { heard.has(tutor) }
-  claim is_fair(result, heard)
+  claim is_fair(result, heard) and took_turns_by_interest(result, heard)
 
   var chosen = List<BirdId>()
   for _ in 0..size {
     invariant is_fair(chosen, heard)
+    invariant took_turns_by_interest(chosen, heard)
 
     chosen.push(most_interesting(heard, chosen))
   }
@@ -76,6 +80,17 @@ spec fn is_fair(chosen: [BirdId], heard: Hearing) -> Bool {
   every tutor, clarity in heard {
     every other, other_clarity in heard {
       clarity <= other_clarity or turns(chosen, tutor) >= turns(chosen, other)
+    }
+  }
+}
+
+// Each tutor was at least as interesting at its last turn as any is now.
+spec fn took_turns_by_interest(chosen: [BirdId], heard: Hearing) -> Bool {
+  every tutor, clarity in heard {
+    every other, other_clarity in heard {
+      turns(chosen, tutor) == 0
+        or other_clarity - boredom * turns(chosen, other)
+          <= clarity - boredom * (turns(chosen, tutor) - 1)
     }
   }
 }
@@ -120,6 +135,9 @@ fn borrow(book: Songbook, tutors: [BirdId], edit rng: Rng) -> List<Syllable> {
 // Now and then a chick swaps two neighbors, or slips in a syllable of its own.
 fn make_mistakes(edit memory: List<Syllable>, edit rng: Rng) {
   require memory.size >= 1
+  claim every tutor: BirdId {
+    borrowed_from(memory, tutor) == borrowed_from(old memory, tutor)
+  }
 
   if memory.size >= 2 and rng.chance(swap_chance) {
     slot = rng.below(memory.size - 1)

@@ -63,6 +63,18 @@ pub proof fn song_fades_with_distance(near: Size, far: Size) {
   claim (clarity_across(near) else 0) >= (clarity_across(far) else 0)
 }
 
+// The same, of the clarities that chicks go by. They can't all be alike, or none would be favored.
+pub proof fn a_nearer_tutor_is_clearer(chick: Perch, one: Perch, other: Perch) {
+  spec near = squared_distance(position(one), position(chick))
+  spec far = squared_distance(position(other), position(chick))
+  claim if near <= far {
+    (clarity(one, chick) else 0) >= (clarity(other, chick) else 0)
+  }
+
+  claim if near <= 125 * 125 { (clarity(one, chick) else 0) >= 75 }
+  claim if far >= 225 * 225 { (clarity(other, chick) else 0) < 20 }
+}
+
 pub fn all_perches() -> List<Perch> {
   claim result.size == perch_count and every i, perch in result { perch == i }
 

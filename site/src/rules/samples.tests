@@ -7,7 +7,7 @@ pub fn note(shape: Shape, pitch: Pitch) -> Sound { Sound { shape, pitch, length:
 
 pub fn hearing(tutors: [(BirdId, Clarity)]) -> Hearing { Map.of(tutors, tutor => tutor) }
 
-fn copied(sound: Sound, bird: BirdId, slot: Size) -> Syllable {
+pub fn copied(sound: Sound, bird: BirdId, slot: Size) -> Syllable {
   Syllable { sound, origin: :learned(Spot { bird, slot }) }
 }
 

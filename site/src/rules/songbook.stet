@@ -19,6 +19,7 @@ pub type Songbook { pub readonly birds: List<Bird> }
   // allow(slow-guard): The inner loop is over one song, which has eight syllables at most.
   claim every bird in @birds { borrows_only_what_it_heard(bird.song, bird.heard, @birds) }
   claim every bird in @birds { favors_clearer_tutors(bird.song, bird.heard) }
+  claim every bird in @birds { favors_by_a_margin(bird.song, bird.heard) }
   claim every bird in @birds { learns_if_it_can(bird.song, bird.heard) }
   claim every method { keeps_grown_birds(old self, self) }
 
@@ -56,7 +57,33 @@ pub fn favors_clearer_tutors(song: [Syllable], heard: Hearing) -> Bool {
   }))
 }
 
-// The two rules above can't be met by ignoring the tutors and inventing everything.
+// If a tutor gives anything, then one that was over 12 points clearer gives at least one syllable
+// more, one that was over 24 points clearer gives at least two more, and so on.
+pub fn favors_by_a_margin(song: [Syllable], heard: Hearing) -> Bool {
+  heard.all((tutor, clarity) => {
+    given = borrowed_from(song, tutor)
+    given == 0 or heard.all((other, other_clarity) => {
+      other_clarity - clarity <= 12 * (borrowed_from(song, other) - given + 1)
+    })
+  })
+}
+
+// So a tutor that's barely heard is drowned out by one that's close by.
+pub proof fn a_faint_tutor_is_drowned_out(
+  book: Songbook,
+  id: BirdId,
+  clear: BirdId,
+  faint: BirdId,
+) {
+  require id < book.birds.size
+  require (book.birds[id].heard.get(clear) else 0) >= 90
+  require (book.birds[id].heard.get(faint) else 0) <= 5
+  claim borrowed_from(book.birds[id].song, faint) == 0
+
+  counts_overlap(book.birds[id].song, it => it.is_from(clear), it => it.is_from(faint))
+}
+
+// The rules above can't be met by ignoring the tutors and inventing everything.
 pub fn learns_if_it_can(song: [Syllable], heard: Hearing) -> Bool {
   heard.size == 0 or song.any(syllable => syllable.origin != :invented)
 }
@@ -88,6 +115,7 @@ pub fn Songbook.enroll(edit self, take bird: Bird) {
   proved require heard_only_elders(bird, @birds)
   proved require borrows_only_what_it_heard(bird.song, bird.heard, @birds)
   proved require favors_clearer_tutors(bird.song, bird.heard)
+  proved require favors_by_a_margin(bird.song, bird.heard)
   proved require learns_if_it_can(bird.song, bird.heard)
   claim identical(@birds, old @birds + [bird])
 

@@ -1,4 +1,5 @@
-import ./samples { family }
+import ./bird { Clarity }
+import ./samples { copied, family, hearing, note }
 
 test "a syllable is followed through each bird that passed it on" {
   expect family().lineage(Spot { bird: 3, slot: 1 })
@@ -21,9 +22,27 @@ test "a saved book reads back, unless it has been edited to break a rule" {
   (honest, forged) = each(
     ("[[1,80],[2,60]]", "[[1,80]]"),
     ("[[1,80],[2,60]]", "[[1,60],[2,80]]"),
+    ("[[1,80],[2,60]]", "[[1,90],[2,1]]"),
     ("[[1,80],[2,60]]", "[[1,80],[2,60],[3,10]]"),
     (`{"bird":2,"slot":1}`, `{"bird":2,"slot":2}`),
   )
   expect saved.contains(honest)
   expect json.try_decode<Songbook>(saved.replace(honest, forged)) is none
+}
+
+// Each pair is how clearly a tutor was heard, and how many syllables it gave.
+fn has_margin(first: (Clarity, Size), second: (Clarity, Size)) -> Bool {
+  sound = note(:chirp, 2000)
+  song = List.filled(first.1, copied(sound, 0, 0)) + List.filled(second.1, copied(sound, 1, 0))
+  favors_by_a_margin(song, hearing([(0, first.0), (1, second.0)]))
+}
+
+test has_margin {
+  (90, 3), (1, 3)  => false
+  (90, 7), (1, 1)  => false
+  (90, 1), (1, 0)  => true
+  (62, 3), (50, 3) => true
+  (63, 3), (50, 3) => false
+  (50, 2), (74, 3) => true
+  (50, 2), (75, 3) => false
 }
