@@ -2,12 +2,13 @@
 import json { Json }
 import random
 import ./bird { Bird, BirdId, Food, Hearing, borrowed_from, founder, max_chicks, max_syllables }
-import ./memory { memorize }
+import ./memory { is_true_to_source, memorize }
 import ./perches { Perch, all_perches, clarity, is_near, nearest, perch_count, position, swing }
 import ./practice { Study, study }
 import ./songbook {
   Songbook, borrows_only_what_it_heard, favors_by_a_margin, favors_clearer_tutors,
   generations_are_in_order, is_elder_to, keeps_grown_birds, learns_if_it_can,
+  sounds_like_its_sources,
 }
 import ./sound { Sound }
 
@@ -76,7 +77,12 @@ pub fn Aviary.new(tune: [Sound], seed: u32) -> Aviary {
 }
 
 // A chick is known by the id that it will have in the book.
-pub fn Aviary.chick_id(self, index: Size) -> BirdId { @book.birds.size + index }
+pub fn Aviary.chick_id(self, index: Size) -> BirdId {
+  require index < @chicks.size
+  claim never panics
+
+  @book.birds.size + index
+}
 
 pub fn Aviary.chick(self, id: BirdId) -> Chick? { @chicks.get(id - @book.birds.size) }
 
@@ -90,6 +96,7 @@ spec fn is_audible(tutor: BirdId, perch: Perch, elders: [Elder]) -> Bool {
 
 // The elders that can be heard from a perch.
 pub fn Aviary.hearing(self, perch: Perch) -> Hearing {
+  claim never panics
   claim every tutor, _ in result { is_audible(tutor, perch, @elders) }
   claim every tutor, heard in result {
     any elder in @elders {
@@ -112,6 +119,10 @@ pub fn Aviary.hearing(self, perch: Perch) -> Hearing {
 
 // How a chick is going to learn its song, or how a grown bird did.
 pub fn Aviary.studies(self, id: BirdId) -> List<Study> {
+  require id < @book.birds.size + @chicks.size
+  claim never panics
+  claim every study in result { is_true_to_source(study.memory, @book) }
+
   if @chick(id) is some(chick) { return @upbringing(id, @hearing(chick.perch), chick.food) }
   @upbringing(id, @book.birds[id].heard, @book.birds[id].food)
 }
@@ -122,6 +133,8 @@ fn Aviary.upbringing(self, id: BirdId, heard: Hearing, food: Food) -> List<Study
   require heard.all((tutor, _) => tutor < @book.birds.size)
   claim 1 <= result.size <= max_syllables
   claim borrows_only_what_it_heard(result.map(it => it.outcome()), heard, @book.birds)
+  claim every study in result { is_true_to_source(study.memory, @book) }
+  claim sounds_like_its_sources(result.map(it => it.outcome()), @book.birds)
   claim favors_clearer_tutors(result.map(it => it.outcome()), heard)
   claim favors_by_a_margin(result.map(it => it.outcome()), heard)
   claim learns_if_it_can(result.map(it => it.outcome()), heard)
@@ -149,6 +162,11 @@ pub fn Aviary.raise_brood(edit self) {
   claim every id in 0..first { identical(@book.birds[id], (old @book).birds[id]) }
   claim every i, chick in @chicks {
     @book.birds[first + i].heard == (old self).hearing(chick.perch)
+  }
+
+  // Each keeps the song that a lesson shows it settling on.
+  claim every i in 0..@chicks.size {
+    @book.birds[first + i].song == (old self).studies(first + i).map(it => it.outcome())
   }
 
   // Said without the book's records: no syllable comes from a bird that's gone, silent or far away.
@@ -209,6 +227,11 @@ fn Aviary.book_with_brood(self) -> Songbook {
 
   claim every i, chick in @chicks {
     identical(result.birds[@book.birds.size + i].heard, @hearing(chick.perch))
+  }
+
+  claim every i, chick in @chicks {
+    result.birds[@book.birds.size + i].song
+      == @upbringing(@chick_id(i), @hearing(chick.perch), chick.food).map(it => it.outcome())
   }
 
   proof generations_are_in_order(@book, founder, @book.birds.size - 1)

@@ -24,6 +24,7 @@ pub fn memorize(book: Songbook, heard: Hearing, stamina: Size, edit rng: Rng) ->
   proved require every tutor, _ in heard { tutor < book.birds.size }
   claim 1 <= result.size <= max_syllables
   claim borrows_only_what_it_heard(result, heard, book.birds)
+  claim every syllable in result { is_true_to_source(syllable, book) }
   claim favors_clearer_tutors(result, heard)
   claim favors_by_a_margin(result, heard)
   claim learns_if_it_can(result, heard)
@@ -36,6 +37,12 @@ pub fn memorize(book: Songbook, heard: Hearing, stamina: Size, edit rng: Rng) ->
   make_mistakes(edit memory, edit rng)
   prove every tutor: BirdId { borrowed_from(memory, tutor) == turns(tutors, tutor) }
   memory
+}
+
+// Until it has been practiced, a borrowed syllable has exactly the sound of the source it names.
+pub spec fn is_true_to_source(memory: Syllable, book: Songbook) -> Bool {
+  :learned(source) = memory.origin else return true
+  book.has(source) and memory.sound == book.syllable(source).sound
 }
 
 fn is_invented(syllable: Syllable) -> Bool { syllable.origin == :invented }
@@ -115,6 +122,7 @@ fn borrow(book: Songbook, tutors: [BirdId], edit rng: Rng) -> List<Syllable> {
     syllable.origin is :learned(source) and tutors.has(source.bird) and book.has(source)
   }
 
+  claim every syllable in result { is_true_to_source(syllable, book) }
   claim every tutor: BirdId { borrowed_from(result, tutor) == turns(tutors, tutor) }
 
   shift = rng.below(1000)

@@ -17,11 +17,13 @@ pub data Study { memory: Syllable, babbled: Sound, practiced: Sound, settled: So
 
 pub fn study(memory: Syllable, stamina: Size, edit rng: Rng) -> Study {
   claim result.memory == memory
+  claim if stamina >= 4 { result.settled.resembles(memory.sound) }
+  claim result.settled.shape == memory.sound.shape or result.settled.shape == result.babbled.shape
 
   babbled = babble(memory.sound, edit rng)
   early_bouts = stamina / 3
-  practiced = rehearse(babbled, memory.sound, early_bouts, edit rng)
-  settled = rehearse(practiced, memory.sound, stamina - early_bouts, edit rng)
+  practiced = rehearse(babbled, memory.sound, 0, early_bouts, edit rng)
+  settled = rehearse(practiced, memory.sound, early_bouts, stamina, edit rng)
   Study { memory, babbled, practiced, settled }
 }
 
@@ -36,9 +38,28 @@ fn babble(goal: Sound, edit rng: Rng) -> Sound {
   Sound { shape, pitch, length: rng.between(80, 260) }
 }
 
-fn rehearse(start: Sound, goal: Sound, bouts: Size, edit rng: Rng) -> Sound {
+// How far out an attempt can still be. A bout leaves three fifths of that, and adds a wobble.
+spec fn is_on_course(attempt: Sound, goal: Sound, bouts: Size) -> Bool {
+  (cents, milliseconds) = match bouts {
+    0 => (1500, 280)
+    1 => (928, 178)
+    2 => (585, 117)
+    3 => (379, 81)
+    else => (256, 59)
+  }
+
+  (attempt.pitch - goal.pitch).abs() <= cents
+    and (attempt.length - goal.length).abs() <= milliseconds
+}
+
+fn rehearse(start: Sound, goal: Sound, from_bout: Size, to_bout: Size, edit rng: Rng) -> Sound {
+  proved require from_bout <= to_bout and is_on_course(start, goal, from_bout)
+  claim is_on_course(result, goal, to_bout)
+
   var attempt = start
-  for _ in 0..bouts {
+  for _bout in from_bout..to_bout {
+    invariant is_on_course(attempt, goal, _bout)
+
     pitch = approach(attempt.pitch, goal.pitch) + rng.between(-pitch_wobble, pitch_wobble)
     length = approach(attempt.length, goal.length) + rng.between(-length_wobble, length_wobble)
     attempt.pitch = pitch.clamp(0, highest_pitch)

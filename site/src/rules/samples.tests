@@ -27,8 +27,8 @@ pub fn family() -> Songbook {
     food: :husks,
     heard: hearing([(0, 40)]),
     song: [
-      copied(note(:chirp, 2000), 0, 0),
-      Syllable { sound: note(:trill, 1000), origin: :invented },
+      copied(note(:chirp, 2100), 0, 0),
+      Syllable { sound: note(:trill, 900), origin: :invented },
     ],
   })
 

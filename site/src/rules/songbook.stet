@@ -18,6 +18,8 @@ pub type Songbook { pub readonly birds: List<Bird> }
   claim every bird in @birds { heard_only_elders(bird, @birds) }
   // allow(slow-guard): The inner loop is over one song, which has eight syllables at most.
   claim every bird in @birds { borrows_only_what_it_heard(bird.song, bird.heard, @birds) }
+  // allow(slow-guard): The inner loop is over one song here too.
+  claim every bird in @birds { sounds_like_its_sources(bird.song, @birds) }
   claim every bird in @birds { favors_clearer_tutors(bird.song, bird.heard) }
   claim every bird in @birds { favors_by_a_margin(bird.song, bird.heard) }
   claim every bird in @birds { learns_if_it_can(bird.song, bird.heard) }
@@ -47,6 +49,15 @@ pub fn borrows_only_what_it_heard(song: [Syllable], heard: Hearing, birds: [Bird
   song.all(syllable => match syllable.origin {
     :invented => true
     :learned(source) => heard.has(source.bird) and is_sung(source, birds)
+  })
+}
+
+// The name on a borrowed syllable isn't just a label: it sounds like the syllable that it names.
+pub fn sounds_like_its_sources(song: [Syllable], birds: [Bird]) -> Bool {
+  song.all(syllable => match syllable.origin {
+    :invented => true
+    :learned(source) => is_sung(source, birds)
+      and syllable.sound.resembles(birds[source.bird].song[source.slot].sound)
   })
 }
 
@@ -114,6 +125,7 @@ pub fn Songbook.enroll(edit self, take bird: Bird) {
   proved require hatches_in_turn(@birds.size, bird.generation, @birds)
   proved require heard_only_elders(bird, @birds)
   proved require borrows_only_what_it_heard(bird.song, bird.heard, @birds)
+  proved require sounds_like_its_sources(bird.song, @birds)
   proved require favors_clearer_tutors(bird.song, bird.heard)
   proved require favors_by_a_margin(bird.song, bird.heard)
   proved require learns_if_it_can(bird.song, bird.heard)

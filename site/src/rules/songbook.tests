@@ -25,6 +25,10 @@ test "a saved book reads back, unless it has been edited to break a rule" {
     ("[[1,80],[2,60]]", "[[1,90],[2,1]]"),
     ("[[1,80],[2,60]]", "[[1,80],[2,60],[3,10]]"),
     (`{"bird":2,"slot":1}`, `{"bird":2,"slot":2}`),
+    (`{"bird":2,"slot":1}`, `{"bird":2,"slot":0}`),
+    (`"pitch":2100`, `"pitch":2099`),
+    (`"pitch":1100`, `"pitch":1201`),
+    (`"pitch":1100,"length":200`, `"pitch":1100,"length":261`),
   )
   expect saved.contains(honest)
   expect json.try_decode<Songbook>(saved.replace(honest, forged)) is none

@@ -24,6 +24,11 @@ pub Shape is Json
 
 pub data Sound is Json { shape: Shape, pitch: Pitch, length: Length }
 
+// A copy is within three semitones and 60 ms of its source, though it may have the wrong shape.
+pub fn Sound.resembles(self, source: Sound) -> Bool {
+  (@pitch - source.pitch).abs() <= 3 * semitone and (@length - source.length).abs() <= 60
+}
+
 // How many cents the voice is from the syllable's pitch, as `progress` goes from 0 to 1. Both the
 // synthesizer and the drawings follow this curve, so what's seen is what's heard.
 pub fn Shape.bend(self, progress: F64) -> F64 {

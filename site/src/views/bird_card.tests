@@ -11,7 +11,7 @@ test "a grown bird's card gives each syllable's note and source" {
   expect tab.has_text(css(".story"), "Generation 2, raised on husks within earshot of 2 tutors.")
   expect tab.texts(css(".song .tile")) == ["G6 from Pip", "B♭6 from Pip", "B5 from Hazel"]
   tab.press_in("Hazel, on pear branch 1", "enter")
-  expect tab.texts(css(".song .tile")) == ["A♭6 from Old Bramble", "B♭5 ✦ invented"]
+  expect tab.texts(css(".song .tile")) == ["A6 from Old Bramble", "A5 ✦ invented"]
 }
 
 test "a chick's card lists its tutors, as elders are moved, hushed and woken" {

@@ -32,7 +32,7 @@ test "a trail ends at the bird that invented the syllable" {
   tab = trace_moss(3)
   expect tab.texts(css(".relay b")) == ["Moss", "Hazel"]
   expect tab.is_visible(
-    "Hazel invented it as a trill. 1 bird later, it has drifted +1.0 semitones."
+    "Hazel invented it as a trill. 1 bird later, it has drifted +2.0 semitones."
   )
 }
 
