@@ -4,7 +4,7 @@ import random
 import ./bird { Bird, BirdId, Food, Hearing, borrowed_from, founder, max_chicks, max_syllables }
 import ./memory { is_true_to_source, memorize }
 import ./perches { Perch, all_perches, clarity, is_near, nearest, perch_count, position, swing }
-import ./practice { Study, study }
+import ./practice { Study, is_flat, is_in_tune, study }
 import ./songbook {
   Songbook, borrows_only_what_it_heard, favors_by_a_margin, favors_clearer_tutors,
   generations_are_in_order, is_elder_to, keeps_grown_birds, learns_if_it_can,
@@ -122,9 +122,22 @@ pub fn Aviary.studies(self, id: BirdId) -> List<Study> {
   require id < @book.birds.size + @chicks.size
   claim never panics
   claim every study in result { is_true_to_source(study.memory, @book) }
+  claim if @chick(id) is some(chick) {
+    every study in result { suits_food(study, chick.food) }
+  }
 
   if @chick(id) is some(chick) { return @upbringing(id, @hearing(chick.perch), chick.food) }
   @upbringing(id, @book.birds[id].heard, @book.birds[id].food)
+}
+
+// Every chick starts from below. On husks it settles flat, and on grubs it gets within a semitone.
+spec fn suits_food(study: Study, food: Food) -> Bool {
+  (goal, kept) = (study.memory.sound, study.outcome().sound)
+  is_flat(study.babbled, goal) and match food {
+    :husks => is_flat(kept, goal)
+    :millet => true
+    :grubs => is_in_tune(kept, goal)
+  }
 }
 
 // The answer depends only on the arguments and on songs that never change, so a grown bird's
@@ -134,6 +147,7 @@ fn Aviary.upbringing(self, id: BirdId, heard: Hearing, food: Food) -> List<Study
   claim 1 <= result.size <= max_syllables
   claim borrows_only_what_it_heard(result.map(it => it.outcome()), heard, @book.birds)
   claim every study in result { is_true_to_source(study.memory, @book) }
+  claim every study in result { suits_food(study, food) }
   claim sounds_like_its_sources(result.map(it => it.outcome()), @book.birds)
   claim favors_clearer_tutors(result.map(it => it.outcome()), heard)
   claim favors_by_a_margin(result.map(it => it.outcome()), heard)

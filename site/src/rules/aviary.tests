@@ -94,3 +94,20 @@ fn expect_learned_nearby(bird: Bird, aviary: Aviary, perch: Perch) {
     for (far, from_far) in lent { expect near + 5.0 > far or from_near >= from_far }
   }
 }
+
+test "a song at the composer's lowest pitch sinks on husks too" (seed: u32) {
+  var aviary = Aviary(List.filled(6, note(:chirp, 300)), seed)
+  for id in 1..=4 { aviary.arrange(:feed(id, :husks)) }
+  aviary.raise_brood()
+  for bird in aviary.book.birds[1..] {
+    expect bird.song.all(syllable => syllable.origin == :invented or syllable.sound.pitch < 300)
+  }
+
+  // It stops at C5, the bottom of a finch's range. Only a chick's invention can be higher by now.
+  for _ in 1..10 { aviary.raise_brood() }
+  for id in aviary.book.brood(10) {
+    for slot, root in aviary.book.roots(id) {
+      expect root.bird != founder or aviary.book.birds[id].song[slot].sound.pitch == 0
+    }
+  }
+}
