@@ -15,6 +15,9 @@ import ./words { provenance }
 const page_span = 12
 const name_height = 12.0
 
+// A slide on the lowest note hangs this far below its card.
+const lowest_dip = 8.0
+
 pub view Songlines(book: Songbook, children: view()) {
   var pages_back = 0
   live first = max(0, book.latest_generation() - (@pages_back + 1) * page_span)
@@ -52,7 +55,7 @@ view Cloth(book: Songbook, first: Int, last: Int) {
   live threads = weave.threads(book, @cards)
 
   <svg
-    viewBox="0 0 {weave.width} {row_top(last - first) + card_height + 2.0}"
+    viewBox="0 0 {weave.width} {row_top(last - first) + card_height + lowest_dip}"
     role="group"
     aria-label="Songs by generation"
     class.tracing={not tracing.trail.is_empty()}

@@ -18,7 +18,7 @@ pub view Sonogram(
   cell = width / F64(max(tints.size, 5))
   scale = Scale { per_millisecond: cell / F64(longest_length), height }
 
-  <svg class="sonogram" viewBox="0 0 {width} {height}" aria-hidden="true">
+  <svg class="sonogram" viewBox="0 0 {width} {scale.bottom()}" aria-hidden="true">
     for slot, tint in tints key slot {
       middle = cell * (F64(slot) + 0.5)
       <g style.color="hsl({tint.hue} 85% {tint.lightness}%)">
@@ -46,7 +46,7 @@ pub view Lane(book: Songbook, spot: Spot, height: F64) {
 
   <svg
     class="sonogram"
-    viewBox="0 0 80 {height}"
+    viewBox="0 0 80 {scale.bottom()}"
     height={height}
     aria-hidden="true"
     style.color="hsl({@tint.hue} 85% {@tint.lightness}%)"

@@ -1,7 +1,7 @@
 // A syllable is drawn as a sonogram shows it, with time running across and pitch running up.
 import ../rules/bird { BirdId, Spot, founder }
 import ../rules/songbook { Songbook }
-import ../rules/sound { Sound, highest_pitch }
+import ../rules/sound { Shape, Sound, highest_pitch }
 
 // Every stroke has the same number of points, so that a browser can morph one into another.
 const segments = 32
@@ -11,6 +11,9 @@ pub data Scale { per_millisecond: F64, height: F64 }
 pub fn Scale.width(self, milliseconds: Int) -> F64 { F64(milliseconds) * @per_millisecond }
 
 pub fn Scale.y(self, cents: F64) -> F64 { @height * (1.0 - cents / F64(highest_pitch)) }
+
+// A slide on the lowest note dips below `height`, so a picture has to reach down to here.
+pub fn Scale.bottom(self) -> F64 { @y(-450.0) }
 
 // The SVG path of a syllable that begins at `left`.
 pub fn Scale.stroke(self, sound: Sound, left: F64) -> Text {
@@ -44,4 +47,13 @@ test "an up-slide is drawn from three semitones below its pitch to three above" 
   scale = Scale { per_millisecond: 0.5, height: 360.0 }
   path = scale.stroke(Sound { shape: :rise, pitch: 2400, length: 200 }, 10.0)
   expect path.starts_with("M10.0 150.0L") and path.ends_with("L110.0 90.0")
+}
+
+test "every shape fits above the bottom, even on the lowest note" {
+  scale = Scale { per_millisecond: 0.5, height: 360.0 }
+  for shape in Shape.all {
+    for i in 0..=segments {
+      expect scale.y(shape.bend(F64(i) / F64(segments))) < scale.bottom()
+    }
+  }
 }
