@@ -1,7 +1,9 @@
 // The birds that live in the aviary now, and how one generation gives way to the next.
 import json { Json }
 import random
-import ./bird { Bird, BirdId, Food, Hearing, borrowed_from, founder, max_chicks, max_syllables }
+import ./bird {
+  Bird, BirdId, Food, Hearing, Syllable, borrowed_from, founder, max_chicks, max_syllables,
+}
 import ./memory { is_true_to_source, memorize }
 import ./perches { Perch, all_perches, clarity, is_near, nearest, perch_count, position, swing }
 import ./practice { Study, is_flat, is_in_tune, study }
@@ -67,6 +69,8 @@ fn is_one_to_a_perch(elders: [Elder], chicks: [Chick]) -> Bool {
 // The old finch starts on the swing, with two chicks within earshot in each tree.
 pub fn Aviary.new(tune: [Sound], seed: u32) -> Aviary {
   require 1 <= tune.size <= max_syllables
+  claim result.book.birds.size == 1
+  claim result.book.birds[founder].song == tune.map(sound => Syllable { sound, origin: :invented })
 
   Aviary {
     book: Songbook(tune),
@@ -178,7 +182,12 @@ pub fn Aviary.raise_brood(edit self) {
     @book.birds[first + i].heard == (old self).hearing(chick.perch)
   }
 
-  // Each keeps the song that a lesson shows it settling on.
+  // An elder who stays on keeps its perch, and isn't woken if it was hushed.
+  claim every elder in old @elders {
+    if is_recent(@book, elder.id) { @elders.has(elder) }
+  }
+
+  // Each chick keeps the song that a lesson shows it settling on.
   claim every i in 0..@chicks.size {
     @book.birds[first + i].song == (old self).studies(first + i).map(it => it.outcome())
   }
@@ -196,6 +205,10 @@ pub fn Aviary.raise_brood(edit self) {
 fn Aviary.elders_with_brood(self) -> List<Elder> {
   spec end = @book.birds.size + @chicks.size
   claim is_one_to_a_perch(result, @chicks)
+  claim every elder in @elders {
+    if @will_stay(elder.id) { result.has(elder) }
+  }
+
   claim every elder in result { elder.id < end and @will_stay(elder.id) }
   claim every id in 0..end {
     if @will_stay(id) { has_elder(result, id) }

@@ -74,6 +74,8 @@ test "whatever the keeper does, a song comes from earshot and then never changes
       expect_learned_nearby(bird, before, before.chicks[i].perch)
     }
   }
+
+  expect json.try_decode<Aviary>(json.encode(aviary)) == aviary
 }
 
 // This goes by plain distances, and not by the clarities that the book records.
