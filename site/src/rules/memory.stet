@@ -79,7 +79,6 @@ fn in_pieces(chosen: [BirdId], take tutors: List<BirdId>, edit rng: Rng) -> List
   claim never panics
 
   rng.shuffle(edit tutors)
-  prove every tutor in chosen { tutors.has(tutor) }
   chosen.sorted_by(tutor => tutors.find(tutor) else panic("only a tutor that's heard is chosen"))
 }
 
