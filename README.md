@@ -17,8 +17,8 @@ It's written in Stet, whose pages are experimental, and has been tried only in C
    other's earshot, so each can grow its own dialect.
 3. **Raise the brood,** and hear it listen, babble, practice and settle, or hurry through ten
    generations. A chick works up to each note from below, so one that's short of stamina settles
-   flat. New chicks hatch on the same perches with the same food, and an elder flies off after two
-   broods.
+   flat, and a song can sink until all of it is on C5. New chicks hatch on the same perches with the
+   same food, and an elder flies off after two broods.
 4. **Pick any syllable** to play it back through every bird that passed it on. The songlines show
    the whole family, and can play a line of tutors or save it as a WAV file. A line of more than 16
    birds is thinned to 16.
@@ -28,7 +28,8 @@ It's written in Stet, whose pages are experimental, and has been tried only in C
 of their syllables match in order, in shape and to within two semitones.
 
 The aviary is kept in the browser. A lesson that's cut short by a reload leaves the chicks as they
-were.
+were. A grown bird's babble isn't saved but worked out again, so for a bird that an earlier release
+raised it may differ from what you heard. Its song doesn't.
 
 ## The rules, and what's proved
 
@@ -36,23 +37,49 @@ These are proved, mostly in `songbook.stet` and `aviary.stet`:
 
 - **A chick borrows only syllables that it heard while young.** Each borrowed syllable's source is
   in the song of an elder that was in the aviary, within earshot and not hushed when the chick was
-  raised.
+  raised. The chick remembers exactly that source's sound, and settles within three semitones and
+  60 ms of it, in that shape or in the one that it babbled.
 - **It favors the tutors that it heard most clearly.** No tutor gives it more syllables than a
-  clearer one does, and a nearer tutor is never less clear. A chick that hears anyone borrows
-  something.
+  clearer one does. If a tutor gives any, then one that's over 12 points clearer gives at least one
+  more, one that's over 24 points clearer two more, and so on. So beside a tutor at 90%, one at 5%
+  gives nothing. A nearer tutor is never less clear. One within half of earshot is at least 75%
+  clear, and one in its last tenth is under 20%. A chick that hears anyone borrows something.
 - **Each syllable has one recorded source, or is marked as invented.** Following the sources always
   ends at an invention, and skips no bird. Your own syllables count as invented.
-- **Once a bird matures, its syllable order never changes.** Raising or resizing a brood, and
-  moving, feeding or hushing a bird, all leave every grown bird's song exactly as it was.
-- No two birds share a perch, and "Start over" releases the birds only after you've agreed.
+- **Once a bird matures, its syllable order never changes.** Opening a school, raising or resizing a
+  brood, and moving, feeding or hushing a bird, all leave every grown bird's song exactly as it was.
+  The page has just two functions that write to the browser's storage. `school.save` makes those
+  changes, and `school.erase` is reached only by "Start over", after you've agreed.
+- **A chick works up to each note from below.** Its babble is flat, and on husks so is the note that
+  it settles on, except that no finch sings below C5. On grubs it settles within a semitone.
+- The elders are the birds of the last two generations, and a brood has five birds at most. Raising
+  one doesn't move or wake an elder who stays.
+- No two birds share a perch, and there's always one for a new bird. Raising a brood, or moving,
+  feeding, hushing, adding or removing a bird, never panics.
+
+Where the proofs stop:
+
+- They're about the rules' values, and not what the page draws or plays, or which change a button
+  asks for.
+- `school.save` is one line that hands the newest saved aviary to `advance`, in `progress.stet`.
+  That function is proved, and that line is only tested.
+- They say nothing of what else writes to the browser's storage. If two tabs save within a few
+  milliseconds, one's change can be lost.
+
+**A save is checked each time that it's read,** against the claims on `Songbook` and `Aviary`. It's
+refused if a bird heard a tutor who had flown or hadn't grown up, borrowed from one that it didn't
+hear, sounds unlike its source, or didn't favor the clearer tutors. So is one whose generations are
+out of order or too large, whose elders are the wrong birds, or whose birds share a perch. The page
+then shows the composer, and when you open a new school, the refused text is kept under
+`finch-song-school.unread`. An edit that passes those checks isn't noticed, such as reordering the
+youngest bird's song, or changing what it was fed.
 
 These are only tested:
 
-- That a borrowed syllable sounds like its recorded source, and how food affects pitch, forgetting
-  and mistakes.
-- That the song heard at the end of a lesson is the one that the bird keeps.
-- That a saved aviary is refused if it has been edited to break a rule, and that there's always a
-  perch for a new bird.
+- How flat a chick settles on average on each food, and how food affects forgetting and mistakes.
+- That the page plays the lesson that was worked out. It's proved that the bird keeps that song.
+- That the page refuses such saves, and still opens one from the first release.
+- That moving, feeding and hushing do what they say.
 - The synthesizer's pitch and loudness, the WAV file, the figures, the dialects and the field notes.
 - What the page draws and plays, and its controls, including interrupted drags, two tabs at once
   and a phone's screen. Tests check what's sent to the speaker, and not what comes out of it.
