@@ -6,7 +6,7 @@ import ./bird {
 }
 import ./memory { is_true_to_source, memorize }
 import ./perches { Perch, all_perches, clarity, is_near, nearest, perch_count, position, swing }
-import ./practice { Study, is_flat, is_in_tune, study }
+import ./practice { Study, has_shape_heard_or_babbled, is_flat, is_in_tune, study }
 import ./songbook {
   Songbook, borrows_only_what_it_heard, favors_by_a_margin, favors_clearer_tutors,
   generations_are_in_order, is_elder_to, keeps_grown_birds, learns_if_it_can,
@@ -126,6 +126,7 @@ pub fn Aviary.studies(self, id: BirdId) -> List<Study> {
   require id < @book.birds.size + @chicks.size
   claim never panics
   claim every study in result { is_true_to_source(study.memory, @book) }
+  claim every study in result { has_shape_heard_or_babbled(study) }
   claim if @chick(id) is some(chick) {
     every study in result { suits_food(study, chick.food) }
   }
@@ -151,7 +152,10 @@ fn Aviary.upbringing(self, id: BirdId, heard: Hearing, food: Food) -> List<Study
   claim 1 <= result.size <= max_syllables
   claim borrows_only_what_it_heard(result.map(it => it.outcome()), heard, @book.birds)
   claim every study in result { is_true_to_source(study.memory, @book) }
-  claim every study in result { suits_food(study, food) }
+  claim every study in result {
+    has_shape_heard_or_babbled(study) and suits_food(study, food)
+  }
+
   claim sounds_like_its_sources(result.map(it => it.outcome()), @book.birds)
   claim favors_clearer_tutors(result.map(it => it.outcome()), heard)
   claim favors_by_a_margin(result.map(it => it.outcome()), heard)

@@ -29,7 +29,7 @@ pub fn study(memory: Syllable, stamina: Size, edit rng: Rng) -> Study {
   claim if stamina <= 4 { is_flat(result.settled, memory.sound) }
   claim if stamina >= 4 { result.settled.resembles(memory.sound) }
   claim if stamina >= 9 { is_in_tune(result.settled, memory.sound) }
-  claim result.settled.shape == memory.sound.shape or result.settled.shape == result.babbled.shape
+  claim has_shape_heard_or_babbled(result)
 
   goal = memory.sound
   babbled = babble(edit rng)
@@ -43,6 +43,10 @@ pub fn study(memory: Syllable, stamina: Size, edit rng: Rng) -> Study {
   }
 }
 
+pub spec fn has_shape_heard_or_babbled(study: Study) -> Bool {
+  study.settled.shape == study.memory.sound.shape or study.settled.shape == study.babbled.shape
+}
+
 // A sound is flat if it's below its goal, or as low as a finch can sing.
 pub spec fn is_flat(sound: Sound, goal: Sound) -> Bool {
   sound.pitch < goal.pitch or sound.pitch == 0
@@ -53,7 +57,11 @@ pub spec fn is_in_tune(sound: Sound, goal: Sound) -> Bool {
 }
 
 // Practice changes how a syllable sounds, and never where it came from.
-pub fn Study.outcome(self) -> Syllable { Syllable { sound: @settled, origin: @memory.origin } }
+pub fn Study.outcome(self) -> Syllable {
+  claim result.sound == @settled and result.origin == @memory.origin
+
+  Syllable { sound: @settled, origin: @memory.origin }
+}
 
 // Babble is pitched from its goal, so a tune keeps its outline until it has sunk to the bottom of a
 // finch's range.
