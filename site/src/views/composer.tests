@@ -68,3 +68,19 @@ test "a syllable is tuned by dragging it up and down its lane" {
   tab.pointer_up()
   expect notes(tab)[0] == "C7 90 ms"
 }
+
+test "a song that's still being composed outlasts a reload" {
+  tab = open_tab("/")
+  tab.click("Question")
+  tab.type("Pitch of syllable 2", "12")
+
+  // Starting over leaves the only copy of the first song in the composer.
+  if each(false, true) {
+    tab.click("Teach it to Old Bramble")
+    tab.click("Start over")
+    tab.click("Release them")
+  }
+
+  tab.reload()
+  expect notes(tab) == ["D7 280 ms", "C6 160 ms", "G6 80 ms", "E7 320 ms"]
+}
