@@ -1,4 +1,6 @@
 import test_tabs { BrowserTab, css, open_tab, wait }
+import ../rules/sound { Shape }
+import ../rules/tune { Preset }
 import ../state/speaker { Speaker }
 import ./helpers { FakeSpeaker, played }
 
@@ -83,4 +85,34 @@ test "a song that's still being composed outlasts a reload" {
 
   tab.reload()
   expect notes(tab) == ["D7 280 ms", "C6 160 ms", "G6 80 ms", "E7 320 ms"]
+}
+
+type Edit = add(Shape) | remove | tune(u8) | stretch(u8) | start_over
+
+fn make_edit(tab: BrowserTab, step: Edit) {
+  last = notes(tab).size
+  match step {
+    :add(shape) => if last < 8 { tab.click("Add {shape.label}") }
+    _ if last == 0 => {}
+    :remove => tab.click("Remove syllable 1")
+    :tune(by) => tab.type("Pitch of syllable {last}", "{3 + by % 31}")
+    :stretch(by) => tab.type("Length of syllable 1", "{60 + 10 * Int(by % 31)}")
+    :start_over => {
+      tab.click("Teach it to Old Bramble")
+      tab.click("Start over")
+      tab.click("Release them")
+    }
+  }
+}
+
+test "whatever is done to a song, a reload brings it back" (preset: Preset, steps: [Edit; 5]) {
+  set_time_limit(120s)
+  tab = open_tab("/")
+  tab.click(preset.label)
+  for step in steps {
+    make_edit(tab, step)
+    composed = notes(tab)
+    tab.reload()
+    expect notes(tab) == composed
+  }
 }
