@@ -27,9 +27,10 @@ It's written in Stet, whose pages are experimental, and has been tried only in C
 *dialect* if a chain of similar songs joins them, where two songs are similar if over three fifths
 of their syllables match in order, in shape and to within two semitones.
 
-The aviary is kept in the browser. A lesson that's cut short by a reload leaves the chicks as they
-were. A grown bird's babble isn't saved but worked out again, so for a bird that an earlier release
-raised it may differ from what you heard. Its song doesn't.
+The aviary is kept in the browser, and so is the song that you're composing. A lesson that's cut
+short by a reload leaves the chicks as they were. A grown bird's babble isn't saved but worked out
+again, so for a bird that an earlier release raised it may differ from what you heard. Its song
+doesn't.
 
 ## The rules, and what's proved
 
@@ -48,7 +49,7 @@ These are proved, mostly in `songbook.stet` and `aviary.stet`:
   ends at an invention, and skips no bird. Your own syllables count as invented.
 - **Once a bird matures, its syllable order never changes.** Opening a school, raising or resizing a
   brood, and moving, feeding or hushing a bird, all leave every grown bird's song exactly as it was.
-  The page has just two functions that write to the browser's storage. `school.save` makes those
+  The page has just two functions that can write the saved aviary. `school.save` makes those
   changes, and `school.erase` is reached only by "Start over", after you've agreed.
 - **A chick works up to each note from below.** Its babble is flat, and on husks so is the note that
   it settles on, except that no finch sings below C5. On grubs it settles within a semitone.

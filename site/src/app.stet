@@ -1,6 +1,7 @@
 import icons { Icon }
 import widgets/dialog
 import widgets/toasts
+import ./state/draft
 import ./state/hand
 import ./state/lesson
 import ./state/player
@@ -26,7 +27,8 @@ claim never uses school.start_over except [ask_to_start_over]
 claim never uses school.erase except [school.start_over]
 
 // The only other way to write the saved aviary is one that keeps every grown bird as it was.
-claim never uses Storage.set except [school.save, school.erase]
+// `draft.save` claims that it writes under another key.
+claim never uses Storage.set except [school.save, school.erase, draft.save]
 
 view Page() {
   <main class="light" on.keydown.escape={tracing.close()}>

@@ -1,9 +1,13 @@
 // The song that's being composed. It belongs to no bird yet, so its order can still change.
+import json { Json }
 import ./bird { max_syllables }
 import ./sound { Length, Shape, Sound, semitone }
 
 // The id lets a note keep its place on the page while it's moved.
-pub data Note { key id: Size, sound: Sound }
+pub data Note is Json { key id: Size, sound: Sound }
+
+pub type Tune = List<Note>
+  where it.size <= max_syllables and Set.of(it.map(note => note.id)).size == it.size
 
 pub table Preset | label: Str {
   greeting       | "Morning greeting"

@@ -1,15 +1,29 @@
-// The song on the composer's desk. Each change is played as it's made.
+// The song on the composer's desk. Each change is saved and played as it's made.
+import json { Json }
+import storage
 import extra/sortable
+import widgets/toasts
 import ../rules/bird { Spot, founder }
 import ../rules/score { Cue, phrase }
 import ../rules/sound { Shape, Sound }
-import ../rules/tune { Preset, append, notes_of }
+import ../rules/tune { Note, Preset, Tune, append, notes_of }
 import ./player
 
-pub var notes = notes_of(Preset.greeting.sounds())
+const storage_key = "finch-song-draft"
+
+data Desk { notes: Tune }
+Desk is Json { is_saved = true }
+
+pub var notes = saved_notes()
 pub live sounds = @notes.map(note => note.sound)
 
-pub fn load(sounds: [Sound]) { @notes = notes_of(sounds) }
+var is_saved = true
+live other_tabs = storage.watch(storage_key, on.outside_change: @notes = saved_notes())
+
+pub fn load(sounds: [Sound]) {
+  @notes = notes_of(sounds)
+  save()
+}
 
 pub fn choose(preset: Preset) {
   load(preset.sounds())
@@ -18,16 +32,24 @@ pub fn choose(preset: Preset) {
 
 pub fn add(shape: Shape) {
   append(edit @notes, shape)
+  save()
   play_note(@notes.size - 1)
 }
 
-pub fn remove(id: Size) { @notes.retain(note => note.id != id) }
+pub fn remove(id: Size) {
+  @notes.retain(note => note.id != id)
+  save()
+}
 
-pub fn reorder(move: sortable.Move<Size>) { move.apply(edit @notes, note => note.id) }
+pub fn reorder(move: sortable.Move<Size>) {
+  move.apply(edit @notes, note => note.id)
+  save()
+}
 
 pub fn change(id: Size, sound: Sound) {
   slot = @notes.find_where(note => note.id == id) else return
   @notes[slot].sound = sound
+  save()
   play_note(slot)
 }
 
@@ -35,4 +57,21 @@ pub fn play() { player.play(phrase(founder, @sounds)) }
 
 fn play_note(slot: Size) {
   player.play([Cue { at: 0, spot: Spot { bird: founder, slot }, sound: @notes[slot].sound }])
+}
+
+fn saved_notes() -> List<Note> {
+  text = Storage.get(:local, storage_key) else ""
+  json.try_decode<Desk>(text)?.notes else notes_of(Preset.greeting.sounds())
+}
+
+// app.stet lets this write to storage, so it mustn't be a way to reach the aviary. That couldn't be
+// proved of a `storage.slot`, whose key a proof doesn't see.
+fn save() {
+  claim before Storage.set(_, key, _) { key == "finch-song-draft" }
+
+  was_saved = @is_saved
+  @is_saved = Storage.set(:local, storage_key, json.encode(Desk { notes: @notes }))
+  if was_saved and not @is_saved {
+    toasts.show("Your song couldn’t be saved on this device.", kind: :warning)
+  }
 }

@@ -70,7 +70,7 @@ pub fn raise_brood() {
   }
 }
 
-// app.stet claims that only these two functions write to the browser's storage. Keep each to one
+// app.stet claims that only these two functions can write the saved aviary. Keep each to one
 // call, since what a save may change is proved of `advance`.
 fn save(progress: Progress) { @saved.change(it => advance(edit it.aviary, progress)) }
 

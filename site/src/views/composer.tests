@@ -1,6 +1,9 @@
+import json
+import random { Rng }
 import test_tabs { BrowserTab, css, open_tab, wait }
+import ../rules/samples { note }
 import ../rules/sound { Shape }
-import ../rules/tune { Preset }
+import ../rules/tune { Note }
 import ../state/speaker { Speaker }
 import ./helpers { FakeSpeaker, played }
 
@@ -87,17 +90,22 @@ test "a song that's still being composed outlasts a reload" {
   expect notes(tab) == ["D7 280 ms", "C6 160 ms", "G6 80 ms", "E7 320 ms"]
 }
 
-type Edit = add(Shape) | remove | tune(u8) | stretch(u8) | start_over
-
-fn make_edit(tab: BrowserTab, step: Edit) {
-  last = notes(tab).size
-  match step {
-    :add(shape) => if last < 8 { tab.click("Add {shape.label}") }
-    _ if last == 0 => {}
-    :remove => tab.click("Remove syllable 1")
-    :tune(by) => tab.type("Pitch of syllable {last}", "{3 + by % 31}")
-    :stretch(by) => tab.type("Length of syllable 1", "{60 + 10 * Int(by % 31)}")
-    :start_over => {
+fn edit_at_random(tab: BrowserTab, edit rng: Rng) {
+  size = notes(tab).size
+  syllable = "syllable {rng.between(1, max(size, 1))}"
+  match if size == 0 { 0 } else { rng.below(6) } {
+    0 => if size < 8 {
+      tab.click("Add {Shape.all[rng.below(Shape.all.size)].label}")
+    }
+    1 => tab.click("Remove {syllable}")
+    2 => tab.type("Pitch of {syllable}", "{rng.between(3, 33)}")
+    3 => tab.type("Length of {syllable}", "{10 * rng.between(6, 36)}")
+    4 => {
+      tab.press_in(css(".notes li:first-child > button"), "space")
+      tab.press("right")
+      tab.press("space")
+    }
+    else => {
       tab.click("Teach it to Old Bramble")
       tab.click("Start over")
       tab.click("Release them")
@@ -105,14 +113,32 @@ fn make_edit(tab: BrowserTab, step: Edit) {
   }
 }
 
-test "whatever is done to a song, a reload brings it back" (preset: Preset, steps: [Edit; 5]) {
+test "whatever is done to a song, another tab sees it and a reload brings it back" {
   set_time_limit(120s)
-  tab = open_tab("/")
-  tab.click(preset.label)
-  for step in steps {
-    make_edit(tab, step)
+  var rng = random.new(1)
+  (tab, other) = (open_tab("/"), open_tab("/"))
+  for _ in 0..40 {
+    edit_at_random(tab, edit rng)
     composed = notes(tab)
     tab.reload()
-    expect notes(tab) == composed
+    expect notes(tab) == composed and notes(other) == composed
   }
+}
+
+test "the composer says once that it can't save, and goes on" {
+  tab = open_tab("/")
+  tab.set_storage_full(true)
+  tab.click("Add chirp")
+  tab.click("Add trill")
+  expect notes(tab).size == 8
+  expect tab.screen().split_text("Your song couldn’t be saved").list().size == 2
+}
+
+test "a saved song is refused if it's too long, or two of its notes share an id" {
+  (count, ids, shown) = each((8, 8, 8), (9, 9, 6), (8, 7, 6))
+  forged = List.filled_by(count, i => Note { id: i % ids, sound: note(:chirp, 1200) })
+  tab = open_tab("/")
+  tab.store(:local, "finch-song-draft", `{"notes":` + json.encode(forged) + "}")
+  tab.reload()
+  expect notes(tab).size == shown
 }
