@@ -142,3 +142,12 @@ test "a saved song is refused if it's too long, or two of its notes share an id"
   tab.reload()
   expect notes(tab).size == shown
 }
+
+test "a song of your own is replaced only once you've agreed" {
+  tab = open_tab("/")
+  tab.click("Add trill")
+  tab.click("Question")
+  expect notes(tab).size == 7
+  tab.click("Replace it")
+  expect notes(tab).size == 4
+}
