@@ -90,22 +90,24 @@ test "a song that's still being composed outlasts a reload" {
   expect notes(tab) == ["D7 280 ms", "C6 160 ms", "G6 80 ms", "E7 320 ms"]
 }
 
-fn edit_at_random(tab: BrowserTab, edit rng: Rng) {
+type Edit = add | remove | tune | stretch | reorder | start_over
+
+fn make_edit(tab: BrowserTab, kind: Edit, edit rng: Rng) {
   size = notes(tab).size
   syllable = "syllable {rng.between(1, max(size, 1))}"
-  match if size == 0 { 0 } else { rng.below(6) } {
-    0 => if size < 8 {
+  match if size == 0 { Edit.add } else { kind } {
+    :add => if size < 8 {
       tab.click("Add {Shape.all[rng.below(Shape.all.size)].label}")
     }
-    1 => tab.click("Remove {syllable}")
-    2 => tab.type("Pitch of {syllable}", "{rng.between(3, 33)}")
-    3 => tab.type("Length of {syllable}", "{10 * rng.between(6, 36)}")
-    4 => {
+    :remove => tab.click("Remove {syllable}")
+    :tune => tab.type("Pitch of {syllable}", "{rng.between(3, 33)}")
+    :stretch => tab.type("Length of {syllable}", "{10 * rng.between(6, 36)}")
+    :reorder => {
       tab.press_in(css(".notes li:first-child > button"), "space")
       tab.press("right")
       tab.press("space")
     }
-    else => {
+    :start_over => {
       tab.click("Teach it to Old Bramble")
       tab.click("Start over")
       tab.click("Release them")
@@ -118,7 +120,7 @@ test "whatever is done to a song, another tab sees it and a reload brings it bac
   var rng = random.new(1)
   (tab, other) = (open_tab("/"), open_tab("/"))
   for _ in 0..40 {
-    edit_at_random(tab, edit rng)
+    make_edit(tab, Edit.all[rng.below(Edit.all.size)], edit rng)
     composed = notes(tab)
     tab.reload()
     expect notes(tab) == composed and notes(other) == composed
@@ -150,4 +152,18 @@ test "a song of your own is replaced only once you've agreed" {
   expect notes(tab).size == 7
   tab.click("Replace it")
   expect notes(tab).size == 4
+}
+
+test "however little a song has been changed, no song to start from replaces it unasked" {
+  set_time_limit(120s)
+  var rng = random.new(1)
+  tab = open_tab("/")
+  make_edit(tab, each(Edit.add, Edit.remove, Edit.tune, Edit.stretch, Edit.reorder), edit rng)
+  composed = notes(tab)
+  for label in tab.texts(css(".presets button")) {
+    tab.click(label)
+    expect notes(tab) == composed
+    tab.click("Cancel")
+    expect notes(tab) == composed
+  }
 }
