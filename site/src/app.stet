@@ -26,7 +26,10 @@ claim before school.start_over() { dialog.confirm returned true }
 claim never uses school.start_over except [ask_to_start_over]
 claim never uses school.erase except [school.start_over]
 
-// The only other way to write the saved aviary is one that keeps every grown bird as it was.
+// Nor is a song that's being composed.
+claim never uses draft.load except [draft.start_from, school.start_over]
+
+// Short of erasing it, the only way to write the saved aviary keeps every grown bird as it was.
 // `draft.save` claims that it writes under another key.
 claim never uses Storage.set except [school.save, school.erase, draft.save]
 

@@ -2,6 +2,7 @@
 import json { Json }
 import storage
 import extra/sortable
+import widgets/dialog
 import widgets/toasts
 import ../rules/bird { Spot, founder }
 import ../rules/score { Cue, phrase }
@@ -18,15 +19,29 @@ pub var notes = saved_notes()
 pub live sounds = @notes.map(note => note.sound)
 
 var is_saved = true
-live other_tabs = storage.watch(storage_key, on.outside_change: @notes = saved_notes())
+live other_tabs = storage.watch(storage_key, on.outside_change: follow_other_tab())
 
 pub fn load(sounds: [Sound]) {
   @notes = notes_of(sounds)
   save()
 }
 
-pub fn choose(preset: Preset) {
-  load(preset.sounds())
+// A song of your own isn't replaced unasked.
+pub action start_from(song: List<Sound>) {
+  skip if running
+
+  is_own = not @notes.is_empty() and Preset.all.all(preset => preset.sounds() != @sounds)
+  if is_own
+      and not await dialog.confirm(
+        "Replace your song?",
+        detail: "What you’ve composed will be lost.",
+        accept: "Replace it",
+        is_destructive: true,
+      ) {
+    return
+  }
+
+  load(song)
   play()
 }
 
@@ -57,6 +72,12 @@ pub fn play() { player.play(phrase(founder, @sounds)) }
 
 fn play_note(slot: Size) {
   player.play([Cue { at: 0, spot: Spot { bird: founder, slot }, sound: @notes[slot].sound }])
+}
+
+// A question that's still open was about the song as it used to be.
+fn follow_other_tab() {
+  start_from.stop()
+  @notes = saved_notes()
 }
 
 fn saved_notes() -> List<Note> {

@@ -41,6 +41,7 @@ test "a song can be neither too long nor empty" {
   tab.click("Add chirp")
   expect tab.is_visible("8 of 8 syllables") and tab.is_disabled("Add chirp")
   tab.click("Blank")
+  tab.click("Replace it")
   expect tab.has_text(css(".composer"), "Not a peep yet")
 }
 
@@ -166,4 +167,13 @@ test "however little a song has been changed, no song to start from replaces it 
     tab.click("Cancel")
     expect notes(tab) == composed
   }
+}
+
+test "the question about replacing a song goes away if another tab changes it" {
+  (tab, other) = (open_tab("/"), open_tab("/"))
+  tab.click("Add trill")
+  tab.click("Blank")
+  expect tab.is_visible("Replace it")
+  other.click("Add chirp")
+  expect not tab.is_visible("Replace it") and notes(tab).size == 8
 }

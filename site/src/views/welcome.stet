@@ -28,12 +28,12 @@ pub view Welcome() {
         <button
           class="small"
           aria-pressed={draft.sounds == preset.sounds()}
-          on.click={draft.choose(preset)}
+          on.click={draft.start_from(preset.sounds())}
         >
           {preset.label}
         </button>
       }
-      <button class="small" aria-pressed={draft.sounds.is_empty()} on.click={draft.load([])}>
+      <button class="small" aria-pressed={draft.sounds.is_empty()} on.click={draft.start_from([])}>
         "Blank"
       </button>
     </div>
