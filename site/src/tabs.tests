@@ -14,3 +14,33 @@ test "a question that's left open doesn't release birds that another tab has rai
   if tab.is_visible("Release them") { tab.click("Release them") }
   expect other.is_visible("Generation 11")
 }
+
+const key = "finch-song-school"
+
+// Changes the aviary elsewhere while this tab is frozen, so that it doesn't hear of the save.
+fn change_unheard(tab: BrowserTab) {
+  other = open_tab("/", browser: "elsewhere")
+  other.store(:local, key, tab.stored(:local, key))
+  buttons: List<Text> = each(
+    ["Hush"],
+    ["Husks for Pip"],
+    ["One chick more"],
+    ["Raise the brood", "Skip"],
+    ["Start over", "Release them", "Question", "Teach it to Old Bramble"],
+  )
+
+  for button in buttons { other.click(button) }
+  tab.store(:local, key, other.stored(:local, key), is_heard: false)
+}
+
+test "a tab that slept through a change releases the birds only once it has shown them" {
+  tab = open_school()
+  change_unheard(tab)
+  changed = tab.stored(:local, key)
+  tab.click("Start over")
+  tab.click("Release them")
+  expect tab.stored(:local, key) == changed
+  tab.click("Start over")
+  tab.click("Release them")
+  expect tab.is_visible("Teach it to Old Bramble")
+}

@@ -1,4 +1,4 @@
-// All that can happen to the saved aviary, short of starting over.
+// All that can happen to the saved aviary.
 import ./aviary { Aviary, Change }
 import ./songbook { keeps_grown_birds }
 
@@ -19,4 +19,11 @@ pub fn advance(edit school: Aviary?, progress: Progress) {
     :arrange(change) => if edit school is some(aviary) { aviary.arrange(change) }
     :raise_brood => if edit school is some(aviary) { aviary.raise_brood() }
   }
+}
+
+// Starts over, which the keeper agreed to while looking at `shown`.
+pub fn release(edit school: Aviary?, shown: Aviary) {
+  claim if (old school) == shown { school is none } else { identical(school, old school) }
+
+  school = none
 }

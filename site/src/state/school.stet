@@ -5,7 +5,7 @@ import widgets/toasts
 import ../rules/aviary { Aviary, Change }
 import ../rules/bird { BirdId, founder }
 import ../rules/field_notes { sightings }
-import ../rules/progress { Progress, advance }
+import ../rules/progress { Progress, advance, release }
 import ../rules/recital
 import ./draft
 import ./hand
@@ -40,7 +40,7 @@ pub fn start_over() {
   aviary = @current else return
   drop_everything()
   draft.load(aviary.book.birds[founder].sounds())
-  erase()
+  erase(aviary)
 }
 
 // A grown bird sings when it's selected.
@@ -71,10 +71,10 @@ pub fn raise_brood() {
 }
 
 // app.stet claims that only these two functions can write the saved aviary. Keep each to one
-// call, since what a save may change is proved of `advance`.
+// call, since what they may change is proved of `advance` and `release`.
 fn save(progress: Progress) { @saved.change(it => advance(edit it.aviary, progress)) }
 
-fn erase() { @saved.set(Saved {}) }
+fn erase(shown: Aviary) { @saved.change(it => release(edit it.aviary, shown)) }
 
 // When the aviary is replaced, here or by another tab, the birds that were in use may be gone.
 fn drop_everything() {
