@@ -23,7 +23,7 @@ with Speaker = WebSpeaker {}
 
 // Generations of work are never thrown away unasked.
 claim before school.start_over() { dialog.confirm returned true }
-claim never uses school.start_over except [ask_to_start_over]
+claim never uses school.start_over except [school.ask_to_start_over]
 claim never uses school.erase except [school.start_over]
 
 // Nor is a song that's being composed.
@@ -75,24 +75,10 @@ view Masthead() {
         if player.is_muted { "Unmute" } else { "Mute" }
       </button>
       if school.current is not none {
-        <button class="small ghost" on.click={ask_to_start_over()}>
+        <button class="small ghost" on.click={school.ask_to_start_over()}>
           <Icon name={icons.rotate_ccw}/>"Start over"
         </button>
       }
     </div>
   </header>
-}
-
-action ask_to_start_over() {
-  skip if running
-
-  detail = "Their songs and their history will be lost. Your first song goes back to the composer."
-  if await dialog.confirm(
-    "Release all the birds?",
-    detail: detail,
-    accept: "Release them",
-    is_destructive: true,
-  ) {
-    school.start_over()
-  }
 }

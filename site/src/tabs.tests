@@ -40,7 +40,19 @@ test "a tab that slept through a change releases the birds only once it has show
   tab.click("Start over")
   tab.click("Release them")
   expect tab.stored(:local, key) == changed
+  expect tab.is_visible("Another tab has changed the aviary, so no bird was released.")
   tab.click("Start over")
   tab.click("Release them")
+  expect tab.is_visible("Teach it to Old Bramble")
+}
+
+test "a tab's own broods don't stop it from starting over, even if they couldn't be saved" {
+  tab = open_school()
+  tab.set_storage_full(each(false, true))
+  tab.click("Hurry through 10 generations")
+  tab.click("Start over")
+  wait(5s)
+  tab.click("Release them")
+  wait(5s)
   expect tab.is_visible("Teach it to Old Bramble")
 }

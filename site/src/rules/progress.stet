@@ -22,8 +22,11 @@ pub fn advance(edit school: Aviary?, progress: Progress) {
 }
 
 // Starts over, which the keeper agreed to while looking at `shown`.
-pub fn release(edit school: Aviary?, shown: Aviary) {
-  claim if (old school) == shown { school is none } else { identical(school, old school) }
+pub fn release(edit school: Aviary?, shown: Aviary) -> Bool {
+  claim result == ((old school) == shown)
+  claim if result { school is none } else { identical(school, old school) }
 
+  if school != shown { return false }
   school = none
+  true
 }

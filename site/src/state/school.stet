@@ -1,6 +1,7 @@
 // The aviary, which is kept in the browser, and the bird that's selected in it.
 import json { Json }
 import storage
+import widgets/dialog
 import widgets/toasts
 import ../rules/aviary { Aviary, Change }
 import ../rules/bird { BirdId, founder }
@@ -16,7 +17,7 @@ import ./tracing
 // There's no aviary while the first song is being composed.
 data Saved is Json { aviary: Aviary? = none }
 
-live saved = storage.slot("finch-song-school", Saved {}, on.outside_change: drop_everything())
+live saved = storage.slot("finch-song-school", Saved {}, on.outside_change: follow_other_tab())
 
 pub live current = @saved.value.aviary
 pub live seen = @current.map(aviary => sightings(aviary.book)) else []
@@ -35,12 +36,29 @@ pub fn open() {
   select(founder)
 }
 
+pub action ask_to_start_over() {
+  skip if running
+
+  detail = "Their songs and their history will be lost. Your first song goes back to the composer."
+  if await dialog.confirm(
+    "Release all the birds?",
+    detail: detail,
+    accept: "Release them",
+    is_destructive: true,
+  ) {
+    start_over()
+  }
+}
+
 // The old finch's song goes back on the desk, to be tried again or changed.
 pub fn start_over() {
   aviary = @current else return
   drop_everything()
-  draft.load(aviary.book.birds[founder].sounds())
-  erase(aviary)
+  if erase(aviary) {
+    draft.load(aviary.book.birds[founder].sounds())
+  } else if @current is not none {
+    toasts.show("Another tab has changed the aviary, so no bird was released.")
+  }
 }
 
 // A grown bird sings when it's selected.
@@ -74,7 +92,13 @@ pub fn raise_brood() {
 // call, since what they may change is proved of `advance` and `release`.
 fn save(progress: Progress) { @saved.change(it => advance(edit it.aviary, progress)) }
 
-fn erase(shown: Aviary) { @saved.change(it => release(edit it.aviary, shown)) }
+fn erase(shown: Aviary) -> Bool { @saved.change(it => release(edit it.aviary, shown)) }
+
+// A question that's still open was about the aviary as it used to be.
+fn follow_other_tab() {
+  ask_to_start_over.stop()
+  drop_everything()
+}
 
 // When the aviary is replaced, here or by another tab, the birds that were in use may be gone.
 fn drop_everything() {
