@@ -1,7 +1,7 @@
 // What can't be undone must apply only to the aviary that the keeper was looking at.
 import test_tabs { BrowserTab, open_tab, wait }
 import ./state/speaker { Speaker }
-import ./views/helpers { FakeSpeaker, open_school, saved_aviary }
+import ./views/helpers { FakeSpeaker, open_school, played, saved_aviary }
 
 with test_tabs, Speaker = FakeSpeaker {}
 
@@ -55,4 +55,17 @@ test "a tab's own broods don't stop it from starting over, even if they couldn't
   tab.click("Release them")
   wait(5s)
   expect tab.is_visible("Teach it to Old Bramble")
+}
+
+test "a chick isn't left with a song other than the one that it was heard to settle on" {
+  tab = open_school()
+  awake = tab.stored(:local, key)
+  tab.click("Hush")
+  tab.store(:local, key, awake, is_heard: false)
+  tab.click("Raise the brood")
+  wait(30s)
+  settled = played().filter(cue => cue.spot.bird == 1 and cue.voice == :grown)
+  expect settled.size == 3
+  kept = saved_aviary(tab).book.birds.get(1)?.sounds()
+  expect kept is none or kept == settled.map(cue => cue.sound)
 }
