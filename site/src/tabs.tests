@@ -69,3 +69,19 @@ test "a chick isn't left with a song other than the one that it was heard to set
   kept = saved_aviary(tab).book.birds.get(1)?.sounds()
   expect kept is none or kept == settled.map(cue => cue.sound)
 }
+
+test "a lesson raises nobody if its tab slept through a change, before it or during it" {
+  tab = open_school()
+  has_begun = each(false, true)
+  if has_begun { tab.click("Raise the brood") }
+  change_unheard(tab)
+  changed = saved_aviary(tab)
+  if not has_begun { tab.click("Raise the brood") }
+  tab.click("Skip")
+  expect saved_aviary(tab) == changed
+
+  // It has caught up, so the next lesson counts.
+  tab.click("Raise the brood")
+  tab.click("Skip")
+  expect saved_aviary(tab).book.latest_generation() == changed.book.latest_generation() + 1
+}

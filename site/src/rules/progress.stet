@@ -2,7 +2,8 @@
 import ./aviary { Aviary, Change }
 import ./songbook { keeps_grown_birds }
 
-pub type Progress = open(Aviary) | arrange(Change) | raise_brood
+// `graduate` ends a lesson, and holds the aviary that the lesson was played for.
+pub type Progress = open(Aviary) | arrange(Change) | raise_brood | graduate(Aviary)
 
 // There's no aviary while the first song is being composed.
 pub fn advance(edit school: Aviary?, progress: Progress) {
@@ -13,11 +14,14 @@ pub fn advance(edit school: Aviary?, progress: Progress) {
 
   claim if progress is :open(fresh) { identical(school, some((old school) else fresh)) }
 
+  // A lesson raises no chicks but those that it showed, with the same tutors and food.
+  claim if progress is :graduate(taught) and (old school) != taught { identical(school, old school) }
+
   match progress {
     // Another tab may have opened a school without this one hearing of it.
     :open(fresh) => if school is none { school = fresh }
     :arrange(change) => if edit school is some(aviary) { aviary.arrange(change) }
-    :raise_brood => if edit school is some(aviary) { aviary.raise_brood() }
+    :raise_brood | :graduate(_) => if edit school is some(aviary) { aviary.raise_brood() }
   }
 }
 

@@ -67,7 +67,7 @@ fn clear_the_room() {
 
 fn graduate() {
   @stage = none
-  school.raise_brood()
+  school.graduate()
   Window.focus("raise")
 }
 

@@ -76,11 +76,15 @@ pub fn arrange(change: Change) {
   save(:arrange(change))
 }
 
+pub fn raise_brood() { grow_up(:raise_brood) }
+
+pub fn graduate() { grow_up(:graduate(@current else return)) }
+
 // The first of the brood is selected, so that its new song is on show.
-pub fn raise_brood() {
+fn grow_up(progress: Progress) {
   @chosen = @current?.book.birds.size else return
   seen_before = copy @seen
-  save(:raise_brood)
+  save(progress)
   for sighting in @seen {
     if not seen_before.has(sighting) {
       toasts.show("New field note: {sighting.title}", kind: :success)
