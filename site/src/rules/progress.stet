@@ -21,6 +21,7 @@ pub fn advance(edit school: Aviary?, progress: Progress) {
     // Another tab may have opened a school without this one hearing of it.
     :open(fresh) => if school is none { school = fresh }
     :arrange(change) => if edit school is some(aviary) { aviary.arrange(change) }
+    :graduate(taught) if school != taught => {}
     :raise_brood | :graduate(_) => if edit school is some(aviary) { aviary.raise_brood() }
   }
 }
