@@ -109,3 +109,10 @@ test "a refused save is left alone, and is set aside when a new school opens" {
   tab.click("Teach it to Old Bramble")
   expect tab.stored(:local, "finch-song-school.unread") == refused
 }
+
+test "the page says that a save was refused, and offers it as a file" {
+  tab = open_save(first_release[..500])
+  expect tab.has_text(css("main"), "Your saved aviary couldn’t be read.")
+  tab.click("Download it")
+  expect tab.downloads()[0].text() == first_release[..500]
+}
