@@ -39,6 +39,7 @@ fn Forgery.is_accepted(self) -> Bool {
   tab = @open()
   has_birds = tab.count(css(".resident")) > 0
   expect tab.is_visible("Teach it to Old Bramble") != has_birds
+  expect tab.is_visible("Download it") != has_birds
   has_birds
 }
 
