@@ -71,9 +71,9 @@ Where the proofs stop:
 refused if a bird heard a tutor who had flown or hadn't grown up, borrowed from one that it didn't
 hear, sounds unlike its source, or didn't favor the clearer tutors. So is one whose generations are
 out of order or too large, whose elders are the wrong birds, or whose birds share a perch. The page
-then shows the composer, and when you open a new school, the refused text is kept under
-`finch-song-school.unread`. An edit that passes those checks isn't noticed, such as reordering the
-youngest bird's song, or changing what it was fed.
+then says so, above the composer, and offers the text as a file. When you open a new school, that
+text is kept under `finch-song-school.unread`. An edit that passes those checks isn't noticed, such
+as reordering the youngest bird's song, or changing what it was fed.
 
 These are only tested:
 

@@ -52,6 +52,7 @@ view Page() {
       </div>
       <Trail book={aviary.book} trail={tracing.trail}/>
     } else {
+      if school.is_unreadable { <RefusedSave/> }
       <div class="stage">
         <Rehearsal/>
         <Composer/>
@@ -81,4 +82,15 @@ view Masthead() {
       }
     </div>
   </header>
+}
+
+view RefusedSave() {
+  <section class="panel" role="alert">
+    <header>
+      <p>"Your saved aviary couldn’t be read. Keep a copy before a new school takes its place."</p>
+      <button class="small" on.click={school.download_save()}>
+        <Icon name={icons.download}/>"Download it"
+      </button>
+    </header>
+  </section>
 }

@@ -1,4 +1,5 @@
 // The aviary, which is kept in the browser, and the bird that's selected in it.
+import browser
 import json { Json }
 import storage
 import widgets/dialog
@@ -17,9 +18,12 @@ import ./tracing
 // There's no aviary while the first song is being composed.
 data Saved is Json { aviary: Aviary? = none }
 
-live saved = storage.slot("finch-song-school", Saved {}, on.outside_change: follow_other_tab())
+const storage_key = "finch-song-school"
+
+live saved = storage.slot(storage_key, Saved {}, on.outside_change: follow_other_tab())
 
 pub live current = @saved.value.aviary
+pub live is_unreadable = @saved.is_unreadable
 pub live seen = @current.map(aviary => sightings(aviary.book)) else []
 
 var chosen: BirdId = founder
@@ -34,6 +38,11 @@ pub fn open() {
   if draft.sounds.is_empty() { return }
   save(:open(Aviary(draft.sounds, u32(Random.below(1_000_000_000)))))
   select(founder)
+}
+
+pub fn download_save() {
+  text = Storage.get(:local, storage_key) else return
+  Files.download(File([text], "{storage_key}.json"))
 }
 
 pub action ask_to_start_over() {
