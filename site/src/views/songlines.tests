@@ -1,6 +1,9 @@
+import json
 import test_tabs { css, wait }
+import ../rules/aviary { Aviary }
+import ../rules/tune { Preset }
 import ../state/speaker { Speaker }
-import ./helpers { FakeSpeaker, open_family, open_school }
+import ./helpers { FakeSpeaker, open_family, open_save, open_school }
 
 with test_tabs, Speaker = FakeSpeaker {}
 
@@ -34,4 +37,12 @@ test "a long history is shown a page at a time" {
   tab.click("Earlier")
   expect tab.texts(css(".generation")) == List.filled_by(13, i => "{i}")
     and tab.is_disabled("Earlier")
+}
+
+test "a syllable has its thread even if its source is on an earlier page" {
+  var aviary = Aviary(Preset.greeting.sounds(), 1)
+  for _ in 0..14 { aviary.raise_brood() }
+  tab = open_save(`{"aviary":` + json.encode(aviary) + "}")
+  expect tab.texts(css(".generation"))[0] == "2"
+  expect tab.count(css(".thread")) == tab.count(css(".knot")) - tab.count(css(".star"))
 }
