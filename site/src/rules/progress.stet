@@ -15,7 +15,9 @@ pub fn advance(edit school: Aviary?, progress: Progress) {
   claim if progress is :open(fresh) { identical(school, some((old school) else fresh)) }
 
   // A lesson raises no chicks but those that it showed, with the same tutors and food.
-  claim if progress is :graduate(taught) and (old school) != taught { identical(school, old school) }
+  claim if progress is :graduate(taught) and (old school) != taught {
+    identical(school, old school)
+  }
 
   match progress {
     // Another tab may have opened a school without this one hearing of it.

@@ -44,6 +44,12 @@ pub fn cards(book: Songbook, first: Int, last: Int) -> List<Card> {
 
 // A syllable has no thread if it was invented, or if its source isn't among the cards.
 pub fn threads(book: Songbook, placed: [Card]) -> List<Thread> {
+  claim every card in placed {
+    every slot, syllable in book.birds[card.bird].song {
+      syllable.origin == :invented or result.any(it => it.spot == Spot { bird: card.bird, slot })
+    }
+  }
+
   var found = List<Thread>()
   for card in placed {
     for slot, syllable in book.birds[card.bird].song {
