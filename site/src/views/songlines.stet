@@ -54,8 +54,10 @@ view Cloth(book: Songbook, first: Int, last: Int) {
   live cards = weave.cards(book, first, last)
   live threads = weave.threads(book, @cards)
 
+  top = if first == 0 { 0.0 } else { -weave.headroom }
+
   <svg
-    viewBox="0 0 {weave.width} {row_top(last - first) + card_height + lowest_dip}"
+    viewBox="0 {top} {weave.width} {row_top(last - first) + card_height + lowest_dip - top}"
     role="group"
     aria-label="Songs by generation"
     class.tracing={not tracing.trail.is_empty()}

@@ -6,6 +6,9 @@ import ../rules/songbook { Songbook }
 pub const width = 860.0
 pub const card_height = 66.0
 
+// A thread whose source is on an earlier page runs up through this much room above the first row.
+pub const headroom = 16.0
+
 const gutter = 28.0
 const row_height = 102.0
 const widest_card = 300.0
@@ -42,7 +45,6 @@ pub fn cards(book: Songbook, first: Int, last: Int) -> List<Card> {
   placed
 }
 
-// A syllable has no thread if it was invented, or if its source isn't among the cards.
 pub fn threads(book: Songbook, placed: [Card]) -> List<Thread> {
   claim every card in placed {
     every slot, syllable in book.birds[card.bird].song {
@@ -54,9 +56,12 @@ pub fn threads(book: Songbook, placed: [Card]) -> List<Thread> {
   for card in placed {
     for slot, syllable in book.birds[card.bird].song {
       :learned(source) = syllable.origin else continue
-      tutor = placed.first_where(other => other.bird == source.bird) else continue
-      path = curve(tutor.x(source.slot), tutor.top + card_height, card.x(slot), card.top)
-      skips_a_row = card.top - tutor.top > row_height
+      path = match placed.first_where(other => other.bird == source.bird) {
+        some(tutor) => curve(tutor.x(source.slot), tutor.top + card_height, card.x(slot), card.top)
+        none => "M{card.x(slot).round()} {-headroom}V{card.top}"
+      }
+
+      skips_a_row = book.birds[card.bird].generation - book.birds[source.bird].generation > 1
       found.push(Thread { spot: Spot { bird: card.bird, slot }, path, skips_a_row })
     }
   }
