@@ -54,3 +54,9 @@ test "a syllable is drawn over its source, in the color of its root" {
   color = tab.attribute(css("{tile} svg"), "style")
   expect color is not none and color == tab.attribute("Trace syllable 1 of Old Bramble", "style")
 }
+
+test "a bird's drift can be found with the keyboard" {
+  tab = open_family()
+  tab.press_in("Hear Hazel", "enter")
+  expect tab.has_text(css(".story"), "Drifted −5.0 semitones.")
+}
