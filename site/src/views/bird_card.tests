@@ -1,6 +1,6 @@
 import test_tabs { css, wait }
 import ../state/speaker { Speaker }
-import ./helpers { FakeSpeaker, open_family, played }
+import ./helpers { FakeSpeaker, open_family, open_school, played }
 
 with test_tabs, Speaker = FakeSpeaker {}
 
@@ -59,4 +59,23 @@ test "a bird's drift can be found with the keyboard" {
   tab = open_family()
   tab.press_in("Hear Hazel", "enter")
   expect tab.has_text(css(".story"), "Drifted −5.0 semitones.")
+}
+
+test "whatever hovering tells, the keyboard can find on a bird's card" {
+  tab = open_school()
+  for _ in 0..3 {
+    tab.click("Raise the brood")
+    tab.click("Skip")
+  }
+
+  for id in 1..=12 {
+    (bird, drifted) = tab.name_of(css(".almanac circle:nth-of-type({id + 1})")).cut(':')
+    tab.press_in("Hear {bird}", "enter")
+    expect tab.has_text(css(".story"), "Drifted{drifted else ""} semitones.")
+  }
+
+  // A knot's title has the card's syllables, and a vacancy's has its list of perches. A title on
+  // anything else needs a counterpart too.
+  expect tab.count(css("svg title"))
+    == tab.count(css(".almanac circle > title, .knot > title, .vacancy > title"))
 }
