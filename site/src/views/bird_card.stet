@@ -7,13 +7,14 @@ import ../rules/perches { Perch, all_perches, perch_name }
 import ../rules/recital
 import ../rules/songbook { Songbook }
 import ../rules/sound { note_name }
+import ../rules/survey { drift }
 import ../state/lesson
 import ../state/player
 import ../state/school
 import ../state/tracing
 import ./sonogram { Lane, Sonogram }
 import ./strokes { tints }
-import ./words { provenance }
+import ./words { provenance, semitones }
 
 pub view BirdCard(aviary: Aviary, id: BirdId) {
   <fieldset class="slate bird-card" aria-label="The selected bird" disabled={lesson.is_running}>
@@ -43,6 +44,7 @@ fn story(aviary: Aviary, id: BirdId, bird: Bird) -> Text {
     "The first singer."
   } else {
     "Generation {bird.generation}, raised on {bird.food.name} within earshot of {bird.heard.size.with_noun("tutor", "tutors")}."
+      + " Drifted {semitones(drift(aviary.book, [id]))} semitones."
   }
 
   elder = aviary.elder(id) else return "{past} Has since flown."
