@@ -98,3 +98,8 @@ test "a wing is barred with its song, and a clearer tutor's stream is thicker" {
   expect tab.attribute(css(`.stream[d^="M366 "]`), "stroke-width") == "5.6"
   expect tab.attribute(css(`.stream[d^="M320 "]`), "stroke-width") == "3.45"
 }
+
+test "no perch is offered to a bird that has flown" {
+  tab = open_family()
+  expect tab.has_text(css(".story"), "Has since flown.") and tab.count(css(".vacancy")) == 0
+}
