@@ -103,3 +103,16 @@ test "no perch is offered to a bird that has flown" {
   tab = open_family()
   expect tab.has_text(css(".story"), "Has since flown.") and tab.count(css(".vacancy")) == 0
 }
+
+test "whoever is selected, a perch that's offered takes that bird" {
+  tab = open_family()
+  (verb, bird) = each(("Hear", "Old Bramble"), ("Hear", "Pip"), ("Hear", "Moss"), ("Show", "Tansy"))
+  tab.press_in("{verb} {bird}", "enter")
+  bath = css(`.vacancy[data-perch="22"]`)
+  is_offered = tab.count(bath) == 1
+  expect is_offered == tab.texts(css(".resident .name")).has(bird)
+  if is_offered {
+    tab.click(bath)
+    expect tab.is_visible("{bird}, on the bird bath")
+  }
+}
