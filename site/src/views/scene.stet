@@ -48,8 +48,11 @@ pub view Scene(aviary: Aviary) {
     <svg viewBox="0 0 {aviary_width} {aviary_height}" role="group" aria-label="The aviary">
       <Scenery/>
       <Earshot aviary={aviary}/>
-      for perch in all_perches() {
-        if aviary.is_free(perch) or hand.target == perch { <Vacancy perch={perch}/> }
+      // A bird that has flown can be selected, but not moved.
+      if aviary.perch_of(school.selected) is not none {
+        for perch in all_perches() {
+          if aviary.is_free(perch) or hand.target == perch { <Vacancy perch={perch}/> }
+        }
       }
       for id in aviary.residents() {
         <Resident
