@@ -319,6 +319,27 @@ pub type Change =
 pub fn Aviary.arrange(edit self, change: Change) {
   claim identical(@book, old @book)
   claim never panics
+  claim @elders.size == old @elders.size
+  claim @chicks.size == match change {
+    :add_chick => min((old @chicks.size) + 1, max_chicks)
+    :remove_chick => max((old @chicks.size) - 1, 1)
+    else => old @chicks.size
+  }
+
+  // The bird that's named is moved, fed or hushed. No other is, except to trade perches with it.
+  claim every i, was in old @elders {
+    is_hushed = if change is :hush(id, asked) and id == was.id { asked } else { was.is_hushed }
+    @elders[i]
+      == Elder { ..was, perch: perch_after(change, was.id, was.perch, old self), is_hushed }
+  }
+
+  claim every i, chick in @chicks {
+    if (old @chicks).get(i) is some(was) {
+      own_id = @book.birds.size + i
+      food = if change is :feed(id, asked) and id == own_id { asked } else { was.food }
+      chick == Chick { perch: perch_after(change, own_id, was.perch, old self), food }
+    }
+  }
 
   match change {
     :move(id, to) => @swap_perches(@perch_of(id) else return, to)
@@ -333,6 +354,12 @@ pub fn Aviary.arrange(edit self, change: Change) {
     }
     :remove_chick => if @chicks.size > 1 { @chicks.truncate(@chicks.size - 1) }
   }
+}
+
+spec fn perch_after(change: Change, bird: Int, perch: Perch, was: Aviary) -> Perch {
+  :move(moved, to) = change else return perch
+  if bird == moved { return to }
+  if perch == to { was.perch_of(moved) else perch } else { perch }
 }
 
 fn Aviary.swap_perches(edit self, a: Perch, b: Perch) {
