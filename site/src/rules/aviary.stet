@@ -4,7 +4,7 @@ import random
 import ./bird {
   Bird, BirdId, Food, Hearing, Syllable, borrowed_from, founder, max_chicks, max_syllables,
 }
-import ./memory { is_true_to_source, memorize }
+import ./memory { is_invented, is_true_to_source, memorize }
 import ./perches { Perch, all_perches, clarity, is_near, nearest, perch_count, position, swing }
 import ./practice { Study, has_shape_heard_or_babbled, is_flat, is_in_tune, study }
 import ./songbook {
@@ -160,11 +160,14 @@ fn Aviary.upbringing(self, id: BirdId, heard: Hearing, food: Food) -> List<Study
   claim favors_clearer_tutors(result.map(it => it.outcome()), heard)
   claim favors_by_a_margin(result.map(it => it.outcome()), heard)
   claim learns_if_it_can(result.map(it => it.outcome()), heard)
+  claim if heard.size > 0 { result.map(it => it.outcome()).count(is_invented) <= 1 }
 
   var rng = random.stream(@seed, id)
   var studies = List<Study>()
   memorized = memorize(@book, heard, food.stamina, edit rng)
   for at, syllable in memorized {
+    invariant studies.map(it => it.outcome()).count(is_invented)
+      == memorized[..at].count(is_invented)
     invariant every tutor: BirdId {
       borrowed_from(studies.map(it => it.outcome()), tutor) == borrowed_from(memorized[..at], tutor)
     }
@@ -184,6 +187,13 @@ pub fn Aviary.raise_brood(edit self) {
   claim every id in 0..first { identical(@book.birds[id], (old @book).birds[id]) }
   claim every i, chick in @chicks {
     @book.birds[first + i].heard == (old self).hearing(chick.perch)
+      and @book.birds[first + i].food == chick.food
+  }
+
+  // A chick that has a tutor makes up one syllable at most.
+  claim every i in 0..@chicks.size {
+    bird = @book.birds[first + i]
+    bird.heard.size == 0 or bird.song.count(is_invented) <= 1
   }
 
   // An elder who stays on keeps its perch, and isn't woken if it was hushed.
@@ -258,6 +268,7 @@ fn Aviary.book_with_brood(self) -> Songbook {
 
   claim every i, chick in @chicks {
     identical(result.birds[@book.birds.size + i].heard, @hearing(chick.perch))
+      and result.birds[@book.birds.size + i].food == chick.food
   }
 
   claim every i, chick in @chicks {

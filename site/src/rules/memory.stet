@@ -45,7 +45,7 @@ pub spec fn is_true_to_source(memory: Syllable, book: Songbook) -> Bool {
   book.has(source) and memory.sound == book.syllable(source).sound
 }
 
-fn is_invented(syllable: Syllable) -> Bool { syllable.origin == :invented }
+pub fn is_invented(syllable: Syllable) -> Bool { syllable.origin == :invented }
 
 fn song_size(model_size: Size, stamina: Size, edit rng: Rng) -> Size {
   forgetting = if model_size > stamina { strained_forgetting_chance } else { forgetting_chance }
