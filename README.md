@@ -11,7 +11,7 @@ It's written in Stet, whose pages are experimental, and has been tried only in C
 ## How to use it
 
 1. **Compose** up to eight chirps, slides, whistles and trills. Drag one up or down to tune it, and
-   then teach the song to Old Bramble.
+   then teach the song to Old Bramble. You're asked before a ready-made song replaces your own.
 2. **Perch and feed the chicks.** Drag any bird, or select it and pick a perch. The nearer a tutor,
    the more clearly it's heard, and a hushed one isn't heard at all. The two trees are out of each
    other's earshot, so each can grow its own dialect.
@@ -32,6 +32,9 @@ short by a reload leaves the chicks as they were. A grown bird's babble isn't sa
 again, so for a bird that an earlier release raised it may differ from what you heard. Its song
 doesn't.
 
+Tabs share the aviary and the song. A change in one cuts short another's lesson, and takes away any
+question that it was asking.
+
 ## The rules, and what's proved
 
 These are proved, mostly in `songbook.stet` and `aviary.stet`:
@@ -44,15 +47,21 @@ These are proved, mostly in `songbook.stet` and `aviary.stet`:
   clearer one does. If a tutor gives any, then one that's over 12 points clearer gives at least one
   more, one that's over 24 points clearer two more, and so on. So beside a tutor at 90%, one at 5%
   gives nothing. A nearer tutor is never less clear. One within half of earshot is at least 75%
-  clear, and one in its last tenth is under 20%. A chick that hears anyone borrows something.
+  clear, and one in its last tenth is under 20%. A chick that hears anyone borrows something, and
+  invents one syllable at most.
 - **Each syllable has one recorded source, or is marked as invented.** Following the sources always
-  ends at an invention, and skips no bird. Your own syllables count as invented.
+  ends at an invention, and skips no bird. Your own syllables count as invented. The songlines'
+  layout has a thread for every borrowed syllable on the page.
 - **Once a bird matures, its syllable order never changes.** Opening a school, raising or resizing a
   brood, and moving, feeding or hushing a bird, all leave every grown bird's song exactly as it was.
   The page has just two functions that can write the saved aviary. `school.save` makes those
-  changes, and `school.erase` is reached only by "Start over", after you've agreed.
+  changes, and `school.erase` is reached only by "Start over", after you've agreed. It erases the
+  aviary that the tab is showing, and no other.
 - **A chick works up to each note from below.** Its babble is flat, and on husks so is the note that
   it settles on, except that no finch sings below C5. On grubs it settles within a semitone.
+- Moving, feeding or hushing a bird does just that, and changes no other bird, except one that it
+  trades perches with. A grown bird's record has the food that it was raised on.
+- A lesson raises nobody if the saved aviary isn't the one that the tab is showing.
 - The elders are the birds of the last two generations, and a brood has five birds at most. Raising
   one doesn't move or wake an elder who stays.
 - No two birds share a perch, and there's always one for a new bird. Raising a brood, or moving,
@@ -62,10 +71,12 @@ Where the proofs stop:
 
 - They're about the rules' values, and not what the page draws or plays, or which change a button
   asks for.
-- `school.save` is one line that hands the newest saved aviary to `advance`, in `progress.stet`.
-  That function is proved, and that line is only tested.
+- `school.save` and `school.erase` are one line each, which hands the newest saved aviary to
+  `advance` or `release`, in `progress.stet`. Those functions are proved to lose nothing that they
+  shouldn't. The two lines are only tested, and so is that `advance` makes the change it's given.
 - They say nothing of what else writes to the browser's storage. If two tabs save within a few
-  milliseconds, one's change can be lost.
+  milliseconds, one's change can be lost. If a frozen tab misses an edit to the song that's being
+  composed, its own next edit wins. A browser that's killed can lose a minute of saves.
 
 **A save is checked each time that it's read,** against the claims on `Songbook` and `Aviary`. It's
 refused if a bird heard a tutor who had flown or hadn't grown up, borrowed from one that it didn't
@@ -78,9 +89,10 @@ as reordering the youngest bird's song, or changing what it was fed.
 These are only tested:
 
 - How flat a chick settles on average on each food, and how food affects forgetting and mistakes.
+- That a chick takes its syllables in about its tutors' order, and not the same one over and over.
 - That the page plays the lesson that was worked out. It's proved that the bird keeps that song.
 - That the page refuses such saves, and still opens one from the first release.
-- That moving, feeding and hushing do what they say.
+- That the song you're composing outlasts a reload, and isn't replaced unasked.
 - The synthesizer's pitch and loudness, the WAV file, the figures, the dialects and the field notes.
 - What the page draws and plays, and its controls, including interrupted drags, two tabs at once
   and a phone's screen. Tests check what's sent to the speaker, and not what comes out of it.

@@ -26,7 +26,7 @@ claim before school.start_over() { dialog.confirm returned true }
 claim never uses school.start_over except [school.ask_to_start_over]
 claim never uses school.erase except [school.start_over]
 
-// Nor is a song that's being composed.
+// Only these two replace the song that's being composed. That the first one asks is only tested.
 claim never uses draft.load except [draft.start_from, school.start_over]
 
 // Short of erasing it, the only way to write the saved aviary keeps every grown bird as it was.
