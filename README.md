@@ -95,12 +95,16 @@ These are only tested:
 - That the song you're composing outlasts a reload, and isn't replaced unasked.
 - The synthesizer's pitch and loudness, the WAV file, the figures, the dialects and the field notes.
 - What the page draws and plays, and its controls, including interrupted drags, two tabs at once
-  and a phone's screen. Tests check what's sent to the speaker, and not what comes out of it.
+  and a phone's screen.
+- That sound reaches the speakers, and that a song which is stopped or replaced is silent within
+  300 ms.
 
 ## The code
 
 Under `site/src`, `rules/` has plain functions and their claims, `state/` has the page's vars and
-actions, and `views/` has the markup, with each view's styles and tests beside it.
+actions, and `views/` has the markup, with each view's styles and tests beside it. Those tests see
+only what's sent to the speaker, so `test/sound.py` records what comes out of the built page. It
+needs Python 3.10 and Chromium.
 
 The page uses Stet's look, icons, dialog, toasts and extra/sortable, whose dragging also carries the
 birds. It leaves out a few parts that might seem to fit:

@@ -1,0 +1,86 @@
+#!/usr/bin/env python3
+"""Listens to what comes out of the built page, which a page test can't. Times are in ms."""
+import contextlib
+import json
+import os
+import pathlib
+import sys
+import unittest
+
+sys.dont_write_bytecode = True
+from support import chromium
+
+# Full scale is 1. Silence is less than one step of 16-bit sound, and only a grown bird's own voice
+# is as loud as SINGING, where its echo isn't.
+SILENT = 1 / 32768
+SINGING = 0.1
+
+
+def support(*names):
+    return "\n".join((pathlib.Path(__file__).parent / "support" / name).read_text() for name in names)
+
+
+class Page:
+    def __init__(self, evaluate):
+        self.evaluate = evaluate
+        self.now = 0
+
+    def buttons(self):
+        return self.evaluate("[...controls.buttons().keys()]")
+
+    def press(self, *labels):
+        """Presses each button in turn, and gives the time."""
+        for label in labels:
+            self.evaluate(f"controls.press({json.dumps(label)})")
+            self.wait(0)
+        return self.now
+
+    def wait(self, time):
+        self.evaluate(f"recorder.wait({time})")
+        self.now += time
+
+    def levels(self):
+        """Ends the recording, and gives the loudest sample of each millisecond."""
+        return self.evaluate("recorder.finish()")
+
+
+@contextlib.contextmanager
+def recorded_page():
+    with browser.first_visit(support("controls.js", "recorder.js")) as evaluate:
+        evaluate("controls.loaded")
+        yield Page(evaluate)
+
+
+class Playing(unittest.TestCase):
+    def test_the_first_press_of_listen_reaches_the_speakers(self):
+        with browser.first_visit(support("controls.js", "live.js")) as evaluate:
+            evaluate("controls.loaded")
+            evaluate("controls.press('Listen')", is_gesture=True)
+            self.assertTrue(evaluate(f"becomesLouderThan({SINGING}, 20000)"))
+
+    def test_a_song_that_is_stopped_falls_silent(self):
+        with recorded_page() as page:
+            page.press("Teach it to Old Bramble", *["Raise the brood", "Skip"] * 2)
+            page.wait(1000)
+            began = page.press(next(it for it in page.buttons() if it.startswith("Play from")))
+            page.wait(200)
+            stopped = page.press("Stop playing")
+            page.wait(2000)
+            levels = page.levels()
+        self.assertGreater(max(levels[began:stopped]), SINGING)
+        self.assertLess(max(levels[stopped + 300:]), SILENT)
+
+    def test_a_song_that_is_replaced_falls_silent(self):
+        with recorded_page() as page:
+            page.press("Listen")
+            page.wait(200)
+            replaced = page.press("Blank")
+            page.wait(2000)
+            levels = page.levels()
+        self.assertGreater(max(levels[:replaced]), SINGING)
+        self.assertLess(max(levels[replaced + 300:]), SILENT)
+
+
+if __name__ == "__main__":
+    with chromium.launch(os.environ["SITE"]) as browser:
+        unittest.main()
