@@ -15,6 +15,10 @@ from support import chromium
 SILENT = 1 / 32768
 SINGING = 0.1
 
+# Every syllable sounds this long after its time in the song, and swells to SINGING within SWELL.
+LEAD = 40
+SWELL = 40
+
 
 def support(*names):
     return "\n".join((pathlib.Path(__file__).parent / "support" / name).read_text() for name in names)
@@ -51,6 +55,12 @@ def recorded_page():
         yield Page(evaluate)
 
 
+def onsets(levels):
+    """When each syllable is first heard. There's a breath of 55 ms between any two."""
+    loud = [time for time, level in enumerate(levels) if level > SINGING]
+    return loud[:1] + [time for before, time in zip(loud, loud[1:]) if time - before > 55]
+
+
 class Playing(unittest.TestCase):
     def test_the_first_press_of_listen_reaches_the_speakers(self):
         with browser.first_visit(support("controls.js", "live.js")) as evaluate:
@@ -79,6 +89,36 @@ class Playing(unittest.TestCase):
             levels = page.levels()
         self.assertGreater(max(levels[:replaced]), SINGING)
         self.assertLess(max(levels[replaced + 300:]), SILENT)
+
+
+class Muting(unittest.TestCase):
+    def test_mute_silences_a_song_that_has_begun(self):
+        with recorded_page() as page:
+            page.press("Waterfall", "Teach it to Old Bramble")
+            page.wait(3000)
+            began = page.press("Sing")
+            page.wait(150)
+            muted = page.press("Mute")
+            page.wait(2000)
+            page.press("Sing")
+            page.wait(2000)
+            levels = page.levels()
+        self.assertGreater(max(levels[began:muted]), SINGING)
+        last_sound = max(time for time, level in enumerate(levels) if level >= SILENT)
+        self.assertLess(last_sound - muted, 100)
+
+    def test_unmute_brings_in_the_very_next_syllable(self):
+        with recorded_page() as page:
+            page.press("Mute", "Listen")
+            page.wait(500)
+            page.press("Unmute")
+            page.wait(2000)
+            levels = page.levels()
+        heard = onsets(levels)
+        self.assertEqual(len(heard), 3)
+        for onset, due in zip(heard, [545, 900, 1115]):
+            self.assertIn(onset - due - LEAD, range(SWELL))
+        self.assertLess(max(levels[:545 + LEAD]), SILENT)
 
 
 if __name__ == "__main__":
