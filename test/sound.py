@@ -4,6 +4,7 @@ import contextlib
 import json
 import os
 import pathlib
+import random
 import sys
 import unittest
 
@@ -18,6 +19,9 @@ SINGING = 0.1
 # Every syllable sounds this long after its time in the song, and swells to SINGING within SWELL.
 LEAD = 40
 SWELL = 40
+
+# When each syllable of Morning greeting begins, and how long it is.
+GREETING = [(0, 90), (145, 90), (290, 200), (545, 300), (900, 160), (1115, 260)]
 
 
 def support(*names):
@@ -119,6 +123,61 @@ class Muting(unittest.TestCase):
         for onset, due in zip(heard, [545, 900, 1115]):
             self.assertIn(onset - due - LEAD, range(SWELL))
         self.assertLess(max(levels[:545 + LEAD]), SILENT)
+
+    def test_nothing_that_is_pressed_makes_a_sound_until_unmute(self):
+        school = ["Teach it to Old Bramble"]
+        family = school + ["Raise the brood", "Skip"]
+        performances = [
+            ["Listen"],
+            school,
+            school + ["Raise the brood"],
+            school + ["Hurry through 10 generations"],
+            family + ["From babble to song"],
+            family + ["Play from Old Bramble to Pip"],
+            family + ["Trace syllable 1 of Pip"],
+        ]
+        for seed, performance in enumerate(performances):
+            rng = random.Random(seed)
+            with self.subTest(performance), recorded_page() as page:
+                page.press(*performance)
+                page.wait(rng.randrange(100, 900))
+                muted = page.press("Mute")
+                for _ in range(20):
+                    page.wait(rng.randrange(500))
+                    page.press(rng.choice([it for it in page.buttons() if it != "Unmute"]))
+                levels = page.levels()
+                self.assertGreater(max(levels[:muted]), SILENT)
+                self.assertLess(max(levels[muted + 100:]), SILENT)
+
+    def test_a_syllable_is_heard_once_and_on_time_unless_it_is_muted(self):
+        with recorded_page() as page:
+            page.press("Listen")
+            page.wait(2500)
+            whole_song = page.levels()
+
+        # Mute and Unmute are pressed in turn at these times, which are close to a syllable's
+        # beginning, or to each other, or drawn at random.
+        rng = random.Random(1)
+        sessions = [[0, 0], [100, 544], [100, 545], [100, 546], [530, 531], [850, 860, 870, 880]]
+        sessions += [sorted(rng.sample(range(1400), rng.randint(1, 6))) for _ in range(14)]
+        for presses in sessions:
+            with self.subTest(presses), recorded_page() as page:
+                page.press("Listen")
+                for count, time in enumerate(presses):
+                    page.wait(time - page.now)
+                    page.press("Unmute" if count % 2 else "Mute")
+                page.wait(2500 - page.now)
+                levels = page.levels()
+                for at, length in GREETING:
+                    if sum(time <= at for time in presses) % 2:
+                        continue
+                    span = slice(at + LEAD, at + LEAD + length)
+                    if not any(at < time < span.stop for time in presses):
+                        # One that was played twice over would be louder.
+                        self.assertAlmostEqual(sum(levels[span]) / sum(whole_song[span]), 1, delta=0.2)
+                        self.assertLess(onsets(levels[span])[0], SWELL)
+                    levels[span] = [0] * length
+                self.assertEqual(onsets(levels), [], "something else was sung")
 
 
 if __name__ == "__main__":

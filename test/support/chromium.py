@@ -45,6 +45,7 @@ class Browser:
     def first_visit(self, preamble):
         """Loads the page after `preamble`, and gives a function that evaluates code in it."""
         profile = self.call("Target.createBrowserContext")
+        self.call("Browser.setDownloadBehavior", behavior="deny", **profile)
         tab = self.call("Target.createTarget", url="about:blank", **profile)
         session = self.call("Target.attachToTarget", flatten=True, **tab)["sessionId"]
         self.call("Page.enable", session)

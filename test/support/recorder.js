@@ -4,7 +4,7 @@
   const sampleRate = 32000
   const samplesPerMs = sampleRate / 1000
   const blockMs = 128 / samplesPerMs
-  const longestSeconds = 60
+  const longestSeconds = 15
 
   let now = 0
   let lastTimerId = 0
