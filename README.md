@@ -23,6 +23,10 @@ It's written in Stet, whose pages are experimental, and has been tried only in C
    the whole family, and can play a line of tutors or save it as a WAV file. A line of more than 16
    birds is thinned to 16.
 
+*Mute* silences everything within 100 ms, echo included, while the song or lesson goes on in
+pictures. After Unmute, each syllable that hasn't begun is heard once, on time. One that has begun
+stays silent.
+
 *Drift* compares the newest grown generation's average pitch with Old Bramble's. Birds share a
 *dialect* if a chain of similar songs joins them, where two songs are similar if over three fifths
 of their syllables match in order, in shape and to within two semitones.
@@ -96,8 +100,8 @@ These are only tested:
 - The synthesizer's pitch and loudness, the WAV file, the figures, the dialects and the field notes.
 - What the page draws and plays, and its controls, including interrupted drags, two tabs at once
   and a phone's screen.
-- That sound reaches the speakers, and that a song which is stopped or replaced is silent within
-  300 ms.
+- That sound reaches the speakers, that a song which is stopped or replaced is silent within 300 ms,
+  and what's heard after Mute and Unmute.
 
 ## The code
 

@@ -11,25 +11,26 @@ const tick = 20ms
 pub var sounding = List<Cue>()
 pub var is_muted = false
 
+// The speaker has been offered the cues that begin before `sent_until`.
+type Performance { score: List<Cue>, began: MonotonicTime, sent_until: Int = 0 }
+
+fn Performance.elapsed(self) -> Int { (Clock.monotonic() - @began).ms() }
+
+var performance = Performance { score: [], began: Clock.monotonic() }
+
 pub action play(score: List<Cue>) {
   restart if running
 
   Speaker.start_over()
-  (began, end) = (Clock.monotonic(), duration(score))
-  var now = 0, sent_until = 0
+  @performance = Performance { score, began: Clock.monotonic() }
+  end = duration(score)
+  var now = 0
   while now < end {
-    for cue in score {
-      // A hidden tab's timers run late, and the cues that it has missed mustn't all sound at once.
-      if max(sent_until, now) <= cue.at < now + lookahead and not @is_muted {
-        Speaker.schedule(cue)
-      }
-    }
-
-    sent_until = now + lookahead
+    send_ahead(now)
     due = score.filter(cue => cue.at <= now < cue.end())
     if due != @sounding { @sounding = due }
     await sleep(tick)
-    now = (Clock.monotonic() - began).ms()
+    now = @performance.elapsed()
   }
 
   @sounding = []
@@ -39,7 +40,26 @@ pub fn stop() {
   if play.running { play([]) }
 }
 
-pub fn toggle_mute() { @is_muted = not @is_muted }
+pub fn toggle_mute() {
+  @is_muted = not @is_muted
+  if @is_muted {
+    Speaker.silence()
+    @performance.sent_until = 0
+  } else {
+    // The next syllable may begin before the next tick.
+    send_ahead(@performance.elapsed())
+  }
+}
+
+fn send_ahead(now: Int) {
+  if @is_muted { return }
+  for cue in @performance.score {
+    // Cues are missed while the sound is off, or a hidden tab's timers run late. They stay missed.
+    if max(@performance.sent_until, now) <= cue.at < now + lookahead { Speaker.schedule(cue) }
+  }
+
+  @performance.sent_until = now + lookahead
+}
 
 pub fn is_sounding(spot: Spot) -> Bool { @sounding.any(cue => cue.spot == spot) }
 

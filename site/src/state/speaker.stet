@@ -7,6 +7,9 @@ pub port Speaker {
   // Silences whatever is playing, and starts the clock that cues are timed by.
   start_over()
   schedule(cue: Cue)
+
+  // Cuts off all that has been scheduled, and its echo too. The clock runs on.
+  silence()
 }
 
 pub data WebSpeaker {}
@@ -14,20 +17,30 @@ pub data WebSpeaker {}
 pub WebSpeaker is Speaker {
   fn start_over(self) { open_channel() }
   fn schedule(self, cue: Cue) { send(cue) }
+  fn silence(self) { replace_glasshouse() }
 }
 
 // This leaves time to synthesize the first syllable before it's due.
 const lead_seconds = 0.04
 
+// All sound, echo included, leaves by the `exit`.
+type Glasshouse { input: AudioNode, exit: GainNode }
+
 // Each score has a channel of its own, so that one which is cut short can fade without a click.
-type Channel { context: AudioContext, output: AudioNode, volume: GainNode, start: F64 }
+type Channel { context: AudioContext, output: Glasshouse, volume: GainNode, start: F64 }
+
+fn Channel.new(context: AudioContext, output: Glasshouse, start: F64) -> Channel {
+  volume = GainNode(context)
+  volume.connect(output.input)
+  Channel { context, output, volume, start }
+}
 
 var channel: Channel? = none
 
 fn open_channel() {
   if not window.supports("AudioContext") { return }
   (context, output) = if @channel is some(last) {
-    last.volume.gain.set_target_at_time(0, last.context.current_time, 0.008)
+    fade_out(last.volume)
     (last.context, last.output)
   } else {
     // A browser allows sound only after a click or a key press, so this waits for the first song.
@@ -36,9 +49,18 @@ fn open_channel() {
   }
 
   wake(context)
-  volume = GainNode(context)
-  volume.connect(output)
-  @channel = Channel { context, output, volume, start: context.current_time + lead_seconds }
+  @channel = Channel(context, output, context.current_time + lead_seconds)
+}
+
+// An echo can't be taken back, so the old glasshouse is shut for good with its sound inside.
+fn replace_glasshouse() {
+  last = @channel else return
+  fade_out(last.output.exit)
+  @channel = Channel(last.context, glasshouse(last.context), last.start)
+}
+
+fn fade_out(node: GainNode) {
+  node.gain.set_target_at_time(0, node.context.current_time, 0.008)
 }
 
 // A phone suspends sound when a call comes in, and doesn't resume it unasked.
@@ -49,7 +71,7 @@ action wake(context: AudioContext) {
 }
 
 // A faint echo gives the songs some air, and the limiter keeps a chorus from clipping.
-fn glasshouse(context: AudioContext) -> AudioNode {
+fn glasshouse(context: AudioContext) -> Glasshouse {
   input = GainNode(context, gain: 0.7)
   limiter = DynamicsCompressorNode(context, threshold: -8, knee: 4, ratio: 12)
   input.connect(limiter)
@@ -60,8 +82,10 @@ fn glasshouse(context: AudioContext) -> AudioNode {
     echo.connect(limiter)
   }
 
-  limiter.connect(context.destination)
-  input
+  exit = GainNode(context)
+  limiter.connect(exit)
+  exit.connect(context.destination)
+  Glasshouse { input, exit }
 }
 
 fn send(cue: Cue) {

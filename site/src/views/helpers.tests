@@ -11,6 +11,7 @@ pub data FakeSpeaker {}
 pub FakeSpeaker is Speaker {
   fn start_over(self) {}
   fn schedule(self, _cue: Cue) {}
+  fn silence(self) {}
 }
 
 // Opens a school with the song that the composer starts with, and lets the old finch finish it.
