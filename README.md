@@ -65,6 +65,7 @@ These are proved, mostly in `songbook.stet` and `aviary.stet`:
   it settles on, except that no finch sings below C5. On grubs it settles within a semitone.
 - Moving, feeding or hushing a bird does just that, and changes no other bird, except one that it
   trades perches with. A grown bird's record has the food that it was raised on.
+- Muting and unmuting write nothing to the browser's storage, where the aviary is kept.
 - A lesson raises nobody if the saved aviary isn't the one that the tab is showing.
 - The elders are the birds of the last two generations, and a brood has five birds at most. Raising
   one doesn't move or wake an elder who stays.
@@ -95,6 +96,7 @@ These are only tested:
 - How flat a chick settles on average on each food, and how food affects forgetting and mistakes.
 - That a chick takes its syllables in about its tutors' order, and not the same one over and over.
 - That the page plays the lesson that was worked out. It's proved that the bird keeps that song.
+- That a muted lesson raises the same brood, and that tracing leaves the aviary as it was.
 - That the page refuses such saves, and still opens one from the first release.
 - That the song you're composing outlasts a reload, and isn't replaced unasked.
 - The synthesizer's pitch and loudness, the WAV file, the figures, the dialects and the field notes.

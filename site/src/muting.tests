@@ -1,7 +1,7 @@
 // What goes on while the sound is off. test/sound.py listens to the silence itself.
-import test_tabs { BrowserTab, css, open_tab, wait }
+import test_tabs { css, open_tab, wait }
 import ./state/speaker { Speaker }
-import ./views/helpers { FakeSpeaker, played }
+import ./views/helpers { FakeSpeaker, open_school, played, saved_aviary }
 
 with test_tabs, Speaker = FakeSpeaker {}
 
@@ -30,4 +30,21 @@ test "the syllables that are played after Unmute are the ones that hadn't begun"
   wait(2s)
   expect played().map(cue => (cue.at, cue.sound.shape, Int(cue.sound.pitch)))
     == [(545, :trill, 2800), (900, :whistle, 3100), (1115, :fall, 2200)]
+}
+
+test "a lesson keeps its pace and raises the same brood, however often it's muted" {
+  tab = open_school()
+  muted = open_tab("/", browser: "muted")
+  muted.store(:local, "finch-song-school", tab.stored(:local, "finch-song-school"))
+  tab.click("Raise the brood")
+  muted.click("Raise the brood")
+  stage = css(`[aria-current="step"]`)
+  for press in 0..20 {
+    wait(1300ms)
+    muted.click(if press % 2 == 0 { "Mute" } else { "Unmute" })
+    expect muted.texts(stage) == tab.texts(stage)
+  }
+
+  expect tab.is_visible("Generation 2")
+  expect saved_aviary(muted) == saved_aviary(tab)
 }

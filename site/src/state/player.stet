@@ -41,6 +41,8 @@ pub fn stop() {
 }
 
 pub fn toggle_mute() {
+  claim never uses Storage.set
+
   @is_muted = not @is_muted
   if @is_muted {
     Speaker.silence()

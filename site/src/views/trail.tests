@@ -1,6 +1,6 @@
 import test_tabs { BrowserTab, css, wait }
 import ../state/speaker { Speaker }
-import ./helpers { FakeSpeaker, open_family, played }
+import ./helpers { FakeSpeaker, open_family, played, saved_aviary }
 
 with test_tabs, Speaker = FakeSpeaker {}
 
@@ -47,4 +47,14 @@ test "the trail is put away by its button, Escape, a lesson, or another tab's st
   }
 
   expect tab.count(css(".trail")) == 0
+}
+
+test "tracing leaves the aviary as it was" {
+  tab = open_family()
+  before = saved_aviary(tab)
+  for button in ["Trace syllable 2 of Moss", "From the source", "Back in time", "Close"] {
+    tab.click(button)
+    wait(2s)
+    expect saved_aviary(tab) == before
+  }
 }
