@@ -1,6 +1,10 @@
+import json
 import test_tabs { BrowserTab, css, wait }
+import ../rules/aviary { Aviary }
+import ../rules/names { name }
+import ../rules/tune { Preset }
 import ../state/speaker { Speaker }
-import ./helpers { FakeSpeaker, open_family, played, saved_aviary }
+import ./helpers { FakeSpeaker, open_family, open_save, played, saved_aviary }
 
 with test_tabs, Speaker = FakeSpeaker {}
 
@@ -57,4 +61,45 @@ test "tracing leaves the aviary as it was" {
     wait(2s)
     expect saved_aviary(tab) == before
   }
+}
+
+// Ten generations of four, with the youngest grown bird's card on show.
+fn open_long_history() -> BrowserTab {
+  var aviary = Aviary(Preset.greeting.sounds(), 1)
+  for _ in 0..10 { aviary.raise_brood() }
+  tab = open_save(`{"aviary":` + json.encode(aviary) + "}")
+  tab.press_in("Hear {name(40)}", "enter")
+  wait(3s)
+  tab
+}
+
+fn page_top(tab: BrowserTab) -> F64 { tab.bounding_box(css("main")).y }
+
+test "a syllable hands the focus to its trail, which plays once and hands it back" {
+  set_time_limit(120s)
+  tab = open_long_history()
+  is_on_card = each(true, false)
+  syllable = if is_on_card {
+    css(".song .tile:first-child")
+  } else {
+    "Trace syllable 1 of {name(40)}"
+  }
+
+  tab.focus(syllable)
+  (top, already_played) = (page_top(tab), played().size)
+  if is_on_card { tab.press("enter") } else { tab.click(syllable) }
+  expect tab.is_focused("Back in time")
+  wait(8s)
+  expect played()[already_played..].map(cue => name(cue.spot.bird)) == tab.texts(css(".relay b"))
+  expect page_top(tab) == top
+  tab.press("tab")
+  expect tab.is_focused("From the source")
+  if each(true, false) { tab.press("escape") } else { tab.click("Close") }
+  expect tab.is_focused(syllable) and page_top(tab) == top
+}
+
+test "closing a trail leaves the focus on Mute" {
+  tab = trace_moss(1)
+  tab.press_in("Mute", "escape")
+  expect tab.count(css(".trail")) == 0 and tab.is_focused("Mute")
 }
