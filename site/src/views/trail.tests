@@ -1,5 +1,5 @@
 import json
-import test_tabs { BrowserTab, css, wait }
+import test_tabs { BrowserTab, css, open_tab, wait }
 import ../rules/aviary { Aviary }
 import ../rules/names { name }
 import ../rules/tune { Preset }
@@ -63,12 +63,12 @@ test "tracing leaves the aviary as it was" {
   }
 }
 
-// Ten generations of four, with the youngest grown bird's card on show.
-fn open_long_history() -> BrowserTab {
+// Each generation has four birds, and the youngest grown one's card is on show.
+fn open_history(generations: Size) -> BrowserTab {
   var aviary = Aviary(Preset.greeting.sounds(), 1)
-  for _ in 0..10 { aviary.raise_brood() }
+  for _ in 0..generations { aviary.raise_brood() }
   tab = open_save(`{"aviary":` + json.encode(aviary) + "}")
-  tab.press_in("Hear {name(40)}", "enter")
+  tab.press_in("Hear {name(4 * generations)}", "enter")
   wait(3s)
   tab
 }
@@ -77,7 +77,7 @@ fn page_top(tab: BrowserTab) -> F64 { tab.bounding_box(css("main")).y }
 
 test "a syllable hands the focus to its trail, which plays once and hands it back" {
   set_time_limit(120s)
-  tab = open_long_history()
+  tab = open_history(10)
   is_on_card = each(true, false)
   syllable = if is_on_card {
     css(".song .tile:first-child")
@@ -102,4 +102,120 @@ test "closing a trail leaves the focus on Mute" {
   tab = trace_moss(1)
   tab.press_in("Mute", "escape")
   expect tab.count(css(".trail")) == 0 and tab.is_focused("Mute")
+}
+
+type Singer = pip | moss
+type Press = click | enter | space
+
+type Move =
+  | pick_on_card(is_first: Bool, press: Press)
+  | pick_in_songlines(singer: Singer, press: Press)
+  | select(singer: Singer)
+  | leave_trail
+  | enter_trail
+  | click_heading
+  | close
+  | escape
+  | change_in_other_tab
+
+fn Singer.label(self) -> Text {
+  if self == :pip { "Pip" } else { "Moss" }
+}
+
+fn pick(tab: BrowserTab, syllable: Str, press: Press) {
+  if press == :click { tab.click(syllable) } else { tab.press_in(syllable, press.name) }
+}
+
+// Makes each move, and checks where the focus is after it.
+fn follow_focus(moves: [Move]) {
+  (tab, other) = (open_family(), open_tab("/"))
+  tab.press_in("Hear Moss", "enter")
+  var on_show = Singer.moss, focus = "Hear Moss", is_in_trail = false
+  var picked = "", its_card: Singer? = none
+  for move in moves {
+    is_open = tab.count(css(".trail")) == 1
+    match move {
+      :pick_on_card(is_first, press) => {
+        (picked, its_card) = (css(".song .tile:nth-child({if is_first { 1 } else { 2 }})"), on_show)
+        pick(tab, picked, press)
+        (focus, is_in_trail) = ("Back in time", true)
+      }
+      :pick_in_songlines(singer, press) => {
+        (picked, its_card) = ("Trace syllable 2 of {singer.label()}", none)
+        pick(tab, picked, press)
+        (focus, is_in_trail) = ("Back in time", true)
+      }
+      :select(singer) => {
+        (on_show, focus, is_in_trail) = (singer, "Hear {singer.label()}", false)
+        tab.press_in(focus, "enter")
+      }
+      :leave_trail => {
+        (focus, is_in_trail) = ("Mute", false)
+        tab.focus(focus)
+      }
+      :enter_trail | :click_heading | :close if not is_open => continue
+      :enter_trail => {
+        (focus, is_in_trail) = (css("#relay-0"), true)
+        tab.focus(focus)
+      }
+      :click_heading => {
+        (focus, is_in_trail) = (css(".trail"), true)
+        tab.click(css("#trail"))
+      }
+      :close => tab.click("Close")
+      :escape => tab.press("escape")
+      :change_in_other_tab => other.click(
+        if saved_aviary(other).chicks[0].food == :husks {
+          "Grubs for Tansy"
+        } else {
+          "Husks for Tansy"
+        }
+      )
+    }
+
+    if move is :close or (is_in_trail and move is :escape | :change_in_other_tab) {
+      focus = if (its_card else on_show) == on_show { picked } else { css(".bird-card") }
+      is_in_trail = false
+    }
+
+    expect tab.is_focused(focus)
+  }
+}
+
+test "the focus is where it should be, whatever is done with a trail" (moves: List<Move>) {
+  set_time_limit(120s)
+  follow_focus(moves)
+}
+
+test "the card takes the focus if the syllable's own card has gone, and not if it's back" {
+  var moves: List<Move> = [:pick_on_card(true, :enter), :select(:pip)]
+  if each(true, false) { moves.push(:select(:moss)) }
+  follow_focus(moves + [:enter_trail, each(Move.close, Move.escape, Move.change_in_other_tab)])
+}
+
+test "the card takes the focus if the songlines have turned to a page without the syllable" {
+  tab = open_history(13)
+  tab.click("Trace syllable 1 of {name(52)}")
+  tab.click("Earlier")
+  tab.click("Close")
+  expect tab.is_focused(css(".bird-card"))
+}
+
+test "neither picking a second syllable nor closing the trail scrolls the page" {
+  set_time_limit(120s)
+  tab = open_family()
+  (width, height) = each((1366, 768), (390, 800), (1366, 1400))
+  tab.resize(width, height)
+  tab.click("Trace syllable 1 of Moss")
+  tab.scroll_by(css("#songlines"), 0.0, 3000.0)
+  tab.focus(each(css(".song .tile:first-child"), "Trace syllable 1 of Pip"))
+  top = page_top(tab)
+  tab.press("enter")
+  wait(2s)
+  expect page_top(tab) == top
+
+  // The keeper scrolls away to look at something, and isn't dragged back.
+  tab.scroll_by(css("#songlines"), 0.0, -3000.0)
+  tab.press("escape")
+  expect page_top(tab) == 0.0
 }
