@@ -27,6 +27,10 @@ It's written in Stet, whose pages are experimental, and has been tried only in C
 pictures. After Unmute, each syllable that hasn't begun is heard once, on time. One that has begun
 stays silent.
 
+Picking a syllable puts the focus on its trail's "Back in time". If the focus is in the trail when
+that closes, it goes back to the syllable last picked, or to the bird's card if the place where you
+picked it is no longer on the page. Neither move scrolls the page.
+
 *Drift* compares the newest grown generation's average pitch with Old Bramble's. Birds share a
 *dialect* if a chain of similar songs joins them, where two songs are similar if over three fifths
 of their syllables match in order, in shape and to within two semitones.
@@ -100,8 +104,8 @@ These are only tested:
 - That the page refuses such saves, and still opens one from the first release.
 - That the song you're composing outlasts a reload, and isn't replaced unasked.
 - The synthesizer's pitch and loudness, the WAV file, the figures, the dialects and the field notes.
-- What the page draws and plays, and its controls, including interrupted drags, two tabs at once
-  and a phone's screen.
+- What the page draws and plays, and its controls, including the focus, interrupted drags, two tabs
+  at once and a phone's screen.
 - That sound reaches the speakers, that a song which is stopped or replaced is silent within 300 ms,
   and what's heard after Mute and Unmute.
 

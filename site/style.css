@@ -61,8 +61,9 @@ h3 {
   gap: 12px 16px;
 }
 
-/* This leaves room to scroll the last generation clear of a syllable's trail. */
-main:has(.at-bottom) { padding-bottom: 330px; }
+/* This leaves room to scroll the last generation clear of a syllable's trail. The room stays if the
+   trail moves to the top, or else the page would jump. */
+main:has(.trail) { padding-bottom: 330px; }
 
 .stage { grid-template-rows: auto 1fr; }
 .stage > .slate { min-height: 284px; }

@@ -17,7 +17,13 @@ import ./strokes { tints }
 import ./words { provenance, semitones }
 
 pub view BirdCard(aviary: Aviary, id: BirdId) {
-  <fieldset class="slate bird-card" aria-label="The selected bird" disabled={lesson.is_running}>
+  <fieldset
+    class="slate bird-card"
+    id="bird-card"
+    tabindex="-1"
+    aria-label="The selected bird"
+    disabled={lesson.is_running}
+  >
     if aviary.chick(id) is some(chick) {
       <header>
         <h2>{name(id)}</h2>
@@ -86,7 +92,11 @@ view PerchPicker(aviary: Aviary, id: BirdId, perch: Perch) {
 view SyllableTile(book: Songbook, spot: Spot) {
   sound = book.syllable(spot).sound
 
-  <button class="plain tile" on.click={tracing.follow(spot, :top)}>
+  <button
+    class="plain tile"
+    id={tracing.control_id(spot, :top)}
+    on.click={tracing.follow(spot, :top)}
+  >
     <Lane book={book} spot={spot} height={144.0}/>
     <b>{note_name(sound.pitch)}</b>
     <small>{provenance(book, spot)}</small>

@@ -20,6 +20,7 @@
 
 .knot rect { fill: transparent; }
 .knot:hover rect, .knot.traced rect { fill: #ffffff24; }
+.knot:focus-visible rect { stroke: #fff; stroke-width: 2; }
 .knot .stroke { stroke-width: 2.4; }
 .tracing .knot:not(.traced) { opacity: 0.45; }
 .star { fill: currentColor; font-size: 10px; text-anchor: middle; }

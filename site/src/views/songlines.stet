@@ -119,13 +119,15 @@ view Knot(book: Songbook, card: Card, spot: Spot) {
   <g
     class="knot"
     class.traced={tracing.trail.has(spot)}
+    id={tracing.control_id(spot, :bottom)}
     role="button"
     aria-label="Trace syllable {spot.slot + 1} of {name(spot.bird)}"
     transform="translate({x} {name_height})"
     style.color="hsl({@tint.hue} 85% {@tint.lightness}%)"
     tabindex="-1"
     on.click={tracing.follow(spot, :bottom)}
-    on.keydown.enter={tracing.follow(spot, :bottom)}
+    on.keydown.enter.prevent={tracing.follow(spot, :bottom)}
+    on.keydown.space.prevent={tracing.follow(spot, :bottom)}
   >
     <title>"{syllable.sound.shape.label}, {provenance(book, spot)}"</title>
     <rect x={card.cell() / -2.0} y="6" width={card.cell()} height={scale.height - 8.0} rx="5"/>

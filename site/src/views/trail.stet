@@ -20,14 +20,14 @@ pub view Trail(book: Songbook, trail: List<Spot>) {
 
   // Another tab may have just replaced the book.
   if trail.is_empty() or not trail.all(spot => book.has(spot)) { return }
-  <section class="slate trail at-{tracing.edge.name}" aria-labelledby="trail">
+  <section class="slate trail at-{tracing.edge.name}" aria-labelledby="trail" tabindex="-1">
     <header>
       <div>
         <h2 id="trail">"{name(trail[0].bird)}’s {book.syllable(trail[0]).sound.shape.label}"</h2>
         <p role="status">{journey(book, trail)}</p>
       </div>
       <div class="row">
-        <button class="small play" on.click={tracing.play(trail)}>
+        <button class="small play" id="back-in-time" on.click={tracing.play(trail)}>
           <Icon name={icons.rewind}/>"Back in time"
         </button>
         <button class="small" on.click={tracing.play(trail.reversed())}>

@@ -1,4 +1,5 @@
 import json
+import random
 import test_tabs { BrowserTab, css, open_tab, wait }
 import ../rules/aviary { Aviary }
 import ../rules/names { name }
@@ -182,9 +183,17 @@ fn follow_focus(moves: [Move]) {
   }
 }
 
-test "the focus is where it should be, whatever is done with a trail" (moves: List<Move>) {
-  set_time_limit(120s)
-  follow_focus(moves)
+test "the focus is where it should be, whatever is done with a trail" {
+  set_time_limit(180s)
+  var moves: List<Move> = [:select(:pip), :select(:moss), :leave_trail, :enter_trail]
+  moves += [:click_heading, :change_in_other_tab]
+  for press in Press.all {
+    moves += [:pick_on_card(true, press), :pick_on_card(false, press), :close, :escape]
+    moves += [:pick_in_songlines(:pip, press), :pick_in_songlines(:moss, press)]
+  }
+
+  var rng = random.new(1)
+  follow_focus(List.filled_by(200, _ => moves[rng.below(moves.size)]))
 }
 
 test "the card takes the focus if the syllable's own card has gone, and not if it's back" {
