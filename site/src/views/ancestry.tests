@@ -1,4 +1,4 @@
-import test_tabs { wait }
+import test_tabs { css, wait }
 import ../state/speaker { Speaker }
 import ./helpers { FakeSpeaker, open_family, played }
 
@@ -33,4 +33,10 @@ test "the performance can be stopped" {
   tab.click("Stop playing")
   wait(4s)
   expect played().all(cue => cue.spot.bird == 0) and tab.is_disabled("Stop playing")
+}
+
+test "the button that stops it says so" {
+  tab = open_family()
+  expect tab.texts(css(".songlines header button"))
+    == ["Play from Old Bramble to Moss", "Stop", "Save as WAV"]
 }
