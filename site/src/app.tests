@@ -19,6 +19,13 @@ test "each screen fits a phone" {
     and tab.bounding_box(css(".trail")).width <= 360.0
 }
 
+test "a button has words unless it's a plus, a minus or a cross" {
+  tab = open_family()
+  tab.click(each("Trace syllable 1 of Pip", "Raise the brood", "Hurry through 10 generations"))
+  signs = `[aria-label^="One chick"], [aria-label="Close"]`
+  expect not tab.texts(css("button:not({signs})")).has("")
+}
+
 test "a save that's damaged gives way to the composer" {
   tab = open_school()
   tab.store(:local, "finch-song-school", `{"aviary":{"book":{"birds":[]}}}`)
