@@ -78,7 +78,7 @@ class Playing(unittest.TestCase):
             page.wait(1000)
             began = page.press(next(it for it in page.buttons() if it.startswith("Play from")))
             page.wait(200)
-            stopped = page.press("Stop playing")
+            stopped = page.press("Stop")
             page.wait(2000)
             levels = page.levels()
         self.assertGreater(max(levels[began:stopped]), SINGING)

@@ -33,12 +33,11 @@ pub view Ancestry(aviary: Aviary) {
       <Icon name={icons.play}/>"Play from {@title}"
     </button>
     <button
-      class="small icon"
-      aria-label="Stop playing"
+      class="small"
       disabled={lesson.is_running or not player.play.running}
       on.click={player.stop()}
     >
-      <Icon name={icons.square}/>
+      <Icon name={icons.circle_stop}/>"Stop"
     </button>
     <button class="small" on.click={save()}><Icon name={icons.download}/>"Save as WAV"</button>
   }

@@ -30,9 +30,9 @@ test "the same performance is saved as a WAV file" {
 test "the performance can be stopped" {
   tab = open_family()
   tab.click("Play from Old Bramble to Moss")
-  tab.click("Stop playing")
+  tab.click("Stop")
   wait(4s)
-  expect played().all(cue => cue.spot.bird == 0) and tab.is_disabled("Stop playing")
+  expect played().all(cue => cue.spot.bird == 0) and tab.is_disabled("Stop")
 }
 
 test "the button that stops it says so" {

@@ -37,7 +37,7 @@ view Bells() {
       on.click={if lesson.is_hurrying { lesson.interrupt() } else { lesson.hurry() }}
     >
       if lesson.is_hurrying {
-        <Icon name={icons.square}/>"Stop here"
+        <Icon name={icons.circle_stop}/>"Stop here"
       } else {
         <Icon name={icons.fast_forward}/>"Hurry through {lesson.hurried_generations} generations"
       }
