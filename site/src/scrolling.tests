@@ -1,7 +1,7 @@
 // Whatever scrolls sideways has a sign on each side that has more to see.
 import test_tabs { BrowserTab, css, open_tab, wait }
 import ./state/speaker { Speaker }
-import ./views/helpers { FakeSpeaker }
+import ./views/helpers { FakeSpeaker, open_family }
 
 with test_tabs, Speaker = FakeSpeaker {}
 
@@ -30,4 +30,41 @@ test "on a phone, the aviary and the songlines show where there's more" {
   expect signs(tab, ".cloth") == (true, false)
   tab.resize(1366, 768)
   expect signs(tab, ".scene") == (false, false) and signs(tab, ".cloth") == (false, false)
+}
+
+fn expect_signs_where_cut_off(tab: BrowserTab, box: Str) {
+  (frame, parts) = (tab.bounding_box(css(box)), tab.bounding_boxes(css("{box} > *")))
+  is_cut_left = parts.any(part => part.x < frame.x - 1.0)
+  is_cut_right = parts.any(part => part.x + part.width > frame.x + frame.width + 1.0)
+  expect signs(tab, box) == (is_cut_left, is_cut_right)
+}
+
+test "a box has a sign on just the sides where it's cut off, at any width and however it's scrolled" {
+  set_time_limit(120s)
+  tab = raise_on_phone(6)
+  box = each(".scene", ".cloth", ".tutors", ".relay")
+  if box == ".tutors" { tab.press_in(css(".pupil:first-child .who"), "enter") }
+  if box == ".relay" { tab.press_in(css(".song .tile:first-child"), "enter") }
+  wait(10s)
+  expect tab.overflows_horizontally(css(box))
+  for width in [390, 1366, 700, 320] {
+    tab.resize(width, 800)
+    expect_signs_where_cut_off(tab, box)
+    for distance in [-3000.0, 15.0, 3000.0, -15.0] {
+      tab.scroll_by(css(box), distance, 0.0)
+      expect_signs_where_cut_off(tab, box)
+    }
+  }
+}
+
+test "a sign comes and goes as a box's contents change" {
+  set_time_limit(120s)
+  tab = open_family()
+  tab.resize(390, 800)
+  tab.click("Show Tansy")
+  expect tab.count(css(".tutors .tile")) == 2 and signs(tab, ".tutors") == (false, true)
+  tab.type("Perch", "On pear branch 2")
+  expect tab.count(css(".tutors .tile")) == 1 and signs(tab, ".tutors") == (false, false)
+  tab.type("Perch", "On the swing")
+  expect signs(tab, ".tutors") == (false, true)
 }
