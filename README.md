@@ -31,6 +31,9 @@ Picking a syllable puts the focus on its trail's "Back in time". If the focus is
 that closes, it goes back to the syllable last picked, or to the bird's card if the place where you
 picked it is no longer on the page. Neither move scrolls the page.
 
+The aviary, the songlines, a trail and a chick's tutors scroll sideways where they don't fit, with a
+"more" sign on each side that has more to see.
+
 *Drift* compares the newest grown generation's average pitch with Old Bramble's. Birds share a
 *dialect* if a chain of similar songs joins them, where two songs are similar if over three fifths
 of their syllables match in order, in shape and to within two semitones.

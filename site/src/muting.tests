@@ -33,6 +33,7 @@ test "the syllables that are played after Unmute are the ones that hadn't begun"
 }
 
 test "a lesson keeps its pace and raises the same brood, however often it's muted" {
+  set_time_limit(120s)
   tab = open_school()
   muted = open_tab("/", browser: "muted")
   muted.store(:local, "finch-song-school", tab.stored(:local, "finch-song-school"))

@@ -47,7 +47,7 @@ test "a box has a sign on just the sides where it's cut off, at any width and ho
   if box == ".relay" { tab.press_in(css(".song .tile:first-child"), "enter") }
   wait(10s)
   expect tab.overflows_horizontally(css(box))
-  for width in [390, 1366, 700, 320] {
+  for width in [390, 1366, 1000, 320] {
     tab.resize(width, 800)
     expect_signs_where_cut_off(tab, box)
     for distance in [-3000.0, 15.0, 3000.0, -15.0] {
@@ -55,6 +55,15 @@ test "a box has a sign on just the sides where it's cut off, at any width and ho
       expect_signs_where_cut_off(tab, box)
     }
   }
+}
+
+test "the pictures fit a wide window, and get their signs when it narrows" {
+  set_time_limit(120s)
+  tab = open_family()
+  tab.resize(1200, 400)
+  expect not tab.overflows_horizontally(css(".scene, .cloth"))
+  tab.resize(1000, 400)
+  expect signs(tab, ".scene") == (false, true) and signs(tab, ".cloth") == (false, true)
 }
 
 test "a sign comes and goes as a box's contents change" {

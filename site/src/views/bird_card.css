@@ -16,7 +16,8 @@ select {
 .song { display: grid; flex: 1; grid-template-columns: repeat(8, minmax(0, 1fr)); gap: 6px; }
 .song .tile { padding: 6px 4px; text-align: center; }
 
-.tutors { display: flex; flex: 1; gap: 6px; overflow-x: auto; }
+.bird-card > :global(.sideways) { flex: 1; }
+.tutors { display: flex; gap: 6px; }
 .tutors .tile { flex: 0 0 190px; justify-content: space-between; }
 .meter { height: 4px; border-radius: 2px; background: #f6cf72; }
 

@@ -12,6 +12,7 @@ import ../state/lesson
 import ../state/player
 import ../state/school
 import ../state/tracing
+import ./sideways { Sideways }
 import ./sonogram { Lane, Sonogram }
 import ./strokes { tints }
 import ./words { provenance, semitones }
@@ -111,7 +112,7 @@ view Tutors(book: Songbook, heard: Hearing) {
       "A chick with no song yet. It can hear these, and will favor the clearest."
     }
   </p>
-  <div class="tutors">
+  <Sideways class="tutors">
     for tutor in clearest_first(heard) {
       <button class="plain tile" on.click={school.select(tutor)}>
         <b>{name(tutor)}</b>
@@ -125,5 +126,5 @@ view Tutors(book: Songbook, heard: Hearing) {
         <span class="meter" style.width="{heard[tutor]}%"></span>
       </button>
     }
-  </div>
+  </Sideways>
 }

@@ -1,4 +1,4 @@
-.scene { overflow-x: auto; border-radius: 16px; }
+.scene { border-radius: 16px; }
 .rehearsal { border-radius: 16px; }
 svg { display: block; width: 100%; user-select: none; -webkit-user-select: none; }
 

@@ -14,6 +14,7 @@ import ../state/school
 import ./earshot { Earshot }
 import ./finch { Chick, Finch }
 import ./scenery { Scenery }
+import ./sideways { Sideways }
 import ./strokes { Scale, tint_of, tints }
 
 const bubble = Scale { per_millisecond: 0.09, height: 110.0 }
@@ -39,12 +40,11 @@ pub view Rehearsal() {
 }
 
 pub view Scene(aviary: Aviary) {
-  <div
-    class="scene"
-    class.locked={lesson.is_running}
-    id="scene"
-    on.mount={if Window.matches_media("(max-width: 700px)") { await center_scene() }}
-  >
+  task center_on_phone {
+    if Window.matches_media("(max-width: 700px)") { await center_scene() }
+  }
+
+  <Sideways class="scene" class.locked={lesson.is_running} id="scene" fits_wide_window>
     <svg viewBox="0 0 {aviary_width} {aviary_height}" role="group" aria-label="The aviary">
       <Scenery/>
       <Earshot aviary={aviary}/>
@@ -62,7 +62,7 @@ pub view Scene(aviary: Aviary) {
         />
       }
     </svg>
-  </div>
+  </Sideways>
 }
 
 // On a narrow screen only part of the aviary shows, so begin with the swing in the middle.

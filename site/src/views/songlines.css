@@ -1,4 +1,3 @@
-.cloth { overflow-x: auto; }
 .cloth svg { display: block; width: 100%; min-width: 700px; }
 .waiting { padding: 40px 0; color: var(--soft-chalk); text-align: center; }
 

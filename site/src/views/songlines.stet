@@ -7,6 +7,7 @@ import ../rules/sound { longest_length }
 import ../state/player
 import ../state/school
 import ../state/tracing
+import ./sideways { Sideways }
 import ./strokes { Scale, tint_of }
 import ./weave { Card, Thread, card_height, row_top }
 import ./words { provenance }
@@ -43,7 +44,9 @@ pub view Songlines(book: Songbook, children: view()) {
         }
       </div>
     </header>
-    <div class="cloth"><Cloth book={book} first={@first} last={@last}/></div>
+    <Sideways class="cloth" fits_wide_window>
+      <Cloth book={book} first={@first} last={@last}/>
+    </Sideways>
     if book.latest_generation() == 0 {
       <p class="waiting">"Raise a brood, and its songs will appear under this one."</p>
     }

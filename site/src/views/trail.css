@@ -13,7 +13,7 @@
 .at-top { top: 8px; }
 .at-bottom { bottom: 8px; }
 
-.relay { display: flex; gap: 16px; overflow-x: auto; scroll-behavior: smooth; }
+.relay { display: flex; gap: 16px; scroll-behavior: smooth; }
 .tile { position: relative; flex: 0 0 98px; padding: 6px 4px; text-align: center; }
 .tile.playing { background: #40645f; }
 

@@ -6,6 +6,7 @@ import ../rules/songbook { Songbook }
 import ../rules/sound { note_name }
 import ../state/player
 import ../state/tracing
+import ./sideways { Sideways }
 import ./sonogram { Lane }
 import ./words { journey, slip }
 
@@ -38,7 +39,7 @@ pub view Trail(book: Songbook, trail: List<Spot>) {
         </button>
       </div>
     </header>
-    <div class="relay">
+    <Sideways class="relay">
       for i, spot in trail key i {
         <button
           class="plain tile"
@@ -54,6 +55,6 @@ pub view Trail(book: Songbook, trail: List<Spot>) {
           <small>{slip(book, spot)}</small>
         </button>
       }
-    </div>
+    </Sideways>
   </section>
 }
