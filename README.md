@@ -22,6 +22,8 @@ It's written in Stet, whose pages are experimental, and has been tried only in C
 4. **Pick any syllable** to play it back through every bird that passed it on. The songlines show
    the whole family, and can play a line of tutors or save it as a WAV file. A line of more than 16
    birds is thinned to 16.
+5. **Ask "what if?"** Branch from any generation in the songlines, change one thing, and compare the
+   two schools from the shelf.
 
 *Mute* silences everything within 100 ms, echo included, while the song or lesson goes on in
 pictures. After Unmute, each syllable that hasn't begun is heard once, on time. One that has begun
@@ -29,7 +31,8 @@ stays silent.
 
 Picking a syllable puts the focus on its trail's "Back in time". If the focus is in the trail when
 that closes, it goes back to the syllable last picked, or to the bird's card if the place where you
-picked it is no longer on the page. Neither move scrolls the page.
+picked it is no longer on the page. Neither move scrolls the page. While a trail is open, the
+masthead stays in the window above it, so Mute can be pressed.
 
 The aviary, the songlines, a trail and a chick's tutors scroll sideways where they don't fit, with a
 "more" sign on each side that has more to see.
@@ -38,13 +41,44 @@ The aviary, the songlines, a trail and a chick's tutors scroll sideways where th
 *dialect* if a chain of similar songs joins them, where two songs are similar if over three fifths
 of their syllables match in order, in shape and to within two semitones.
 
-The aviary is kept in the browser, and so is the song that you're composing. A lesson that's cut
+The schools are kept in the browser, and so is the song that you're composing. A lesson that's cut
 short by a reload leaves the chicks as they were. A grown bird's babble isn't saved but worked out
 again, so for a bird that an earlier release raised it may differ from what you heard. Its song
 doesn't.
 
-Tabs share the aviary and the song. A change in one cuts short another's lesson, and takes away any
-question that it was asking.
+Tabs share the shelf, which school is on show, and the song. A change to the school on show in one
+cuts short another's lesson, and takes away any question that it was asking.
+
+### The shelf
+
+The shelf holds up to six schools, and opens from the masthead.
+
+- A new school is named "School N", with the lowest free N. Names are trimmed, have 1 to 30
+  characters as a reader would count them, and differ, ignoring case.
+- Changing school stops the sound, closes the trail and the comparison, and cuts a lesson or a hurry
+  short. That, and a reload, select the first bird of the newest grown generation.
+- "Start over" releases only the school on show, and opens the composer with its first song.
+- With six schools, or no room in the browser, a new school or branch is refused and nothing
+  changes. That goes for the first school too, so a browser that allows no storage can only compose.
+  A school that's already open goes on without room, and says that it isn't being saved.
+- A school that can't be read keeps its place among the six, and its notice shows whichever school
+  is on show. It's replaced only if you pick it on the shelf and teach a song there.
+
+### Branching
+
+A branch has the birds up to its generation, the same luck, and the aviary as it was when the next
+brood was raised. From the newest generation, that's the aviary as it is now. The shelf gives the
+school that it came from by its present name, or says that this has gone.
+
+**Earlier releases didn't keep past perches.** Their save opens as "School 1". A branch from a
+generation whose next brood they raised gets that brood's size and food, with the elders awake and
+everyone on a free perch, and the page says so. Such a branch may raise different birds.
+
+### Comparing
+
+The chart marks the last generation up to which both schools have the same birds, which means the
+same names, songs and sources. Two schools that only began with the same song share generation 0.
+A comparison belongs to its tab, and a reload closes it. Its songs can't be played during a lesson.
 
 ## The rules, and what's proved
 
