@@ -14,7 +14,9 @@ import ./words { provenance }
 
 // A page has this many generations after its first, which it shares with the page before.
 const page_span = 12
-const name_height = 12.0
+
+// A card's syllables begin this far down, so that a slide on the highest note clears its name.
+const name_height = 26.0
 
 // A slide on the lowest note hangs this far below its card.
 const lowest_dip = 8.0
@@ -66,7 +68,7 @@ view Cloth(book: Songbook, first: Int, last: Int) {
     class.tracing={not tracing.trail.is_empty()}
   >
     for generation in first..=last {
-      <text class="generation" x="11" y={row_top(generation - first) + 38.0}>"{generation}"</text>
+      <text class="generation" x="11" y={row_top(generation - first) + 45.0}>"{generation}"</text>
     }
     for thread in @threads { <Strand book={book} thread={thread}/> }
     for card in @cards { <SongCard book={book} card={card}/> }
@@ -133,7 +135,7 @@ view Knot(book: Songbook, card: Card, spot: Spot) {
     on.keydown.space.prevent={tracing.follow(spot, :bottom)}
   >
     <title>"{syllable.sound.shape.label}, {provenance(book, spot)}"</title>
-    <rect x={card.cell() / -2.0} y="6" width={card.cell()} height={scale.height - 8.0} rx="5"/>
+    <rect x={card.cell() / -2.0} y="-6" width={card.cell()} height={scale.height + 4.0} rx="5"/>
     <path
       class="stroke"
       class.sounding={player.is_sounding(spot)}

@@ -1,6 +1,8 @@
 import json
-import test_tabs { css, wait }
+import test_tabs { BoundingBox, css, wait }
 import ../rules/aviary { Aviary }
+import ../rules/samples { note }
+import ../rules/sound { Shape, highest_pitch }
 import ../rules/tune { Preset }
 import ../state/speaker { Speaker }
 import ./helpers { FakeSpeaker, open_family, open_save, open_school }
@@ -18,7 +20,7 @@ test "each syllable has one thread or a star" {
 test "a traced thread runs from source to copy" {
   tab = open_family()
   tab.click("Trace syllable 2 of Pip")
-  expect tab.attribute(css(".thread.traced"), "d") == "M395 68C395 86 260 86 260 104V104"
+  expect tab.attribute(css(".thread.traced"), "d") == "M395 82C395 100 260 100 260 118V118"
   tab.click("Trace syllable 2 of Moss")
   expect tab.count(css(".thread.traced")) == 2 and tab.count(css(".knot.traced")) == 3
   expect tab.texts(css(".relay b")) == ["Moss", "Pip", "Old Bramble"]
@@ -45,4 +47,21 @@ test "a syllable has its thread even if its source is on an earlier page" {
   tab = open_save(`{"aviary":` + json.encode(aviary) + "}")
   expect tab.texts(css(".generation"))[0] == "2"
   expect tab.count(css(".thread")) == tab.count(css(".knot")) - tab.count(css(".star"))
+}
+
+test "no syllable reaches a bird's name, even on the highest note" {
+  set_time_limit(120s)
+  var aviary = Aviary(Shape.all.map(shape => note(shape, highest_pitch)), 1)
+  aviary.raise_brood()
+  tab = open_save(`{"aviary":` + json.encode(aviary) + "}")
+  for width in [1366, 390] {
+    tab.resize(width, 800)
+    names = tab.bounding_boxes(css(".singer text"))
+    expect names.size == 5
+    for stroke in tab.bounding_boxes(css(".knot .stroke")) {
+      // A box leaves out the thickness of the line.
+      inked = BoundingBox { ..stroke, y: stroke.y - 1.2, height: stroke.height + 2.4 }
+      expect not names.any(label => label.overlaps(inked))
+    }
+  }
 }

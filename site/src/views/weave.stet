@@ -4,13 +4,13 @@ import ../rules/bird { BirdId, Spot, max_syllables }
 import ../rules/songbook { Songbook }
 
 pub const width = 860.0
-pub const card_height = 66.0
+pub const card_height = 80.0
 
 // A thread whose source is on an earlier page runs up through this much room above the first row.
 pub const headroom = 16.0
 
 const gutter = 28.0
-const row_height = 102.0
+const row_height = 116.0
 const widest_card = 300.0
 const card_gap = 12.0
 
