@@ -65,6 +65,10 @@ h3 {
    trail moves to the top, or else the page would jump. */
 main:has(.trail) { padding-bottom: 330px; }
 
+/* A trail starts to play as it opens, so Mute stays in the window, and the trail hangs below it. */
+.top:has(.trail) { position: sticky; z-index: 2; top: 0; }
+.top:has(.trail) .masthead { position: relative; z-index: 1; background: var(--paper); }
+
 .stage { grid-template-rows: auto 1fr; }
 .stage > .slate { min-height: 284px; }
 .stage > .panel { grid-area: 1 / 2 / 3; }

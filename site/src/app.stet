@@ -35,7 +35,10 @@ claim never uses Storage.set except [school.save, school.erase, draft.save]
 
 view Page() {
   <main class="light" on.keydown.escape={tracing.close()}>
-    <Masthead/>
+    <div class="top">
+      <Masthead/>
+      if school.current is some(aviary) { <Trail book={aviary.book} trail={tracing.trail}/> }
+    </div>
     if hand.preview is some(aviary) {
       <div class="stage">
         <Scene aviary={aviary}/>
@@ -50,7 +53,6 @@ view Page() {
         <Songlines book={aviary.book}><Ancestry aviary={aviary}/></Songlines>
         <Almanac aviary={aviary}/>
       </div>
-      <Trail book={aviary.book} trail={tracing.trail}/>
     } else {
       if school.is_unreadable { <RefusedSave/> }
       <div class="stage">

@@ -105,6 +105,24 @@ test "closing a trail leaves the focus on Mute" {
   expect tab.count(css(".trail")) == 0 and tab.is_focused("Mute")
 }
 
+test "Mute can be pressed while a long trail is open, wherever the page is scrolled to" {
+  set_time_limit(120s)
+  tab = open_history(20)
+  tab.resize(each(1366, 390), 800)
+  tab.scroll_by(css("#songlines"), 0.0, -5000.0)
+  tab.click(css(".song .tile:first-child"))
+  expect tab.count(css(".relay .tile")) > 10
+  for (button, next) in [("Mute", "Unmute"), ("Unmute", "Mute")] {
+    box = tab.bounding_box(button)
+    expect box.y >= 0.0 and not box.overlaps(tab.bounding_box(css(".trail")))
+    tab.point_at(button, box.width / 2.0, box.height / 2.0)
+    tab.pointer_down()
+    tab.pointer_up()
+    expect tab.is_visible(next) and tab.count(css(".trail")) == 1
+    tab.scroll_by(css("#songlines"), 0.0, 600.0)
+  }
+}
+
 type Singer = pip | moss
 type Press = click | enter | space
 
