@@ -1,4 +1,5 @@
-// The birds that live in the aviary now, and how one generation gives way to the next.
+// The birds that live in the aviary now, how one generation gives way to the next, and how to go
+// back to an earlier one.
 import json { Json }
 import random
 import ./bird {
@@ -17,11 +18,16 @@ import ./sound { Sound }
 pub data Elder is Json { id: BirdId, perch: Perch, is_hushed: Bool = false }
 pub data Chick is Json { perch: Perch, food: Food = :millet }
 
+// Who perched where, who was hushed and what each chick ate, when a brood was raised.
+data Perching is Json { elders: List<Elder>, chicks: List<Chick> }
+
 pub type Aviary {
   pub readonly book: Songbook,
   pub readonly elders: List<Elder>,
   pub readonly chicks: List<Chick>,
   seed: u32,
+  // One for each brood, ending with the latest. The broods that earlier releases raised have none.
+  past: List<Perching> = [],
 }
   // The elders are the birds of the last two generations: all of them, and no others.
   claim every elder in @elders { elder.id < @book.birds.size and is_recent(@book, elder.id) }
@@ -33,6 +39,7 @@ pub type Aviary {
   // allow(slow-guard): There are never more birds than perches.
   claim is_one_to_a_perch(@elders, @chicks)
   claim every method { keeps_grown_birds(old @book, @book) }
+  claim every method { leads_to(old self, self) }
 
 pub Aviary is Json
 
@@ -213,7 +220,9 @@ pub fn Aviary.raise_brood(edit self) {
     }
   }
 
-  (@book, @elders) = (@book_with_brood(), @elders_with_brood())
+  (book, elders) = (@book_with_brood(), @elders_with_brood())
+  @past.push(Perching { elders: @elders, chicks: @chicks })
+  (@book, @elders) = (book, elders)
 }
 
 fn Aviary.elders_with_brood(self) -> List<Elder> {
@@ -380,4 +389,82 @@ fn Aviary.swap_perches(edit self, a: Perch, b: Perch) {
 
 fn swapped(perch: Perch, a: Perch, b: Perch) -> Perch {
   if perch == a { b } else if perch == b { a } else { perch }
+}
+
+// The aviary as it was when the brood after this generation was raised, or as it is now if there's
+// been none since. It has the same luck.
+pub fn Aviary.as_of(self, generation: Size) -> Aviary {
+  require generation <= @book.latest_generation()
+  claim identical(result.book, @book.up_to(generation)) and result.seed == @seed
+  claim if generation == @book.latest_generation() { identical(result, self) }
+
+  if generation == @book.latest_generation() { return self }
+  perching = @kept_perching(generation) else guess_perching(@book, generation)
+  Aviary {
+    book: @book.up_to(generation),
+    elders: perching.elders,
+    chicks: perching.chicks,
+    seed: @seed,
+    past: @past[..max(@past_index(generation), 0)],
+  }
+}
+
+pub fn Aviary.has_perches_of(self, generation: Size) -> Bool {
+  require generation <= @book.latest_generation()
+
+  generation == @book.latest_generation() or @kept_perching(generation) is not none
+}
+
+fn Aviary.past_index(self, generation: Size) -> Int {
+  @past.size - (@book.latest_generation() - generation)
+}
+
+// The past isn't checked as a save is read, so a record that's been damaged counts as not kept.
+fn Aviary.kept_perching(self, generation: Size) -> Perching? {
+  require generation < @book.latest_generation()
+
+  kept = try @past.get(@past_index(generation))
+  if kept.suits(@book.up_to(generation)) { kept } else { none }
+}
+
+fn Perching.suits(self, book: Songbook) -> Bool {
+  @elders.all(elder => is_recent(book, elder.id))
+    and (every id in 0..book.birds.size { not is_recent(book, id) or has_elder(@elders, id) })
+    and 1 <= @chicks.size <= max_chicks
+    and is_one_to_a_perch(@elders, @chicks)
+}
+
+// The book has the next brood's size and food. Its chicks get the perches that a new school's do,
+// and the elders gather round them.
+fn guess_perching(book: Songbook, generation: Size) -> Perching {
+  require generation < book.latest_generation()
+  claim result.suits(book.up_to(generation))
+  claim result.elders.all(elder => not elder.is_hushed)
+
+  earlier = book.up_to(generation)
+  nests: List<Perch> = [2, 6, 16, 19, 20]
+  var chicks = List<Chick>()
+  for i, perch in nests {
+    bird = book.birds.get(earlier.birds.size + i) else break
+    if bird.generation != generation + 1 { break }
+    chicks.push(Chick { perch, food: bird.food })
+  }
+
+  var elders = List<Elder>()
+  for id in 0..earlier.birds.size {
+    if not is_recent(earlier, id) { continue }
+    near = if id == founder { swing } else { chicks[elders.size % chicks.size].perch }
+    elders.push(Elder { id, perch: free_perch_near(near, elders, chicks) })
+  }
+
+  Perching { elders, chicks }
+}
+
+// Whether raising broods and arranging birds could have made one aviary into the other.
+spec fn leads_to(was: Aviary, now: Aviary) -> Bool {
+  broods = now.book.latest_generation() - was.book.latest_generation()
+  keeps_grown_birds(was.book, now.book)
+    and now.seed == was.seed
+    and now.past.size == was.past.size + broods
+    and (every i, perching in was.past { identical(now.past[i], perching) })
 }

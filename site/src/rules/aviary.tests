@@ -51,6 +51,18 @@ test "a full aviary has room for each new brood" {
 
 type Step = move(u8, Perch) | feed(u8, Food) | hush(u8, Bool) | add | remove | raise
 
+fn take_step(edit aviary: Aviary, step: Step) {
+  ids = aviary.residents()
+  match step {
+    :move(who, to) => aviary.arrange(:move(ids[Int(who) % ids.size], to))
+    :feed(who, food) => aviary.arrange(:feed(ids[Int(who) % ids.size], food))
+    :hush(who, is_hushed) => aviary.arrange(:hush(ids[Int(who) % ids.size], is_hushed))
+    :add => aviary.arrange(:add_chick)
+    :remove => aviary.arrange(:remove_chick)
+    :raise => aviary.raise_brood()
+  }
+}
+
 test "whatever the keeper does, a song comes from earshot and then never changes" (
   seed: u32,
   steps: List<Step>,
@@ -58,16 +70,7 @@ test "whatever the keeper does, a song comes from earshot and then never changes
   var aviary = new_aviary(seed)
   for step in steps + [:raise] {
     before = copy aviary
-    ids = aviary.residents()
-    match step {
-      :move(who, to) => aviary.arrange(:move(ids[Int(who) % ids.size], to))
-      :feed(who, food) => aviary.arrange(:feed(ids[Int(who) % ids.size], food))
-      :hush(who, is_hushed) => aviary.arrange(:hush(ids[Int(who) % ids.size], is_hushed))
-      :add => aviary.arrange(:add_chick)
-      :remove => aviary.arrange(:remove_chick)
-      :raise => aviary.raise_brood()
-    }
-
+    take_step(edit aviary, step)
     expect aviary.book.birds[..before.book.birds.size] == before.book.birds
     for i, bird in aviary.book.birds[before.book.birds.size..] {
       expect bird.food == before.chicks[i].food
@@ -112,4 +115,64 @@ test "a song at the composer's lowest pitch sinks on husks too" (seed: u32) {
       expect root.bird != founder or aviary.book.birds[id].song[slot].sound.pitch == 0
     }
   }
+}
+
+test "going back gives the aviary as it was, and the same choices raise the same birds" (
+  seed: u32,
+  steps: List<Step>,
+  pick: u8,
+) {
+  var aviary = new_aviary(seed), snapshots = List<(Size, Aviary)>()
+  all_steps = steps + [:raise]
+  for at, step in all_steps {
+    if step == :raise { snapshots.push((at, aviary)) }
+    take_step(edit aviary, step)
+  }
+
+  for generation, (_, was) in snapshots {
+    expect aviary.has_perches_of(generation) and aviary.as_of(generation) == was
+  }
+
+  generation = Int(pick) % snapshots.size
+  var branch = aviary.as_of(generation)
+  for step in all_steps[snapshots[generation].0..] { take_step(edit branch, step) }
+  expect branch == aviary
+}
+
+test "where the perches weren't kept, the next brood's size and food are, and the elders wake" (
+  seed: u32,
+  steps: List<Step>,
+) {
+  var aviary = new_aviary(seed), snapshots = List<Aviary>()
+  for step in steps + [:raise] {
+    if step == :raise { snapshots.push(aviary) }
+    take_step(edit aviary, step)
+  }
+
+  aviary.past = []
+  last = copy aviary
+  aviary.raise_brood()
+  expect aviary.has_perches_of(snapshots.size) and aviary.as_of(snapshots.size) == last
+  for generation, was in snapshots {
+    branch = aviary.as_of(generation)
+    expect not aviary.has_perches_of(generation)
+    expect branch.book == was.book and branch.elder_ids() == was.elder_ids()
+    expect branch.chicks.map(chick => chick.food) == was.chicks.map(chick => chick.food)
+    expect branch.elders.all(elder => not elder.is_hushed)
+    expect json.try_decode<Aviary>(json.encode(branch)) == branch
+  }
+}
+
+test "a damaged record of past perches counts as not kept" {
+  var aviary = new_aviary(1)
+  for _ in 0..3 { aviary.raise_brood() }
+  match each(0..4) {
+    0 => aviary.past[1].chicks = []
+    1 => aviary.past[1].elders[0].id = 5
+    2 => _ = aviary.past[1].elders.pop()
+    else => aviary.past[1].elders[0].perch = 2
+  }
+
+  expect [0, 1, 2].map(generation => aviary.has_perches_of(generation)) == [true, false, true]
+  expect aviary.as_of(1).elder_ids() == [0, 1, 2, 3, 4]
 }

@@ -134,6 +134,17 @@ pub fn Songbook.enroll(edit self, take bird: Bird) {
   @birds.push(bird)
 }
 
+// The book as it was when this generation was the newest.
+pub fn Songbook.up_to(self, generation: Size) -> Songbook {
+  require generation <= @latest_generation()
+  claim keeps_grown_birds(result, self)
+  claim result.latest_generation() == generation
+  claim every id, bird in @birds { (id < result.birds.size) == (bird.generation <= generation) }
+
+  end = @birds.find_where(bird => bird.generation > generation) else @birds.size
+  Songbook { birds: @birds[..end] }
+}
+
 pub fn Songbook.has(self, spot: Spot) -> Bool { is_sung(spot, @birds) }
 
 pub fn Songbook.syllable(self, spot: Spot) -> Syllable { @birds[spot.bird].song[spot.slot] }
