@@ -1,11 +1,13 @@
 import icons { Icon }
 import widgets/dialog
 import widgets/toasts
+import ./rules/schools { Place }
 import ./state/draft
 import ./state/hand
 import ./state/lesson
 import ./state/player
 import ./state/school
+import ./state/shelf
 import ./state/speaker { Speaker, WebSpeaker }
 import ./state/tracing
 import ./views/almanac { Almanac }
@@ -15,6 +17,7 @@ import ./views/brood { Brood }
 import ./views/classroom { Classroom }
 import ./views/composer { Composer }
 import ./views/scene { Rehearsal, Scene }
+import ./views/school_list { ShelfButton }
 import ./views/songlines { Songlines }
 import ./views/trail { Trail }
 import ./views/welcome { Welcome }
@@ -24,14 +27,20 @@ with Speaker = WebSpeaker {}
 // Generations of work are never thrown away unasked.
 claim before school.start_over() { dialog.confirm returned true }
 claim never uses school.start_over except [school.ask_to_start_over]
-claim never uses school.erase except [school.start_over]
+claim never uses shelf.erase except [school.start_over]
 
 // Only these two replace the song that's being composed. That the first one asks is only tested.
 claim never uses draft.load except [draft.start_from, school.start_over]
 
-// Short of erasing it, the only way to write the saved aviary keeps every grown bird as it was.
-// `draft.save` claims that it writes under another key.
-claim never uses Storage.set except [school.save, school.erase, draft.save]
+// Short of erasing it, the only way to write a saved school keeps every grown bird as it was. The
+// last three claim that they write under other keys.
+claim never uses Storage.set except [
+  shelf.save,
+  shelf.erase,
+  draft.save,
+  shelf.has_room_for,
+  shelf.remember,
+]
 
 view Page() {
   <main class="light" on.keydown.escape={tracing.close()}>
@@ -39,8 +48,11 @@ view Page() {
       <Masthead/>
       if school.current is some(aviary) { <Trail book={aviary.book} trail={tracing.trail}/> }
     </div>
+    for place, cubby in shelf.cubbies key place {
+      if cubby == :unreadable { <RefusedSave place={place}/> }
+    }
     if hand.preview is some(aviary) {
-      <div class="stage">
+      <div class="stage" key={shelf.shown}>
         <Scene aviary={aviary}/>
         if lesson.stage is some(stage) {
           <Classroom aviary={aviary} stage={stage}/>
@@ -49,12 +61,11 @@ view Page() {
         }
         <Brood aviary={aviary}/>
       </div>
-      <div class="history">
+      <div class="history" key={shelf.shown}>
         <Songlines book={aviary.book}><Ancestry aviary={aviary}/></Songlines>
         <Almanac aviary={aviary}/>
       </div>
     } else {
-      if school.is_unreadable { <RefusedSave/> }
       <div class="stage">
         <Rehearsal/>
         <Composer/>
@@ -73,6 +84,7 @@ view Masthead() {
       <p>"Compose a song, and hear what the generations make of it."</p>
     }
     <div class="row">
+      <ShelfButton/>
       <button class="small ghost" on.click={player.toggle_mute()}>
         <Icon name={if player.is_muted { icons.volume_x } else { icons.volume_2 }}/>
         if player.is_muted { "Unmute" } else { "Mute" }
@@ -86,11 +98,11 @@ view Masthead() {
   </header>
 }
 
-view RefusedSave() {
+view RefusedSave(place: Place) {
   <section class="panel" role="alert">
     <header>
       <p>"Your saved aviary couldn’t be read. Keep a copy before a new school takes its place."</p>
-      <button class="small" on.click={school.download_save()}>
+      <button class="small" on.click={school.download_save(place)}>
         <Icon name={icons.download}/>"Download it"
       </button>
     </header>

@@ -41,8 +41,8 @@ test "random use never breaks the page" {
 
 test "the school goes on when the browser can't save it" {
   tab = open_tab("/")
-  tab.set_storage_full(true)
   tab.click("Teach it to Old Bramble")
+  tab.set_storage_full(true)
   tab.click("Husks for Pip")
   tab.click("Raise the brood")
   tab.click("Skip")

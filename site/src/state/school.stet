@@ -1,32 +1,29 @@
-// The aviary, which is kept in the browser, and the bird that's selected in it.
+// The school that's on show, and the bird that's selected in it.
 import browser
-import json { Json }
-import storage
 import widgets/dialog
 import widgets/toasts
 import ../rules/aviary { Aviary, Change }
 import ../rules/bird { BirdId, founder }
 import ../rules/field_notes { sightings }
-import ../rules/progress { Progress, advance, release }
+import ../rules/progress { Progress, Saved }
 import ../rules/recital
+import ../rules/schools { Place, free_place, new_plaque }
+import ../rules/tune { Preset }
 import ./draft
 import ./hand
 import ./lesson
 import ./player
+import ./shelf
 import ./tracing
 
-// There's no aviary while the first song is being composed.
-data Saved is Json { aviary: Aviary? = none }
+live saved = shelf.at(shelf.shown)
 
-const storage_key = "finch-song-school"
-
-live saved = storage.slot(storage_key, Saved {}, on.outside_change: follow_other_tab())
-
-pub live current = @saved.value.aviary
-pub live is_unreadable = @saved.is_unreadable
+// There's no aviary while a first song is being composed.
+pub live current = @saved.aviary
+pub live plaque = @saved.plaque
 pub live seen = @current.map(aviary => sightings(aviary.book)) else []
 
-var chosen: BirdId = founder
+var chosen = first_of_newest()
 
 // A chick that's chosen may since have been taken out of the brood.
 pub live selected: BirdId = match @current {
@@ -34,23 +31,54 @@ pub live selected: BirdId = match @current {
   none => founder
 }
 
+fn first_of_newest() -> BirdId {
+  aviary = @current else return founder
+  aviary.book.brood(aviary.book.latest_generation())[0]
+}
+
+// Why there can't be another school.
+pub table Refusal | reason: Str {
+  shelf_is_full   | "The shelf holds six schools at most. Release one with “Start over” first."
+  no_room         | "This browser has no room for another school."
+}
+
+// Goes to the composer, at an empty place on the shelf.
+pub fn compose() {
+  shelf.catch_up()
+  place = free_place(shelf.cubbies) else fail Refusal.shelf_is_full
+  if not shelf.has_room_for(Saved { aviary: Aviary(Preset.greeting.sounds(), 0) }) {
+    fail Refusal.no_room
+  }
+
+  shelf.show(place)
+}
+
 pub fn open() {
   if draft.sounds.is_empty() { return }
-  save(:open(Aviary(draft.sounds, u32(Random.below(1_000_000_000)))))
+  shelf.catch_up()
+  aviary = Aviary(draft.sounds, u32(Random.below(1_000_000_000)))
+  found(shelf.shown, Saved { aviary, plaque: new_plaque(shelf.plaques) })
   select(founder)
 }
 
-pub fn download_save() {
-  text = Storage.get(:local, storage_key) else return
-  Files.download(File([text], "{storage_key}.json"))
+fn found(place: Place, fresh: Saved) {
+  if not shelf.has_room_for(fresh) { fail Refusal.no_room }
+  shelf.save(place, :open(fresh))
+  shelf.show(place)
+}
+
+pub fn download_save(place: Place) {
+  text = Storage.get(:local, shelf.key_of(place)) else return
+  Files.download(File([text], "{shelf.key_of(place)}.json"))
 }
 
 pub action ask_to_start_over() {
   skip if running
 
-  detail = "Their songs and their history will be lost. Your first song goes back to the composer."
+  detail = "Their songs and their history will be lost, and no other school’s. "
+    + "Their first song replaces the one in the composer."
   if await dialog.confirm(
-    "Release all the birds?",
+    "Release all the birds of {@plaque.name}?",
     detail: detail,
     accept: "Release them",
     is_destructive: true,
@@ -63,7 +91,8 @@ pub action ask_to_start_over() {
 pub fn start_over() {
   aviary = @current else return
   drop_everything()
-  if erase(aviary) {
+  if shelf.erase(shelf.shown, @saved) {
+    @chosen = founder
     draft.load(aviary.book.birds[founder].sounds())
   } else if @current is not none {
     toasts.show("Another tab has changed the aviary, so no bird was released.")
@@ -82,7 +111,7 @@ pub fn select_quietly(id: BirdId) { @chosen = id }
 
 pub fn arrange(change: Change) {
   if lesson.is_running { return }
-  save(:arrange(change))
+  shelf.save(shelf.shown, :arrange(change))
 }
 
 pub fn raise_brood() { grow_up(:raise_brood) }
@@ -93,7 +122,7 @@ pub fn graduate() { grow_up(:graduate(@current else return)) }
 fn grow_up(progress: Progress) {
   @chosen = @current?.book.birds.size else return
   seen_before = copy @seen
-  save(progress)
+  shelf.save(shelf.shown, progress)
   for sighting in @seen {
     if not seen_before.has(sighting) {
       toasts.show("New field note: {sighting.title}", kind: :success)
@@ -101,16 +130,17 @@ fn grow_up(progress: Progress) {
   }
 }
 
-// app.stet claims that only these two functions can write the saved aviary. Keep each to one
-// call, since what they may change is proved of `advance` and `release`.
-fn save(progress: Progress) { @saved.change(it => advance(edit it.aviary, progress)) }
-
-fn erase(shown: Aviary) -> Bool { @saved.change(it => release(edit it.aviary, shown)) }
+// Another school has come on show.
+pub fn arrive() {
+  follow_other_tab()
+  @chosen = first_of_newest()
+}
 
 // A question that's still open was about the aviary as it used to be.
-fn follow_other_tab() {
+pub fn follow_other_tab() {
   ask_to_start_over.stop()
   drop_everything()
+  if @current is none { @chosen = founder }
 }
 
 // When the aviary is replaced, here or by another tab, the birds that were in use may be gone.

@@ -6,6 +6,7 @@ with test_tabs, Speaker = FakeSpeaker {}
 
 test "a grown bird's card gives each syllable's note and source" {
   tab = open_family()
+  tab.press_in("Hear Old Bramble", "enter")
   expect tab.has_text(css(".story"), "The first singer. Has since flown.")
   tab.press_in("Moss, on apple branch 7", "enter")
   expect tab.has_text(css(".story"), "Generation 2, raised on husks within earshot of 2 tutors.")

@@ -1,6 +1,6 @@
 // What the page tests share.
 import json { Json }
-import test_tabs { BrowserTab, open_blank_tab, open_tab, wait }
+import test_tabs { BrowserTab, css, open_blank_tab, open_tab, wait }
 import ../rules/aviary { Aviary }
 import ../rules/samples { family }
 import ../rules/score { Cue }
@@ -27,8 +27,10 @@ pub fn played() -> List<Cue> { Speaker.schedule.calls.map(call => call.args.cue)
 
 data Stored is Json { aviary: Aviary }
 
-pub fn saved_aviary(tab: BrowserTab) -> Aviary {
-  text = tab.stored(:local, "finch-song-school") else panic("nothing is saved")
+// The shelf's places are counted from 1 here, as their keys are.
+pub fn saved_aviary(tab: BrowserTab, place: Int = 1) -> Aviary {
+  key = if place == 1 { "finch-song-school" } else { "finch-song-school-{place}" }
+  text = tab.stored(:local, key) else panic("nothing is saved")
   json.try_decode<Stored>(text)?.aviary else panic("what's saved can't be read")
 }
 
@@ -49,4 +51,41 @@ pub fn open_save(text: Str) -> BrowserTab {
   tab.store(:local, "finch-song-school", text)
   tab.visit("/")
   tab
+}
+
+pub fn all_stored(tab: BrowserTab) -> List<(Text, Text?)> {
+  tab.stored_keys(:local).map(key => (key, tab.stored(:local, key)))
+}
+
+pub fn raise(tab: BrowserTab, broods: Int) {
+  for _ in 0..broods {
+    tab.press_in("Raise the brood", "enter")
+    tab.press_in("Skip", "enter")
+  }
+}
+
+pub fn open_shelf(tab: BrowserTab) { tab.press_in(css("#shelf"), "enter") }
+
+pub fn on_shelf(tab: BrowserTab, button: Str) {
+  open_shelf(tab)
+  tab.press_in(button, "enter")
+}
+
+pub fn add_school(tab: BrowserTab, song: Str) {
+  on_shelf(tab, "New school")
+  tab.press_in(song, "enter")
+  tab.press_in("Teach it to Old Bramble", "enter")
+}
+
+// What the shelf says of each school.
+pub fn shelved(tab: BrowserTab) -> List<Text> {
+  open_shelf(tab)
+  entries = tab.texts(css(".shelf .about"))
+  tab.press_in("Done", "enter")
+  entries
+}
+
+// The name of the school on show, or none in the composer.
+pub fn on_show(tab: BrowserTab) -> Text? {
+  "{try tab.texts(css("#shelf"))[0].strip_prefix("Shelf · ")}"
 }

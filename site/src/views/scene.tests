@@ -101,6 +101,7 @@ test "a wing is barred with its song, and a clearer tutor's stream is thicker" {
 
 test "no perch is offered to a bird that has flown" {
   tab = open_family()
+  tab.press_in("Hear Old Bramble", "enter")
   expect tab.has_text(css(".story"), "Has since flown.") and tab.count(css(".vacancy")) == 0
 }
 

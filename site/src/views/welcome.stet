@@ -1,10 +1,11 @@
 // The panel that greets a visitor, and hands the finished song to the old finch.
+import widgets/toasts
 import ../rules/tune { Preset }
 import ../state/draft
 import ../state/school
 
 fn open_school() {
-  school.open()
+  school.open() catch refusal { return toasts.show(refusal.reason, kind: :error) }
   Window.focus("brood")
   Window.scroll("html", 0, 0)
 }

@@ -1,0 +1,51 @@
+// What's on the shelf, and where a new school goes and what it's called.
+import json { Json }
+import unicode
+
+pub const max_schools = 6
+
+// Each school is saved by itself, in one of the shelf's places.
+pub type Place = Int where 0 <= it < max_schools
+
+// What the shelf knows a school by. An earlier release's save has none, and gets these defaults.
+pub data Plaque is Json { name: Text = "School 1" }
+
+pub type Cubby = empty | unreadable | school(plaque: Plaque, generation: Size)
+
+pub fn Cubby.plaque(self) -> Plaque? {
+  if self is :school(plaque, _) { plaque } else { none }
+}
+
+// A school that can't be read keeps its place.
+pub fn free_place(shelf: [Cubby]) -> Place? {
+  require shelf.size == max_schools
+  claim (result is none) == not shelf.has(:empty)
+  claim if result is some(place) { shelf[place] == :empty }
+
+  for place, cubby in shelf {
+    if cubby == :empty { return place }
+  }
+
+  none
+}
+
+fn is_taken(name: Str, others: [Plaque]) -> Bool {
+  others.any(other => unicode.name_key(other.name) == unicode.name_key(name))
+}
+
+pub fn new_plaque(others: [Plaque]) -> Plaque {
+  claim not is_taken(result.name, others)
+
+  Plaque { name: numbered(lowest_free_number(others)) }
+}
+
+fn numbered(number: Int) -> Text { "School {number}" }
+
+fn lowest_free_number(others: [Plaque]) -> Int {
+  claim result >= 1 and not is_taken(numbered(result), others)
+  claim every lower in 1..result { is_taken(numbered(lower), others) }
+
+  var number = 1
+  while is_taken(numbered(number), others) { number += 1 }
+  number
+}

@@ -1,0 +1,179 @@
+// Keeping several schools, and changing between them.
+import test_tabs { BrowserTab, css, open_tab, role, wait }
+import ./state/speaker { Speaker }
+import ./views/helpers {
+  FakeSpeaker, add_school, all_stored, on_shelf, on_show, open_family, open_school, open_shelf,
+  played, raise, saved_aviary, shelved,
+}
+
+with test_tabs, Speaker = FakeSpeaker {}
+
+fn selected(tab: BrowserTab) -> List<Text> { tab.texts(css(".bird-card h2")) }
+
+// School 1 is the hand-written family, and School 2, which is on show, sings Waterfall.
+fn open_two() -> BrowserTab {
+  tab = open_family()
+  add_school(tab, "Waterfall")
+  wait(3s)
+  tab
+}
+
+test "the shelf is empty at first" {
+  tab = open_tab("/")
+  expect shelved(tab) == []
+  open_shelf(tab)
+  expect tab.is_visible("0 of 6 schools")
+}
+
+test "a new school keeps the others, which can be reached from the composer" {
+  tab = open_family()
+  family = saved_aviary(tab)
+  on_shelf(tab, "New school")
+  expect tab.is_visible("Teach it to Old Bramble") and on_show(tab) is none
+  on_shelf(tab, "Show School 1")
+  expect tab.is_visible("Generation 3")
+  add_school(tab, "Waterfall")
+  raise(tab, 1)
+  expect shelved(tab) == ["School 1 Newest generation: 2", "School 2 Newest generation: 1"]
+  expect saved_aviary(tab) == family
+  open_shelf(tab)
+  expect tab.texts(css(`.shelf [aria-current="true"] :is(b, .badge)`)) == ["School 2", "On show"]
+}
+
+test "changing school, or a reload, selects the first bird of the newest generation" {
+  tab = open_two()
+  raise(tab, 2)
+  tab.click("Show Nettle")
+  on_shelf(tab, "Show School 1")
+  expect selected(tab) == ["Moss"]
+  on_shelf(tab, "Show School 2")
+  expect selected(tab) == ["Fig"]
+  tab.click("Show Nettle")
+  tab.reload()
+  expect on_show(tab) == "School 2" and selected(tab) == ["Fig"]
+}
+
+test "changing school, here or in another tab, stops whatever was going on" {
+  set_time_limit(120s)
+  tab = open_two()
+  changer = if each(true, false) { tab } else { open_tab("/") }
+  tab.click(
+    each(
+      "Sing",
+      "Trace syllable 1 of Old Bramble",
+      "Raise the brood",
+      "Hurry through 10 generations",
+    )
+  )
+
+  before = (saved_aviary(tab, place: 1), saved_aviary(tab, place: 2))
+  stops = Speaker.start_over.calls.size
+  on_shelf(changer, "Show School 1")
+  sent = played().size
+  expect Speaker.start_over.calls.size == stops + 1
+  wait(30s)
+  expect on_show(tab) == "School 1" and selected(tab) == ["Moss"] and played().size == sent
+  expect tab.count(css(".trail, .classroom")) == 0 and tab.is_enabled("Raise the brood")
+  expect (saved_aviary(tab, place: 1), saved_aviary(tab, place: 2)) == before
+}
+
+test "starting over names the school on show, and releases only that one" {
+  tab = open_two()
+  kept = saved_aviary(tab, place: 2)
+  on_shelf(tab, "Show School 1")
+  tab.click("Start over")
+  expect tab.is_visible("Release all the birds of School 1?")
+  tab.click("Release them")
+  expect shelved(tab) == ["School 2 Newest generation: 0"] and saved_aviary(tab, place: 2) == kept
+  tab.click("Teach it to Old Bramble")
+  expect on_show(tab) == "School 1"
+}
+
+test "a school that takes a released one's place has its old finch selected in every tab" {
+  (tab, other) = (open_family(), open_tab("/"))
+  tab.click("Start over")
+  tab.click("Release them")
+  each(tab, other).click("Teach it to Old Bramble")
+  expect selected(tab) == ["Old Bramble"] and selected(other) == ["Old Bramble"]
+}
+
+test "a question about one school goes away when another tab shows another" {
+  (tab, other) = (open_two(), open_tab("/"))
+  tab.click("Start over")
+  expect tab.is_visible("Release them")
+  on_shelf(other, "Show School 1")
+  expect not tab.is_visible("Release them")
+}
+
+test "a tab that slept through a change of school goes on with the one that it shows" {
+  tab = open_two()
+  family = saved_aviary(tab)
+  tab.store(:local, "finch-song-shown", "0", is_heard: false)
+  raise(tab, 1)
+  tab.click("Start over")
+  tab.click("Release them")
+  expect saved_aviary(tab) == family and shelved(tab) == ["School 1 Newest generation: 2"]
+}
+
+test "a tab that slept through a new school takes neither its place nor its name" {
+  second = open_two().stored(:local, "finch-song-school-2")
+  tab = open_tab("/", browser: "sleepy")
+  tab.click("Teach it to Old Bramble")
+  tab.store(:local, "finch-song-school-2", second, is_heard: false)
+  add_school(tab, "Question")
+  expect on_show(tab) == "School 3" and tab.stored(:local, "finch-song-school-2") == second
+}
+
+const no_room = "This browser has no room for another school."
+
+test "with no room, a new school is refused and nothing changes" {
+  tab = if each(true, false) { open_school() } else { open_tab("/") }
+  button = each("New school", "Teach it to Old Bramble")
+  if button != "New school" { on_shelf(tab, "New school") }
+  before = (all_stored(tab), shelved(tab), on_show(tab))
+  tab.set_storage_full(true)
+  if button == "New school" { open_shelf(tab) }
+  tab.click(button)
+  expect tab.is_visible(no_room)
+  tab.press("escape")
+  expect (all_stored(tab), shelved(tab), on_show(tab)) == before
+}
+
+test "broods that couldn't be saved are still there after a look at another school" {
+  tab = open_two()
+  tab.set_storage_full(true)
+  raise(tab, 1)
+  on_shelf(tab, "Show School 1")
+  expect on_show(tab) == "School 1"
+  on_shelf(tab, "Show School 2")
+  tab.set_storage_full(false)
+  raise(tab, 1)
+  expect saved_aviary(tab, place: 2).book.latest_generation() == 2
+}
+
+test "a school that can't be read gets the notice, keeps its place, and costs no other" {
+  tab = open_two()
+  (key, other) = each(("finch-song-school", "School 2"), ("finch-song-school-2", "School 1"))
+  damaged = "{(tab.stored(:local, key) else "")[..200]}"
+  tab.store(:local, key, damaged)
+  tab.reload()
+  expect tab.has_text(role(:alert), "Your saved aviary couldn’t be read.")
+  tab.click("Download it")
+  expect tab.downloads()[0].text() == damaged
+  add_school(tab, "Question")
+  on_shelf(tab, "Show {other}")
+  raise(tab, 1)
+  expect tab.stored(:local, key) == damaged and shelved(tab).size == 3
+
+  on_shelf(tab, "Show Unreadable school")
+  tab.click("Teach it to Old Bramble")
+  expect tab.stored(:local, "{key}.unread") == damaged and not tab.is_visible("Download it")
+  expect on_show(tab) == "School 3"
+}
+
+test "the first school is on show if which one was can't be read" {
+  tab = open_two()
+  tab.store(:local, "finch-song-shown", each("6", "-1", "two"))
+  tab.reload()
+  expect on_show(tab) == "School 1"
+}

@@ -1,0 +1,82 @@
+// The shelf, where the keeper changes school or begins another.
+import icons { Icon }
+import widgets/dialog
+import ../rules/schools { Cubby, Place, max_schools }
+import ../state/school { Refusal }
+import ../state/shelf
+
+pub view ShelfButton() {
+  var is_open = false
+
+  <button class="small ghost opener" id="shelf" aria-haspopup="dialog" on.click={@is_open = true}>
+    <Icon name={icons.library}/>
+    <span>
+      if school.current is none { "Shelf" } else { "Shelf · {school.plaque.name}" }
+    </span>
+  </button>
+  if @is_open { <Shelf on.close={@is_open = false}/> }
+}
+
+view Shelf(on.close) {
+  var refusal: Refusal? = none
+  live count = shelf.cubbies.count(cubby => cubby != :empty)
+
+  fn compose() {
+    school.compose() catch reason {
+      @refusal = reason
+      return
+    }
+
+    on.close()
+  }
+
+  fn show(place: Place) {
+    shelf.show(place)
+    on.close()
+  }
+
+  <dialog.Dialog class="shelf" aria-labelledby="shelf-title" on.close={on.close()}>
+    <header>
+      <h2 id="shelf-title">"The shelf"</h2>
+      <small>"{@count} of {max_schools} schools"</small>
+    </header>
+    if @count == 0 {
+      <p>"No school yet. Teach a song to Old Bramble, and it will be kept here."</p>
+    }
+    <ul tabindex="-1">
+      for place, cubby in shelf.cubbies key place {
+        if cubby == :empty { continue }
+        <li aria-current={place == shelf.shown}>
+          <Entry place={place} cubby={cubby} on.show={show(place)}/>
+        </li>
+      }
+    </ul>
+    if @refusal is some(refusal) { <p class="danger" role="alert">{refusal.reason}</p> }
+    <footer>
+      <button on.click={on.close()}>"Done"</button>
+      <button class="primary" on.click={compose()}><Icon name={icons.plus}/>"New school"</button>
+    </footer>
+  </dialog.Dialog>
+}
+
+view Entry(place: Place, cubby: Cubby, on.show) {
+  name = cubby.plaque()?.name else "Unreadable school"
+
+  <div class="about">
+    <b>{name}</b>
+    <small>
+      if cubby is :school(_, generation) {
+        "Newest generation: {generation}"
+      } else {
+        "Show it to put a new school in its place."
+      }
+    </small>
+  </div>
+  <div class="row">
+    if place == shelf.shown {
+      <span class="badge primary">"On show"</span>
+    } else {
+      <button class="small" aria-label="Show {name}" on.click={on.show()}>"Show"</button>
+    }
+  </div>
+}
