@@ -8,7 +8,12 @@ import ./songbook { keeps_grown_birds }
 pub data Saved is Json { aviary: Aviary? = none, plaque: Plaque = Plaque {} }
 
 // `graduate` ends a lesson, and holds the aviary that the lesson was played for.
-pub type Progress = open(Saved) | arrange(Change) | raise_brood | graduate(Aviary)
+pub type Progress =
+  | open(Saved)
+  | rename(name: Text)
+  | arrange(Change)
+  | raise_brood
+  | graduate(Aviary)
 
 pub fn advance(edit school: Saved, progress: Progress) {
   // Once there's an aviary, it isn't erased, and none of its grown birds is lost or changed.
@@ -20,6 +25,8 @@ pub fn advance(edit school: Saved, progress: Progress) {
     identical(school, if (old school.aviary) is none { fresh } else { old school })
   }
 
+  claim if progress is :rename(_) { identical(school.aviary, old school.aviary) }
+
   // A lesson raises no chicks but those that it showed, with the same tutors and food.
   claim if progress is :graduate(taught) and (old school.aviary) != taught {
     identical(school, old school)
@@ -28,6 +35,7 @@ pub fn advance(edit school: Saved, progress: Progress) {
   match progress {
     // Another tab may have opened a school without this one hearing of it.
     :open(fresh) => if school.aviary is none { school = fresh }
+    :rename(name) => school.plaque.name = name
     :arrange(change) => if edit school.aviary is some(aviary) { aviary.arrange(change) }
     :graduate(taught) if school.aviary != taught => {}
     :raise_brood | :graduate(_) => if edit school.aviary is some(aviary) { aviary.raise_brood() }

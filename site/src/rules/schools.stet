@@ -3,6 +3,7 @@ import json { Json }
 import unicode
 
 pub const max_schools = 6
+pub const longest_name = 30
 
 // Each school is saved by itself, in one of the shelf's places.
 pub type Place = Int where 0 <= it < max_schools
@@ -48,4 +49,22 @@ fn lowest_free_number(others: [Plaque]) -> Int {
   var number = 1
   while is_taken(numbered(number), others) { number += 1 }
   number
+}
+
+pub type NameProblem = blank | too_long | taken
+
+// The name that a school gets when this is typed.
+pub fn checked_name(typed: Str, others: [Plaque]) -> Text {
+  spec trimmed = unicode.trim(typed)
+  claim succeeds
+    == (trimmed != ""
+      and unicode.grapheme_count(trimmed) <= longest_name
+      and not is_taken(trimmed, others))
+  claim if succeeds { result == trimmed }
+
+  name = unicode.trim(typed)
+  if name.is_empty() { fail NameProblem.blank }
+  if unicode.grapheme_count(name) > longest_name { fail NameProblem.too_long }
+  if is_taken(name, others) { fail NameProblem.taken }
+  name
 }

@@ -6,7 +6,7 @@ import json
 import storage
 import widgets/toasts
 import ../rules/progress { Progress, Saved, advance, release }
-import ../rules/schools { Cubby, Place, max_schools }
+import ../rules/schools { Cubby, Place, Plaque, checked_name, max_schools }
 import ./school
 
 // Earlier releases kept their one aviary under this key.
@@ -81,6 +81,13 @@ fn change<R: Owned>(place: Place, make_change: pure fn(edit Saved) -> R) -> R {
 pub fn save(place: Place, progress: Progress) { change(place, it => advance(edit it, progress)) }
 
 pub fn erase(place: Place, seen: Saved) -> Bool { change(place, it => release(edit it, seen)) }
+
+// Does nothing if another tab has put some other school in this one's place, or renamed it.
+pub fn rename(place: Place, plaque: Plaque, typed: Str) {
+  catch_up()
+  if @cubbies[place].plaque() != plaque { return }
+  save(place, :rename(checked_name(typed, @plaques.filter(other => other != plaque))))
+}
 
 // A slot keeps a change that it couldn't save, so a new school is tried under another key first.
 // The padding leaves room for its own key and for `shown_key`.

@@ -24,3 +24,6 @@ li {
 li[aria-current="true"] { border-color: #d9a441; background: #fdf0cf; }
 .about { display: grid; flex: 1 1 12rem; overflow-wrap: anywhere; }
 .about b { font: 600 1.1rem var(--font-heading); }
+
+form { display: grid; flex: 1; grid-template-columns: minmax(0, 1fr) auto auto; align-items: center; gap: 6px; }
+form p { grid-column: 1 / -1; font-size: 0.85rem; }

@@ -1,7 +1,7 @@
 // The shelf, where the keeper changes school or begins another.
 import icons { Icon }
 import widgets/dialog
-import ../rules/schools { Cubby, Place, max_schools }
+import ../rules/schools { Cubby, NameProblem, Place, Plaque, longest_name, max_schools }
 import ../state/school { Refusal }
 import ../state/shelf
 
@@ -47,7 +47,7 @@ view Shelf(on.close) {
       for place, cubby in shelf.cubbies key place {
         if cubby == :empty { continue }
         <li aria-current={place == shelf.shown}>
-          <Entry place={place} cubby={cubby} on.show={show(place)}/>
+          <Entry key={cubby.plaque()} place={place} cubby={cubby} on.show={show(place)}/>
         </li>
       }
     </ul>
@@ -60,8 +60,19 @@ view Shelf(on.close) {
 }
 
 view Entry(place: Place, cubby: Cubby, on.show) {
+  var is_renaming = false
+
+  fn stop_renaming() {
+    @is_renaming = false
+    Window.focus("rename-{place}")
+  }
+
   name = cubby.plaque()?.name else "Unreadable school"
 
+  if @is_renaming and cubby.plaque() is some(plaque) {
+    <Renamer place={place} plaque={plaque} on.done={stop_renaming()}/>
+    return
+  }
   <div class="about">
     <b>{name}</b>
     <small>
@@ -78,5 +89,49 @@ view Entry(place: Place, cubby: Cubby, on.show) {
     } else {
       <button class="small" aria-label="Show {name}" on.click={on.show()}>"Show"</button>
     }
+    if cubby is :school(_, _) {
+      <button
+        class="small"
+        id="rename-{place}"
+        aria-label="Rename {name}"
+        on.click={@is_renaming = true}
+      >
+        "Rename"
+      </button>
+    }
   </div>
+}
+
+fn explain(problem: NameProblem) -> Text {
+  match problem {
+    :blank => "A name needs at least one character that isn’t a space."
+    :too_long => "A name can have {longest_name} characters at most."
+    :taken => "Another school has that name. Capitals don’t count as a difference."
+  }
+}
+
+view Renamer(place: Place, plaque: Plaque, on.done) {
+  var typed = plaque.name
+  var problem: NameProblem? = none
+
+  fn rename() {
+    shelf.rename(place, plaque, @typed) catch reason {
+      @problem = reason
+      return
+    }
+
+    on.done()
+  }
+
+  <form on.submit={rename()} on.keydown.escape.prevent={on.done()}>
+    <input
+      autofocus
+      aria-label="New name for {plaque.name}"
+      aria-invalid={@problem is not none}
+      value={edit @typed}
+    />
+    <button class="small primary">"Save"</button>
+    <button class="small" type="button" on.click={on.done()}>"Cancel"</button>
+    if @problem is some(problem) { <p class="danger" role="alert">{explain(problem)}</p> }
+  </form>
 }

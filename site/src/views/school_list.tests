@@ -1,0 +1,75 @@
+import test_tabs { BrowserTab, css, open_tab, role }
+import ../state/speaker { Speaker }
+import ./helpers {
+  FakeSpeaker, add_school, all_stored, on_shelf, on_show, open_school, open_shelf, saved_aviary,
+}
+
+with test_tabs, Speaker = FakeSpeaker {}
+
+fn open_three() -> BrowserTab {
+  tab = open_school()
+  for _ in 0..2 { add_school(tab, "Question") }
+  open_shelf(tab)
+  tab
+}
+
+fn rename(tab: BrowserTab, name: Str, typed: Str) {
+  tab.press_in("Rename {name}", "enter")
+  expect tab.is_focused("New name for {name}")
+  tab.type("New name for {name}", typed)
+  tab.press("enter")
+}
+
+fn names(tab: BrowserTab) -> List<Text> { tab.texts(css(".shelf b")) }
+
+test "a school is renamed, and nothing else about it changes" {
+  tab = open_three()
+  before = saved_aviary(tab, place: 2)
+  rename(tab, "School 2", "  Husks only ")
+  expect tab.is_focused("Rename Husks only")
+  rename(tab, "School 3", "SCHOOL 3")
+  tab.reload()
+  open_shelf(tab)
+  expect names(tab) == ["School 1", "Husks only", "SCHOOL 3"] and on_show(tab) == "SCHOOL 3"
+  expect saved_aviary(tab, place: 2) == before
+  tab.click("Done")
+  add_school(tab, "Question")
+  expect on_show(tab) == "School 2"
+}
+
+test "a name is refused with the reason, and the school keeps its own" {
+  tab = open_three()
+  rename(tab, "School 2", "Husks only")
+  before = all_stored(tab)
+  for (typed, reason) in [
+    ("HUSKS ONLY", "Another school has that name. Capitals don’t count as a difference."),
+    ("   ", "A name needs at least one character that isn’t a space."),
+    ("abcdefghijklmnopqrstuvwxyzabcde", "A name can have 30 characters at most."),
+  ] {
+    rename(tab, "School 3", typed)
+    expect tab.texts(role(:alert)) == [reason]
+    tab.press("escape")
+    expect names(tab) == ["School 1", "Husks only", "School 3"] and all_stored(tab) == before
+    expect tab.is_focused("Rename School 3")
+  }
+}
+
+test "two tabs can't give two schools one name, even if one of them was asleep" {
+  tab = open_three()
+  other = open_tab("/", browser: "elsewhere")
+  for (key, text) in all_stored(tab) { other.store(:local, key, text) }
+  open_shelf(other)
+  rename(other, "School 1", "Husks")
+  key = "finch-song-school"
+  tab.store(:local, key, other.stored(:local, key), is_heard: each(true, false))
+  rename(tab, "School 2", "husks")
+  expect tab.has_text(role(:alert), "Another school has that name.")
+}
+
+test "renaming one school doesn't cut short a lesson in another" {
+  (tab, other) = (open_three(), open_tab("/"))
+  other.click("Raise the brood")
+  rename(tab, "School 1", "Husks")
+  other.click("Skip")
+  expect other.is_visible("Generation 2")
+}
