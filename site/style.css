@@ -53,7 +53,7 @@ h3 {
   --gap: 6px;
 }
 
-.masthead p { margin-right: auto; color: var(--soft-ink); font: italic 1rem var(--font-heading); }
+.masthead > p { margin-right: auto; color: var(--soft-ink); font: italic 1rem var(--font-heading); }
 
 .stage, .history {
   display: grid;
@@ -144,7 +144,7 @@ button.tile:disabled { opacity: 1; }
   .stage > .panel { grid-area: auto; }
   .panel, .slate { padding: 12px; }
   .panel > footer { position: static; }
-  .masthead p { order: 1; width: 100%; }
+  .masthead > p { order: 1; width: 100%; }
 }
 
 @media (prefers-reduced-motion: reduce) {

@@ -52,6 +52,7 @@ view Page() {
       if cubby == :unreadable { <RefusedSave place={place}/> }
     }
     if hand.preview is some(aviary) {
+      <GuessedPerches newest={aviary.book.latest_generation()}/>
       <div class="stage" key={shelf.shown}>
         <Scene aviary={aviary}/>
         if lesson.stage is some(stage) {
@@ -107,4 +108,13 @@ view RefusedSave(place: Place) {
       </button>
     </header>
   </section>
+}
+
+// This stays until the branch has raised a brood of its own.
+view GuessedPerches(newest: Size) {
+  fork = school.plaque.fork else return
+  if fork.has_perches or fork.generation != newest { return }
+  <p class="panel" role="status">
+    "The perches weren’t kept for generation {newest}. This brood has the same size and food, but the elders are all awake and everyone is on a free perch, so it may learn differently."
+  </p>
 }

@@ -9,7 +9,10 @@ pub const longest_name = 30
 pub type Place = Int where 0 <= it < max_schools
 
 // What the shelf knows a school by. An earlier release's save has none, and gets these defaults.
-pub data Plaque is Json { name: Text = "School 1" }
+pub data Plaque is Json { id: Size = 0, name: Text = "School 1", fork: Fork? = none }
+
+// Where a school branched from. The parent's name at the time is for when it has left the shelf.
+pub data Fork is Json { parent: Size, parent_name: Text, generation: Size, has_perches: Bool }
 
 pub type Cubby = empty | unreadable | school(plaque: Plaque, generation: Size)
 
@@ -34,10 +37,15 @@ fn is_taken(name: Str, others: [Plaque]) -> Bool {
   others.any(other => unicode.name_key(other.name) == unicode.name_key(name))
 }
 
-pub fn new_plaque(others: [Plaque]) -> Plaque {
-  claim not is_taken(result.name, others)
+pub fn new_plaque(others: [Plaque], fork: Fork? = none) -> Plaque {
+  claim not is_taken(result.name, others) and result.fork == fork
 
-  Plaque { name: numbered(lowest_free_number(others)) }
+  // A school that gets a released one's name doesn't get its branches too.
+  claim every other in others { other.id != result.id and other.fork?.parent != result.id }
+
+  var id: Size = 0
+  while others.any(other => other.id == id or other.fork?.parent == id) { id += 1 }
+  Plaque { id, name: numbered(lowest_free_number(others)), fork }
 }
 
 fn numbered(number: Int) -> Text { "School {number}" }

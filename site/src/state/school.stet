@@ -7,7 +7,7 @@ import ../rules/bird { BirdId, founder }
 import ../rules/field_notes { sightings }
 import ../rules/progress { Progress, Saved }
 import ../rules/recital
-import ../rules/schools { Place, free_place, new_plaque }
+import ../rules/schools { Fork, Place, free_place, new_plaque }
 import ../rules/tune { Preset }
 import ./draft
 import ./hand
@@ -59,6 +59,18 @@ pub fn open() {
   aviary = Aviary(draft.sounds, u32(Random.below(1_000_000_000)))
   found(shelf.shown, Saved { aviary, plaque: new_plaque(shelf.plaques) })
   select(founder)
+}
+
+// Makes a new school from this one as it was at a generation, and shows it.
+pub fn branch(generation: Size) {
+  if lesson.is_running { return }
+  source = @current else return
+  has_perches = source.has_perches_of(generation)
+  fork = Fork { parent: @plaque.id, parent_name: @plaque.name, generation, has_perches }
+  aviary = source.as_of(generation)
+  shelf.catch_up()
+  place = free_place(shelf.cubbies) else fail Refusal.shelf_is_full
+  found(place, Saved { aviary, plaque: new_plaque(shelf.plaques, fork: fork) })
 }
 
 fn found(place: Place, fresh: Saved) {

@@ -89,3 +89,7 @@ pub fn shelved(tab: BrowserTab) -> List<Text> {
 pub fn on_show(tab: BrowserTab) -> Text? {
   "{try tab.texts(css("#shelf"))[0].strip_prefix("Shelf · ")}"
 }
+
+pub fn branch_button(generation: Int) -> Text { "Branch from here, generation {generation}" }
+
+pub fn branch(tab: BrowserTab, generation: Int) { tab.press_in(branch_button(generation), "enter") }

@@ -4,6 +4,7 @@ import widgets/dialog
 import ../rules/schools { Cubby, NameProblem, Place, Plaque, longest_name, max_schools }
 import ../state/school { Refusal }
 import ../state/shelf
+import ./words { branching }
 
 pub view ShelfButton() {
   var is_open = false
@@ -82,6 +83,12 @@ view Entry(place: Place, cubby: Cubby, on.show) {
         "Show it to put a new school in its place."
       }
     </small>
+    if cubby.plaque()?.fork is some(fork) {
+      <small>
+        {branching(fork, shelf.plaques)}
+        if not fork.has_perches { " The perches weren’t kept." }
+      </small>
+    }
   </div>
   <div class="row">
     if place == shelf.shown {

@@ -1,4 +1,4 @@
-.cloth svg { display: block; width: 100%; min-width: 700px; }
+.cloth svg { display: block; width: 100%; min-width: 735px; }
 .waiting { padding: 40px 0; color: var(--soft-chalk); text-align: center; }
 
 .generation { fill: var(--soft-chalk); font: italic 15px var(--font-heading); text-anchor: middle; }
@@ -8,7 +8,13 @@
 .tracing .thread { opacity: 0.12; }
 .tracing .thread.traced { stroke-width: 3.5; opacity: 1; }
 
-.singer, .knot { outline: none; cursor: pointer; }
+.singer, .knot, .branch { outline: none; cursor: pointer; }
+
+.branch rect { fill: #ffffff0f; stroke: #ffffff38; }
+.branch text { fill: var(--chalk); font-size: 12.5px; text-anchor: middle; }
+.branch:hover rect { fill: #ffffff26; }
+.branch:focus-visible rect { stroke: #fff; stroke-width: 3; }
+.branch[aria-disabled="true"] { opacity: 0.4; pointer-events: none; }
 
 /* A thread from a grandparent shows faintly through the row that it passes behind. */
 .singer rect { fill: #294442d4; stroke-width: 1.5; }

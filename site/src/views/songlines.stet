@@ -1,9 +1,11 @@
 // Every song that has been sung here, with the threads that tie each syllable to its source.
 import icons { Icon }
+import widgets/toasts
 import ../rules/bird { Spot }
 import ../rules/names { name }
 import ../rules/songbook { Songbook }
 import ../rules/sound { longest_length }
+import ../state/lesson
 import ../state/player
 import ../state/school
 import ../state/tracing
@@ -20,6 +22,9 @@ const name_height = 26.0
 
 // A slide on the lowest note hangs this far below its card.
 const lowest_dip = 8.0
+
+// The generations' numbers and buttons reach this far to the left of the weave.
+const margin = 42.0
 
 pub view Songlines(book: Songbook, children: view()) {
   var pages_back = 0
@@ -60,19 +65,46 @@ view Cloth(book: Songbook, first: Int, last: Int) {
   live threads = weave.threads(book, @cards)
 
   top = if first == 0 { 0.0 } else { -weave.headroom }
+  bottom = row_top(last - first) + card_height + lowest_dip
 
   <svg
-    viewBox="0 {top} {weave.width} {row_top(last - first) + card_height + lowest_dip - top}"
+    viewBox="{-margin} {top} {margin + weave.width} {bottom - top}"
     role="group"
     aria-label="Songs by generation"
     class.tracing={not tracing.trail.is_empty()}
   >
     for generation in first..=last {
-      <text class="generation" x="11" y={row_top(generation - first) + 45.0}>"{generation}"</text>
+      <g transform="translate({-margin} {row_top(generation - first)})">
+        <text class="generation" x="35" y="26">"{generation}"</text>
+        <BranchButton generation={generation}/>
+      </g>
     }
     for thread in @threads { <Strand book={book} thread={thread}/> }
     for card in @cards { <SongCard book={book} card={card}/> }
   </svg>
+}
+
+fn branch(generation: Size) {
+  if lesson.is_running { return }
+  school.branch(generation) catch refusal { return toasts.show(refusal.reason, kind: :error) }
+  Window.focus("brood")
+  Window.scroll("html", 0, 0)
+}
+
+view BranchButton(generation: Size) {
+  <g
+    class="branch"
+    role="button"
+    tabindex="0"
+    aria-label="Branch from here, generation {generation}"
+    aria-disabled={lesson.is_running}
+    on.click={branch(generation)}
+    on.keydown.enter.prevent={branch(generation)}
+    on.keydown.space.prevent={branch(generation)}
+  >
+    <rect x="2" y="36" width="66" height="38" rx="8"/>
+    <text x="35" y="52">"Branch "<tspan x="35" dy="14">"from here"</tspan></text>
+  </g>
 }
 
 view Strand(book: Songbook, thread: Thread) {

@@ -1,6 +1,7 @@
 // Phrases that several views use.
 import ../rules/bird { Hearing, Spot, Syllable, borrowed_from, clearest_first, founder }
 import ../rules/names { name }
+import ../rules/schools { Fork, Plaque }
 import ../rules/songbook { Songbook }
 import ../rules/sound { Shape }
 
@@ -50,4 +51,11 @@ pub fn journey(book: Songbook, trail: [Spot]) -> Text {
 
 fn a_shape(shape: Shape) -> Text {
   if shape == :rise { "an {shape.label}" } else { "a {shape.label}" }
+}
+
+// Where a school came from, as in "Branched from School 1 at generation 3."
+pub fn branching(fork: Fork, shelved: [Plaque]) -> Text {
+  parent =
+    shelved.first_where(it => it.id == fork.parent)?.name else "{fork.parent_name} (no longer here)"
+  "Branched from {parent} at generation {fork.generation}."
 }

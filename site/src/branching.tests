@@ -1,0 +1,183 @@
+// Going back to a generation, in a new school.
+import json
+import test_tabs { BrowserTab, css, open_tab, wait }
+import ./rules/aviary { Aviary }
+import ./rules/tune { Preset }
+import ./state/speaker { Speaker }
+import ./views/helpers {
+  FakeSpeaker, all_stored, branch, branch_button, on_shelf, on_show, open_save, open_school, raise,
+  saved_aviary, shelved,
+}
+
+with test_tabs, Speaker = FakeSpeaker {}
+
+fn grown(tab: BrowserTab) -> List<Text> { tab.texts(css(".singer text")) }
+
+fn foods(tab: BrowserTab) -> List<Text> { tab.texts(css(`.food [aria-pressed="true"]`)) }
+
+fn almanac(tab: BrowserTab) -> List<Text> { tab.texts(css(".figures dd, .dialect, .seen b")) }
+
+test "a branch has the birds up to its generation, and goes on to raise the very same ones" {
+  set_time_limit(120s)
+  tab = open_school()
+  raise(tab, 3)
+  figures = almanac(tab)
+  raise(tab, 7)
+  original = saved_aviary(tab)
+  expect not tab.texts(css(".resident .name")).has("Fig")
+  branch(tab, 3)
+  expect on_show(tab) == "School 2" and tab.is_focused(css("#brood"))
+  expect grown(tab).size == 13 and grown(tab).last() == "Nettle" and almanac(tab) == figures
+  expect tab.texts(css(".pupil b")) == ["Quince", "Ivy", "Burr", "Maple"]
+  expect tab.texts(css(".resident .name")).has("Fig")
+  expect tab.texts(css(".bird-card h2")) == ["Basil"]
+  raise(tab, 7)
+  expect original.book.birds.size == 41 and saved_aviary(tab, place: 2) == original
+  expect saved_aviary(tab) == original
+  expect shelved(tab)[1] == "School 2 Newest generation: 10 Branched from School 1 at generation 3."
+}
+
+test "a branch's aviary is as it was when the next brood was raised" {
+  set_time_limit(120s)
+  tab = open_school()
+  raise(tab, 2)
+  tab.press_in("Hear Pip", "enter")
+  tab.click("Hush")
+  tab.click("Show Basil")
+  tab.type("Perch", "On the swing")
+  tab.click("Husks for Poppy")
+  tab.click("One chick more")
+  raise(tab, 1)
+  third = saved_aviary(tab).book
+  for (bird, perch) in [("Hear Fig", "On pear branch 1"), ("Show Ivy", "On apple branch 8")] {
+    tab.press_in(bird, "enter")
+    tab.type("Perch", perch)
+  }
+
+  for _ in 0..2 { tab.click("One chick fewer") }
+  raise(tab, 2)
+  tab.reload()
+  branch(tab, 2)
+  expect tab.is_visible("Basil, on the swing") and tab.count(css(".snore")) == 1
+  expect foods(tab) == ["Millet", "Husks", "Millet", "Millet", "Millet"]
+  tab.press_in("Hear Pip", "enter")
+  expect tab.is_visible("Wake")
+  raise(tab, 1)
+  expect saved_aviary(tab, place: 2).book == third
+}
+
+test "a branch's field notes come from its own birds" {
+  tab = open_school()
+  tab.click("Hush")
+  raise(tab, 1)
+  expect tab.texts(css(".seen b")) == ["The hermit"]
+  branch(tab, 0)
+  expect tab.texts(css(".seen b")) == []
+}
+
+test "a branch outlives its school, whose name doesn't make the next one its parent" {
+  tab = open_school()
+  raise(tab, 3)
+  branch(tab, 2)
+  on_shelf(tab, "Show School 1")
+  tab.click("Start over")
+  tab.click("Release them")
+  tab.click("Waterfall")
+  tab.click("Teach it to Old Bramble")
+  expect shelved(tab) == [
+    "School 1 Newest generation: 0",
+    "School 2 Newest generation: 2 Branched from School 1 (no longer here) at generation 2.",
+  ]
+  on_shelf(tab, "Show School 2")
+  book = saved_aviary(tab, place: 2).book
+  expect grown(tab).size == 9
+  for id in 0..9 {
+    for root in book.roots(id) { expect book.syllable(root).origin == :invented }
+  }
+}
+
+test "the shelf gives a branch's parent by its present name" {
+  tab = open_school()
+  branch(tab, 0)
+  on_shelf(tab, "Rename School 1")
+  tab.type("New name for School 1", "Control")
+  tab.click("Save")
+  expect tab.is_visible("Branched from Control at generation 0.")
+}
+
+test "with six schools or no room, a branch and a new school are refused, and nothing changes" {
+  set_time_limit(120s)
+  tab = open_school()
+  (branches, reason) = each(
+    (5, "The shelf holds six schools at most. Release one with “Start over” first."),
+    (4, "This browser has no room for another school."),
+  )
+
+  for _ in 0..branches { branch(tab, 0) }
+  before = (all_stored(tab), shelved(tab), on_show(tab))
+  expect before.1.size == branches + 1
+  tab.set_storage_full(branches < 5)
+  branch(tab, 0)
+  expect tab.has_text(css(".toast"), reason)
+  on_shelf(tab, "New school")
+  expect tab.texts(css(`.shelf [role="alert"]`)) == [reason]
+  tab.click("Done")
+  expect (all_stored(tab), shelved(tab), on_show(tab)) == before
+}
+
+test "no generation offers a branch during a lesson or a hurry" {
+  tab = open_school()
+  expect tab.is_enabled(branch_button(0))
+  tab.click(each("Raise the brood", "Hurry through 10 generations"))
+  expect tab.is_disabled(branch_button(0))
+  tab.fire_event(branch_button(0), "click")
+  expect shelved(tab).size == 1
+}
+
+test "a second tab's change of school stops a branch's lesson, and neither raises a brood" {
+  (tab, other) = (open_school(), open_tab("/"))
+  branch(tab, 0)
+  expect on_show(other) == "School 2"
+  tab.click("Raise the brood")
+  wait(2s)
+  on_shelf(other, "Show School 1")
+  expect on_show(tab) == "School 1" and tab.count(css(".classroom")) == 0
+  wait(30s)
+  expect [1, 2].all(place => saved_aviary(tab, place: place).book.birds.size == 1)
+}
+
+test "a branch's songlines open at its newest generation, whichever page it came from" {
+  var aviary = Aviary(Preset.greeting.sounds(), 1)
+  for _ in 0..3 { aviary.arrange(:remove_chick) }
+  for _ in 0..30 { aviary.raise_brood() }
+  tab = open_save(`{"aviary":` + json.encode(aviary) + "}")
+  tab.click("Earlier")
+  branch(tab, 17)
+  expect tab.texts(css(".generation")).last() == "17" and tab.is_disabled("Later")
+}
+
+// The release before the shelf saved this, after three broods of four on millet and one of five on
+// grubs. Basil was hushed for the last of those, and Quince was moved and hushed after it.
+const before_shelf: Str = embed "before_shelf.json"
+
+test "a save from before the shelf is School 1, and a branch says if its perches weren't kept" {
+  tab = open_save(before_shelf)
+  saved = saved_aviary(tab)
+  expect on_show(tab) == "School 1" and grown(tab).size == 18
+  note = "The perches weren’t kept for generation 3."
+  branch(tab, 3)
+  expect foods(tab) == List.filled(5, "Grubs") and tab.count(css(".resident")) == 5 + 8
+  expect tab.count(css(".snore")) == 0 and tab.has_text(css("main"), note)
+  tab.reload()
+  expect tab.has_text(css("main"), note)
+  raise(tab, 1)
+  expect not tab.has_text(css("main"), note)
+  expect shelved(tab)[1].ends_with("at generation 3. The perches weren’t kept.")
+
+  on_shelf(tab, "Show School 1")
+  branch(tab, 4)
+  expect saved_aviary(tab, place: 3) == saved and tab.count(css(".snore")) == 2
+  expect not tab.has_text(css("main"), "weren’t kept")
+    and shelved(tab)[2].ends_with("generation 4.")
+  expect tab.stored(:local, "finch-song-school") == before_shelf
+}
