@@ -2,6 +2,7 @@ import icons { Icon }
 import widgets/dialog
 import widgets/toasts
 import ./rules/schools { Place }
+import ./state/comparing
 import ./state/draft
 import ./state/hand
 import ./state/lesson
@@ -15,6 +16,7 @@ import ./views/ancestry { Ancestry }
 import ./views/bird_card { BirdCard }
 import ./views/brood { Brood }
 import ./views/classroom { Classroom }
+import ./views/comparison { Comparison }
 import ./views/composer { Composer }
 import ./views/scene { Rehearsal, Scene }
 import ./views/school_list { ShelfButton }
@@ -52,6 +54,7 @@ view Page() {
       if cubby == :unreadable { <RefusedSave place={place}/> }
     }
     if hand.preview is some(aviary) {
+      if comparing.other is some(other) { <Comparison own={aviary} other={other}/> }
       <GuessedPerches newest={aviary.book.latest_generation()}/>
       <div class="stage" key={shelf.shown}>
         <Scene aviary={aviary}/>

@@ -31,6 +31,18 @@ pub fn song(aviary: Aviary, id: BirdId) -> List<Cue> {
   phrase(id, aviary.book.birds[id].sounds(), pan: pan(aviary, id))
 }
 
+pub fn visitor_song(other: Aviary, id: BirdId) -> List<Cue> {
+  song(other, id).map(cue => Cue { ..cue, is_visitor: true })
+}
+
+// A generation's first bird in each of two schools.
+pub fn both(own: Aviary, other: Aviary, generation: Size) -> List<Cue> {
+  in_turn([
+    song(own, own.book.brood(generation)[0]),
+    visitor_song(other, other.book.brood(generation)[0]),
+  ])
+}
+
 pub fn growing_up(aviary: Aviary, id: BirdId) -> List<Cue> {
   in_turn([attempt(aviary, id, :babbling), attempt(aviary, id, :practicing), song(aviary, id)])
 }

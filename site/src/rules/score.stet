@@ -13,8 +13,16 @@ pub table Voice | volume: F64 | waver: F64 | rasp: F64 {
   grown         | 0.3         | 6.0        | 0.04
 }
 
-// `at` is in milliseconds, and `pan` goes from -1 on the left to 1 on the right.
-pub data Cue { at: Int, spot: Spot, sound: Sound, voice: Voice = :grown, pan: F64 = 0.0 }
+// `at` is in milliseconds, and `pan` goes from -1 on the left to 1 on the right. A visitor is a
+// bird of the school that's being compared, which shares its id with one of the school on show.
+pub data Cue {
+  at: Int,
+  spot: Spot,
+  sound: Sound,
+  voice: Voice = :grown,
+  pan: F64 = 0.0,
+  is_visitor: Bool = false,
+}
 
 pub fn Cue.end(self) -> Int { @at + @sound.length + breath }
 

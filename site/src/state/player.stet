@@ -63,6 +63,10 @@ fn send_ahead(now: Int) {
   @performance.sent_until = now + lookahead
 }
 
-pub fn is_sounding(spot: Spot) -> Bool { @sounding.any(cue => cue.spot == spot) }
+pub fn is_sounding(spot: Spot, is_visitor: Bool = false) -> Bool {
+  @sounding.any(cue => cue.spot == spot and cue.is_visitor == is_visitor)
+}
 
-pub fn cue_of(bird: BirdId) -> Cue? { @sounding.first_where(cue => cue.spot.bird == bird) }
+pub fn cue_of(bird: BirdId, is_visitor: Bool = false) -> Cue? {
+  @sounding.first_where(cue => cue.spot.bird == bird and cue.is_visitor == is_visitor)
+}

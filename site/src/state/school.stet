@@ -9,6 +9,7 @@ import ../rules/progress { Progress, Saved }
 import ../rules/recital
 import ../rules/schools { Fork, Place, free_place, new_plaque }
 import ../rules/tune { Preset }
+import ./comparing
 import ./draft
 import ./hand
 import ./lesson
@@ -160,4 +161,5 @@ fn drop_everything() {
   lesson.interrupt()
   hand.let_go()
   tracing.close()
+  comparing.close()
 }

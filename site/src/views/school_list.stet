@@ -2,6 +2,7 @@
 import icons { Icon }
 import widgets/dialog
 import ../rules/schools { Cubby, NameProblem, Place, Plaque, longest_name, max_schools }
+import ../state/comparing
 import ../state/school { Refusal }
 import ../state/shelf
 import ./words { branching }
@@ -36,6 +37,12 @@ view Shelf(on.close) {
     on.close()
   }
 
+  fn compare(place: Place) {
+    comparing.open(place)
+    on.close()
+    Window.focus("comparison")
+  }
+
   <dialog.Dialog class="shelf" aria-labelledby="shelf-title" on.close={on.close()}>
     <header>
       <h2 id="shelf-title">"The shelf"</h2>
@@ -48,7 +55,7 @@ view Shelf(on.close) {
       for place, cubby in shelf.cubbies key place {
         if cubby == :empty { continue }
         <li aria-current={place == shelf.shown}>
-          <Entry key={cubby.plaque()} place={place} cubby={cubby} on.show={show(place)}/>
+          <Entry key={cubby.plaque()} place={place} cubby={cubby} on.show={show(place)} on.compare={compare(place)}/>
         </li>
       }
     </ul>
@@ -60,7 +67,7 @@ view Shelf(on.close) {
   </dialog.Dialog>
 }
 
-view Entry(place: Place, cubby: Cubby, on.show) {
+view Entry(place: Place, cubby: Cubby, on.show, on.compare) {
   var is_renaming = false
 
   fn stop_renaming() {
@@ -95,6 +102,9 @@ view Entry(place: Place, cubby: Cubby, on.show) {
       <span class="badge primary">"On show"</span>
     } else {
       <button class="small" aria-label="Show {name}" on.click={on.show()}>"Show"</button>
+      if cubby is :school(_, _) and school.current is not none {
+        <button class="small" aria-label="Compare with {name}" on.click={on.compare()}>"Compare"</button>
+      }
     }
     if cubby is :school(_, _) {
       <button

@@ -14,6 +14,7 @@ pub view Sonogram(
   tints: List<Tint>,
   height: F64,
   ghosts: List<Sound> = [],
+  is_visitor: Bool = false,
 ) {
   cell = width / F64(max(tints.size, 5))
   scale = Scale { per_millisecond: cell / F64(longest_length), height }
@@ -28,7 +29,7 @@ pub view Sonogram(
         if sounds.get(slot) is some(sound) {
           <path
             class="stroke sung"
-            class.sounding={player.is_sounding(Spot { bird, slot })}
+            class.sounding={player.is_sounding(Spot { bird, slot }, is_visitor: is_visitor)}
             d={scale.centered_stroke(sound, middle)}
           />
         }
