@@ -35,6 +35,8 @@ test "a branch has the birds up to its generation, and goes on to raise the very
   expect original.book.birds.size == 41 and saved_aviary(tab, place: 2) == original
   expect saved_aviary(tab) == original
   expect shelved(tab)[1] == "School 2 Newest generation: 10 Branched from School 1 at generation 3."
+  on_shelf(tab, "Compare with School 1")
+  expect tab.is_visible("The same birds up to generation 10")
 }
 
 test "a branch's aviary is as it was when the next brood was raised" {
@@ -88,6 +90,8 @@ test "a branch outlives its school, whose name doesn't make the next one its par
     "School 1 Newest generation: 0",
     "School 2 Newest generation: 2 Branched from School 1 (no longer here) at generation 2.",
   ]
+  on_shelf(tab, "Compare with School 2")
+  expect tab.is_visible("They differ from the first song on.") and tab.count(css(".shared")) == 0
   on_shelf(tab, "Show School 2")
   book = saved_aviary(tab, place: 2).book
   expect grown(tab).size == 9

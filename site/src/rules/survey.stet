@@ -1,5 +1,5 @@
 // Measures how far the family song has come.
-import ./bird { BirdId, Spot, founder }
+import ./bird { Bird, BirdId, Spot, founder }
 import ./songbook { Songbook }
 
 // How many cents the average syllable of these birds is above the old finch's.
@@ -67,4 +67,41 @@ const accent = 200
 fn sound_alike(book: Songbook, a: Spot, b: Spot) -> Bool {
   (one, other) = (book.syllable(a).sound, book.syllable(b).sound)
   one.shape == other.shape and (one.pitch - other.pitch).abs() <= accent
+}
+
+// The last generation up to which two books have the same birds, if there is one.
+pub fn last_shared_generation(a: Songbook, b: Songbook) -> Size? {
+  spec reached = min(a.latest_generation(), b.latest_generation())
+  claim if result is some(last) { last <= reached }
+  claim every generation in 0..=reached {
+    are_same_up_to(a, b, generation) == (result is some(last) and generation <= last)
+  }
+
+  var id: BirdId = 0
+  while id < min(a.birds.size, b.birds.size) and is_same_bird(a.birds[id], b.birds[id]) { id += 1 }
+
+  // The first bird that differs, or that only one book has, spoils its generation.
+  spoiled = min(
+    a.birds.get(id)?.generation else (a.latest_generation() + 1),
+    b.birds.get(id)?.generation else (b.latest_generation() + 1),
+  )
+
+  Size.of(spoiled - 1)
+}
+
+// A bird's name goes by its id, and its song has its sources.
+fn is_same_bird(a: Bird, b: Bird) -> Bool { a.generation == b.generation and a.song == b.song }
+
+spec fn are_same_up_to(a: Songbook, b: Songbook, generation: Int) -> Bool {
+  is_matched_up_to(a, b, generation) and is_matched_up_to(b, a, generation)
+}
+
+spec fn is_matched_up_to(book: Songbook, other: Songbook, generation: Int) -> Bool {
+  every id, bird in book.birds {
+    if bird.generation <= generation {
+      other.birds.get(id) is some(twin)
+        and twin.generation == bird.generation
+        and twin.song == bird.song
+    }
+  }
 }

@@ -1,4 +1,6 @@
 import ./bird { Bird, Syllable }
+import ./aviary { Aviary, Change }
+import ./tune { Preset }
 import ./samples { family, note }
 import ./sound { Pitch, Shape }
 
@@ -43,4 +45,24 @@ test dialects_with_fourth {
   :chirp, 2201   => 2
   :chirp, 1799   => 2
   :whistle, 2000 => 2
+}
+
+fn raised(take aviary: Aviary, broods: Int) -> Aviary {
+  for _ in 0..broods { aviary.raise_brood() }
+  aviary
+}
+
+test "two schools are the same up to the generation before the first whose birds differ" {
+  trunk = raised(Aviary(Preset.greeting.sounds(), 1), 2)
+  var branch = trunk
+  branch.arrange(each(Change.feed(12, :husks), Change.add_chick, Change.remove_chick))
+  (a, b) = (raised(trunk, each(0, 1, 3)).book, raised(branch, each(0, 1, 3)).book)
+  expect last_shared_generation(a, b) == 2 and last_shared_generation(b, a) == 2
+}
+
+test "schools that have only their first song in common share generation 0, and others none" {
+  book = raised(Aviary(Preset.greeting.sounds(), 1), 2).book
+  expect last_shared_generation(book, book) == 2
+  expect last_shared_generation(book, raised(Aviary(Preset.greeting.sounds(), 2), 2).book) == 0
+  expect last_shared_generation(book, Songbook(Preset.waterfall.sounds())) is none
 }

@@ -9,6 +9,7 @@ import ../state/lesson
 import ../state/player
 import ../state/school
 import ./almanac { Figures }
+import ./pitch_chart { DriftChart }
 import ./sonogram { Sonogram }
 import ./strokes { tints }
 
@@ -42,6 +43,16 @@ pub view Comparison(own: Aviary, other: Aviary) {
       </div>
     </header>
     <div class="sides">
+      <div class="chart">
+        <h3>"Semitones from each first song"</h3>
+        <DriftChart
+          own={own.book}
+          own_name={school.plaque.name}
+          other={other.book}
+          other_name={comparing.other_name}
+          picked={comparing.generation}
+        />
+      </div>
       <Side aviary={own} title={school.plaque.name}/>
       <Side aviary={other} title={comparing.other_name} is_visitor/>
     </div>

@@ -8,6 +8,7 @@ import ./helpers {
 with test_tabs, Speaker = FakeSpeaker {}
 
 const picker = "Generation to compare"
+const mark = css(".chart > svg .shared")
 
 fn figures(tab: BrowserTab, within: Str) -> List<Text> { tab.texts(css("{within} .figures dd")) }
 
@@ -35,6 +36,8 @@ test "a branch that fed one chick husks is compared at the last generation that 
   expect figures(tab, ".other") == after_fourth and figures(tab, ".own") == figures(tab, ".stage")
   expect figures(tab, ".own") != after_fourth
   expect tab.texts(css(".other .tile")) == ["Quince", "Ivy", "Burr", "Maple"]
+  expect tab.texts(css(".keys li")) == ["School 2", "School 1", "The same birds up to generation 3"]
+  expect tab.attribute(mark, "d") == "M119 4V164"
 
   already_played = played().size
   tab.click("Hear both")
@@ -81,6 +84,18 @@ test "each side has its own figures and songs, as they stood at the generation t
   expect played()[played().size - 2..].map(cue => Int(cue.sound.pitch)) == [2100, 900]
   tab.type(picker, "Generation 0")
   expect figures(tab, ".own") == ["0.0", "7 of 7", "1"]
+}
+
+// A semitone is 37.5 high and a generation 27 wide. The family drifts by 0, −2 and −3 semitones.
+test "the chart has both lines on one scale, and marks no generation if their first songs differ" {
+  tab = open_family()
+  add_school(tab, "Waterfall")
+  on_shelf(tab, "Compare with School 1")
+  expect tab.texts(css(".chart .level")) == ["0.0", "−1.0", "−2.0", "−3.0", "−4.0"]
+  expect tab.attribute(css(".chart > svg .dashed polyline"), "points") == "38,10 65,85 92,122.5"
+  expect tab.attribute(css(".chart > svg .series:not(.dashed) polyline"), "points") == "38,10"
+  expect tab.texts(css(`.keys li:has([aria-label="Dashed line"])`)) == ["School 1"]
+  expect tab.count(mark) == 0 and tab.is_visible("They differ from the first song on.")
 }
 
 test "a muted comparison lights its birds, and plays nothing" {
