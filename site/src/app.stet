@@ -116,6 +116,7 @@ view RefusedSave(place: Place) {
 // This stays until the branch has raised a brood of its own.
 view GuessedPerches(newest: Size) {
   fork = school.plaque.fork else return
+
   if fork.has_perches or fork.generation != newest { return }
   <p class="panel" role="status">
     "The perches weren’t kept for generation {newest}. This brood has the same size and food, but the elders are all awake and everyone is on a free perch, so it may learn differently."

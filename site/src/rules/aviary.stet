@@ -213,6 +213,8 @@ pub fn Aviary.raise_brood(edit self) {
     @book.birds[first + i].song == (old self).studies(first + i).map(it => it.outcome())
   }
 
+  claim grew_from(old self, self)
+
   // Said without the book's records: no syllable comes from a bird that's gone, silent or far away.
   claim every i, chick in @chicks {
     every syllable in @book.birds[first + i].song {
@@ -397,6 +399,12 @@ pub fn Aviary.as_of(self, generation: Size) -> Aviary {
   require generation <= @book.latest_generation()
   claim identical(result.book, @book.up_to(generation)) and result.seed == @seed
   claim if generation == @book.latest_generation() { identical(result, self) }
+  claim if not @has_perches_of(generation) {
+    result.elders.all(elder => not elder.is_hushed)
+      and are_fed_like_next_brood(result.chicks, @book, generation)
+  }
+
+  claim never panics
 
   if generation == @book.latest_generation() { return self }
   perching = @kept_perching(generation) else guess_perching(@book, generation)
@@ -440,31 +448,100 @@ fn guess_perching(book: Songbook, generation: Size) -> Perching {
   require generation < book.latest_generation()
   claim result.suits(book.up_to(generation))
   claim result.elders.all(elder => not elder.is_hushed)
+  claim are_fed_like_next_brood(result.chicks, book, generation)
 
-  earlier = book.up_to(generation)
-  nests: List<Perch> = [2, 6, 16, 19, 20]
-  var chicks = List<Chick>()
-  for i, perch in nests {
-    bird = book.birds.get(earlier.birds.size + i) else break
-    if bird.generation != generation + 1 { break }
-    chicks.push(Chick { perch, food: bird.food })
+  chicks = next_brood(book, generation)
+  Perching { elders: gather_elders(book.up_to(generation), chicks), chicks }
+}
+
+spec fn are_fed_like_next_brood(chicks: [Chick], book: Songbook, generation: Size) -> Bool {
+  first = book.up_to(generation).birds.size
+  first + chicks.size <= book.birds.size and every id, bird in book.birds {
+    if first <= id < first + chicks.size {
+      bird.generation == generation + 1 and bird.food == chicks[id - first].food
+    } else {
+      bird.generation != generation + 1
+    }
+  }
+}
+
+const nests: List<Perch> = [2, 6, 16, 19, 20]
+
+fn next_brood(book: Songbook, generation: Size) -> List<Chick> {
+  require generation < book.latest_generation()
+  claim 1 <= result.size <= max_chicks and is_one_to_a_perch([], result)
+  claim are_fed_like_next_brood(result, book, generation)
+
+  (first, end) = (book.up_to(generation).birds.size, book.up_to(generation + 1).birds.size)
+  prove first < end <= first + max_chicks
+  List.filled_by(end - first, i => Chick { perch: nests[i], food: book.birds[first + i].food })
+}
+
+fn gather_elders(book: Songbook, chicks: [Chick]) -> List<Elder> {
+  proved require 1 <= chicks.size <= max_chicks and is_one_to_a_perch([], chicks)
+  claim is_one_to_a_perch(result, chicks)
+  claim every elder in result { is_recent(book, elder.id) and not elder.is_hushed }
+  claim every id in 0..book.birds.size { not is_recent(book, id) or has_elder(result, id) }
+
+  oldest = max(book.birds.size - 2 * max_chicks, 0)
+  prove every id in 0..oldest { not is_recent(book, id) } by {
+    generations_are_in_order(book, id, oldest - 1)
   }
 
   var elders = List<Elder>()
-  for id in 0..earlier.birds.size {
-    if not is_recent(earlier, id) { continue }
+  for id in oldest..book.birds.size {
+    invariant elders.size <= id - oldest and is_one_to_a_perch(elders, chicks)
+    invariant every elder in elders {
+      elder.id < id and is_recent(book, elder.id) and not elder.is_hushed
+    }
+
+    invariant every older in 0..id { not is_recent(book, older) or has_elder(elders, older) }
+
+    if not is_recent(book, id) { continue }
     near = if id == founder { swing } else { chicks[elders.size % chicks.size].perch }
     elders.push(Elder { id, perch: free_perch_near(near, elders, chicks) })
   }
 
-  Perching { elders, chicks }
+  elders
 }
 
-// Whether raising broods and arranging birds could have made one aviary into the other.
-spec fn leads_to(was: Aviary, now: Aviary) -> Bool {
-  broods = now.book.latest_generation() - was.book.latest_generation()
+// The later aviary has the earlier one's luck, its grown birds and its past, and only adds to them.
+pub spec fn leads_to(was: Aviary, now: Aviary) -> Bool {
+  newest = was.book.latest_generation()
   keeps_grown_birds(was.book, now.book)
+    and (every id in was.book.birds.size..now.book.birds.size {
+      now.book.birds[id].generation > newest
+    })
     and now.seed == was.seed
-    and now.past.size == was.past.size + broods
+    and now.past.size == was.past.size + now.book.latest_generation() - newest
+    and was.past.size <= now.past.size
     and (every i, perching in was.past { identical(now.past[i], perching) })
+}
+
+// The earlier aviary's brood was raised just as it stood, on the way to the later one.
+spec fn grew_from(was: Aviary, now: Aviary) -> Bool {
+  leads_to(was, now)
+    and now.past.size > was.past.size
+    and identical(now.past[was.past.size].elders, was.elders)
+    and identical(now.past[was.past.size].chicks, was.chicks)
+}
+
+// `raise_brood` claims `grew_from`, and every change claims `leads_to`. So by these two, going back
+// to a generation gives the very aviary that raised the next, whatever has been done since.
+pub proof fn the_past_stays(was: Aviary, then: Aviary, now: Aviary) {
+  require grew_from(was, then) and leads_to(then, now)
+  claim grew_from(was, now)
+}
+
+pub proof fn going_back_is_exact(was: Aviary, now: Aviary) {
+  require grew_from(was, now)
+
+  spec generation = was.book.latest_generation()
+  claim now.has_perches_of(generation) and identical(now.as_of(generation), was)
+
+  prove every id, bird in was.book.birds { bird.generation <= generation } by {
+    generations_are_in_order(was.book, id, was.book.birds.size - 1)
+  }
+
+  prove identical(now.book.up_to(generation), was.book)
 }

@@ -1,6 +1,6 @@
 // All that can happen to a saved school.
 import json { Json }
-import ./aviary { Aviary, Change }
+import ./aviary { Aviary, Change, leads_to }
 import ./schools { Plaque }
 import ./songbook { keeps_grown_birds }
 
@@ -17,8 +17,9 @@ pub type Progress =
 
 pub fn advance(edit school: Saved, progress: Progress) {
   // Once there's an aviary, it isn't erased, and none of its grown birds is lost or changed.
+  // Nor is its luck, or its past.
   claim if old school.aviary is some(was) {
-    school.aviary is some(now) and keeps_grown_birds(was.book, now.book)
+    school.aviary is some(now) and keeps_grown_birds(was.book, now.book) and leads_to(was, now)
   }
 
   claim if progress is :open(fresh) {

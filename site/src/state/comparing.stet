@@ -15,10 +15,8 @@ pub live other = @saved?.aviary
 pub live other_name = @saved?.plaque.name else ""
 
 // The last generation that both schools have reached.
-pub live latest: Size = min(
-  school.current?.book.latest_generation() else 0,
-  @other?.book.latest_generation() else 0,
-)
+pub live latest: Size =
+  min(school.current?.book.latest_generation() else 0, @other?.book.latest_generation() else 0)
 
 pub live generation: Size = min(@picked else @latest, @latest)
 

@@ -120,7 +120,11 @@ view Series(axes: Axes, drifts: List<Int>, picked: Size, is_dashed: Bool = false
 
 view Key(name: Str, is_dashed: Bool = false) {
   <li>
-    <svg viewBox="0 0 44 14" role="img" aria-label={if is_dashed { "Dashed line" } else { "Solid line" }}>
+    <svg
+      viewBox="0 0 44 14"
+      role="img"
+      aria-label={if is_dashed { "Dashed line" } else { "Solid line" }}
+    >
       <g class="series" class.dashed={is_dashed}>
         <polyline points="0,7 44,7"/>
         <Marker x={22.0} y={7.0} is_square={is_dashed}/>

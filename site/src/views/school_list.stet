@@ -55,7 +55,13 @@ view Shelf(on.close) {
       for place, cubby in shelf.cubbies key place {
         if cubby == :empty { continue }
         <li aria-current={place == shelf.shown}>
-          <Entry key={cubby.plaque()} place={place} cubby={cubby} on.show={show(place)} on.compare={compare(place)}/>
+          <Entry
+            key={cubby.plaque()}
+            place={place}
+            cubby={cubby}
+            on.show={show(place)}
+            on.compare={compare(place)}
+          />
         </li>
       }
     </ul>
@@ -103,7 +109,9 @@ view Entry(place: Place, cubby: Cubby, on.show, on.compare) {
     } else {
       <button class="small" aria-label="Show {name}" on.click={on.show()}>"Show"</button>
       if cubby is :school(_, _) and school.current is not none {
-        <button class="small" aria-label="Compare with {name}" on.click={on.compare()}>"Compare"</button>
+        <button class="small" aria-label="Compare with {name}" on.click={on.compare()}>
+          "Compare"
+        </button>
       }
     }
     if cubby is :school(_, _) {
