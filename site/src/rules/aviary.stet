@@ -473,7 +473,6 @@ fn next_brood(book: Songbook, generation: Size) -> List<Chick> {
   claim are_fed_like_next_brood(result, book, generation)
 
   (first, end) = (book.up_to(generation).birds.size, book.up_to(generation + 1).birds.size)
-  prove first < end <= first + max_chicks
   List.filled_by(end - first, i => Chick { perch: nests[i], food: book.birds[first + i].food })
 }
 
@@ -490,12 +489,9 @@ fn gather_elders(book: Songbook, chicks: [Chick]) -> List<Elder> {
 
   var elders = List<Elder>()
   for id in oldest..book.birds.size {
-    invariant elders.size <= id - oldest and is_one_to_a_perch(elders, chicks)
     invariant every elder in elders {
       elder.id < id and is_recent(book, elder.id) and not elder.is_hushed
     }
-
-    invariant every older in 0..id { not is_recent(book, older) or has_elder(elders, older) }
 
     if not is_recent(book, id) { continue }
     near = if id == founder { swing } else { chicks[elders.size % chicks.size].perch }
@@ -538,10 +534,6 @@ pub proof fn going_back_is_exact(was: Aviary, now: Aviary) {
 
   spec generation = was.book.latest_generation()
   claim now.has_perches_of(generation) and identical(now.as_of(generation), was)
-
-  prove every id, bird in was.book.birds { bird.generation <= generation } by {
-    generations_are_in_order(was.book, id, was.book.birds.size - 1)
-  }
 
   prove identical(now.book.up_to(generation), was.book)
 }

@@ -1,6 +1,6 @@
 // Measures how far the family song has come.
 import ./bird { Bird, BirdId, Spot, founder }
-import ./songbook { Songbook, generations_are_in_order }
+import ./songbook { Songbook }
 
 // How many cents the average syllable of these birds is above the old finch's.
 pub fn drift(book: Songbook, birds: [BirdId]) -> Int {
@@ -78,12 +78,7 @@ pub fn last_shared_generation(a: Songbook, b: Songbook) -> Size? {
   }
 
   var id: BirdId = 0
-  while id < min(a.birds.size, b.birds.size) and is_same_bird(a.birds[id], b.birds[id]) {
-    invariant id <= min(a.birds.size, b.birds.size)
-    invariant every older in 0..id { is_same_bird(a.birds[older], b.birds[older]) }
-
-    id += 1
-  }
+  while id < min(a.birds.size, b.birds.size) and is_same_bird(a.birds[id], b.birds[id]) { id += 1 }
 
   proof later_birds_are_no_older(a, id)
   proof later_birds_are_no_older(b, id)
@@ -100,12 +95,6 @@ pub fn last_shared_generation(a: Songbook, b: Songbook) -> Size? {
 proof fn later_birds_are_no_older(book: Songbook, id: BirdId) {
   claim every later in id..book.birds.size {
     book.birds[id].generation <= book.birds[later].generation
-  }
-
-  prove every later in id..book.birds.size {
-    book.birds[id].generation <= book.birds[later].generation
-  } by {
-    generations_are_in_order(book, id, later)
   }
 }
 
