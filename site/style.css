@@ -110,6 +110,9 @@ main:has(.trail) { padding-bottom: 330px; }
 /* A toast in its usual corner would cover the buttons that raise a brood. */
 .toasts { --toasts-inset: 0 auto auto max(8px, 50vw - 260px); }
 
+/* A question may name a school, whose name needn't have a space in it. */
+dialog.confirm { overflow-wrap: anywhere; }
+
 .stroke {
   fill: none;
   stroke: currentColor;

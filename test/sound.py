@@ -23,6 +23,11 @@ SWELL = 40
 # When each syllable of Morning greeting begins, and how long it is.
 GREETING = [(0, 90), (145, 90), (290, 200), (545, 300), (900, 160), (1115, 260)]
 
+COMPARING = [
+    "Teach it to Old Bramble", "Branch from here, generation 0", "Shelf · School 2",
+    "Compare with School 1",
+]
+
 
 def support(*names):
     return "\n".join((pathlib.Path(__file__).parent / "support" / name).read_text() for name in names)
@@ -94,6 +99,16 @@ class Playing(unittest.TestCase):
         self.assertGreater(max(levels[:replaced]), SINGING)
         self.assertLess(max(levels[replaced + 300:]), SILENT)
 
+    def test_a_song_falls_silent_when_the_school_is_changed(self):
+        with recorded_page() as page:
+            page.press(*COMPARING, "Hear both", "Shelf · School 2")
+            page.wait(200)
+            changed = page.press("Show School 1")
+            page.wait(4000)
+            levels = page.levels()
+        self.assertGreater(max(levels[:changed]), SINGING)
+        self.assertLess(max(levels[changed + 300:]), SILENT)
+
 
 class Muting(unittest.TestCase):
     def test_mute_silences_a_song_that_has_begun(self):
@@ -135,6 +150,7 @@ class Muting(unittest.TestCase):
             family + ["From babble to song"],
             family + ["Play from Old Bramble to Pip"],
             family + ["Trace syllable 1 of Pip"],
+            COMPARING + ["Hear both"],
         ]
         for seed, performance in enumerate(performances):
             rng = random.Random(seed)

@@ -1,6 +1,6 @@
 // These run with the real speaker.
 import test_tabs { css, open_tab, wait }
-import ./views/helpers { open_family, open_school, saved_aviary }
+import ./views/helpers { branch, branch_button, on_shelf, open_family, open_school, saved_aviary }
 
 with test_tabs
 
@@ -19,6 +19,46 @@ test "each screen fits a phone" {
     and tab.bounding_box(css(".trail")).width <= 360.0
 }
 
+test "the shelf and a comparison fit a phone, with six schools and the widest names" {
+  set_time_limit(120s)
+  tab = open_family()
+  tab.resize(390, 800)
+  for _ in 0..5 { branch(tab, 2) }
+  tab.click(css("#shelf"))
+  for number in [5, 6] {
+    tab.click("Rename School {number}")
+    tab.type("New name for School {number}", "{"W".repeat(29)}{number}")
+    expect not tab.overflows_horizontally(css(".shelf"))
+    tab.click("Save")
+  }
+
+  expect not tab.overflows_horizontally(css(".shelf"))
+  expect tab.bounding_box(css(".shelf")).width <= 390.0
+  tab.click("Compare with {"W".repeat(29)}5")
+  expect not tab.overflows_horizontally(css("html, .comparison, .side"))
+  (own, other) = (tab.bounding_box(css(".own .figures")), tab.bounding_box(css(".other .figures")))
+  expect own.y == other.y and own.x + own.width <= other.x
+  tab.click("Start over")
+  expect not tab.overflows_horizontally(css("dialog"))
+}
+
+test "Tab reaches a branch, the shelf and a comparison" {
+  set_time_limit(120s)
+  tab = open_family()
+  for target in [branch_button(1), css("#shelf"), "Compare with School 1", "Hear both"] {
+    for _ in 0..60 {
+      if not tab.is_focused(target) {
+        tab.press(if target == css("#shelf") { "shift+tab" } else { "tab" })
+      }
+    }
+
+    expect tab.is_focused(target)
+    tab.press("space")
+  }
+
+  expect tab.texts(css(".comparison .playing")) == ["Pip"]
+}
+
 test "a button has words unless it's a plus, a minus or a cross" {
   tab = open_family()
   tab.click(each("Trace syllable 1 of Pip", "Raise the brood", "Hurry through 10 generations"))
@@ -35,7 +75,13 @@ test "a save that's damaged gives way to the composer" {
 
 test "random use never breaks the page" {
   set_time_limit(180s)
-  tab = if each(true, false) { open_tab("/") } else { open_family() }
+  start = each(0..3)
+  tab = if start == 0 { open_tab("/") } else { open_family() }
+  if start == 2 {
+    branch(tab, 1)
+    on_shelf(tab, "Compare with School 1")
+  }
+
   tab.run_random_steps(60)
 }
 

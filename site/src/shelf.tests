@@ -1,9 +1,12 @@
 // Keeping several schools, and changing between them.
+import json
+import random
 import test_tabs { BrowserTab, css, open_tab, role, wait }
+import ./rules/progress { Saved }
 import ./state/speaker { Speaker }
 import ./views/helpers {
-  FakeSpeaker, add_school, all_stored, on_shelf, on_show, open_family, open_school, open_shelf,
-  played, raise, saved_aviary, shelved,
+  FakeSpeaker, add_school, all_stored, branch, on_shelf, on_show, open_family, open_school,
+  open_shelf, played, raise, saved_aviary, shelved,
 }
 
 with test_tabs, Speaker = FakeSpeaker {}
@@ -176,4 +179,62 @@ test "the first school is on show if which one was can't be read" {
   tab.store(:local, "finch-song-shown", each("6", "-1", "two"))
   tab.reload()
   expect on_show(tab) == "School 1"
+}
+
+type Deed = feed | grow | branch | show | compare | start_over | teach | reload
+
+// The page's saves, by the name of each school.
+fn schools(tab: BrowserTab) -> Map<Text, Text> {
+  var found = Map<Text, Text>()
+  for (key, stored) in all_stored(tab) {
+    text = stored else continue
+    if key.starts_with("finch-song-school") and json.try_decode<Saved>(text) is some(saved) {
+      if saved.aviary is not none { found[saved.plaque.name] = text }
+    }
+  }
+
+  found
+}
+
+test "whatever two tabs do in one school, no other changes, and both show the same one" {
+  set_time_limit(180s)
+  tabs = [open_school(), open_tab("/")]
+  var rng = random.new(1), most = 0
+  for _ in 0..120 {
+    tab = tabs[rng.below(2)]
+    (before, shown) = (schools(tab), on_show(tab))
+    others = before.keys().filter(name => name != shown)
+    deed = if shown is none { Deed.teach } else { Deed.all[rng.below(Deed.all.size)] }
+    match deed {
+      :feed =>
+        tab.press_in(css(".pupil:first-child .food :nth-child({rng.between(1, 3)})"), "enter")
+      :grow => raise(tab, 1)
+      :branch => branch(tab, rng.below(tab.count(css(".generation"))))
+      :show | :compare if others.is_empty() => continue
+      :show => on_shelf(tab, "Show {others[rng.below(others.size)]}")
+      :compare => {
+        on_shelf(tab, "Compare with {others[rng.below(others.size)]}")
+        tab.press_in("Hear both", "enter")
+      }
+      :start_over => {
+        tab.press_in("Start over", "enter")
+        tab.press_in("Release them", "enter")
+      }
+      :teach if shown is none => tab.press_in("Teach it to Old Bramble", "enter")
+      :teach => if before.size < 6 { on_shelf(tab, "New school") }
+      :reload => tab.reload()
+    }
+
+    after = schools(tab)
+    for name, text in before {
+      if name != shown or deed is not (:feed | :grow | :start_over) {
+        expect after.get(name) == text
+      }
+    }
+
+    expect on_show(tabs[0]) == on_show(tabs[1])
+    most = max(most, after.size)
+  }
+
+  expect most == 6
 }
