@@ -6,6 +6,7 @@ import ./lesson
 import ./player
 import ./school
 import ./shelf
+import ./tracing
 
 var place: Place? = none
 var picked: Size? = none
@@ -23,6 +24,8 @@ pub live generation: Size = min(@picked else @latest, @latest)
 pub fn open(other: Place) {
   claim never uses Storage.set
 
+  // A trail would lie over the comparison.
+  tracing.close()
   close()
   @place = other
 }

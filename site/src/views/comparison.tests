@@ -136,6 +136,15 @@ test "a lesson goes on beside a comparison, which can't be played meanwhile" {
   expect tab.is_visible("Generation 2")
 }
 
+test "opening a comparison puts away the trail that would cover it" {
+  tab = open_family()
+  branch(tab, 2)
+  tab.click(css(".song .tile:first-child"))
+  expect tab.count(css(".trail")) == 1
+  on_shelf(tab, "Compare with School 1")
+  expect tab.count(css(".trail")) == 0 and tab.is_focused(css("#comparison"))
+}
+
 test "only another school can be compared, and only with one that's on show" {
   tab = compare_strangers()
   buttons = css(`[aria-label^="Compare with"]`)

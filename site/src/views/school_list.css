@@ -1,5 +1,5 @@
 /* On a phone, a long name gives way to the buttons beside it. */
-.opener { max-width: min(22rem, 100vw - 13.5rem); }
+.opener { max-width: min(22rem, 100vw - 14.25rem); }
 .opener span { overflow: hidden; text-overflow: ellipsis; }
 
 :global(dialog.shelf) { width: 36rem; background: var(--leaf); }
