@@ -127,6 +127,18 @@ test "a tab that slept through a new school takes neither its place nor its name
   expect on_show(tab) == "School 3" and tab.stored(:local, "finch-song-school-2") == second
 }
 
+test "a tab that slept through its school's release doesn't change the one that took its place" {
+  tab = open_school()
+  other = open_tab("/", browser: "elsewhere")
+  for (key, text) in all_stored(tab) { other.store(:local, key, text) }
+  for button in ["Start over", "Release them", "Teach it to Old Bramble"] { other.click(button) }
+  successor = other.stored(:local, "finch-song-school")
+  tab.store(:local, "finch-song-school", successor, is_heard: false)
+  tab.click(each("Hush", "Husks for Pip", "Hurry through 10 generations"))
+  wait(30s)
+  expect tab.stored(:local, "finch-song-school") == successor
+}
+
 const no_room = "This browser has no room for another school."
 
 test "with no room, a new school is refused and nothing changes" {

@@ -15,7 +15,8 @@ pub type Progress =
   | raise_brood
   | graduate(Aviary)
 
-pub fn advance(edit school: Saved, progress: Progress) {
+// `meant` is the id of the school that the keeper was looking at.
+pub fn advance(edit school: Saved, meant: Size, progress: Progress) {
   // Once there's an aviary, it isn't erased, and none of its grown birds is lost or changed.
   // Nor is its luck, or its past.
   claim if old school.aviary is some(was) {
@@ -24,6 +25,11 @@ pub fn advance(edit school: Saved, progress: Progress) {
 
   claim if progress is :open(fresh) {
     identical(school, if (old school.aviary) is none { fresh } else { old school })
+  }
+
+  // What's meant for one school doesn't change another, which may have taken its place.
+  claim if old school.aviary is not none and old school.plaque.id != meant {
+    identical(school, old school)
   }
 
   claim if progress is :rename(_) { identical(school.aviary, old school.aviary) }
@@ -36,6 +42,7 @@ pub fn advance(edit school: Saved, progress: Progress) {
   match progress {
     // Another tab may have opened a school without this one hearing of it.
     :open(fresh) => if school.aviary is none { school = fresh }
+    _ if school.plaque.id != meant => {}
     :rename(name) => school.plaque.name = name
     :arrange(change) => if edit school.aviary is some(aviary) { aviary.arrange(change) }
     :graduate(taught) if school.aviary != taught => {}

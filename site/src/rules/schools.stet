@@ -37,13 +37,15 @@ fn is_taken(name: Str, others: [Plaque]) -> Bool {
   others.any(other => unicode.name_key(other.name) == unicode.name_key(name))
 }
 
-pub fn new_plaque(others: [Plaque], fork: Fork? = none) -> Plaque {
+// The id starts from a `random` number, so that it's unlikely to be that of a school which has
+// gone.
+pub fn new_plaque(others: [Plaque], random: u32, fork: Fork? = none) -> Plaque {
   claim not is_taken(result.name, others) and result.fork == fork
 
   // A school that gets a released one's name doesn't get its branches too.
   claim every other in others { other.id != result.id and other.fork?.parent != result.id }
 
-  var id: Size = 0
+  var id: Size = random
   while others.any(other => other.id == id or other.fork?.parent == id) { id += 1 }
   Plaque { id, name: numbered(lowest_free_number(others)), fork }
 }

@@ -47,7 +47,11 @@ pub action hurry() {
   @is_hurrying = true
   for _ in 0..hurried_generations {
     school.raise_brood()
-    await perform(recital.song(school.current else break, school.selected))
+    aviary = school.current else break
+
+    // No brood was raised if another tab has put a different school in this one's place.
+    if aviary.chick(school.selected) is not none { break }
+    await perform(recital.song(aviary, school.selected))
   }
 
   @is_hurrying = false

@@ -57,8 +57,7 @@ pub fn compose() {
 pub fn open() {
   if draft.sounds.is_empty() { return }
   shelf.catch_up()
-  aviary = Aviary(draft.sounds, u32(Random.below(1_000_000_000)))
-  found(shelf.shown, Saved { aviary, plaque: new_plaque(shelf.plaques) })
+  found(shelf.shown, Aviary(draft.sounds, lucky_number()), none)
   select(founder)
 }
 
@@ -71,12 +70,15 @@ pub fn branch(generation: Size) {
   aviary = source.as_of(generation)
   shelf.catch_up()
   place = free_place(shelf.cubbies) else fail Refusal.shelf_is_full
-  found(place, Saved { aviary, plaque: new_plaque(shelf.plaques, fork: fork) })
+  found(place, aviary, fork)
 }
 
-fn found(place: Place, fresh: Saved) {
+fn lucky_number() -> u32 { u32(Random.below(1_000_000_000)) }
+
+fn found(place: Place, take aviary: Aviary, fork: Fork?) {
+  fresh = Saved { aviary, plaque: new_plaque(shelf.plaques, lucky_number(), fork: fork) }
   if not shelf.has_room_for(fresh) { fail Refusal.no_room }
-  shelf.save(place, :open(fresh))
+  shelf.save(place, fresh.plaque.id, :open(fresh))
   shelf.show(place)
 }
 
@@ -88,8 +90,8 @@ pub fn download_save(place: Place) {
 pub action ask_to_start_over() {
   skip if running
 
-  detail = "Their songs and their history will be lost, and no other school’s. "
-    + "Their first song replaces the one in the composer."
+  detail = "Their songs and their history will be lost. Any other school is kept. "
+    + "This one’s first song replaces the one in the composer."
   if await dialog.confirm(
     "Release all the birds of {@plaque.name}?",
     detail: detail,
@@ -124,7 +126,7 @@ pub fn select_quietly(id: BirdId) { @chosen = id }
 
 pub fn arrange(change: Change) {
   if lesson.is_running { return }
-  shelf.save(shelf.shown, :arrange(change))
+  shelf.save(shelf.shown, @plaque.id, :arrange(change))
 }
 
 pub fn raise_brood() { grow_up(:raise_brood) }
@@ -135,7 +137,7 @@ pub fn graduate() { grow_up(:graduate(@current else return)) }
 fn grow_up(progress: Progress) {
   @chosen = @current?.book.birds.size else return
   seen_before = copy @seen
-  shelf.save(shelf.shown, progress)
+  shelf.save(shelf.shown, @plaque.id, progress)
   for sighting in @seen {
     if not seen_before.has(sighting) {
       toasts.show("New field note: {sighting.title}", kind: :success)

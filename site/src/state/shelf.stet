@@ -6,7 +6,7 @@ import json
 import storage
 import widgets/toasts
 import ../rules/progress { Progress, Saved, advance, release }
-import ../rules/schools { Cubby, Place, Plaque, checked_name, max_schools }
+import ../rules/schools { Cubby, Place, checked_name, max_schools }
 import ./school
 
 // Earlier releases kept their one aviary under this key.
@@ -78,15 +78,15 @@ fn change<R: Owned>(place: Place, make_change: pure fn(edit Saved) -> R) -> R {
 
 // app.stet claims that only these two functions can write a saved school. Keep each to one call,
 // since what they may change is proved of `advance` and `release`.
-pub fn save(place: Place, progress: Progress) { change(place, it => advance(edit it, progress)) }
+pub fn save(place: Place, meant: Size, progress: Progress) {
+  change(place, it => advance(edit it, meant, progress))
+}
 
 pub fn erase(place: Place, seen: Saved) -> Bool { change(place, it => release(edit it, seen)) }
 
-// Does nothing if another tab has put some other school in this one's place, or renamed it.
-pub fn rename(place: Place, plaque: Plaque, typed: Str) {
+pub fn rename(place: Place, id: Size, typed: Str) {
   catch_up()
-  if @cubbies[place].plaque() != plaque { return }
-  save(place, :rename(checked_name(typed, @plaques.filter(other => other != plaque))))
+  save(place, id, :rename(checked_name(typed, @plaques.filter(other => other.id != id))))
 }
 
 // A slot keeps a change that it couldn't save, so a new school is tried under another key first.

@@ -140,7 +140,7 @@ view Renamer(place: Place, plaque: Plaque, on.done) {
   var problem: NameProblem? = none
 
   fn rename() {
-    shelf.rename(place, plaque, @typed) catch reason {
+    shelf.rename(place, plaque.id, @typed) catch reason {
       @problem = reason
       return
     }
