@@ -78,11 +78,12 @@ everyone on a free perch, and the page says so. Such a branch may raise differen
 
 The chart marks the last generation up to which both schools have the same birds, which means the
 same names, songs and sources. Two schools that only began with the same song share generation 0.
-A comparison belongs to its tab, and a reload closes it. Its songs can't be played during a lesson.
+A comparison belongs to its tab. Opening it closes the trail, and it's closed by a reload or by
+another tab's change to the school on show. Its songs can't be played during a lesson.
 
 ## The rules, and what's proved
 
-These are proved, mostly in `songbook.stet` and `aviary.stet`:
+These are proved of every school, branches included, mostly in `songbook.stet` and `aviary.stet`:
 
 - **A chick borrows only syllables that it heard while young.** Each borrowed syllable's source is
   in the song of an elder that was in the aviary, within earshot and not hushed when the chick was
@@ -97,11 +98,23 @@ These are proved, mostly in `songbook.stet` and `aviary.stet`:
 - **Each syllable has one recorded source, or is marked as invented.** Following the sources always
   ends at an invention, and skips no bird. Your own syllables count as invented. The songlines'
   layout has a thread for every borrowed syllable on the page.
-- **Once a bird matures, its syllable order never changes.** Opening a school, raising or resizing a
-  brood, and moving, feeding or hushing a bird, all leave every grown bird's song exactly as it was.
-  The page has just two functions that can write the saved aviary. `school.save` makes those
-  changes, and `school.erase` is reached only by "Start over", after you've agreed. It erases the
-  aviary that the tab is showing, and no other.
+- **Once a bird matures, its syllable order never changes.** Opening or renaming a school, raising
+  or resizing a brood, and moving, feeding or hushing a bird, all leave every grown bird's song
+  exactly as it was. The page has just two functions that can write a saved school. `shelf.save`
+  makes those changes, and only to a school with the id that they're meant for. `shelf.erase` is
+  reached only by "Start over", after you've agreed. It erases nothing that differs from the school
+  that the tab is showing.
+- **A branch is the aviary as it was.** If this release raised the next brood, going back to a
+  generation gives the very aviary that raised it, with the same birds, perches, hushing, food and
+  luck, whatever has been done since. A brood depends on nothing else, so the same choices raise the
+  same birds. Where the perches weren't kept, it has the same birds and luck, the next brood's size
+  and food, and no elder hushed. Going back never panics.
+- The generation that a comparison marks is the last up to which both schools have the same birds,
+  and there's none only if their first songs differ. Opening, picking in or playing a comparison
+  writes nothing to the browser's storage.
+- A name is accepted just if, once trimmed, it has 1 to 30 characters and matches none of the
+  others that it's checked against. A new school's has the lowest free number. The place that's
+  found for a new school or branch is an empty one, and one is found if there is any.
 - **A chick works up to each note from below.** Its babble is flat, and on husks so is the note that
   it settles on, except that no finch sings below C5. On grubs it settles within a semitone.
 - Moving, feeding or hushing a bird does just that, and changes no other bird, except one that it
@@ -117,20 +130,24 @@ Where the proofs stop:
 
 - They're about the rules' values, and not what the page draws or plays, or which change a button
   asks for.
-- `school.save` and `school.erase` are one line each, which hands the newest saved aviary to
-  `advance` or `release`, in `progress.stet`. Those functions are proved to lose nothing that they
-  shouldn't. The two lines are only tested, and so is that `advance` makes the change it's given.
+- `shelf.save` and `shelf.erase` are one call each, which hands the newest saved school in one place
+  to `advance` or `release`, in `progress.stet`. Those functions are proved to lose nothing that
+  they shouldn't. That the two calls reach the right place and no other is only tested, and so is
+  that `advance` makes the change it's given.
 - They say nothing of what else writes to the browser's storage. If two tabs save within a few
-  milliseconds, one's change can be lost. If a frozen tab misses an edit to the song that's being
-  composed, its own next edit wins. A browser that's killed can lose a minute of saves.
+  milliseconds, one's change can be lost, even if it's a new school, or two can get one name. If a
+  frozen tab misses an edit to the song that's being composed, its own next edit wins. A browser
+  that's killed can lose a minute of saves.
 
 **A save is checked each time that it's read,** against the claims on `Songbook` and `Aviary`. It's
 refused if a bird heard a tutor who had flown or hadn't grown up, borrowed from one that it didn't
 hear, sounds unlike its source, or didn't favor the clearer tutors. So is one whose generations are
 out of order or too large, whose elders are the wrong birds, or whose birds share a perch. The page
-then says so, above the composer, and offers the text as a file. When you open a new school, that
-text is kept under `finch-song-school.unread`. An edit that passes those checks isn't noticed, such
-as reordering the youngest bird's song, or changing what it was fed.
+then says so, and offers the text as a file. When you open a new school in its place, that text is
+kept under its key with `.unread` added. The keys are `finch-song-school`, and the same with `-2` to
+`-6`. An edit that passes those checks isn't noticed, such as reordering the youngest bird's song,
+or changing what it was fed. Past perches are checked when you branch, and count as not kept if
+they're impossible.
 
 These are only tested:
 
@@ -138,7 +155,10 @@ These are only tested:
 - That a chick takes its syllables in about its tutors' order, and not the same one over and over.
 - That the page plays the lesson that was worked out. It's proved that the bird keeps that song.
 - That a muted lesson raises the same brood, and that tracing leaves the aviary as it was.
-- That the page refuses such saves, and still opens one from the first release.
+- That the page refuses such saves, and still opens those of the first release and the last.
+- That what you do in one school leaves the others' saves alone, and that a new school which is
+  refused changes nothing.
+- A comparison's lines and figures, and which bird is lit.
 - That the song you're composing outlasts a reload, and isn't replaced unasked.
 - The synthesizer's pitch and loudness, the WAV file, the figures, the dialects and the field notes.
 - What the page draws and plays, and its controls, including the focus, interrupted drags, two tabs
@@ -157,6 +177,9 @@ The page uses Stet's look, icons, dialog, toasts and extra/sortable, whose dragg
 birds. It leaves out a few parts that might seem to fit:
 
 - **tree_view,** because a bird has several tutors, so the songlines aren't a tree.
-- **data_table,** because the brood is five cards of controls at most, with nothing to sort.
+- **data_table,** because the brood is five cards of controls at most and the shelf six, with
+  nothing to sort.
+- **tabs** and **menus,** because each school on the shelf has its own buttons and a form, and the
+  generation to compare is a plain select.
 - **zoomable,** because a drag already moves a bird. The pictures scroll on a small screen.
 - **tooltips** and **shortcuts,** because SVG's own titles and one Escape handler are all it needs.
