@@ -287,6 +287,10 @@ fn Aviary.book_with_brood(self) -> Songbook {
       == @upbringing(@chick_id(i), @hearing(chick.perch), chick.food).map(it => it.outcome())
   }
 
+  claim every id in @book.birds.size..result.birds.size {
+    result.birds[id].heard.size == 0 or result.birds[id].song.count(is_invented) <= 1
+  }
+
   proof generations_are_in_order(@book, founder, @book.birds.size - 1)
   generation = @book.latest_generation() + 1
   var book = @book

@@ -41,6 +41,7 @@ fn is_taken(name: Str, others: [Plaque]) -> Bool {
 // gone.
 pub fn new_plaque(others: [Plaque], random: u32, fork: Fork? = none) -> Plaque {
   claim not is_taken(result.name, others) and result.fork == fork
+  claim result.name == numbered(lowest_free_number(others))
 
   // A school that gets a released one's name doesn't get its branches too.
   claim every other in others { other.id != result.id and other.fork?.parent != result.id }
