@@ -291,6 +291,12 @@ fn Aviary.book_with_brood(self) -> Songbook {
     result.birds[id].heard.size == 0 or result.birds[id].song.count(is_invented) <= 1
   }
 
+  claim every i, chick in @chicks {
+    every syllable in result.birds[@book.birds.size + i].song {
+      if syllable.origin is :learned(source) { is_audible(source.bird, chick.perch, @elders) }
+    }
+  }
+
   proof generations_are_in_order(@book, founder, @book.birds.size - 1)
   generation = @book.latest_generation() + 1
   var book = @book
