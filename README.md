@@ -27,7 +27,7 @@ It's written in Stet, whose pages are experimental, and has been tried only in C
 
 *Mute* silences everything within 100 ms, echo included, while the song or lesson goes on in
 pictures. After Unmute, each syllable that hasn't begun is heard once, on time. One that has begun
-stays silent.
+stays silent. No message lies over Mute.
 
 Picking a syllable puts the focus on its trail's "Back in time". If the focus is in the trail when
 that closes, it goes back to the syllable last picked, or to the bird's card if the place where you
@@ -49,6 +49,26 @@ doesn't.
 Tabs share the shelf, which school is on show, and the song. A change to the school on show in one
 cuts short another's lesson, and takes away any question that it was asking.
 
+### Tending the birds while they sing
+
+During a lesson or a hurry you can move any bird, hush or wake an elder, and change a chick's food.
+A change shows and is saved at once. The brood's size, branching, tracing and other songs stay
+locked.
+
+- **A lesson goes on as it began, so a change counts from the next brood.** The chicks have already
+  memorized their tutors, and each keeps the song that you hear it settle on. Its record has the
+  food and tutors that it began with. To change this brood, reload and raise it again. In a hurry,
+  the bird that's singing has already grown up, so a change counts for the chicks on show.
+- When a brood grows up, new chicks hatch on the perches and with the food that you last chose, and
+  an elder who stays is as you left it. A bird that you're holding goes back to its perch.
+- Selecting a bird gives its perch and Hush, and doesn't make it sing. One that has flown can't be
+  selected meanwhile.
+- Each brood's first bird is selected as it grows up, unless you've selected a bird since the lesson
+  or hurry began. Moving or hushing one, or going to its perch or Hush, counts as selecting it. Yours
+  stays selected until it flies, and is still selected when the lesson or hurry ends.
+- When a lesson ends, the focus goes to "Raise the brood", unless it's on a bird or on a control
+  that tends one.
+
 ### The shelf
 
 The shelf holds up to six schools, and opens from the masthead.
@@ -67,8 +87,8 @@ The shelf holds up to six schools, and opens from the masthead.
 ### Branching
 
 A branch has the birds up to its generation, the same luck, and the aviary as it was when the next
-brood was raised. From the newest generation, that's the aviary as it is now. The shelf gives the
-school that it came from by its present name, or says that this has gone.
+brood was raised, which is as its lesson began. From the newest generation, that's the aviary as it
+is now. The shelf gives the school that it came from by its present name, or says that this has gone.
 
 **Earlier releases didn't keep past perches.** Their save opens as "School 1". A branch from a
 generation whose next brood they raised gets that brood's size and food, with the elders awake and
