@@ -148,6 +148,9 @@ button.tile:disabled { opacity: 1; }
   .panel, .slate { padding: 12px; }
   .panel > footer { position: static; }
   .masthead > p { order: 1; width: 100%; }
+
+  /* Toasts begin below the masthead's second row, which is as low in the window as Mute ever is. */
+  .toasts { --toasts-inset: 4.75rem auto auto max(8px, 50vw - 260px); }
 }
 
 @media (prefers-reduced-motion: reduce) {
