@@ -58,8 +58,8 @@ view Page() {
       <GuessedPerches newest={aviary.book.latest_generation()}/>
       <div class="stage" key={shelf.shown}>
         <Scene aviary={aviary}/>
-        if lesson.stage is some(stage) {
-          <Classroom aviary={aviary} stage={stage}/>
+        if lesson.stage is some(stage) and lesson.taught is some(taught) {
+          <Classroom aviary={taught} stage={stage}/>
         } else {
           <BirdCard aviary={aviary} id={school.selected}/>
         }

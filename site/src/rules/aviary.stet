@@ -227,6 +227,22 @@ pub fn Aviary.raise_brood(edit self) {
   (@book, @elders) = (book, elders)
 }
 
+// Whether this differs from the aviary that a lesson began with only in perches, hushing and food.
+pub fn Aviary.is_tended_from(self, taught: Aviary) -> Bool {
+  @book == taught.book and @seed == taught.seed and @chicks.size == taught.chicks.size
+}
+
+// Ends a lesson, during which the keeper may have tended the birds. The brood grows up as it was
+// taught, and then the elders and the new chicks are as the keeper left them.
+pub fn Aviary.graduate(edit self, taught: Aviary) {
+  require @is_tended_from(taught)
+
+  (elders, chicks) = (@elders_with_brood(), copy @chicks)
+  (@elders, @chicks) = (taught.elders, taught.chicks)
+  @raise_brood()
+  (@elders, @chicks) = (elders, chicks)
+}
+
 fn Aviary.elders_with_brood(self) -> List<Elder> {
   spec end = @book.birds.size + @chicks.size
   claim is_one_to_a_perch(result, @chicks)

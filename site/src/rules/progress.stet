@@ -7,13 +7,14 @@ import ./songbook { keeps_grown_birds }
 // A place on the shelf is empty if it has no aviary.
 pub data Saved is Json { aviary: Aviary? = none, plaque: Plaque = Plaque {} }
 
-// `graduate` ends a lesson, and holds the aviary that the lesson was played for.
+// `graduate` ends a lesson. It holds the aviary that the lesson was played for, and the one that's
+// on show, in which the keeper may have tended the birds since.
 pub type Progress =
   | open(Saved)
   | rename(name: Text)
   | arrange(Change)
   | raise_brood
-  | graduate(Aviary)
+  | graduate(taught: Aviary, shown: Aviary)
 
 // `meant` is the id of the school that the keeper was looking at.
 pub fn advance(edit school: Saved, meant: Size, progress: Progress) {
@@ -35,7 +36,7 @@ pub fn advance(edit school: Saved, meant: Size, progress: Progress) {
   claim if progress is :rename(_) { identical(school.aviary, old school.aviary) }
 
   // A lesson raises no chicks but those that it showed, with the same tutors and food.
-  claim if progress is :graduate(taught) and (old school.aviary) != taught {
+  claim if progress is :graduate(_, shown) and (old school.aviary) != shown {
     identical(school, old school)
   }
 
@@ -45,8 +46,10 @@ pub fn advance(edit school: Saved, meant: Size, progress: Progress) {
     _ if school.plaque.id != meant => {}
     :rename(name) => school.plaque.name = name
     :arrange(change) => if edit school.aviary is some(aviary) { aviary.arrange(change) }
-    :graduate(taught) if school.aviary != taught => {}
-    :raise_brood | :graduate(_) => if edit school.aviary is some(aviary) { aviary.raise_brood() }
+    :raise_brood => if edit school.aviary is some(aviary) { aviary.raise_brood() }
+    :graduate(taught, shown) => if edit school.aviary is some(aviary) {
+      if aviary == shown and aviary.is_tended_from(taught) { aviary.graduate(taught) }
+    }
   }
 }
 

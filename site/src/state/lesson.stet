@@ -1,7 +1,8 @@
 // Raises the brood, either a stage at a time or in a hurry.
 //
-// The stages only show what `raise_brood` is going to do, and the brood grows up in one step at the
-// end. So a lesson that's cut short by a reload leaves the chicks as they were.
+// The stages only show what `graduate` is going to do, and the brood grows up in one step at the
+// end. So a lesson that's cut short by a reload leaves them chicks.
+import ../rules/aviary { Aviary }
 import ../rules/recital { Stage }
 import ../rules/score { Cue, duration }
 import ./hand
@@ -17,6 +18,9 @@ const pause = 300ms
 pub var stage: Stage? = none
 pub var is_hurrying = false
 
+// The aviary as the lesson began, which is what its chicks learn from.
+pub var taught: Aviary? = none
+
 // Nothing can be moved or fed meanwhile, since that would change what's being shown.
 pub live is_running = @stage is not none or @is_hurrying
 
@@ -25,9 +29,10 @@ pub action teach() {
 
   if @is_running { return }
   clear_the_room()
+  @taught = school.current
   for next in Stage.all {
     @stage = next
-    await perform(recital.lesson(school.current else break, next))
+    await perform(recital.lesson(@taught else break, next))
   }
 
   graduate()
@@ -35,7 +40,8 @@ pub action teach() {
 
 pub fn skip_to_end() {
   if @stage is none { return }
-  interrupt()
+  teach.stop()
+  player.stop()
   graduate()
 }
 
@@ -61,7 +67,7 @@ pub fn interrupt() {
   teach.stop()
   hurry.stop()
   player.stop()
-  (@stage, @is_hurrying) = (none, false)
+  (@stage, @taught, @is_hurrying) = (none, none, false)
 }
 
 fn clear_the_room() {
@@ -71,7 +77,7 @@ fn clear_the_room() {
 
 fn graduate() {
   @stage = none
-  school.graduate()
+  school.graduate(@taught.take() else return)
   Window.focus("raise")
 }
 

@@ -131,7 +131,7 @@ pub fn arrange(change: Change) {
 
 pub fn raise_brood() { grow_up(:raise_brood) }
 
-pub fn graduate() { grow_up(:graduate(@current else return)) }
+pub fn graduate(taught: Aviary) { grow_up(:graduate(taught, @current else return)) }
 
 // The first of the brood is selected, so that its new song is on show.
 fn grow_up(progress: Progress) {
