@@ -1,5 +1,5 @@
 // What can't be undone must apply only to the aviary that the keeper was looking at.
-import test_tabs { BrowserTab, open_tab, wait }
+import test_tabs { BrowserTab, css, open_tab, wait }
 import ./state/speaker { Speaker }
 import ./views/helpers { FakeSpeaker, open_school, played, saved_aviary }
 
@@ -84,4 +84,29 @@ test "a lesson raises nobody if its tab slept through a change, before it or dur
   tab.click("Raise the brood")
   tab.click("Skip")
   expect saved_aviary(tab).book.latest_generation() == changed.book.latest_generation() + 1
+}
+
+test "a change in one tab cuts short another's lesson, even if both tabs are tending" {
+  (tab, other) = (open_school(), open_tab("/"))
+  tab.click("Raise the brood")
+  other.click("Raise the brood")
+  tab.click("Husks for Pip")
+  expect tab.count(css(".classroom")) == 1 and other.count(css(".classroom")) == 0
+  other.click("Grubs for Moss")
+  expect tab.count(css(".classroom")) == 0
+  wait(30s)
+  expect saved_aviary(tab).book.birds.size == 1
+  expect saved_aviary(tab).chicks.map(chick => chick.food) == [:husks, :millet, :grubs, :millet]
+}
+
+test "tending a bird doesn't hide from a lesson the change that its tab slept through" {
+  set_time_limit(120s)
+  tab = open_school()
+  tab.click("Raise the brood")
+  change_unheard(tab)
+  changed = saved_aviary(tab)
+  tab.click("Grubs for Tansy")
+  expect tab.count(css(".classroom")) == 0
+  wait(30s)
+  expect saved_aviary(tab).book == changed.book
 }

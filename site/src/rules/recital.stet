@@ -66,14 +66,17 @@ pub fn procession(aviary: Aviary, line: [BirdId]) -> List<Cue> {
   in_turn(List.filled_by(count, i => song(aviary, line[i * (line.size - 1) / (count - 1)])))
 }
 
-// What's heard at one stage of raising the brood. The chicks overlap less as they grow.
-pub fn lesson(aviary: Aviary, stage: Stage) -> List<Cue> {
-  match stage {
-    :listening => chorus(aviary)
-    :babbling => as_round(attempts(aviary, stage), 280)
-    :practicing => as_round(attempts(aviary, stage), 700)
-    :settling => in_turn(attempts(aviary, stage))
+// What's heard at one stage of raising the brood. The chicks overlap less as they grow. They sing
+// what they were `taught`, from wherever they sit `now`.
+pub fn lesson(taught: Aviary, stage: Stage, now: Aviary) -> List<Cue> {
+  score = match stage {
+    :listening => chorus(taught)
+    :babbling => as_round(attempts(taught, stage), 280)
+    :practicing => as_round(attempts(taught, stage), 700)
+    :settling => in_turn(attempts(taught, stage))
   }
+
+  score.map(cue => Cue { ..cue, pan: pan(now, cue.spot.bird) })
 }
 
 fn chorus(aviary: Aviary) -> List<Cue> {

@@ -5,7 +5,6 @@ import extra/sortable/dragging
 import ../rules/aviary { Aviary, Change }
 import ../rules/bird { BirdId }
 import ../rules/perches { Point, all_perches, aviary_height, aviary_width, nearest }
-import ./lesson
 import ./school
 
 // A bird is held by its body, which is this far above its feet.
@@ -30,12 +29,17 @@ live drag = dragging.drag<BirdId>(
 )
 
 pub fn reach_for(id: BirdId, event: PointerEvent) {
-  if not lesson.is_running { @drag.begin(id, event.handle, on_handle: true) }
+  @drag.begin(id, event.handle, on_handle: true)
 }
 
 pub fn let_go() {
   @drag.stop()
   (@held, @feet) = (none, none)
+}
+
+// The empty hand is followed until the press ends, which would otherwise count as a click.
+pub fn put_back() {
+  if @drag.is_lifted { (@held, @feet) = (none, none) } else { let_go() }
 }
 
 task cancel_on_escape {
@@ -52,6 +56,7 @@ fn lift(id: BirdId) {
 }
 
 fn follow() {
+  if @held is none { return }
   box = page.rect("#scene > svg") else return
   scale = F64(aviary_width) / box.width
   @feet =

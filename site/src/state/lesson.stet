@@ -21,7 +21,7 @@ pub var is_hurrying = false
 // The aviary as the lesson began, which is what its chicks learn from.
 pub var taught: Aviary? = none
 
-// Nothing can be moved or fed meanwhile, since that would change what's being shown.
+// The birds can be tended meanwhile, but the brood keeps its size, and nothing else is played.
 pub live is_running = @stage is not none or @is_hurrying
 
 pub action teach() {
@@ -32,7 +32,7 @@ pub action teach() {
   @taught = school.current
   for next in Stage.all {
     @stage = next
-    await perform(recital.lesson(@taught else break, next))
+    await perform(recital.lesson(@taught else break, next, school.current else break))
   }
 
   graduate()
@@ -52,12 +52,13 @@ pub action hurry() {
   clear_the_room()
   @is_hurrying = true
   for _ in 0..hurried_generations {
+    first = school.current?.book.birds.size else break
     school.raise_brood()
     aviary = school.current else break
 
     // No brood was raised if another tab has put a different school in this one's place.
-    if aviary.chick(school.selected) is not none { break }
-    await perform(recital.song(aviary, school.selected))
+    if first >= aviary.book.birds.size { break }
+    await perform(recital.song(aviary, first))
   }
 
   @is_hurrying = false

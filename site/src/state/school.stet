@@ -125,7 +125,7 @@ pub fn select(id: BirdId) {
 pub fn select_quietly(id: BirdId) { @chosen = id }
 
 pub fn arrange(change: Change) {
-  if lesson.is_running { return }
+  if lesson.is_running and change is :add_chick | :remove_chick { return }
   shelf.save(shelf.shown, @plaque.id, :arrange(change))
 }
 
@@ -135,6 +135,7 @@ pub fn graduate(taught: Aviary) { grow_up(:graduate(taught, @current else return
 
 // The first of the brood is selected, so that its new song is on show.
 fn grow_up(progress: Progress) {
+  hand.put_back()
   @chosen = @current?.book.birds.size else return
   seen_before = copy @seen
   shelf.save(shelf.shown, @plaque.id, progress)

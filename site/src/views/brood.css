@@ -1,5 +1,7 @@
 h2 { outline: none; }
-.hint { color: var(--soft-ink); font-size: 0.85rem; line-height: 1.4; }
+.hint { display: grid; color: var(--soft-ink); font-size: 0.85rem; line-height: 1.4; }
+.hint p { grid-area: 1 / 1; }
+.unseen { visibility: hidden; }
 
 fieldset { display: flex; flex-direction: row; align-items: center; gap: 3px; margin: 0; padding: 0; border: 0; }
 .size { gap: 8px; font-size: 0.85rem; }

@@ -13,9 +13,7 @@ pub view Brood(aviary: Aviary) {
       <h2 id="brood" tabindex="-1">"Generation {aviary.book.latest_generation() + 1}"</h2>
       <BroodSize size={aviary.chicks.size}/>
     </header>
-    <p class="hint">
-      "Drag birds between perches to choose who hears whom. A chick that’s fed less tires sooner, and settles flat."
-    </p>
+    <Hint/>
     <ul>
       for i, chick in aviary.chicks key i {
         <Pupil id={aviary.chick_id(i)} chick={chick} heard={aviary.hearing(chick.perch)}/>
@@ -24,6 +22,21 @@ pub view Brood(aviary: Aviary) {
     <Figures aviary={aviary}/>
     <Bells/>
   </section>
+}
+
+// Both hints take up room all the time, so that the food doesn't move as a lesson ends.
+view Hint() {
+  is_teaching = lesson.stage is not none
+
+  <div class="hint">
+    <p class.unseen={is_teaching}>
+      "Drag birds between perches to choose who hears whom. A chick that’s fed less tires sooner, and settles flat."
+    </p>
+    <p class.unseen={not is_teaching}>
+      <b>"What you change now counts from the next brood."</b>
+      " These chicks finish their lesson with the tutors and food that they began with."
+    </p>
+  </div>
 }
 
 view Bells() {
@@ -73,7 +86,7 @@ view Pupil(id: BirdId, chick: Chick, heard: Hearing) {
       <b>{name(id)}</b>
       <small>"stamina {chick.food.stamina}"</small>
     </button>
-    <fieldset class="food" disabled={lesson.is_running} aria-label="Food for {name(id)}">
+    <fieldset class="food" aria-label="Food for {name(id)}">
       for food in Food.all {
         <button
           class="small"

@@ -32,16 +32,15 @@ test "a lesson that's skipped raises just one brood" {
   expect generation(tab) == "Generation 2" and tab.is_focused("Raise the brood")
 }
 
-test "nothing can be changed during a lesson, and a reload leaves the chicks as they were" {
+test "the brood's size is locked during a lesson, and a reload leaves the chicks as they were" {
   tab = open_school()
   before = saved_aviary(tab)
   tab.click("Raise the brood")
   wait(3s)
-  for label in ["Husks for Pip", "One chick more", "Hurry through 10 generations"] {
+  for label in ["One chick fewer", "One chick more", "Hurry through 10 generations"] {
     expect tab.is_disabled(label)
   }
 
-  tab.click(css(`.vacancy[data-perch="0"]`))
   tab.reload()
   expect saved_aviary(tab) == before and tab.is_enabled("Raise the brood")
 }

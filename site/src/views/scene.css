@@ -28,9 +28,6 @@ svg { display: block; width: 100%; user-select: none; -webkit-user-select: none;
 .mark { fill: #ffffff66; stroke: #74523a99; stroke-dasharray: 3 3; transition: scale 150ms; }
 .vacancy:hover .mark, .target .mark { fill: #f6cf72; scale: 1.8; }
 
-.locked .resident, .locked .vacancy { cursor: default; }
-.locked .mark { opacity: 0; }
-
 .voice { color: #a53b16; pointer-events: none; }
 .voice .stroke { stroke-width: 3; animation: float 400ms ease-out forwards; }
 

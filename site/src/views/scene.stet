@@ -8,7 +8,6 @@ import ../rules/perches {
 }
 import ../state/draft
 import ../state/hand
-import ../state/lesson
 import ../state/player
 import ../state/school
 import ./earshot { Earshot }
@@ -44,7 +43,7 @@ pub view Scene(aviary: Aviary) {
     if Window.matches_media("(max-width: 700px)") { await center_scene() }
   }
 
-  <Sideways class="scene" class.locked={lesson.is_running} id="scene" fits_wide_window>
+  <Sideways class="scene" id="scene" fits_wide_window>
     <svg viewBox="0 0 {aviary_width} {aviary_height}" role="group" aria-label="The aviary">
       <Scenery/>
       <Earshot aviary={aviary}/>
