@@ -59,7 +59,7 @@ view Page() {
       <div class="stage" key={shelf.shown}>
         <Scene aviary={aviary}/>
         if lesson.stage is some(stage) and lesson.taught is some(taught) {
-          <Classroom aviary={taught} stage={stage}/>
+          <Classroom aviary={aviary} taught={taught} stage={stage}/>
         } else {
           <BirdCard aviary={aviary} id={school.selected}/>
         }

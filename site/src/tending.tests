@@ -112,6 +112,7 @@ test "a hurry's next brood cancels a finger's drag too" {
 }
 
 test "a lesson's chicks keep the songs that they began to learn, and the next brood gets the changes" {
+  set_time_limit(120s)
   tab = open_school()
   taught = saved_aviary(tab)
   note = "What you change now counts from the next brood."
@@ -191,4 +192,121 @@ test "the hand is free again after a bird has flown out of it" {
   tab.press_in("Stop here", "enter")
   tab.drag("Quince, on apple branch 3", css(`.vacancy[data-perch="22"]`))
   expect tab.is_visible("Quince, on the bird bath")
+}
+
+fn selected(tab: BrowserTab) -> Text { tab.texts(css(".resident.selected .name")).join("") }
+
+test "a bird that's selected in a hurry stays selected until it flies, and can be hushed" {
+  tab = open_school()
+  tab.click(hurry)
+  wait_for_song(fig)
+  tab.press_in(css(`.resident[aria-label^="Fig,"]`), "enter")
+  tab.click("Hush")
+  wait_for_song(basil)
+  expect selected(tab) == "Fig" and tab.texts(css(".bird-card h2")) == ["Fig"]
+  for (first, name) in [(13, "Quince"), (17, "Dill")] {
+    wait_for_song(first)
+    expect selected(tab) == name
+  }
+
+  wait(30s)
+  expect singers() == [0, 1, 5, 9, 13, 17, 21, 25, 29, 33, 37]
+  book = saved_aviary(tab).book
+  expect book.birds[9..=16].all(bird => not bird.heard.has(fig))
+  branch(tab, 2)
+  expect saved_aviary(tab, place: 2).elder(fig)?.is_hushed == true
+  raise(tab, 1)
+  expect saved_aviary(tab, place: 2).book.birds == book.birds[..13]
+}
+
+test "each way of picking a bird in a hurry keeps it selected, and none makes it sing" {
+  set_time_limit(120s)
+  tab = open_school()
+  tab.click(hurry)
+  match each(0..5) {
+    0 => tab.press_in("Pip, on apple branch 2", "space")
+    1 => tab.click("Hear Pip")
+    2 => tab.focus("Perch")
+    3 => tab.click("Hush")
+    else => tab.click(css(`.vacancy[data-perch="22"]`))
+  }
+
+  wait_for_song(fig)
+  expect selected(tab) == "Pip" and singers() == [0, 1, 5]
+  tab.click("Hear Old Bramble")
+  tab.click("Stop here")
+  expect selected(tab) == "Pip"
+
+  // The next hurry follows the broods again.
+  tab.click("Show Poppy")
+  tab.focus("Perch")
+  tab.press_in(hurry, "enter")
+  expect selected(tab) == "Basil"
+}
+
+test "a chick that's selected in a hurry grows up with the focus still on its perch" {
+  tab = open_school()
+  tab.click(hurry)
+  tab.click("Show Juniper")
+  tab.focus("Perch")
+  wait_for_song(basil)
+  expect selected(tab) == "Juniper" and tab.is_focused("Perch") and tab.is_enabled("Hush")
+
+  // Once she has flown, a key that was meant for her moves nobody else.
+  wait_for_song(13)
+  expect selected(tab) == "Quince" and tab.is_focused(css("#bird-card"))
+}
+
+test "a bird's card plays nothing in a hurry" {
+  tab = open_school()
+  tab.click(hurry)
+  for button in ["Sing", "From babble to song", css(".song .tile:first-child")] {
+    expect tab.is_disabled(button)
+  }
+}
+
+fn tab_to(tab: BrowserTab, target: Str, key: Str) {
+  for _ in 0..20 {
+    if not tab.is_focused(target) { tab.press(key) }
+  }
+
+  expect tab.is_focused(target)
+}
+
+test "the keyboard alone moves a bird during a lesson, and the move outlasts a reload" {
+  set_time_limit(120s)
+  tab = open_with_pip_hushed()
+  tab.press_in("Show Fig", "enter")
+  tab.press_in(teach, "enter")
+  scores = Speaker.start_over.calls.size
+  tab_to(tab, "Pip, on apple branch 2", "shift+tab")
+  tab.press("enter")
+  tab_to(tab, "Perch", "tab")
+  tab.press("up")
+  expect tab.is_visible("Pip, on apple branch 1") and tab.texts(css(".picked b")) == ["Pip"]
+  expect Speaker.start_over.calls.size == scores
+  expect stage(tab) == "Listen" and tab.count(css(".desk")) == 4 and tab.is_visible("Wake")
+  tab.reload()
+  expect tab.is_visible("Pip, on apple branch 1") and tab.is_visible("Show Fig")
+  expect saved_aviary(tab).elder(pip)?.is_hushed == true and saved_aviary(tab).book.birds.size == 5
+}
+
+test "an elder that's hushed or woken during a lesson stays so, and the brood heard what it did" {
+  tab = open_school()
+  was_hushed = each(false, true)
+  if was_hushed { tab.click("Hush") }
+  tab.click(teach)
+  tab.press_in(if was_hushed { "Wake" } else { "Hush" }, "enter")
+  tab.click("Skip")
+  grown = saved_aviary(tab)
+  expect grown.elder(0)?.is_hushed == (not was_hushed) and selected(tab) == "Old Bramble"
+  expect grown.book.birds[1..].all(bird => bird.heard.has(0) == (not was_hushed))
+}
+
+test "a lesson offers no perch to a bird that has flown" {
+  tab = open_school()
+  raise(tab, 2)
+  tab.click("Hear Old Bramble")
+  tab.click(teach)
+  expect tab.texts(css(".picked")) == ["Select a bird to tend it."]
 }

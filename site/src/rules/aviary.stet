@@ -281,7 +281,7 @@ fn Aviary.elders_with_brood(self) -> List<Elder> {
 }
 
 // Whether a bird will still be here for the brood after this one.
-fn Aviary.will_stay(self, id: BirdId) -> Bool {
+pub fn Aviary.will_stay(self, id: BirdId) -> Bool {
   bird = @book.birds.get(id) else return true
   is_elder_to(bird.generation, @book.latest_generation() + 2)
 }

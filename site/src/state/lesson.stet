@@ -74,6 +74,7 @@ pub fn interrupt() {
 fn clear_the_room() {
   hand.let_go()
   tracing.close()
+  school.follow_the_broods()
 }
 
 fn graduate() {

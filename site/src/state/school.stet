@@ -26,6 +26,9 @@ pub live seen = @current.map(aviary => sightings(aviary.book)) else []
 
 var chosen = first_of_newest()
 
+// Whether the keeper has chosen that bird since the lesson or hurry began.
+var is_picked = false
+
 // A chick that's chosen may since have been taken out of the brood.
 pub live selected: BirdId = match @current {
   some(aviary) => min(@chosen, aviary.chick_id(aviary.chicks.size - 1))
@@ -114,18 +117,26 @@ pub fn start_over() {
   }
 }
 
-// A grown bird sings when it's selected.
+// A grown bird sings when it's selected. During a lesson or a hurry, a bird is selected only to be
+// tended.
 pub fn select(id: BirdId) {
-  if lesson.is_running { return }
   aviary = @current else return
+  if lesson.is_running {
+    if aviary.perch_of(id) is not none { select_quietly(id) }
+    return
+  }
+
   @chosen = id
   if id < aviary.book.birds.size { player.play(recital.song(aviary, id)) }
 }
 
-pub fn select_quietly(id: BirdId) { @chosen = id }
+pub fn select_quietly(id: BirdId) { (@chosen, @is_picked) = (id, true) }
+
+pub fn follow_the_broods() { @is_picked = false }
 
 pub fn arrange(change: Change) {
   if lesson.is_running and change is :add_chick | :remove_chick { return }
+  if change is :move(id, _) | :hush(id, _) { select_quietly(id) }
   shelf.save(shelf.shown, @plaque.id, :arrange(change))
 }
 
@@ -133,10 +144,15 @@ pub fn raise_brood() { grow_up(:raise_brood) }
 
 pub fn graduate(taught: Aviary) { grow_up(:graduate(taught, @current else return)) }
 
-// The first of the brood is selected, so that its new song is on show.
+// The first of the brood is selected, so that its new song is on show, unless the keeper has picked
+// a bird that's staying.
 fn grow_up(progress: Progress) {
   hand.put_back()
-  @chosen = @current?.book.birds.size else return
+  aviary = @current else return
+  if not (@is_picked and aviary.will_stay(@chosen)) {
+    (@chosen, @is_picked) = (aviary.book.birds.size, false)
+  }
+
   seen_before = copy @seen
   shelf.save(shelf.shown, @plaque.id, progress)
   for sighting in @seen {

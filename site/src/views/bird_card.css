@@ -1,6 +1,8 @@
 .bird-card:focus-visible { outline: 2px solid var(--chalk); outline-offset: -6px; }
 .story { margin-top: -6px; color: var(--soft-chalk); font-size: 0.85rem; }
 
+.tending { display: contents; }
+
 select {
   width: auto;
   height: 26px;

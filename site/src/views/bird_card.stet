@@ -18,24 +18,17 @@ import ./strokes { tints }
 import ./words { provenance, semitones }
 
 pub view BirdCard(aviary: Aviary, id: BirdId) {
-  <fieldset
-    class="slate bird-card"
-    id="bird-card"
-    tabindex="-1"
-    aria-label="The selected bird"
-    disabled={lesson.is_running}
-  >
+  <fieldset class="slate bird-card" id="bird-card" tabindex="-1" aria-label="The selected bird">
+    <header>
+      <h2>{name(id)}</h2>
+      <div class="row">
+        <Tending aviary={aviary} id={id}/>
+        if id < aviary.book.birds.size { <SongButtons aviary={aviary} id={id}/> }
+      </div>
+    </header>
     if aviary.chick(id) is some(chick) {
-      <header>
-        <h2>{name(id)}</h2>
-        <PerchPicker aviary={aviary} id={id} perch={chick.perch}/>
-      </header>
       <Tutors book={aviary.book} heard={aviary.hearing(chick.perch)}/>
     } else if aviary.book.birds.get(id) is some(bird) {
-      <header>
-        <h2>{name(id)}</h2>
-        <Controls aviary={aviary} id={id}/>
-      </header>
       <p class="story">"{story(aviary, id, bird)} Pick a syllable to trace it back."</p>
       <div class="song">
         for slot in 0..bird.song.size {
@@ -58,22 +51,35 @@ fn story(aviary: Aviary, id: BirdId, bird: Bird) -> Text {
   if elder.is_hushed { "{past} Hushed, so no chick will hear this." } else { past }
 }
 
-view Controls(aviary: Aviary, id: BirdId) {
-  <div class="row">
+// A bird's perch, and an elder's Hush. A hurry mustn't hand these to another bird while they're in
+// use, so going to them selects theirs, and each bird has its own.
+pub view Tending(aviary: Aviary, id: BirdId) {
+  perch = aviary.perch_of(id) else return
+
+  <div class="tending" key={id} on.focusin={school.select_quietly(id)}>
+    <PerchPicker aviary={aviary} id={id} perch={perch}/>
     if aviary.elder(id) is some(elder) {
-      <PerchPicker aviary={aviary} id={id} perch={elder.perch}/>
       <button class="small" on.click={school.arrange(:hush(id, not elder.is_hushed))}>
         <Icon name={icons.moon}/>
         if elder.is_hushed { "Wake" } else { "Hush" }
       </button>
     }
-    if id != founder {
-      <button class="small" on.click={player.play(recital.growing_up(aviary, id))}>
-        <Icon name={icons.egg}/>"From babble to song"
-      </button>
-    }
-    <button class="small play" on.click={school.select(id)}><Icon name={icons.play}/>"Sing"</button>
   </div>
+}
+
+view SongButtons(aviary: Aviary, id: BirdId) {
+  if id != founder {
+    <button
+      class="small"
+      disabled={lesson.is_running}
+      on.click={player.play(recital.growing_up(aviary, id))}
+    >
+      <Icon name={icons.egg}/>"From babble to song"
+    </button>
+  }
+  <button class="small play" disabled={lesson.is_running} on.click={school.select(id)}>
+    <Icon name={icons.play}/>"Sing"
+  </button>
 }
 
 // This does what dragging does, for someone who's using the keyboard. It leaves out the perches
@@ -96,6 +102,7 @@ view SyllableTile(book: Songbook, spot: Spot) {
   <button
     class="plain tile"
     id={tracing.control_id(spot, :top)}
+    disabled={lesson.is_running}
     on.click={tracing.follow(spot, :top)}
   >
     <Lane book={book} spot={spot} height={144.0}/>

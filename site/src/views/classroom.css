@@ -11,6 +11,9 @@
 
 .stages [aria-current="step"] { background: #f6cf72; color: var(--ink); }
 
+.picked { min-height: 26px; margin-left: auto; }
+.picked b { font: 600 1rem var(--font-heading); }
+
 .desks {
   display: grid;
   flex: 1;
@@ -19,3 +22,8 @@
 }
 
 .desk :global(svg) { max-height: 130px; }
+
+/* The bird gets a row of its own, so that Skip doesn't move when another is selected. */
+@media (max-width: 1180px) {
+  .picked { order: 1; width: 100%; }
+}

@@ -6,6 +6,8 @@ import ../rules/names { name }
 import ../rules/recital { Stage }
 import ../rules/sound { Sound }
 import ../state/lesson
+import ../state/school
+import ./bird_card { Tending }
 import ./sonogram { Sonogram }
 import ./strokes { tint_of }
 import ./words { recipe }
@@ -17,7 +19,8 @@ table caption(stage: Stage) -> Str {
   :settling   => "Wherever each has got to is its song for life."
 }
 
-pub view Classroom(aviary: Aviary, stage: Stage) {
+// The desks show what was `taught`, whatever has been done in the `aviary` since.
+pub view Classroom(aviary: Aviary, taught: Aviary, stage: Stage) {
   <section class="slate classroom" aria-label="Lesson">
     <header>
       <ol class="stages">
@@ -27,17 +30,25 @@ pub view Classroom(aviary: Aviary, stage: Stage) {
           </li>
         }
       </ol>
+      <div class="row picked" role="group" aria-label="The selected bird">
+        if aviary.perch_of(school.selected) is none {
+          <p>"Select a bird to tend it."</p>
+        } else {
+          <b>{name(school.selected)}</b>
+          <Tending aviary={aviary} id={school.selected}/>
+        }
+      </div>
       <button class="small" autofocus on.click={lesson.skip_to_end()}>
         <Icon name={icons.skip_forward}/>"Skip"
       </button>
     </header>
     <p role="status">{caption(stage)}</p>
     <div class="desks">
-      for i, chick in aviary.chicks key i {
+      for i, chick in taught.chicks key i {
         <Desk
-          aviary={aviary}
-          id={aviary.chick_id(i)}
-          heard={aviary.hearing(chick.perch)}
+          aviary={taught}
+          id={taught.chick_id(i)}
+          heard={taught.hearing(chick.perch)}
           stage={stage}
         />
       }
