@@ -2,6 +2,7 @@
 //
 // The stages only show what `graduate` is going to do, and the brood grows up in one step at the
 // end. So a lesson that's cut short by a reload leaves them chicks.
+import browser
 import ../rules/aviary { Aviary }
 import ../rules/recital { Stage }
 import ../rules/score { Cue, duration }
@@ -79,8 +80,16 @@ fn clear_the_room() {
 
 fn graduate() {
   @stage = none
+  tended = school.selected
   school.graduate(@taught.take() else return)
-  Window.focus("raise")
+
+  // A key that was meant for a bird mustn't begin another lesson. The lesson's perch and Hush give
+  // way to the card's, unless their bird has just flown.
+  if document.active_element?.closest(".tending > *") is some(control) {
+    Window.focus(if school.selected == tended { control.id } else { "bird-card" })
+  } else if document.active_element?.closest(".resident, .singer, .pupil") is none {
+    Window.focus("raise")
+  }
 }
 
 fn perform(score: List<Cue>) {

@@ -59,7 +59,7 @@ pub view Tending(aviary: Aviary, id: BirdId) {
   <div class="tending" key={id} on.focusin={school.select_quietly(id)}>
     <PerchPicker aviary={aviary} id={id} perch={perch}/>
     if aviary.elder(id) is some(elder) {
-      <button class="small" on.click={school.arrange(:hush(id, not elder.is_hushed))}>
+      <button class="small" id="hush" on.click={school.arrange(:hush(id, not elder.is_hushed))}>
         <Icon name={icons.moon}/>
         if elder.is_hushed { "Wake" } else { "Hush" }
       </button>
@@ -86,6 +86,7 @@ view SongButtons(aviary: Aviary, id: BirdId) {
 // that are taken, since arrowing past one would turn its bird off it.
 view PerchPicker(aviary: Aviary, id: BirdId, perch: Perch) {
   <select
+    id="perch"
     aria-label="Perch"
     value={Int(perch)}
     on.change={school.arrange(:move(id, Perch.of(value) else return))}
