@@ -64,8 +64,8 @@ locked.
 - Selecting a bird gives its perch and Hush, and doesn't make it sing. One that has flown can't be
   selected meanwhile.
 - Each brood's first bird is selected as it grows up, unless you've selected a bird since the lesson
-  or hurry began. Moving or hushing one, or going to its perch or Hush, counts as selecting it. Yours
-  stays selected until it flies, and is still selected when the lesson or hurry ends.
+  or hurry began. Moving or hushing one, or going to its perch or Hush, counts as selecting it.
+  Yours stays selected until it flies, and is still selected when the lesson or hurry ends.
 - When a lesson ends, the focus goes to "Raise the brood", unless it's on a bird or on a control
   that tends one.
 
@@ -88,7 +88,8 @@ The shelf holds up to six schools, and opens from the masthead.
 
 A branch has the birds up to its generation, the same luck, and the aviary as it was when the next
 brood was raised, which is as its lesson began. From the newest generation, that's the aviary as it
-is now. The shelf gives the school that it came from by its present name, or says that this has gone.
+is now. The shelf gives the school that it came from by its present name, or says that this has
+gone.
 
 **Earlier releases didn't keep past perches.** Their save opens as "School 1". A branch from a
 generation whose next brood they raised gets that brood's size and food, with the elders awake and
@@ -106,9 +107,9 @@ another tab's change to the school on show. Its songs can't be played during a l
 These are proved of every school, branches included, mostly in `songbook.stet` and `aviary.stet`:
 
 - **A chick borrows only syllables that it heard while young.** Each borrowed syllable's source is
-  in the song of an elder that was in the aviary, within earshot and not hushed when the chick was
-  raised. The chick remembers exactly that source's sound, and settles within three semitones and
-  60 ms of it, in that shape or in the one that it babbled.
+  in the song of an elder that was in the aviary, within earshot and not hushed when the chick's
+  lesson began, or when a hurry raised it. The chick remembers exactly that source's sound, and
+  settles within three semitones and 60 ms of it, in that shape or in the one that it babbled.
 - **It favors the tutors that it heard most clearly.** No tutor gives it more syllables than a
   clearer one does. If a tutor gives any, then one that's over 12 points clearer gives at least one
   more, one that's over 24 points clearer two more, and so on. So beside a tutor at 90%, one at 5%
@@ -140,6 +141,11 @@ These are proved of every school, branches included, mostly in `songbook.stet` a
 - Moving, feeding or hushing a bird does just that, and changes no other bird, except one that it
   trades perches with. A grown bird's record has the food that it was raised on.
 - Muting and unmuting write nothing to the browser's storage, where the aviary is kept.
+- **Tending the birds doesn't change a lesson's brood, and the lesson's end undoes no change.** The
+  brood, and the aviary that a branch goes back to, come from the perches, hushing and food that the
+  lesson began with. Afterwards the new chicks have the perches and food last chosen, and each elder
+  who stays is as it was left. If nothing was changed, the whole aviary is as raising the brood at
+  once would have left it.
 - A lesson raises nobody if the saved aviary isn't the one that the tab is showing.
 - The elders are the birds of the last two generations, and a brood has five birds at most. Raising
   one doesn't move or wake an elder who stays.
@@ -174,6 +180,8 @@ These are only tested:
 - How flat a chick settles on average on each food, and how food affects forgetting and mistakes.
 - That a chick takes its syllables in about its tutors' order, and not the same one over and over.
 - That the page plays the lesson that was worked out. It's proved that the bird keeps that song.
+- That the page remembers the aviary that a lesson began with, what stays locked meanwhile, which
+  bird is selected, and that a hurry goes on through your changes.
 - That a muted lesson raises the same brood, and that tracing leaves the aviary as it was.
 - That the page refuses such saves, and still opens those of the first release and the last.
 - That what you do in one school leaves the others' saves alone, and that a new school which is
@@ -182,7 +190,7 @@ These are only tested:
 - That the song you're composing outlasts a reload, and isn't replaced unasked.
 - The synthesizer's pitch and loudness, the WAV file, the figures, the dialects and the field notes.
 - What the page draws and plays, and its controls, including the focus, interrupted drags, two tabs
-  at once and a phone's screen.
+  at once, a phone's screen, and that no message covers Mute.
 - That sound reaches the speakers, that a song which is stopped or replaced is silent within 300 ms,
   and what's heard after Mute and Unmute.
 

@@ -237,10 +237,45 @@ pub fn Aviary.is_tended_from(self, taught: Aviary) -> Bool {
 pub fn Aviary.graduate(edit self, taught: Aviary) {
   require @is_tended_from(taught)
 
+  spec began = (old self).perched_like(taught)
+  claim never panics
+
+  // The brood, and the past that a branch goes back to, are as if nothing had been changed. So all
+  // that `raise_brood` claims of a brood is true of this one, and the aviary that it began in.
+  claim identical(@book, raised(began).book) and grew_from(began, self)
+
+  // If nothing was changed, then neither is anything else.
+  claim if identical(taught, old self) { identical(self, raised(taught)) }
+
+  // No change is undone.
+  claim @chicks == old @chicks
+  claim every elder in old @elders {
+    if is_recent(@book, elder.id) { @elders.has(elder) }
+  }
+
+  // Moving a chick or waking an elder at the last moment lends no syllable that wasn't heard.
+  claim every i, chick in taught.chicks {
+    every syllable in @book.birds[(old @book.birds.size) + i].song {
+      if syllable.origin is :learned(source) { is_audible(source.bird, chick.perch, taught.elders) }
+    }
+  }
+
   (elders, chicks) = (@elders_with_brood(), copy @chicks)
   (@elders, @chicks) = (taught.elders, taught.chicks)
   @raise_brood()
   (@elders, @chicks) = (elders, chicks)
+}
+
+spec fn Aviary.perched_like(self, taught: Aviary) -> Aviary {
+  require @is_tended_from(taught)
+
+  Aviary { ..self, elders: taught.elders, chicks: taught.chicks }
+}
+
+spec fn raised(aviary: Aviary) -> Aviary {
+  var grown = aviary
+  grown.raise_brood()
+  grown
 }
 
 fn Aviary.elders_with_brood(self) -> List<Elder> {

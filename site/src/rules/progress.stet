@@ -35,7 +35,11 @@ pub fn advance(edit school: Saved, meant: Size, progress: Progress) {
 
   claim if progress is :rename(_) { identical(school.aviary, old school.aviary) }
 
-  // A lesson raises no chicks but those that it showed, with the same tutors and food.
+  // A lesson raises no chicks but those that it showed, and none if another tab has changed them.
+  claim if progress is :graduate(taught, _) and old school.aviary is some(was) {
+    was.is_tended_from(taught) or identical(school, old school)
+  }
+
   claim if progress is :graduate(_, shown) and (old school.aviary) != shown {
     identical(school, old school)
   }

@@ -28,9 +28,7 @@ live drag = dragging.drag<BirdId>(
   on.cancel: let_go(),
 )
 
-pub fn reach_for(id: BirdId, event: PointerEvent) {
-  @drag.begin(id, event.handle, on_handle: true)
-}
+pub fn reach_for(id: BirdId, event: PointerEvent) { @drag.begin(id, event.handle, on_handle: true) }
 
 pub fn let_go() {
   @drag.stop()
