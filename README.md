@@ -104,62 +104,80 @@ another tab's change to the school on show. Its songs can't be played during a l
 
 ## The rules, and what's proved
 
-These are proved of every school, branches included, mostly in `songbook.stet` and `aviary.stet`:
+These are proved of every school, branches included, mostly in `songbook.stet` and `aviary.stet`.
 
-- **A chick borrows only syllables that it heard while young.** Each borrowed syllable's source is
-  in the song of an elder that was in the aviary, within earshot and not hushed when the chick's
-  lesson began, or when a hurry raised it. The chick remembers exactly that source's sound, and
-  settles within three semitones and 60 ms of it, in that shape or in the one that it babbled.
+Learning a song:
+
+- **A chick borrows only syllables that it heard while young.** Each comes from an elder that was in
+  the aviary, within earshot and not hushed when the chick's lesson began, or when a hurry raised
+  it. The chick remembers exactly that sound. It settles within three semitones and 60 ms of it, in
+  that shape or in the one that it babbled.
 - **It favors the tutors that it heard most clearly.** No tutor gives it more syllables than a
-  clearer one does. If a tutor gives any, then one that's over 12 points clearer gives at least one
-  more, one that's over 24 points clearer two more, and so on. So beside a tutor at 90%, one at 5%
-  gives nothing. A nearer tutor is never less clear. One within half of earshot is at least 75%
-  clear, and one in its last tenth is under 20%. A chick that hears anyone borrows something, and
-  invents one syllable at most.
+  clearer one does. If a tutor gives any, then one that's over 12 percentage points clearer gives at
+  least one more, one that's over 24 clearer two more, and so on. So beside a tutor that's 90%
+  clear, one at 5% gives nothing.
+- A nearer tutor is never less clear. One within half of earshot is at least 75% clear, and one in
+  the outer tenth of earshot is under 20%.
+- A chick that hears anyone borrows something, and invents one syllable at most.
+- **A chick works up to each note from below.** It babbles below the note, and on husks it settles
+  below it too, except that no finch sings below C5. On grubs it settles within a semitone. A grown
+  bird's record has the food that it was raised on.
 - **Each syllable has one recorded source, or is marked as invented.** Following the sources always
-  ends at an invention, and skips no bird. Your own syllables count as invented. The songlines'
-  layout has a thread for every borrowed syllable on the page.
+  ends at an invention, and skips no bird. Your own syllables count as invented. Each bird that's
+  laid out in the songlines gets a thread for every syllable that it borrowed.
 - **Once a bird matures, its syllable order never changes.** Opening or renaming a school, raising
   or resizing a brood, and moving, feeding or hushing a bird, all leave every grown bird's song
-  exactly as it was. The page has just two functions that can write a saved school. `shelf.save`
-  makes those changes, and only to a school with the id that they're meant for. `shelf.erase` is
-  reached only by "Start over", after you've agreed. It erases nothing that differs from the school
-  that the tab is showing.
-- **A branch is the aviary as it was.** If this release raised the next brood, going back to a
-  generation gives the very aviary that raised it, with the same birds, perches, hushing, food and
-  luck, whatever has been done since. A brood depends on nothing else, so the same choices raise the
-  same birds. Where the perches weren't kept, it has the same birds and luck, the next brood's size
-  and food, and no elder hushed. Going back never panics.
-- The generation that a comparison marks is the last up to which both schools have the same birds,
-  and there's none only if their first songs differ. Opening, picking in or playing a comparison
-  writes nothing to the browser's storage.
-- A name is accepted just if, once trimmed, it has 1 to 30 characters and matches none of the
-  others that it's checked against. A new school's has the lowest free number. The place that's
-  found for a new school or branch is an empty one, and one is found if there is any.
-- **A chick works up to each note from below.** Its babble is flat, and on husks so is the note that
-  it settles on, except that no finch sings below C5. On grubs it settles within a semitone.
+  exactly as it was.
+
+Keeping the aviary:
+
 - Moving, feeding or hushing a bird does just that, and changes no other bird, except one that it
-  trades perches with. A grown bird's record has the food that it was raised on.
-- Muting and unmuting write nothing to the browser's storage, where the aviary is kept.
+  trades perches with.
 - **Tending the birds doesn't change a lesson's brood, and the lesson's end undoes no change.** The
   brood, and the aviary that a branch goes back to, come from the perches, hushing and food that the
   lesson began with. Afterwards the new chicks have the perches and food last chosen, and each elder
   who stays is as it was left. If nothing was changed, the whole aviary is as raising the brood at
   once would have left it.
-- A lesson raises nobody if the saved aviary isn't the one that the tab is showing.
 - The elders are the birds of the last two generations, and a brood has five birds at most. Raising
   one doesn't move or wake an elder who stays.
-- No two birds share a perch, and there's always one for a new bird. Raising a brood, or moving,
-  feeding, hushing, adding or removing a bird, never panics.
+- No two birds share a perch, and there's always one for a new bird.
+- Raising a brood, going back to a generation, and moving, feeding, hushing, adding or removing a
+  bird, never panic.
+
+The shelf:
+
+- **A branch is the aviary as it was.** Going back to a generation gives the very aviary that raised
+  the next brood, with the same birds, perches, hushing, food and luck, whatever has been done
+  since. A brood depends on nothing else, so the same choices raise the same birds. Where an earlier
+  release didn't keep the perches, a branch has the same birds and luck, the next brood's size and
+  food, and no elder hushed.
+- The generation that a comparison marks is the last up to which both schools have the same birds.
+  There's none only if their first songs differ.
+- A name is accepted just if, once trimmed, it has 1 to 30 characters and isn't taken. A new
+  school's name has the lowest free number.
+- A new school or branch is given an empty place, and one is found if there is any.
+
+Saving:
+
+- Only "Start over" erases a school, and only after you've agreed. It erases nothing if the saved
+  school differs from the one that the tab is showing.
+- A lesson raises nobody if the saved aviary differs from the one that the tab is showing.
+- The page's other writes to a school all keep every grown bird. A change that's meant for one
+  school never changes another that has taken its place.
+- Muting, unmuting, and opening, picking in or playing a comparison write nothing to the browser's
+  storage.
 
 Where the proofs stop:
 
 - They're about the rules' values, and not what the page draws or plays, or which change a button
   asks for.
-- `shelf.save` and `shelf.erase` are one call each, which hands the newest saved school in one place
-  to `advance` or `release`, in `progress.stet`. Those functions are proved to lose nothing that
-  they shouldn't. That the two calls reach the right place and no other is only tested, and so is
-  that `advance` makes the change it's given.
+- **They don't say that a change reaches the browser's storage.** Once a save has failed for lack of
+  room, "the saved school" above is the tab's own copy, which a reload loses. If another tab then
+  changes that school, the first tab saves nothing more in that place until it's reloaded, even with
+  room. Not even "Start over" or a new school there is saved. REVIEWS.md has the steps.
+- Only `shelf.save` and `shelf.erase` can write a school. Each hands the saved school to a proved
+  function, `advance` or `release` in `progress.stet`. That they reach the right place and no other
+  is only tested, and so is that `advance` makes the change it's given.
 - They say nothing of what else writes to the browser's storage. If two tabs save within a few
   milliseconds, one's change can be lost, even if it's a new school, or two can get one name. If a
   frozen tab misses an edit to the song that's being composed, its own next edit wins. A browser
@@ -170,13 +188,16 @@ refused if a bird heard a tutor who had flown or hadn't grown up, borrowed from 
 hear, sounds unlike its source, or didn't favor the clearer tutors. So is one whose generations are
 out of order or too large, whose elders are the wrong birds, or whose birds share a perch. The page
 then says so, and offers the text as a file. When you open a new school in its place, that text is
-kept under its key with `.unread` added. The keys are `finch-song-school`, and the same with `-2` to
-`-6`. An edit that passes those checks isn't noticed, such as reordering the youngest bird's song,
-or changing what it was fed. Past perches are checked when you branch, and count as not kept if
-they're impossible.
+kept under its key with `.unread` added. With no room for that copy, the new school isn't saved. The
+keys are `finch-song-school`, and the same with `-2` to `-6`. An edit that passes those checks isn't
+noticed, such as reordering the youngest bird's song, or changing what it was fed. Past perches are
+checked when you branch, and count as not kept if they're impossible.
 
 These are only tested:
 
+- How far apart two perches are, which earshot and clarity go by.
+- Which names count as taken: that case is ignored, and that every other school's name is checked.
+- That a thread in the songlines leads to the right syllable.
 - How flat a chick settles on average on each food, and how food affects forgetting and mistakes.
 - That a chick takes its syllables in about its tutors' order, and not the same one over and over.
 - That the page plays the lesson that was worked out. It's proved that the bird keeps that song.
