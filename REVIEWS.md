@@ -66,3 +66,77 @@ place either.
   beside "School 1", and so is a name that's one zero-width space.
 
 README.md also warns of a frozen tab's song and a killed browser. I tried each once, and lost nothing.
+
+## 2027-01-08, a second look, at 1da492a
+
+The code is as it was at e16646f, so the two bugs above still stand. I drove the built page in
+Chromium, and looked where that review didn't. Phones and slow processors were emulated.
+
+- **What's drawn and saved as sound:** 12 random schools of 12 to 30 generations, from first songs
+  of one to eight syllables, with extreme pitches and lengths. A separate model agreed with the
+  threads on every page of the songlines, 104 trails, 12 WAV files, and the drift, syllables left
+  and dialects of 156 compared generations.
+- **The composer:** reordering by mouse and keyboard, another tab's edit during a drag, and a browser
+  that allows no storage.
+- **Interruptions:** two fingers on two birds, a right-button drag, a held Enter, leaving a lesson
+  and coming Back, another tab's rename during a lesson, and comparing during a hurry.
+- **Saves:** both earlier releases' saves, raised, branched and compared, and a place that became
+  unreadable twice.
+- **Other devices:** short windows, larger fonts, dark and high-contrast modes, and a slow processor.
+
+I found no lost data, wrong figure or panic.
+
+### Bugs
+
+**1. On a slow device, a hurry leaves syllables out of the songs that it plays.**
+
+Teach Morning greeting, and hurry to generation 30. At 390 by 700, slow the processor four times in
+DevTools, and hurry again. Count the syllables that are sent to the speaker.
+
+*Right:* each brood's first bird sings its whole song. SPEC.md has you listen for mistakes, and a
+syllable that the page skips sounds like one that the bird forgot.
+
+*Seen:* 51 of 55 were played. Four of the ten birds lost their third syllable, and nothing said so.
+From generation 100 it was 40 of 48, in seven of the ten songs. The saved songs are whole. Nothing
+was lost in a new school's first hurry, at half speed from generation 30, or at full speed from 600.
+
+**2. In a short window, a trail hides its own buttons, and scrolls the page by itself.**
+
+Raise ten broods, and turn a small phone on its side.
+
+- At 568 by 260, pick a syllable of generation 10 in the songlines. It's the same at 667 by 331 with
+  the browser's font size at 20, and at 546 by 263, which is a laptop zoomed to 250%.
+- At 667 by 300, pick a syllable on the bird's card.
+
+*Right:* the trail can be replayed and closed by touch, and the page stays where it was. README.md
+says that the masthead stays in the window above the trail, so Mute can be pressed.
+
+*Seen:* in the first case the trail fills the window, with "Close", "Back in time" and "From the
+source" wholly behind the masthead. They come out only at the very end of the page, and there Mute
+has left the window. In the second, the page creeps down as the trail plays, and stays there after
+"Close": by 200 pixels in the first five seconds, and by 625 for a trail of 25 birds. An upright
+phone has neither fault.
+
+**3. With the browser's font size at "Very large" (24), a message covers Mute.**
+
+At 1,024 by 700, branch five times, and rename School 6 "Husks only, with Pip hushed". Branch again,
+and scroll to the top.
+
+*Right:* the ticket says "Keep Mute clear of every message", and README.md that none lies over it.
+
+*Seen:* the refusal hides all of Mute, a click there doesn't mute, and it's still covered 20 seconds
+later. That holds from 981 to 1,100 wide. With the name "School 6", part of Mute is covered from 981
+to 1,050, and at 320. Font sizes 16 and 20 are fine.
+
+### For the owner to decide
+
+- **On a phone, a swipe that's meant to scroll the composer retunes the song.** One that began on
+  the second syllable took it from C7 to A7, and didn't scroll. The change is saved, with no undo.
+- **The copy of an unreadable save is kept for good, out of reach.** Once a new school has its
+  place, the page no longer offers the file, and "Start over" doesn't free its room. A second one
+  goes under `.unread.2`.
+- **A branch of a branch loses the warning about guessed perches.** Open an earlier release's save,
+  and branch from generation 0 twice. School 3 has School 2's guessed perches, but only School 2
+  says so.
+- **In a light high-contrast mode, "Branch from here" is almost invisible,** and the Almanac's key
+  shows all three foods in black.
