@@ -1,8 +1,11 @@
 // What becomes of the changes that the browser has no room for.
+import json
+import random { Rng }
 import test_tabs { BrowserTab, css, open_tab, wait }
+import ./rules/progress { Saved }
 import ./state/speaker { Speaker }
 import ./views/helpers {
-  FakeSpeaker, all_stored, branch, on_shelf, open_school, raise, saved_aviary, shelved,
+  FakeSpeaker, all_stored, branch, on_shelf, on_show, open_school, raise, saved_aviary, shelved,
 }
 
 with test_tabs, Speaker = FakeSpeaker {}
@@ -89,4 +92,79 @@ test "another tab's save wins over unsaved changes, and this tab saves as usual 
   tab.reload()
   expect shelved(tab) == ["School 1 Newest generation: 1"]
   expect saved_aviary(tab).book.birds[0].song.size == 7
+}
+
+// A school's name, newest generation and chicks' food, which are all that the deeds below change.
+data Look { name: Text, generation: Int, food: List<Text> }
+
+fn stored_looks(tab: BrowserTab) -> List<Look> {
+  all_stored(tab).filter_map(((_, text)) => {
+    saved = try json.try_decode<Saved>(try text)
+    aviary = try saved.aviary
+    food = aviary.chicks.map(chick => "{chick.food.label}")
+    Look { name: saved.plaque.name, generation: aviary.book.latest_generation(), food }
+  })
+}
+
+// The school on show is marked just if it isn't as it's stored, and the shelf lists every stored
+// school as it is, unless it says otherwise. Gives how many schools the shelf calls unsaved.
+fn expect_truth(tab: BrowserTab) -> Int {
+  stored = stored_looks(tab)
+  if on_show(tab) is some(name) {
+    food = tab.texts(css(`.food [aria-pressed="true"]`))
+    is_stored = stored.any(look => {
+      look.name == name and look.food == food and tab.is_visible("Generation {look.generation + 1}")
+    })
+
+    expect marks(tab).any(it => it.starts_with("{name} is unsaved")) != is_stored
+  }
+
+  entries = shelved(tab)
+  lines = stored.map(look => "{look.name} Newest generation: {look.generation}")
+  for entry in entries {
+    expect entry.contains("Unsaved") or lines.any(line => entry.starts_with(line))
+  }
+
+  expect stored.all(look => entries.any(entry => entry.starts_with(look.name)))
+  entries.count(entry => entry.contains("Unsaved"))
+}
+
+type Deed = feed | grow | branch | show | release | reload | fill_or_free
+
+fn do_deed(tab: BrowserTab, deed: Deed, edit rng: Rng) {
+  shown = on_show(tab) else return tab.press_in("Teach it to Old Bramble", "enter")
+  others = stored_looks(tab).filter(look => look.name != shown)
+  match deed {
+    :feed => tab.press_in(css(".pupil:first-child .food :nth-child({rng.between(1, 3)})"), "enter")
+    :grow => raise(tab, 1)
+    :branch => if others.size < 2 { branch(tab, 0) }
+    :show => if not others.is_empty() {
+      on_shelf(tab, "Show {others[rng.below(others.size)].name}")
+    }
+    :release => release(tab)
+    :reload => tab.reload()
+    :fill_or_free => {}
+  }
+}
+
+test "whatever two tabs do as room comes and goes, each shows what's stored or says that it isn't" {
+  set_time_limit(180s)
+  tabs = [open_school(), open_tab("/")]
+  deeds = Deed.all.list() + [:feed, :feed, :grow, :grow, :branch]
+  var rng = random.new(each(1, 2)), is_full = false, times_unsaved = 0
+  for _ in 0..100 {
+    (tab, deed) = (tabs[rng.below(2)], deeds[rng.below(deeds.size)])
+    if deed == :fill_or_free {
+      is_full = not is_full
+      tab.set_storage_full(is_full)
+    }
+
+    do_deed(tab, deed, edit rng)
+    for it in tabs { times_unsaved += expect_truth(it) }
+
+    // With room, one change saves all that was waiting.
+    if not is_full and deed is :feed | :grow | :release { expect expect_truth(tab) == 0 }
+  }
+
+  expect times_unsaved >= 10
 }
