@@ -80,9 +80,20 @@ The shelf holds up to six schools, and opens from the masthead.
 - "Start over" releases only the school on show, and opens the composer with its first song.
 - With six schools, or no room in the browser, a new school or branch is refused and nothing
   changes. That goes for the first school too, so a browser that allows no storage can only compose.
-  A school that's already open goes on without room, and says that it isn't being saved.
 - A school that can't be read keeps its place among the six, and its notice shows whichever school
   is on show. It's replaced only if you pick it on the shelf and teach a song there.
+
+### Unsaved changes
+
+What you see of a school is what a reload brings back, or else the page says that it's unsaved.
+
+- A school that can't be saved goes on. A strip at the foot of the window names it while it's on
+  show or being compared, and the shelf marks it. Neither can be dismissed, and both go once it's
+  saved.
+- Releasing a school, in any tab, saves whatever was waiting and now fits. So does any other change
+  to a school or to the song, or showing another school. The school on show goes first.
+- If another tab saves or releases that school meanwhile, or opens one in its place, that wins. Your
+  tab shows it, and says that its unsaved changes were dropped, until you dismiss the message.
 
 ### Branching
 
@@ -159,11 +170,12 @@ The shelf:
 
 Saving:
 
-- Only "Start over" erases a school, and only after you've agreed. It erases nothing if the saved
-  school differs from the one that the tab is showing.
-- A lesson raises nobody if the saved aviary differs from the one that the tab is showing.
-- The page's other writes to a school all keep every grown bird. A change that's meant for one
+- Only "Start over" erases a school, and only after you've agreed. It erases nothing if the school
+  differs from the one that the tab was showing.
+- A lesson raises nobody if the aviary differs from the one that the tab was showing.
+- The page's other changes to a school all keep every grown bird. A change that's meant for one
   school never changes another that has taken its place.
+- After a change, a school counts as unsaved just if it differs from what the tab last read or wrote.
 - Muting, unmuting, and opening, picking in or playing a comparison write nothing to the browser's
   storage.
 
@@ -171,13 +183,11 @@ Where the proofs stop:
 
 - They're about the rules' values, and not what the page draws or plays, or which change a button
   asks for.
-- **They don't say that a change reaches the browser's storage.** Once a save has failed for lack of
-  room, "the saved school" above is the tab's own copy, which a reload loses. If another tab then
-  changes that school, the first tab saves nothing more in that place until it's reloaded, even with
-  room. Not even "Start over" or a new school there is saved. REVIEWS.md has the steps.
-- Only `shelf.save` and `shelf.erase` can write a school. Each hands the saved school to a proved
-  function, `advance` or `release` in `progress.stet`. That they reach the right place and no other
-  is only tested, and so is that `advance` makes the change it's given.
+- **They don't say that a change reaches the browser's storage.** They're about the tab's own copy
+  of a school, in `keeping.stet`. That the tab first takes in what another has saved, writes the
+  copy to the right place, and counts it as saved only if that worked, is only tested.
+- `shelf.save` and `shelf.erase` hand that copy to a proved function, `advance` or `release` in
+  `progress.stet`. That `advance` makes the change it's given is only tested.
 - They say nothing of what else writes to the browser's storage. If two tabs save within a few
   milliseconds, one's change can be lost, even if it's a new school, or two can get one name. If a
   frozen tab misses an edit to the song that's being composed, its own next edit wins. A browser
@@ -188,8 +198,9 @@ refused if a bird heard a tutor who had flown or hadn't grown up, borrowed from 
 hear, sounds unlike its source, or didn't favor the clearer tutors. So is one whose generations are
 out of order or too large, whose elders are the wrong birds, or whose birds share a perch. The page
 then says so, and offers the text as a file. When you open a new school in its place, that text is
-kept under its key with `.unread` added. With no room for that copy, the new school isn't saved. The
-keys are `finch-song-school`, and the same with `-2` to `-6`. An edit that passes those checks isn't
+kept for good under its key with `.unread` added, or `.unread.2` and so on. With no room for that
+copy, the new school opens but stays unsaved, and a reload or "Start over" brings back the unreadable
+one. The keys are `finch-song-school`, and the same with `-2` to `-6`. An edit that passes those checks isn't
 noticed, such as reordering the youngest bird's song, or changing what it was fed. Past perches are
 checked when you branch, and count as not kept if they're impossible.
 
@@ -207,6 +218,7 @@ These are only tested:
 - That the page refuses such saves, and still opens those of the first release and the last.
 - That what you do in one school leaves the others' saves alone, and that a new school which is
   refused changes nothing.
+- That the page marks an unsaved school, saves it once there's room, and gives way to another tab.
 - A comparison's lines and figures, and which bird is lit.
 - That the song you're composing outlasts a reload, and isn't replaced unasked.
 - The synthesizer's pitch and loudness, the WAV file, the figures, the dialects and the field notes.
@@ -231,4 +243,5 @@ birds. It leaves out a few parts that might seem to fit:
 - **tabs** and **menus,** because each school on the shelf has its own buttons and a form, and the
   generation to compare is a plain select.
 - **zoomable,** because a drag already moves a bird. The pictures scroll on a small screen.
+- **storage.slot,** because after a failed save it stopped following other tabs, and saved no more.
 - **tooltips** and **shortcuts,** because SVG's own titles and one Escape handler are all it needs.

@@ -110,6 +110,26 @@ main:has(.trail) { padding-bottom: 330px; }
 /* A toast in its usual corner would cover the buttons that raise a brood. */
 .toasts { --toasts-inset: 0 auto auto max(8px, 50vw - 260px); }
 
+/* This stays in the window wherever the page is scrolled to, moves nothing, and takes no press. */
+.unsaved {
+  position: fixed;
+  z-index: 3;
+  inset: auto 8px 0;
+  display: grid;
+  justify-items: start;
+  pointer-events: none;
+}
+
+.unsaved p {
+  padding: 3px 10px;
+  border-radius: 8px 8px 0 0;
+  background: #9c2f14;
+  color: #fff;
+  font-size: 0.8rem;
+  font-weight: 600;
+  overflow-wrap: anywhere;
+}
+
 /* A question may name a school, whose name needn't have a space in it. */
 dialog.confirm { overflow-wrap: anywhere; }
 

@@ -1,7 +1,8 @@
 import icons { Icon }
 import widgets/dialog
 import widgets/toasts
-import ./rules/schools { Place }
+import ./rules/keeping { Keeping }
+import ./rules/schools { Place, max_schools }
 import ./state/comparing
 import ./state/draft
 import ./state/hand
@@ -34,15 +35,11 @@ claim never uses shelf.erase except [school.start_over]
 // Only these two replace the song that's being composed. That the first one asks is only tested.
 claim never uses draft.load except [draft.start_from, school.start_over]
 
-// Short of erasing it, the only way to write a saved school keeps every grown bird as it was. The
-// last three claim that they write under other keys.
-claim never uses Storage.set except [
-  shelf.save,
-  shelf.erase,
-  draft.save,
-  shelf.has_room_for,
-  shelf.remember,
-]
+// Short of erasing it, the only way to change a school keeps every grown bird as it was.
+claim never uses Keeping.release except [shelf.erase]
+
+// Only the first of these writes a school. The others claim that they write under other keys.
+claim never uses Storage.set except [shelf.write, draft.write, shelf.has_room_for, shelf.remember]
 
 view Page() {
   <main class="light" on.keydown.escape={tracing.close()}>
@@ -76,6 +73,7 @@ view Page() {
         <Welcome/>
       </div>
     }
+    <Unsaved/>
     <dialog.ConfirmDialog/>
     <toasts.ToastList/>
   </main>
@@ -100,6 +98,17 @@ view Masthead() {
       }
     </div>
   </header>
+}
+
+// Names each school on the page that a reload wouldn't bring back as it is.
+view Unsaved() {
+  <div class="unsaved" role="status">
+    for place in 0..max_schools {
+      if shelf.is_unsaved(place) and (place == shelf.shown or place == comparing.place) {
+        <p>"{shelf.at(place).plaque.name} is unsaved: this browser has no room."</p>
+      }
+    }
+  </div>
 }
 
 view RefusedSave(place: Place) {

@@ -7,7 +7,7 @@ import ./rules/perches { all_perches }
 import ./rules/samples { hearing }
 import ./rules/tune { Preset }
 import ./state/speaker { Speaker }
-import ./views/helpers { FakeSpeaker, open_save, saved_aviary }
+import ./views/helpers { FakeSpeaker, all_stored, open_save, saved_aviary }
 
 with test_tabs, Speaker = FakeSpeaker {}
 
@@ -109,6 +109,17 @@ test "a refused save is left alone, and is set aside when a new school opens" {
   expect refused.contains(json.encode(save))
   tab.click("Teach it to Old Bramble")
   expect tab.stored(:local, "finch-song-school.unread") == refused
+}
+
+test "each refused save is set aside once, and replaces no other" {
+  tab = open_save("first")
+  for text in ["first", "second", "first", "third"] {
+    tab.store(:local, "finch-song-school", text)
+    tab.press_in("Teach it to Old Bramble", "enter")
+  }
+
+  copies = all_stored(tab).filter(((key, _)) => key.starts_with("finch-song-school.unread"))
+  expect copies.map(((_, text)) => text else "") == ["first", "second", "third"]
 }
 
 test "the page says that a save was refused, and offers it as a file" {

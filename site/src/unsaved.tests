@@ -5,7 +5,8 @@ import test_tabs { BrowserTab, css, open_tab, wait }
 import ./rules/progress { Saved }
 import ./state/speaker { Speaker }
 import ./views/helpers {
-  FakeSpeaker, all_stored, branch, on_shelf, on_show, open_school, raise, saved_aviary, shelved,
+  FakeSpeaker, all_stored, branch, on_shelf, on_show, open_save, open_school, raise, saved_aviary,
+  shelved,
 }
 
 with test_tabs, Speaker = FakeSpeaker {}
@@ -94,6 +95,62 @@ test "another tab's save wins over unsaved changes, and this tab saves as usual 
   expect saved_aviary(tab).book.birds[0].song.size == 7
 }
 
+// School 1 has a brood that isn't saved, and School 2 is on show.
+fn open_with_brood_waiting() -> BrowserTab {
+  tab = open_school()
+  branch(tab, 0)
+  on_shelf(tab, "Show School 1")
+  tab.set_storage_full(true)
+  raise(tab, 1)
+  on_shelf(tab, "Show School 2")
+  tab
+}
+
+test "a school that isn't on show is marked on the shelf, and when it's compared" {
+  tab = open_with_brood_waiting()
+  expect marks(tab) == []
+  expect shelved(tab)[0] == "School 1 Newest generation: 1 Unsaved: a reload would lose changes."
+  on_shelf(tab, "Compare with School 1")
+  expect marks(tab) == [mark]
+}
+
+test "a change to another school or to the song, or a release in another tab, saves what's waiting" {
+  tab = open_with_brood_waiting()
+  way = each(0..3)
+  if way == 1 { release(tab) }
+  tab.set_storage_full(false)
+  expect saved_aviary(tab).book.latest_generation() == 0
+  match way {
+    0 => tab.click("Hush")
+    1 => tab.click("Add chirp")
+    else => tab.store(:local, "finch-song-school-2", none)
+  }
+
+  expect saved_aviary(tab).book.latest_generation() == 1
+}
+
+test "unsaved changes don't replace a save that their tab slept through" {
+  tab = open_with_brood_waiting()
+  other = open_tab("/", browser: "elsewhere")
+  other.store(:local, "finch-song-school", tab.stored(:local, "finch-song-school"))
+  other.click("Hush")
+  tab.set_storage_full(false)
+  tab.store(:local, "finch-song-school", other.stored(:local, "finch-song-school"), is_heard: false)
+  tab.click("Husks for Pip")
+  expect saved_aviary(tab) == saved_aviary(other) and tab.is_visible(dropped)
+}
+
+test "a save that can't be read outlasts a new school whose room doesn't stretch to a copy of it" {
+  set_time_limit(120s)
+  damaged = "x".repeat(3_000_000)
+  tab = open_save(damaged)
+  tab.click("Teach it to Old Bramble")
+  expect marks(tab) == [mark]
+  release(tab)
+  expect marks(tab) == [] and tab.is_visible("Download it")
+  expect tab.stored(:local, "finch-song-school") == damaged
+}
+
 // A school's name, newest generation and chicks' food, which are all that the deeds below change.
 data Look { name: Text, generation: Int, food: List<Text> }
 
@@ -111,9 +168,9 @@ fn stored_looks(tab: BrowserTab) -> List<Look> {
 fn expect_truth(tab: BrowserTab) -> Int {
   stored = stored_looks(tab)
   if on_show(tab) is some(name) {
-    food = tab.texts(css(`.food [aria-pressed="true"]`))
+    (heading, food) = (tab.texts(css("#brood"))[0], tab.texts(css(`.food [aria-pressed="true"]`)))
     is_stored = stored.any(look => {
-      look.name == name and look.food == food and tab.is_visible("Generation {look.generation + 1}")
+      (look.name, "Generation {look.generation + 1}", look.food) == (name, heading, food)
     })
 
     expect marks(tab).any(it => it.starts_with("{name} is unsaved")) != is_stored
@@ -160,10 +217,13 @@ test "whatever two tabs do as room comes and goes, each shows what's stored or s
     }
 
     do_deed(tab, deed, edit rng)
-    for it in tabs { times_unsaved += expect_truth(it) }
+    for it in tabs {
+      unsaved = expect_truth(it)
+      times_unsaved += unsaved
 
-    // With room, one change saves all that was waiting.
-    if not is_full and deed is :feed | :grow | :release { expect expect_truth(tab) == 0 }
+      // With room, one change saves all that was waiting.
+      if it == tab and not is_full and deed is :feed | :grow | :release { expect unsaved == 0 }
+    }
   }
 
   expect times_unsaved >= 10

@@ -5,7 +5,8 @@ import ./schools { Plaque }
 import ./songbook { keeps_grown_birds }
 
 // A place on the shelf is empty if it has no aviary.
-pub data Saved is Json { aviary: Aviary? = none, plaque: Plaque = Plaque {} }
+pub data Saved { aviary: Aviary? = none, plaque: Plaque = Plaque {} }
+Saved is Json { is_saved = true }
 
 // `graduate` ends a lesson. It holds the aviary that the lesson was played for, and the one that's
 // on show, in which the keeper may have tended the birds since.

@@ -8,7 +8,7 @@ import ./school
 import ./shelf
 import ./tracing
 
-var place: Place? = none
+pub var place: Place? = none
 var picked: Size? = none
 
 live saved: Saved? = shelf.at(try @place)

@@ -9,6 +9,7 @@ import ../rules/score { Cue, phrase }
 import ../rules/sound { Shape, Sound }
 import ../rules/tune { Note, Preset, Tune, append, notes_of }
 import ./player
+import ./shelf
 
 const storage_key = "finch-song-draft"
 
@@ -77,7 +78,7 @@ fn play_note(slot: Size) {
 // A question that's still open was about the song as it used to be.
 fn follow_other_tab() {
   start_from.stop()
-  @notes = saved_notes()
+  (@notes, @is_saved) = (saved_notes(), true)
 }
 
 fn saved_notes() -> List<Note> {
@@ -85,9 +86,18 @@ fn saved_notes() -> List<Note> {
   json.try_decode<Desk>(text)?.notes else notes_of(Preset.greeting.sounds())
 }
 
+fn save() {
+  write()
+  shelf.save_waiting()
+}
+
+pub fn save_waiting() {
+  if not @is_saved { write() }
+}
+
 // app.stet lets this write to storage, so it mustn't be a way to reach the aviary. That couldn't be
 // proved of a `storage.slot`, whose key a proof doesn't see.
-fn save() {
+fn write() {
   claim before Storage.set(_, key, _) { key == "finch-song-draft" }
 
   was_saved = @is_saved

@@ -5,8 +5,10 @@
 import json
 import storage
 import widgets/toasts
-import ../rules/progress { Progress, Saved, advance, release }
+import ../rules/keeping { Keeping }
+import ../rules/progress { Progress, Saved }
 import ../rules/schools { Cubby, Place, checked_name, max_schools }
+import ./draft
 import ./school
 
 // Earlier releases kept their one aviary under this key.
@@ -14,18 +16,9 @@ const first_key = "finch-song-school"
 const shown_key = "finch-song-shown"
 const trial_key = "finch-song-trial"
 
-// Slots can't be put in a list, so they're spelled out here and below.
-live first = storage.slot(first_key, Saved {}, on.outside_change: hear_of(0))
-live second = storage.slot(key_of(1), Saved {}, on.outside_change: hear_of(1))
-live third = storage.slot(key_of(2), Saved {}, on.outside_change: hear_of(2))
-live fourth = storage.slot(key_of(3), Saved {}, on.outside_change: hear_of(3))
-live fifth = storage.slot(key_of(4), Saved {}, on.outside_change: hear_of(4))
-live sixth = storage.slot(key_of(5), Saved {}, on.outside_change: hear_of(5))
-
-live unreadable = [
-  @first.is_unreadable, @second.is_unreadable, @third.is_unreadable, @fourth.is_unreadable,
-  @fifth.is_unreadable, @sixth.is_unreadable,
-]
+// A `storage.slot` won't do here. Once its save has failed, it no longer follows other tabs.
+var keepings = List.filled_by(max_schools, place => Keeping(Storage.get(:local, key_of(place))))
+live other_schools = storage.watch(first_key, on.outside_change: hear_other_tabs())
 
 pub live cubbies = List.filled_by(max_schools, place => cubby_at(place))
 pub live plaques = @cubbies.filter_map(it => it.plaque())
@@ -40,57 +33,98 @@ pub fn key_of(place: Place) -> Text {
 
 fn cubby_at(place: Place) -> Cubby {
   saved = at(place)
-  aviary = saved.aviary else return if @unreadable[place] { :unreadable } else { :empty }
+  aviary = saved.aviary
+    else return if @keepings[place].is_unreadable { :unreadable } else { :empty }
   :school(saved.plaque, aviary.book.latest_generation())
 }
 
-pub fn at(place: Place) -> Saved {
-  match place {
-    0 => @first.value
-    1 => @second.value
-    2 => @third.value
-    3 => @fourth.value
-    4 => @fifth.value
-    5 => @sixth.value
-  }
+pub fn at(place: Place) -> Saved { @keepings[place].school() }
+
+pub fn is_unsaved(place: Place) -> Bool { @keepings[place].unsaved is not none }
+
+// The other tab may have made room, by releasing a school.
+fn hear_other_tabs() {
+  catch_up()
+  save_waiting()
 }
 
 // A tab that was frozen may not have heard which places and names have been taken.
 pub fn catch_up() {
-  @first.read_again()
-  @second.read_again()
-  @third.read_again()
-  @fourth.read_again()
-  @fifth.read_again()
-  @sixth.read_again()
+  for place in 0..max_schools { read_again(place) }
 }
 
-fn change<R: Owned>(place: Place, make_change: pure fn(edit Saved) -> R) -> R {
-  match place {
-    0 => @first.change(make_change)
-    1 => @second.change(make_change)
-    2 => @third.change(make_change)
-    3 => @fourth.change(make_change)
-    4 => @fifth.change(make_change)
-    5 => @sixth.change(make_change)
+// What another tab has saved wins over what this one couldn't.
+fn read_again(place: Place) {
+  text = Storage.get(:local, key_of(place))
+  if text == @keepings[place].text { return }
+  fresh = Keeping(text)
+  if @keepings[place].unsaved is some(dropped) and dropped != fresh.school() {
+    // This tab is likely to be in the background, so the message waits to be dismissed.
+    toasts.show(
+      "Another tab changed {dropped.plaque.name}, so this tab’s unsaved changes were dropped.",
+      kind: :warning,
+      duration: 0s,
+    )
   }
+
+  @keepings[place] = fresh
+  if place == @shown { school.follow_other_tab() }
 }
 
-// app.stet claims that only these two functions can write a saved school. Keep each to one call,
-// since what they may change is proved of `advance` and `release`.
+// Only these two functions change a school. Keep each to one change, since what they may do is
+// proved of `advance` and `release`.
 pub fn save(place: Place, meant: Size, progress: Progress) {
-  change(place, it => advance(edit it, meant, progress))
+  read_again(place)
+  @keepings[place].advance(meant, progress)
+  save_waiting()
 }
 
-pub fn erase(place: Place, seen: Saved) -> Bool { change(place, it => release(edit it, seen)) }
+pub fn erase(place: Place, seen: Saved) -> Bool {
+  read_again(place)
+  is_released = @keepings[place].release(seen)
+  save_waiting()
+  is_released
+}
+
+// Saves all that fits. The school on show goes first, since it may have just given up its room.
+pub fn save_waiting() {
+  for offset in 0..max_schools {
+    place: Place = (@shown + offset) % max_schools
+    if is_unsaved(place) {
+      read_again(place)
+      write(place)
+    }
+  }
+
+  draft.save_waiting()
+}
+
+fn write(place: Place) {
+  keeping = @keepings[place]
+  unsaved = keeping.unsaved else return
+  if keeping.is_unreadable and not set_aside(place, keeping.text) { return }
+  text = if unsaved.aviary is none { none } else { json.encode(unsaved) }
+  if Storage.set(:local, key_of(place), text) { @keepings[place].mark_saved(text) }
+}
+
+// Copies a save that can't be read to ".unread", or ".unread.2" and so on, if it isn't there yet.
+fn set_aside(place: Place, text: Text?) -> Bool {
+  var key = "{key_of(place)}.unread", count = 1
+  while Storage.get(:local, key) is some(earlier) and earlier != text {
+    count += 1
+    key = "{key_of(place)}.unread.{count}"
+  }
+
+  Storage.set(:local, key, text)
+}
 
 pub fn rename(place: Place, id: Size, typed: Str) {
   catch_up()
   save(place, id, :rename(checked_name(typed, @plaques.filter(other => other.id != id))))
 }
 
-// A slot keeps a change that it couldn't save, so a new school is tried under another key first.
-// The padding leaves room for its own key and for `shown_key`.
+// A new school is tried under another key first, so that one which is refused changes nothing. The
+// padding leaves room for its own key and for `shown_key`.
 pub fn has_room_for(fresh: Saved) -> Bool {
   claim before Storage.set(_, key, _) { key == "finch-song-trial" }
 
@@ -103,6 +137,7 @@ pub fn has_room_for(fresh: Saved) -> Bool {
 pub fn show(place: Place) {
   remember(place)
   turn_to(place)
+  save_waiting()
 }
 
 fn remember(place: Place) {
@@ -117,10 +152,6 @@ fn turn_to(place: Place) {
   if place == @shown { return }
   @shown = place
   school.arrive()
-}
-
-fn hear_of(place: Place) {
-  if place == @shown { school.follow_other_tab() }
 }
 
 fn saved_place() -> Place {

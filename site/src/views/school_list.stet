@@ -102,6 +102,9 @@ view Entry(place: Place, cubby: Cubby, on.show, on.compare) {
         if not fork.has_perches { " The perches weren’t kept." }
       </small>
     }
+    if shelf.is_unsaved(place) {
+      <small class="danger">"Unsaved: a reload would lose changes."</small>
+    }
   </div>
   <div class="row">
     if place == shelf.shown {
