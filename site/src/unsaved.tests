@@ -95,6 +95,22 @@ test "another tab's save wins over unsaved changes, and this tab saves as usual 
   expect saved_aviary(tab).book.birds[0].song.size == 7
 }
 
+test "a first school opens in a full browser, and is saved by the first change that has room" {
+  set_time_limit(120s)
+  tab = open_tab("/")
+  fill(tab)
+  tab.click("Teach it to Old Bramble")
+  expect marks(tab) == [mark]
+  raise(tab, 1)
+  free(tab)
+  expect marks(tab) == [mark]
+  tab.press_in("Hush", "enter")
+  expect marks(tab) == []
+  tab.reload()
+  expect shelved(tab) == ["School 1 Newest generation: 1"]
+  expect tab.texts(css(".bird-card h2")) == ["Pip"] and tab.is_visible("Wake")
+}
+
 // School 1 has a brood that isn't saved, and School 2 is on show.
 fn open_with_brood_waiting() -> BrowserTab {
   tab = open_school()

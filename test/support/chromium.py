@@ -78,7 +78,7 @@ def find_chromium():
 
 
 @contextlib.contextmanager
-def launch(site):
+def launch(site, preferences=None):
     (their_commands, commands), (replies, their_replies) = os.pipe(), os.pipe()
 
     def hand_over_pipes():
@@ -88,6 +88,9 @@ def launch(site):
         os.dup2(ends[1], 4)
 
     with tempfile.TemporaryDirectory(ignore_cleanup_errors=True) as folder:
+        os.mkdir(f"{folder}/Default")
+        with open(f"{folder}/Default/Preferences", "w") as file:
+            json.dump(preferences or {}, file)
         chromium = subprocess.Popen(
             [
                 find_chromium(), "--headless", "--no-sandbox", "--remote-debugging-pipe",

@@ -1,4 +1,4 @@
-// What the sound tests do on the page.
+// What the scripts do on the page.
 window.controls = {
   loaded: new Promise(resolve => {
     const observer = new MutationObserver(() => document.querySelector("main") && resolve())
@@ -9,6 +9,16 @@ window.controls = {
     [...document.querySelectorAll("button:enabled, [role=button]")]
       .map(button => [button.getAttribute("aria-label") ?? button.textContent.trim(), button])
   ),
+
+  texts: selector => [...document.querySelectorAll(selector)].map(it => it.textContent.trim()),
+
+  // Resolves once `condition` is true, and fails if that takes over a minute.
+  async until(condition) {
+    for (const end = Date.now() + 60000; !condition(); ) {
+      if (Date.now() > end) throw new Error(`It never came true that ${condition}`)
+      await new Promise(resolve => setTimeout(resolve, 20))
+    }
+  },
 
   press(label) {
     const button = this.buttons().get(label)
