@@ -111,6 +111,35 @@ test "a first school opens in a full browser, and is saved by the first change t
   expect tab.texts(css(".bird-card h2")) == ["Pip"] and tab.is_visible("Wake")
 }
 
+test "however the shelf came to be as it is, a school is refused for room just if it isn't empty" {
+  set_time_limit(120s)
+  (opened, released) = each((0, 0), (1, 0), (1, 1), (2, 1), (2, 2))
+  is_full_from_start = opened < 2 and each(false, true)
+  tab = open_tab("/")
+  tab.set_storage_full(is_full_from_start)
+  if opened > 0 { tab.press_in("Teach it to Old Bramble", "enter") }
+  if opened > 1 { branch(tab, 0) }
+  tab.set_storage_full(true)
+  for number in 1..=released {
+    if on_show(tab) != "School {number}" { on_shelf(tab, "Show School {number}") }
+    release(tab)
+  }
+
+  before = shelved(tab)
+  expect before.size == opened - released
+  on_shelf(tab, "New school")
+  expect tab.is_visible("This browser has no room for another school.") != before.is_empty()
+  tab.press("escape")
+  if on_show(tab) is none {
+    tab.press_in("Teach it to Old Bramble", "enter")
+  } else {
+    branch(tab, 0)
+  }
+
+  if before.is_empty() { expect marks(tab) == [mark] } else { expect shelved(tab) == before }
+  expect tab.has_text(css("body"), "no room for another school") != before.is_empty()
+}
+
 // School 1 has a brood that isn't saved, and School 2 is on show.
 fn open_with_brood_waiting() -> BrowserTab {
   tab = open_school()
