@@ -78,8 +78,9 @@ The shelf holds up to six schools, and opens from the masthead.
 - Changing school stops the sound, closes the trail and the comparison, and cuts a lesson or a hurry
   short. That, and a reload, select the first bird of the newest grown generation.
 - "Start over" releases only the school on show, and opens the composer with its first song.
-- With six schools, or no room in the browser, a new school or branch is refused and nothing
-  changes. That goes for the first school too, so a browser that allows no storage can only compose.
+- With six schools, no room in the browser or no storage allowed, a new school or branch is refused
+  with that reason, and nothing changes. But on an empty shelf a school always opens, unsaved if need
+  be. A shelf with a school that can't be read isn't empty.
 - A school that can't be read keeps its place among the six, and its notice shows whichever school
   is on show. It's replaced only if you pick it on the shelf and teach a song there.
 
@@ -218,6 +219,7 @@ These are only tested:
 - That the page refuses such saves, and still opens those of the first release and the last.
 - That what you do in one school leaves the others' saves alone, and that a new school which is
   refused changes nothing.
+- That a first school opens in a browser that's full or blocks storage.
 - That the page marks an unsaved school, saves it once there's room, and gives way to another tab.
 - A comparison's lines and figures, and which bird is lit.
 - That the song you're composing outlasts a reload, and isn't replaced unasked.
@@ -231,8 +233,8 @@ These are only tested:
 
 Under `site/src`, `rules/` has plain functions and their claims, `state/` has the page's vars and
 actions, and `views/` has the markup, with each view's styles and tests beside it. Those tests see
-only what's sent to the speaker, so `test/sound.py` records what comes out of the built page. It
-needs Python 3.10 and Chromium.
+only what's sent to the speaker, so `test/sound.py` records what comes out of the built page. Nor can
+they block storage, as `test/blocked_storage.py` does. The scripts need Python 3.10 and Chromium.
 
 The page uses Stet's look, icons, dialog, toasts and extra/sortable, whose dragging also carries the
 birds. It leaves out a few parts that might seem to fit:

@@ -39,7 +39,13 @@ claim never uses draft.load except [draft.start_from, school.start_over]
 claim never uses Keeping.release except [shelf.erase]
 
 // Only the first of these writes a school. The others claim that they write under other keys.
-claim never uses Storage.set except [shelf.write, draft.write, shelf.has_room_for, shelf.remember]
+claim never uses Storage.set except [
+  shelf.write,
+  draft.write,
+  shelf.has_room_for,
+  shelf.has_storage,
+  shelf.remember,
+]
 
 view Page() {
   <main class="light" on.keydown.escape={tracing.close()}>
@@ -102,10 +108,12 @@ view Masthead() {
 
 // Names each school on the page that a reload wouldn't bring back as it is.
 view Unsaved() {
+  reason = if shelf.is_blocked { "allows no storage" } else { "has no room" }
+
   <div class="unsaved" role="status">
     for place in 0..max_schools {
       if shelf.is_unsaved(place) and (place == shelf.shown or place == comparing.place) {
-        <p>"{shelf.at(place).plaque.name} is unsaved: this browser has no room."</p>
+        <p>"{shelf.at(place).plaque.name} is unsaved: this browser {reason}."</p>
       }
     }
   </div>

@@ -1,5 +1,5 @@
 // No message may come between the keeper and Mute.
-import test_tabs { BrowserTab, css, open_tab, wait }
+import test_tabs { BrowserTab, css, wait }
 import ./state/speaker { Speaker }
 import ./views/helpers { FakeSpeaker, branch, on_shelf, open_school }
 
@@ -30,7 +30,8 @@ type Screen = composer | school | long_name | trail
 test "at any width, Mute is clear of a pile of messages" {
   set_time_limit(120s)
   screen = each(Screen.all)
-  tab = if screen == :composer { open_tab("/") } else { open_school() }
+  tab = open_school()
+  if screen == :composer { on_shelf(tab, "New school") }
   if screen == :long_name {
     on_shelf(tab, "Rename School 1")
     tab.type("New name for School 1", "W".repeat(30))
@@ -53,7 +54,7 @@ test "at any width, Mute is clear of a pile of messages" {
     tab.resize(width, if width == 740 { 360 } else { 800 })
     tab.focus("Mute")
     mute = tab.bounding_box("Mute")
-    messages = tab.bounding_boxes(css(".toast, #notices"))
+    messages = tab.bounding_boxes(css(".toast, .unsaved p"))
     expect messages.size >= 1 and messages.all(message => not message.overlaps(mute))
   }
 }

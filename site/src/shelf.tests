@@ -141,8 +141,8 @@ test "a tab that slept through its school's release doesn't change the one that 
 
 const no_room = "This browser has no room for another school."
 
-test "with no room, a new school is refused and nothing changes" {
-  tab = if each(true, false) { open_school() } else { open_tab("/") }
+test "with no room, a second school is refused and nothing changes" {
+  tab = open_school()
   button = each("New school", "Teach it to Old Bramble")
   if button != "New school" { on_shelf(tab, "New school") }
   before = (all_stored(tab), shelved(tab), on_show(tab))

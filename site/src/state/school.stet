@@ -44,16 +44,20 @@ fn first_of_newest() -> BirdId {
 pub table Refusal | reason: Str {
   shelf_is_full   | "The shelf holds six schools at most. Release one with “Start over” first."
   no_room         | "This browser has no room for another school."
+  no_storage      | "This browser allows no storage, so it can’t keep another school."
+}
+
+// On an empty shelf, a school opens even if it can't be saved.
+fn check_room(fresh: Saved) {
+  if shelf.cubbies.all(cubby => cubby == :empty) or shelf.has_room_for(fresh) { return }
+  fail if shelf.is_blocked { Refusal.no_storage } else { Refusal.no_room }
 }
 
 // Goes to the composer, at an empty place on the shelf.
 pub fn compose() {
   shelf.catch_up()
   place = free_place(shelf.cubbies) else fail Refusal.shelf_is_full
-  if not shelf.has_room_for(Saved { aviary: Aviary(Preset.greeting.sounds(), 0) }) {
-    fail Refusal.no_room
-  }
-
+  check_room(Saved { aviary: Aviary(Preset.greeting.sounds(), 0) })
   shelf.show(place)
 }
 
@@ -80,7 +84,7 @@ fn lucky_number() -> u32 { u32(Random.below(1_000_000_000)) }
 
 fn found(place: Place, take aviary: Aviary, fork: Fork?) {
   fresh = Saved { aviary, plaque: new_plaque(shelf.plaques, lucky_number(), fork: fork) }
-  if not shelf.has_room_for(fresh) { fail Refusal.no_room }
+  check_room(fresh)
   shelf.save(place, fresh.plaque.id, :open(fresh))
   shelf.show(place)
 }

@@ -18,7 +18,9 @@ const trial_key = "finch-song-trial"
 
 // A `storage.slot` won't do here. Once its save has failed, it no longer follows other tabs.
 var keepings = List.filled_by(max_schools, place => Keeping(Storage.get(:local, key_of(place))))
-live other_schools = storage.watch(first_key, on.outside_change: hear_other_tabs())
+live other_schools = storage.watch(first_key, on.outside_change: catch_up())
+
+pub var is_blocked = not has_storage()
 
 pub live cubbies = List.filled_by(max_schools, place => cubby_at(place))
 pub live plaques = @cubbies.filter_map(it => it.plaque())
@@ -42,15 +44,11 @@ pub fn at(place: Place) -> Saved { @keepings[place].school() }
 
 pub fn is_unsaved(place: Place) -> Bool { @keepings[place].unsaved is not none }
 
-// The other tab may have made room, by releasing a school.
-fn hear_other_tabs() {
-  catch_up()
-  save_waiting()
-}
-
-// A tab that was frozen may not have heard which places and names have been taken.
+// A tab that was frozen may not have heard which places and names have been taken. If there's room
+// now, what was waiting gets it before any new school.
 pub fn catch_up() {
   for place in 0..max_schools { read_again(place) }
+  save_waiting()
 }
 
 // What another tab has saved wins over what this one couldn't.
@@ -133,6 +131,13 @@ pub fn has_room_for(fresh: Saved) -> Bool {
   fits
 }
 
+// Even a full browser lets a key be removed.
+fn has_storage() -> Bool {
+  claim before Storage.set(_, key, _) { key == "finch-song-trial" }
+
+  Storage.set(:local, trial_key, none)
+}
+
 // With no room, this tab still changes school, since releasing one is the way to make room.
 pub fn show(place: Place) {
   remember(place)
@@ -143,7 +148,7 @@ pub fn show(place: Place) {
 fn remember(place: Place) {
   claim before Storage.set(_, key, _) { key == "finch-song-shown" }
 
-  if not Storage.set(:local, shown_key, "{place}") {
+  if not Storage.set(:local, shown_key, "{place}") and saved_place() != place {
     toasts.show("Which school is on show couldn’t be saved on this device.", kind: :warning)
   }
 }
