@@ -25,6 +25,10 @@ It's written in Stet, whose pages are experimental, and has been tried only in C
 5. **Ask "what if?"** Branch from any generation in the songlines, change one thing, and compare the
    two schools from the shelf.
 
+In the composer, a finger tunes a syllable if it comes down on that card within 22 pixels above or
+below the drawing's middle. A sideways drag on the slider sets the length, and the handle reorders.
+Any other swipe up or down scrolls the page. A tap on either slider sets it, as a click does.
+
 *Mute* silences everything within 100 ms, echo included, while the song or lesson goes on in
 pictures. After Unmute, each syllable that hasn't begun is heard once, on time. One that has begun
 stays silent. No message lies over Mute.
@@ -224,8 +228,8 @@ These are only tested:
 - A comparison's lines and figures, and which bird is lit.
 - That the song you're composing outlasts a reload, and isn't replaced unasked.
 - The synthesizer's pitch and loudness, the WAV file, the figures, the dialects and the field notes.
-- What the page draws and plays, and its controls, including the focus, interrupted drags, two tabs
-  at once, a phone's screen, and that no message covers Mute.
+- What the page draws and plays, and its controls, including the focus, interrupted drags, swipes over
+  the composer, two tabs at once, a phone's screen, and that no message covers Mute.
 - That sound reaches the speakers, that a song which is stopped or replaced is silent within 300 ms,
   and what's heard after Mute and Unmute.
 

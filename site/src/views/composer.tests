@@ -75,6 +75,14 @@ test "a syllable is tuned by dragging it up and down its lane" {
   expect notes(tab)[0] == "C7 90 ms"
 }
 
+test "a mouse takes hold of a length's thumb without moving it" {
+  tab = open_tab("/")
+  tab.point_at("Length of syllable 1", 21.0, 10.0)
+  tab.pointer_down()
+  tab.pointer_up()
+  expect notes(tab)[0] == "E7 90 ms"
+}
+
 test "a song that's still being composed outlasts a reload" {
   tab = open_tab("/")
   tab.click("Question")
