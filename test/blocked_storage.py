@@ -2,7 +2,6 @@
 """Uses the built page in a browser that's set to block site data, which a page test can't be."""
 import json
 import os
-import pathlib
 import sys
 import unittest
 
@@ -10,7 +9,6 @@ sys.dont_write_bytecode = True
 from support import chromium
 
 BLOCK_SITE_DATA = {"profile": {"default_content_setting_values": {"cookies": 2}}}
-CONTROLS = (pathlib.Path(__file__).parent / "support" / "controls.js").read_text()
 
 MARK = "School 1 is unsaved: this browser allows no storage."
 REFUSAL = "This browser allows no storage, so it can’t keep another school."
@@ -18,8 +16,7 @@ REFUSAL = "This browser allows no storage, so it can’t keep another school."
 
 class BlockedStorage(unittest.TestCase):
     def press(self, *labels):
-        for label in labels:
-            self.evaluate(f"controls.press({json.dumps(label)}); scheduler.postTask(() => {{}})")
+        self.evaluate(f"controls.pressEach({json.dumps(labels)})")
 
     def texts(self, selector):
         return self.evaluate(f"controls.texts({json.dumps(selector)})")
@@ -28,7 +25,7 @@ class BlockedStorage(unittest.TestCase):
         self.assertEqual(self.texts("#brood, .unsaved p"), [f"Generation {generation + 1}", MARK])
 
     def test_one_school_can_be_raised_tended_traced_and_released(self):
-        with browser.first_visit(CONTROLS) as self.evaluate:
+        with browser.first_visit(chromium.scripts("controls.js")) as self.evaluate:
             self.evaluate("controls.loaded")
             self.assertEqual(self.evaluate("try { localStorage } catch (e) { e.name }"), "SecurityError")
             self.press("Teach it to Old Bramble")

@@ -3,7 +3,6 @@
 import contextlib
 import json
 import os
-import pathlib
 import random
 import sys
 import unittest
@@ -27,10 +26,6 @@ COMPARING = [
     "Teach it to Old Bramble", "Branch from here, generation 0", "Shelf · School 2",
     "Compare with School 1",
 ]
-
-
-def support(*names):
-    return "\n".join((pathlib.Path(__file__).parent / "support" / name).read_text() for name in names)
 
 
 class Page:
@@ -59,7 +54,7 @@ class Page:
 
 @contextlib.contextmanager
 def recorded_page():
-    with browser.first_visit(support("controls.js", "recorder.js")) as evaluate:
+    with browser.first_visit(chromium.scripts("controls.js", "recorder.js")) as evaluate:
         evaluate("controls.loaded")
         yield Page(evaluate)
 
@@ -72,7 +67,7 @@ def onsets(levels):
 
 class Playing(unittest.TestCase):
     def test_the_first_press_of_listen_reaches_the_speakers(self):
-        with browser.first_visit(support("controls.js", "live.js")) as evaluate:
+        with browser.first_visit(chromium.scripts("controls.js", "live.js")) as evaluate:
             evaluate("controls.loaded")
             evaluate("controls.press('Listen')", is_gesture=True)
             self.assertTrue(evaluate(f"becomesLouderThan({SINGING}, 20000)"))

@@ -6,10 +6,16 @@ import http.server
 import itertools
 import json
 import os
+import pathlib
 import shutil
 import subprocess
 import tempfile
 import threading
+
+
+def scripts(*names):
+    """The text of these files, which are beside this one."""
+    return "\n".join((pathlib.Path(__file__).parent / name).read_text() for name in names)
 
 
 class Browser:
@@ -43,7 +49,10 @@ class Browser:
 
     @contextlib.contextmanager
     def first_visit(self, preamble):
-        """Loads the page after `preamble`, and gives a function that evaluates code in it."""
+        """Loads the page after `preamble`, and gives a function that evaluates code in it.
+
+        Its `devtools` sends the tab any other command.
+        """
         profile = self.call("Target.createBrowserContext")
         self.call("Browser.setDownloadBehavior", behavior="deny", **profile)
         tab = self.call("Target.createTarget", url="about:blank", **profile)
@@ -58,6 +67,7 @@ class Browser:
                 awaitPromise=True, returnByValue=True,
             )["result"].get("value")
 
+        evaluate.devtools = functools.partial(self.call, session=session)
         try:
             yield evaluate
         finally:

@@ -20,6 +20,14 @@ window.controls = {
     }
   },
 
+  // Lets the page draw after each.
+  async pressEach(labels) {
+    for (const label of labels) {
+      this.press(label)
+      await scheduler.postTask(() => {})
+    }
+  },
+
   press(label) {
     const button = this.buttons().get(label)
     if (!button) throw new Error(`There's no button "${label}" to press`)
