@@ -47,14 +47,29 @@ class Page:
         self.evaluate(f"recorder.wait({time})")
         self.now += time
 
+    def stall(self, time):
+        self.evaluate(f"recorder.stall({time})")
+        self.now += time
+
+    def set_visibility(self, state):
+        self.evaluate(f"""
+            Object.defineProperty(document, "visibilityState", {{ value: "{state}", configurable: true }})
+            Object.defineProperty(document, "hidden", {{ value: "{state}" == "hidden", configurable: true }})
+            document.dispatchEvent(new Event("visibilitychange", {{ bubbles: true }}))
+        """)
+
+    def syllables(self):
+        """Those that have been started since this was last asked."""
+        return self.evaluate("takeSyllables()")
+
     def levels(self):
         """Ends the recording, and gives the loudest sample of each millisecond."""
         return self.evaluate("recorder.finish()")
 
 
 @contextlib.contextmanager
-def recorded_page():
-    with browser.first_visit(chromium.scripts("controls.js", "recorder.js")) as evaluate:
+def recorded_page(setup=""):
+    with browser.first_visit(setup + chromium.scripts("controls.js", "recorder.js", "ear.js")) as evaluate:
         evaluate("controls.loaded")
         yield Page(evaluate)
 
@@ -189,6 +204,68 @@ class Muting(unittest.TestCase):
                         self.assertLess(onsets(levels[span])[0], SWELL)
                     levels[span] = [0] * length
                 self.assertEqual(onsets(levels), [], "something else was sung")
+
+
+class BusyPage(unittest.TestCase):
+    def test_whatever_is_played_is_heard_whole_and_in_order(self):
+        with recorded_page() as page:
+            # The birds have the same luck on every run.
+            page.press("Teach it to Old Bramble")
+            save = json.loads(page.evaluate("localStorage['finch-song-school']"))
+            save["aviary"]["seed"] = 1
+        with recorded_page(f"localStorage['finch-song-school'] = {json.dumps(json.dumps(save))};") as page:
+            page.press(*["Raise the brood", "Skip"] * 3, "Branch from here, generation 3")
+            saves = page.evaluate("JSON.stringify(localStorage)")
+        setup = f"Object.assign(localStorage, {saves}); window.secondsToRecord = 150;"
+
+        # Each has what its buttons begin with, and a time that it's over by on an idle page.
+        performances = [
+            (["Sing"], 3000),
+            (["From babble to song"], 9000),
+            (["Play from"], 12000),
+            (["Trace syllable 1 of Basil"], 3000),
+            (["Shelf", "Compare with School 1", "Hear both"], 6000),
+            (["Raise the brood"], 36000),
+            (["Hurry through 10 generations"], 32000),
+        ]
+        for seed, (buttons, length) in enumerate(performances):
+            def hear(rng):
+                with recorded_page(setup) as page:
+                    for button in buttons:
+                        page.press(next(it for it in page.buttons() if it.startswith(button)))
+                    for step in range(length // 500):
+                        if rng:
+                            page.stall(rng.choice([0, 60, 390, 450, 900, 2500]) if step else 900)
+                            page.evaluate(f"recorder.synthesisMs = {rng.choice([0, 0, 30, 200])}")
+                        page.wait(500)
+                    return page.syllables()
+
+            with self.subTest(buttons):
+                idle, busy = hear(None), hear(random.Random(seed))
+                self.assertTrue(idle and all(it["isWhole"] for it in idle))
+                self.assertEqual([{**it, "at": 0} for it in busy], [{**it, "at": 0} for it in idle])
+
+                # No syllable crowds the one before. The audio clock moves 4 ms at a time.
+                delays = [late["at"] - prompt["at"] for prompt, late in zip(idle, busy)]
+                self.assertTrue(all(after > before - 5 for before, after in zip(delays, delays[1:])), delays)
+
+    def test_syllables_that_pass_while_the_tab_is_hidden_or_muted_stay_missed(self):
+        for way in ["hidden", "hidden and back", "muted"]:
+            with self.subTest(way), recorded_page() as page:
+                page.press("Listen")
+                if way == "muted":
+                    page.press("Mute")
+                else:
+                    page.set_visibility("hidden")
+                page.syllables()
+                page.stall(1000)
+                if way == "muted":
+                    page.press("Unmute")
+                elif way == "hidden and back":
+                    page.set_visibility("visible")
+                page.wait(3000)
+                heard = [(round(it["at"]), it["length"]) for it in page.syllables()]
+                self.assertEqual(heard, [(1115 + LEAD, 260)])
 
 
 if __name__ == "__main__":

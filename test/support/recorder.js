@@ -4,7 +4,7 @@
   const sampleRate = 32000
   const samplesPerMs = sampleRate / 1000
   const blockMs = 128 / samplesPerMs
-  const longestSeconds = 15
+  const longestSeconds = window.secondsToRecord ?? 15
 
   let now = 0
   let lastTimerId = 0
@@ -21,9 +21,12 @@
     constructor() {
       if (audio) throw new Error("Only one AudioContext can be recorded")
       super(2, longestSeconds * sampleRate, sampleRate)
-      Object.assign(this, { began: now, rendered: 0, recording: null })
+      Object.assign(this, { began: now, rendered: 0, recording: null, ahead: 0 })
       audio = this
     }
+
+    // While the page is busy, the clock gets ahead of the rendering.
+    get currentTime() { return super.currentTime + this.ahead / 1000 }
 
     // It's the test that lets time pass, and not the page.
     async resume() {}
@@ -35,6 +38,7 @@
     }
 
     async catchUp() {
+      this.ahead = 0
       const due = Math.floor((now - this.began) / blockMs) * blockMs
       if (due <= this.rendered) return
       this.rendered = due
@@ -48,11 +52,24 @@
   const letPageRun = () => scheduler.postTask(() => {})
 
   async function moveClock(to) {
-    now = to
+    now = Math.max(now, to)
     await audio?.catchUp()
   }
 
+  const copyToChannel = AudioBuffer.prototype.copyToChannel
+  AudioBuffer.prototype.copyToChannel = function (...given) {
+    now += recorder.synthesisMs
+    audio.ahead += recorder.synthesisMs
+    copyToChannel.apply(this, given)
+  }
+
   window.recorder = {
+    // How long the page takes to make each syllable.
+    synthesisMs: 0,
+
+    // Time passes and sound plays, but the page is too busy to run its timers.
+    stall: ms => moveClock(now + ms),
+
     async wait(ms) {
       const end = now + ms
       for (;;) {
