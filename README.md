@@ -29,6 +29,9 @@ In the composer, a finger tunes a syllable if it comes down on that card within 
 below the drawing's middle. A sideways drag on the slider sets the length, and the handle reorders.
 Any other swipe up or down scrolls the page. A tap on either slider sets it, as a click does.
 
+Whatever is played is heard whole and in order. If the page is too busy for a syllable, that one and
+the rest come late, and a lesson or a hurry waits for them. A hidden tab may still miss some.
+
 *Mute* silences everything within 100 ms, echo included, while the song or lesson goes on in
 pictures. After Unmute, each syllable that hasn't begun is heard once, on time. One that has begun
 stays silent. No message lies over Mute.
@@ -231,7 +234,7 @@ These are only tested:
 - What the page draws and plays, and its controls, including the focus, interrupted drags, swipes over
   the composer, two tabs at once, a phone's screen, and that no message covers Mute.
 - That sound reaches the speakers, that a song which is stopped or replaced is silent within 300 ms,
-  and what's heard after Mute and Unmute.
+  that a busy page leaves out no syllable, and what's heard after Mute and Unmute.
 
 ## The code
 

@@ -93,6 +93,5 @@ fn graduate() {
 }
 
 fn perform(score: List<Cue>) {
-  player.play(score)
-  await sleep(max(Duration.from_ms(duration(score)), shortest_scene) + pause)
+  await player.play_for(score, max(Duration.from_ms(duration(score)), shortest_scene) + pause)
 }

@@ -11,10 +11,15 @@ const tick = 20ms
 pub var sounding = List<Cue>()
 pub var is_muted = false
 
-// The speaker has been offered the cues that begin before `sent_until`.
-type Performance { score: List<Cue>, began: MonotonicTime, sent_until: Int = 0 }
+// The score is in order of time, and `next` is its first cue that has been neither sent nor missed.
+// Whenever a cue is late, `began` is put back with it, so the rest of the score waits too.
+type Performance { score: List<Cue>, began: MonotonicTime, next: Size = 0 }
 
 fn Performance.elapsed(self) -> Int { (Clock.monotonic() - @began).ms() }
+
+fn Performance.miss_cues_before(edit self, time: Int) {
+  @next = max(@next, @score.count(cue => cue.at < time))
+}
 
 var performance = Performance { score: [], began: Clock.monotonic() }
 
@@ -22,18 +27,27 @@ pub action play(score: List<Cue>) {
   restart if running
 
   Speaker.start_over()
-  @performance = Performance { score, began: Clock.monotonic() }
+  @performance = Performance { score: score.sorted_by(cue => cue.at), began: Clock.monotonic() }
   end = duration(score)
-  var now = 0
+  var now = send_ahead(0)
   while now < end {
-    send_ahead(now)
     due = score.filter(cue => cue.at <= now < cue.end())
     if due != @sounding { @sounding = due }
     await sleep(tick)
-    now = @performance.elapsed()
+    now = send_ahead(@performance.elapsed())
   }
 
   @sounding = []
+}
+
+// Plays a score and waits for `length`, plus however late the score runs.
+pub fn play_for(score: List<Cue>, length: Duration) {
+  play(score)
+  var left = length
+  while left > 0s {
+    await sleep(left)
+    left = length - Duration.from_ms(send_ahead(@performance.elapsed()))
+  }
 }
 
 pub fn stop() {
@@ -46,21 +60,36 @@ pub fn toggle_mute() {
   @is_muted = not @is_muted
   if @is_muted {
     Speaker.silence()
-    @performance.sent_until = 0
+    @performance.next = 0
   } else {
     // The next syllable may begin before the next tick.
-    send_ahead(@performance.elapsed())
+    now = @performance.elapsed()
+    @performance.miss_cues_before(now)
+    _ = send_ahead(now)
   }
 }
 
-fn send_ahead(now: Int) {
-  if @is_muted { return }
-  for cue in @performance.score {
-    // Cues are missed while the sound is off, or a hidden tab's timers run late. They stay missed.
-    if max(@performance.sent_until, now) <= cue.at < now + lookahead { Speaker.schedule(cue) }
+// A hidden tab's timers run late, and what it missed isn't played when it comes back.
+task skip_hidden_time {
+  loop {
+    await Window.wait_for(["visibilitychange"])
+    @performance.miss_cues_before(@performance.elapsed())
+  }
+}
+
+// Gives the time in the score, which is less than `elapsed` if a cue was late.
+fn send_ahead(elapsed: Int) -> Int {
+  if @is_muted { return elapsed }
+  if not Window.is_visible() { @performance.miss_cues_before(elapsed) }
+  var now = elapsed
+  while @performance.score.get(@performance.next) is some(cue) and cue.at < now + lookahead {
+    delay = Speaker.schedule(cue)
+    @performance.next += 1
+    @performance.began += Duration.from_ms(delay)
+    now -= delay
   }
 
-  @performance.sent_until = now + lookahead
+  now
 }
 
 pub fn is_sounding(spot: Spot, is_visitor: Bool = false) -> Bool {

@@ -6,7 +6,10 @@ import ../rules/synth { sample_rate, synthesize }
 pub port Speaker {
   // Silences whatever is playing, and starts the clock that cues are timed by.
   start_over()
-  schedule(cue: Cue)
+
+  // If it's too late for the cue, the clock is put back so that the cue sounds next. Gives by how
+  // many milliseconds, or 0.
+  schedule(cue: Cue) -> Int
 
   // Cuts off all that has been scheduled, and its echo too. The clock runs on.
   silence()
@@ -16,7 +19,7 @@ pub data WebSpeaker {}
 
 pub WebSpeaker is Speaker {
   fn start_over(self) { open_channel() }
-  fn schedule(self, cue: Cue) { send(cue) }
+  fn schedule(self, cue: Cue) -> Int { send(cue) }
   fn silence(self) { replace_glasshouse() }
 }
 
@@ -88,8 +91,8 @@ fn glasshouse(context: AudioContext) -> Glasshouse {
   Glasshouse { input, exit }
 }
 
-fn send(cue: Cue) {
-  Channel { context, volume, start, .. } = @channel else return
+fn send(cue: Cue) -> Int {
+  Channel { context, output, volume, start } = @channel else return 0
   samples = synthesize(cue.sound, cue.voice)
   buffer = AudioBuffer(length: samples.size, sample_rate: sample_rate)
   buffer.copy_to_channel(Float32Array(samples), 0)
@@ -97,5 +100,18 @@ fn send(cue: Cue) {
   panner = StereoPannerNode(context, pan: cue.pan)
   source.connect(panner)
   panner.connect(volume)
-  source.start(start + F64(cue.at) / 1000.0)
+
+  // The clock is read only now, since synthesizing takes time too.
+  late = context.current_time - (start + seconds_of(cue.at))
+  delay = if late > 0.0 {
+    (1000.0 * (late + lead_seconds)).to_int() else panic("a clock is finite")
+  } else {
+    0
+  }
+
+  @channel = Channel { context, output, volume, start: start + seconds_of(delay) }
+  source.start(start + seconds_of(cue.at + delay))
+  delay
 }
+
+fn seconds_of(milliseconds: Int) -> F64 { F64(milliseconds) / 1000.0 }
