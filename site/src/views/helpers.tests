@@ -46,8 +46,9 @@ pub fn open_family() -> BrowserTab {
   open_save(`{"aviary":` + aviary + "}")
 }
 
-pub fn open_save(text: Str) -> BrowserTab {
+pub fn open_save(text: Str, is_phone: Bool = false) -> BrowserTab {
   tab = open_blank_tab()
+  if is_phone { tab.add_touch_screen() }
   tab.store(:local, "finch-song-school", text)
   tab.visit("/")
   tab

@@ -65,10 +65,10 @@ test "tracing leaves the aviary as it was" {
 }
 
 // Each generation has four birds, and the youngest grown one's card is on show.
-fn open_history(generations: Size) -> BrowserTab {
+fn open_history(generations: Size, is_phone: Bool = false) -> BrowserTab {
   var aviary = Aviary(Preset.greeting.sounds(), 1)
   for _ in 0..generations { aviary.raise_brood() }
-  tab = open_save(`{"aviary":` + json.encode(aviary) + "}")
+  tab = open_save(`{"aviary":` + json.encode(aviary) + "}", is_phone: is_phone)
   tab.press_in("Hear {name(4 * generations)}", "enter")
   wait(3s)
   tab
@@ -245,4 +245,51 @@ test "neither picking a second syllable nor closing the trail scrolls the page" 
   tab.scroll_by(css("#songlines"), 0.0, -3000.0)
   tab.press("escape")
   expect page_top(tab) == 0.0
+}
+
+// Touches a button where it is, which has to be in the window with nothing over it. The masthead
+// may grow as Mute becomes Unmute, so it's the songlines that mustn't move.
+fn touch(tab: BrowserTab, button: Str, window_height: Int) {
+  (box, top) = (tab.bounding_box(button), tab.bounding_box(css(".songlines")).y)
+  expect box.y >= 0.0 and box.y + box.height <= F64(window_height)
+  tab.finger_down(button, box.width / 2.0, box.height / 2.0)
+  tab.finger_up()
+  expect (tab.bounding_box(css(".songlines")).y - top).abs() < 1.0
+}
+
+test "in a window 260 high, a trail from the songlines can be played, muted and closed by touch" {
+  set_time_limit(120s)
+  tab = open_history(10, is_phone: true)
+  tab.resize(568, 260)
+  tab.click("Trace syllable 1 of {name(40)}")
+  singers = tab.texts(css(".relay b"))
+  for (button, order) in [("From the source", singers.reversed()), ("Back in time", singers)] {
+    already_played = played().size
+    touch(tab, button, 260)
+    wait(8s)
+    expect played()[already_played..].map(cue => name(cue.spot.bird)) == order
+  }
+
+  touch(tab, "Mute", 260)
+  touch(tab, "Close", 260)
+  expect tab.is_visible("Unmute") and tab.count(css(".trail")) == 0
+}
+
+test "in a short window, a trail from the card follows its singer without moving the page" {
+  set_time_limit(120s)
+  tab = open_history(10, is_phone: true)
+  (width, height) = each((667, 300), (568, 260))
+  tab.resize(width, height)
+  tab.focus(css(".song .tile:first-child"))
+  top = page_top(tab)
+  tab.press("enter")
+  for _ in 0..16 {
+    wait(500ms)
+    expect page_top(tab) == top
+  }
+
+  last = tab.bounding_box(css(".relay .tile:last-child"))
+  expect tab.overflows_horizontally(css(".relay")) and last.x + last.width <= F64(width)
+  touch(tab, "Close", height)
+  expect tab.count(css(".trail")) == 0
 }
