@@ -5,7 +5,7 @@ import ../rules/aviary { Aviary }
 import ../rules/names { name }
 import ../rules/tune { Preset }
 import ../state/speaker { Speaker }
-import ./helpers { FakeSpeaker, open_family, open_save, played, saved_aviary }
+import ./helpers { FakeSpeaker, branch, open_family, open_save, played, saved_aviary }
 
 with test_tabs, Speaker = FakeSpeaker {}
 
@@ -290,6 +290,33 @@ test "in a short window, a trail from the card follows its singer without moving
 
   last = tab.bounding_box(css(".relay .tile:last-child"))
   expect tab.overflows_horizontally(css(".relay")) and last.x + last.width <= F64(width)
+  touch(tab, "Close", height)
+  expect tab.count(css(".trail")) == 0
+}
+
+test "in any window, wherever it's scrolled to and whatever messages show, a trail traps nobody" {
+  set_time_limit(180s)
+  tab = open_history(6, is_phone: true)
+  (width, height) = each((320, 260), (568, 260), (1366, 260), (390, 490), (1366, 768))
+  syllable = each(css(".song .tile:first-child"), "Trace syllable 1 of {name(24)}")
+  tab.resize(width, height)
+  tab.set_storage_full(true)
+  tab.press_in("Hush", "enter")
+  tab.press_in(syllable, "enter")
+  for distance in [-9000.0, 700.0, 9000.0] {
+    for _ in 0..2 { branch(tab, 0) }
+    tab.scroll_by(css(".masthead"), 0.0, distance)
+    expect tab.count(css(".toast")) >= 2 and tab.count(css(".unsaved p")) == 1
+    for button in ["From the source", "Mute", "Unmute", "Back in time"] {
+      touch(tab, button, height)
+    }
+
+    (top, trail) = (page_top(tab), tab.bounding_box(css(".trail")))
+    expect trail.y + trail.height <= F64(height)
+    wait(4s)
+    expect page_top(tab) == top
+  }
+
   touch(tab, "Close", height)
   expect tab.count(css(".trail")) == 0
 }
