@@ -38,8 +38,10 @@ stays silent. No message lies over Mute.
 
 Picking a syllable puts the focus on its trail's "Back in time". If the focus is in the trail when
 that closes, it goes back to the syllable last picked, or to the bird's card if the place where you
-picked it is no longer on the page. Neither move scrolls the page. While a trail is open, the
-masthead stays in the window above it, so Mute can be pressed.
+picked it is no longer on the page. A trail never scrolls the page up or down. While it's open, the
+masthead stays in the window above it, and messages begin below its buttons. So in a window 260
+pixels high or more, those buttons and Mute can be pressed. Where the trail doesn't fit, its drawings
+shrink, and it scrolls by itself.
 
 The aviary, the songlines, a trail and a chick's tutors scroll sideways where they don't fit, with a
 "more" sign on each side that has more to see.
@@ -228,6 +230,7 @@ These are only tested:
   refused changes nothing.
 - That a first school opens in a browser that's full or blocks storage.
 - That the page marks an unsaved school, saves it once there's room, and gives way to another tab.
+- That a trail's buttons can be pressed in a short window, and that it doesn't move the page.
 - A comparison's lines and figures, and which bird is lit.
 - That the song you're composing outlasts a reload, and isn't replaced unasked.
 - The synthesizer's pitch and loudness, the WAV file, the figures, the dialects and the field notes.

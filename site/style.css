@@ -61,10 +61,6 @@ h3 {
   gap: 12px 16px;
 }
 
-/* This leaves room to scroll the last generation clear of a syllable's trail. The room stays if the
-   trail moves to the top, or else the page would jump. */
-main:has(.trail) { padding-bottom: 330px; }
-
 /* A trail starts to play as it opens, so Mute stays in the window, and the trail hangs below it. */
 .top:has(.trail) { position: sticky; z-index: 2; top: 0; }
 .top:has(.trail) .masthead { position: relative; z-index: 1; background: var(--paper); }
@@ -109,6 +105,16 @@ main:has(.trail) { padding-bottom: 330px; }
 
 /* A toast in its usual corner would cover the buttons that raise a brood. */
 .toasts { --toasts-inset: 0 auto auto max(8px, 50vw - 260px); }
+
+/* While a trail is open, toasts begin below its buttons, which are below Mute. */
+@supports (top: anchor(bottom)) {
+  .trail header .row { anchor-name: --trail-buttons; }
+
+  main:has(.trail) .toasts {
+    position-anchor: --trail-buttons;
+    --toasts-inset: anchor(bottom) auto auto max(8px, 50vw - 260px);
+  }
+}
 
 /* This stays in the window wherever the page is scrolled to, moves nothing, and takes no press. */
 .unsaved {
@@ -171,6 +177,13 @@ button.tile:disabled { opacity: 1; }
 
   /* Toasts begin below the masthead's second row, which is as low in the window as Mute ever is. */
   .toasts { --toasts-inset: 4.75rem auto auto max(8px, 50vw - 260px); }
+}
+
+/* In a small window, the masthead keeps to two rows, so that a trail has room below it. */
+@media (max-height: 30em) and (max-width: 30em) {
+  h1 { font-size: min(1.35rem, 7vw); }
+  .masthead > .row { flex-wrap: nowrap; }
+  .masthead > .row > button { padding-inline: 6px; }
 }
 
 @media (prefers-reduced-motion: reduce) {

@@ -22,7 +22,7 @@ import ./views/composer { Composer }
 import ./views/scene { Rehearsal, Scene }
 import ./views/school_list { ShelfButton }
 import ./views/songlines { Songlines }
-import ./views/trail { Trail }
+import ./views/trail { Clearance, Trail }
 import ./views/welcome { Welcome }
 
 with Speaker = WebSpeaker {}
@@ -72,6 +72,7 @@ view Page() {
         <Songlines book={aviary.book}><Ancestry aviary={aviary}/></Songlines>
         <Almanac aviary={aviary}/>
       </div>
+      <Clearance/>
     } else {
       <div class="stage">
         <Rehearsal/>
