@@ -12,7 +12,7 @@ pub var sounding = List<Cue>()
 pub var is_muted = false
 
 // The score is in order of time, and `next` is its first cue that has been neither sent nor missed.
-// Whenever a cue is late, `began` is put back with it, so the rest of the score waits too.
+// Whenever a cue is late, `began` is moved up to suit it, so the rest of the score waits too.
 type Performance { score: List<Cue>, began: MonotonicTime, next: Size = 0 }
 
 fn Performance.elapsed(self) -> Int { (Clock.monotonic() - @began).ms() }
@@ -83,10 +83,12 @@ fn send_ahead(elapsed: Int) -> Int {
   if not Window.is_visible() { @performance.miss_cues_before(elapsed) }
   var now = elapsed
   while @performance.score.get(@performance.next) is some(cue) and cue.at < now + lookahead {
-    delay = Speaker.schedule(cue)
+    is_late = Speaker.schedule(cue)
     @performance.next += 1
-    @performance.began += Duration.from_ms(delay)
-    now -= delay
+    if is_late {
+      @performance.began = Clock.monotonic() - Duration.from_ms(cue.at)
+      now = min(now, cue.at)
+    }
   }
 
   now

@@ -7,9 +7,8 @@ pub port Speaker {
   // Silences whatever is playing, and starts the clock that cues are timed by.
   start_over()
 
-  // If it's too late for the cue, the clock is put back so that the cue sounds next. Gives by how
-  // many milliseconds, or 0.
-  schedule(cue: Cue) -> Int
+  // If the cue's time has passed, this puts the clock back to that time, and gives true.
+  schedule(cue: Cue) -> Bool
 
   // Cuts off all that has been scheduled, and its echo too. The clock runs on.
   silence()
@@ -19,7 +18,7 @@ pub data WebSpeaker {}
 
 pub WebSpeaker is Speaker {
   fn start_over(self) { open_channel() }
-  fn schedule(self, cue: Cue) -> Int { send(cue) }
+  fn schedule(self, cue: Cue) -> Bool { send(cue) }
   fn silence(self) { replace_glasshouse() }
 }
 
@@ -91,8 +90,8 @@ fn glasshouse(context: AudioContext) -> Glasshouse {
   Glasshouse { input, exit }
 }
 
-fn send(cue: Cue) -> Int {
-  Channel { context, output, volume, start } = @channel else return 0
+fn send(cue: Cue) -> Bool {
+  Channel { context, output, volume, start } = @channel else return false
   samples = synthesize(cue.sound, cue.voice)
   buffer = AudioBuffer(length: samples.size, sample_rate: sample_rate)
   buffer.copy_to_channel(Float32Array(samples), 0)
@@ -102,16 +101,10 @@ fn send(cue: Cue) -> Int {
   panner.connect(volume)
 
   // The clock is read only now, since synthesizing takes time too.
-  late = context.current_time - (start + seconds_of(cue.at))
-  delay = if late > 0.0 {
-    (1000.0 * (late + lead_seconds)).to_int() else panic("a clock is finite")
-  } else {
-    0
-  }
-
-  @channel = Channel { context, output, volume, start: start + seconds_of(delay) }
-  source.start(start + seconds_of(cue.at + delay))
-  delay
+  (now, offset) = (context.current_time, F64(cue.at) / 1000.0)
+  is_late = start + offset < now
+  began = if is_late { now + lead_seconds - offset } else { start }
+  @channel = Channel { context, output, volume, start: began }
+  source.start(began + offset)
+  is_late
 }
-
-fn seconds_of(milliseconds: Int) -> F64 { F64(milliseconds) / 1000.0 }

@@ -10,7 +10,7 @@ pub data FakeSpeaker {}
 
 pub FakeSpeaker is Speaker {
   fn start_over(self) {}
-  fn schedule(self, _cue: Cue) -> Int { 0 }
+  fn schedule(self, _cue: Cue) -> Bool { false }
   fn silence(self) {}
 }
 
