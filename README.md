@@ -34,14 +34,15 @@ the rest come late, and a lesson or a hurry waits for them. A hidden tab may sti
 
 *Mute* silences everything within 100 ms, echo included, while the song or lesson goes on in
 pictures. After Unmute, each syllable that hasn't begun is heard once, on time. One that has begun
-stays silent. No message lies over Mute.
+stays silent. No message lies over Mute at font sizes of 16 and 20. At 24, one can, in a window
+about 320 or 1,000 pixels wide, unless a trail is open.
 
 Picking a syllable puts the focus on its trail's "Back in time". If the focus is in the trail when
 that closes, it goes back to the syllable last picked, or to the bird's card if the place where you
 picked it is no longer on the page. A trail never scrolls the page up or down. While it's open, the
 masthead stays in the window above it, and messages begin below its buttons. So in a window 260
-pixels high or more, those buttons and Mute can be pressed. Where the trail doesn't fit, its drawings
-shrink, and it scrolls by itself.
+pixels high or more, those buttons and Mute can be pressed. Where the trail doesn't fit, its
+drawings shrink, and it scrolls by itself.
 
 The aviary, the songlines, a trail and a chick's tutors scroll sideways where they don't fit, with a
 "more" sign on each side that has more to see.
@@ -83,19 +84,21 @@ locked.
 The shelf holds up to six schools, and opens from the masthead.
 
 - A new school is named "School N", with the lowest free N. Names are trimmed, have 1 to 30
-  characters as a reader would count them, and differ, ignoring case.
+  characters as a reader would count them, and differ, ignoring case. Two may still look alike, or
+  blank, through extra or invisible spaces.
 - Changing school stops the sound, closes the trail and the comparison, and cuts a lesson or a hurry
   short. That, and a reload, select the first bird of the newest grown generation.
 - "Start over" releases only the school on show, and opens the composer with its first song.
 - With six schools, no room in the browser or no storage allowed, a new school or branch is refused
-  with that reason, and nothing changes. But on an empty shelf a school always opens, unsaved if need
-  be. A shelf with a school that can't be read isn't empty.
+  with that reason, and nothing changes. But on an empty shelf a school always opens, unsaved if
+  need be. A shelf with a school that can't be read isn't empty.
 - A school that can't be read keeps its place among the six, and its notice shows whichever school
   is on show. It's replaced only if you pick it on the shelf and teach a song there.
 
 ### Unsaved changes
 
-What you see of a school is what a reload brings back, or else the page says that it's unsaved.
+What you see of a school is what a reload brings back, or else the page says that it's unsaved. The
+exceptions are simultaneous saves and killed browsers, under "Where the proofs stop".
 
 - A school that can't be saved goes on. A strip at the foot of the window names it while it's on
   show or being compared, and the shelf marks it. Neither can be dismissed, and both go once it's
@@ -114,7 +117,8 @@ gone.
 
 **Earlier releases didn't keep past perches.** Their save opens as "School 1". A branch from a
 generation whose next brood they raised gets that brood's size and food, with the elders awake and
-everyone on a free perch, and the page says so. Such a branch may raise different birds.
+everyone on a free perch, and the page says so. Such a branch may raise different birds. A branch
+of that branch has the same guessed perches, and doesn't say so.
 
 ### Comparing
 
@@ -185,7 +189,8 @@ Saving:
 - A lesson raises nobody if the aviary differs from the one that the tab was showing.
 - The page's other changes to a school all keep every grown bird. A change that's meant for one
   school never changes another that has taken its place.
-- After a change, a school counts as unsaved just if it differs from what the tab last read or wrote.
+- After a change, a school counts as unsaved just if it differs from the tab's record of what's
+  saved.
 - Muting, unmuting, and opening, picking in or playing a comparison write nothing to the browser's
   storage.
 
@@ -195,24 +200,26 @@ Where the proofs stop:
   asks for.
 - **They don't say that a change reaches the browser's storage.** They're about the tab's own copy
   of a school, in `keeping.stet`. That the tab first takes in what another has saved, writes the
-  copy to the right place, and counts it as saved only if that worked, is only tested.
+  copy to the right place, and updates its record of what's saved just if that worked, is only
+  tested.
 - `shelf.save` and `shelf.erase` hand that copy to a proved function, `advance` or `release` in
   `progress.stet`. That `advance` makes the change it's given is only tested.
 - They say nothing of what else writes to the browser's storage. If two tabs save within a few
   milliseconds, one's change can be lost, even if it's a new school, or two can get one name. If a
-  frozen tab misses an edit to the song that's being composed, its own next edit wins. A browser
-  that's killed can lose a minute of saves.
+  frozen tab misses an edit to the song that's being composed, its own next edit wins, and so does
+  one that was waiting for room. A browser that's killed can lose a minute of saves.
 
 **A save is checked each time that it's read,** against the claims on `Songbook` and `Aviary`. It's
 refused if a bird heard a tutor who had flown or hadn't grown up, borrowed from one that it didn't
 hear, sounds unlike its source, or didn't favor the clearer tutors. So is one whose generations are
 out of order or too large, whose elders are the wrong birds, or whose birds share a perch. The page
 then says so, and offers the text as a file. When you open a new school in its place, that text is
-kept for good under its key with `.unread` added, or `.unread.2` and so on. With no room for that
-copy, the new school opens but stays unsaved, and a reload or "Start over" brings back the unreadable
-one. The keys are `finch-song-school`, and the same with `-2` to `-6`. An edit that passes those checks isn't
-noticed, such as reordering the youngest bird's song, or changing what it was fed. Past perches are
-checked when you branch, and count as not kept if they're impossible.
+kept under its key with `.unread` added, or `.unread.2` and so on. The page never offers it again,
+or frees its room. With no room for that copy, the new school opens but stays unsaved, and a reload
+or "Start over" brings back the unreadable one. The keys are `finch-song-school`, and the same with
+`-2` to `-6`. An edit that passes those checks isn't noticed, such as reordering the youngest bird's
+song, or changing what it was fed. Past perches are checked when you branch, and count as not kept
+if they're impossible.
 
 These are only tested:
 
@@ -234,8 +241,8 @@ These are only tested:
 - A comparison's lines and figures, and which bird is lit.
 - That the song you're composing outlasts a reload, and isn't replaced unasked.
 - The synthesizer's pitch and loudness, the WAV file, the figures, the dialects and the field notes.
-- What the page draws and plays, and its controls, including the focus, interrupted drags, swipes over
-  the composer, two tabs at once, a phone's screen, and that no message covers Mute.
+- What the page draws and plays, and its controls, including the focus, interrupted drags, swipes
+  over the composer, two tabs at once, a phone's screen, and that no message covers Mute.
 - That sound reaches the speakers, that a song which is stopped or replaced is silent within 300 ms,
   that a busy page leaves out no syllable, and what's heard after Mute and Unmute.
 
@@ -243,8 +250,9 @@ These are only tested:
 
 Under `site/src`, `rules/` has plain functions and their claims, `state/` has the page's vars and
 actions, and `views/` has the markup, with each view's styles and tests beside it. Those tests see
-only what's sent to the speaker, so `test/sound.py` records what comes out of the built page. Nor can
-they block storage, as `test/blocked_storage.py` does. The scripts need Python 3.10 and Chromium.
+only what's sent to the speaker, so `test/sound.py` records what comes out of the built page. The
+other scripts there block storage, slow the processor and enlarge the font, which those tests can't.
+They need Python 3.10 and Chromium.
 
 The page uses Stet's look, icons, dialog, toasts and extra/sortable, whose dragging also carries the
 birds. It leaves out a few parts that might seem to fit:
