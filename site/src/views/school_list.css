@@ -5,6 +5,7 @@
 :global(dialog.shelf) { width: 36rem; background: var(--leaf); }
 header { display: flex; align-items: baseline; justify-content: space-between; }
 small { color: var(--soft-ink); font-size: 0.8rem; }
+small.danger { color: #9c2f14; font-weight: 600; }
 
 ul { display: grid; gap: 6px; margin: 0; padding: 0; outline: none; list-style: none; }
 
