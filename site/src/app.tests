@@ -1,6 +1,7 @@
 // These run with the real speaker.
 import test_tabs { css, open_tab, wait }
-import ./views/helpers { branch, branch_button, on_shelf, open_family, open_school, saved_aviary }
+import ./tests/helpers/keeper { branch, branch_button, on_shelf, open_school }
+import ./tests/helpers/saves { open_family, saved_aviary }
 
 with test_tabs
 

@@ -1,7 +1,9 @@
 // What goes on while the sound is off. test/sound.py listens to the silence itself.
 import test_tabs { css, open_tab, wait }
 import ./state/speaker { Speaker }
-import ./views/helpers { FakeSpeaker, open_school, played, saved_aviary }
+import ./tests/helpers/keeper { open_school }
+import ./tests/helpers/listening { FakeSpeaker, played }
+import ./tests/helpers/saves { saved_aviary }
 
 with test_tabs, Speaker = FakeSpeaker {}
 

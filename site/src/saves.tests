@@ -7,7 +7,8 @@ import ./rules/perches { all_perches }
 import ./rules/samples { hearing }
 import ./rules/tune { Preset }
 import ./state/speaker { Speaker }
-import ./views/helpers { FakeSpeaker, all_stored, open_save, saved_aviary }
+import ./tests/helpers/listening { FakeSpeaker }
+import ./tests/helpers/saves { all_stored, open_save, saved_aviary }
 
 with test_tabs, Speaker = FakeSpeaker {}
 

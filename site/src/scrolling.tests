@@ -1,7 +1,8 @@
 // Whatever scrolls sideways has a sign on each side that has more to see.
 import test_tabs { BrowserTab, css, open_tab, wait }
 import ./state/speaker { Speaker }
-import ./views/helpers { FakeSpeaker, open_family }
+import ./tests/helpers/listening { FakeSpeaker }
+import ./tests/helpers/saves { open_family }
 
 with test_tabs, Speaker = FakeSpeaker {}
 

@@ -4,10 +4,11 @@ import random
 import test_tabs { BrowserTab, css, open_tab, role, wait }
 import ./rules/progress { Saved }
 import ./state/speaker { Speaker }
-import ./views/helpers {
-  FakeSpeaker, add_school, all_stored, branch, on_shelf, on_show, open_family, open_school,
-  open_shelf, played, raise, saved_aviary, shelved,
+import ./tests/helpers/keeper {
+  add_school, branch, on_shelf, on_show, open_school, open_shelf, raise, shelved,
 }
+import ./tests/helpers/listening { FakeSpeaker, played }
+import ./tests/helpers/saves { all_stored, open_family, saved_aviary }
 
 with test_tabs, Speaker = FakeSpeaker {}
 

@@ -1,7 +1,7 @@
 // On a phone, a finger has to be able to scroll the composer without changing the song.
 import test_tabs { BrowserTab, css, open_blank_tab }
 import ./state/speaker { Speaker }
-import ./views/helpers { FakeSpeaker }
+import ./tests/helpers/listening { FakeSpeaker }
 
 with test_tabs, Speaker = FakeSpeaker {}
 

@@ -1,7 +1,9 @@
 // What can't be undone must apply only to the aviary that the keeper was looking at.
 import test_tabs { BrowserTab, css, open_tab, wait }
 import ./state/speaker { Speaker }
-import ./views/helpers { FakeSpeaker, open_school, played, saved_aviary }
+import ./tests/helpers/keeper { open_school }
+import ./tests/helpers/listening { FakeSpeaker, played }
+import ./tests/helpers/saves { saved_aviary }
 
 with test_tabs, Speaker = FakeSpeaker {}
 

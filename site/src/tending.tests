@@ -3,10 +3,9 @@ import test_tabs { BrowserTab, becomes_true, css, role, wait }
 import ./rules/aviary { Chick }
 import ./rules/bird { BirdId, Food }
 import ./state/speaker { Speaker }
-import ./views/helpers {
-  FakeSpeaker, all_stored, branch, branch_button, on_shelf, open_school, played, raise,
-  saved_aviary,
-}
+import ./tests/helpers/keeper { branch, branch_button, on_shelf, open_school, raise }
+import ./tests/helpers/listening { FakeSpeaker, played }
+import ./tests/helpers/saves { all_stored, saved_aviary }
 
 with test_tabs, Speaker = FakeSpeaker {}
 

@@ -4,10 +4,9 @@ import random { Rng }
 import test_tabs { BrowserTab, css, open_tab, wait }
 import ./rules/progress { Saved }
 import ./state/speaker { Speaker }
-import ./views/helpers {
-  FakeSpeaker, all_stored, branch, on_shelf, on_show, open_save, open_school, raise, saved_aviary,
-  shelved,
-}
+import ./tests/helpers/keeper { branch, on_shelf, on_show, open_school, raise, shelved }
+import ./tests/helpers/listening { FakeSpeaker }
+import ./tests/helpers/saves { all_stored, open_save, saved_aviary }
 
 with test_tabs, Speaker = FakeSpeaker {}
 

@@ -1,6 +1,7 @@
 import test_tabs { css, wait }
 import ../state/speaker { Speaker }
-import ./helpers { FakeSpeaker, open_family, played }
+import ../tests/helpers/listening { FakeSpeaker, played }
+import ../tests/helpers/saves { open_family }
 
 with test_tabs, Speaker = FakeSpeaker {}
 

@@ -1,6 +1,8 @@
 import test_tabs { BrowserTab, becomes_true, css, open_tab, wait }
 import ../state/speaker { Speaker }
-import ./helpers { FakeSpeaker, open_school, played, saved_aviary }
+import ../tests/helpers/keeper { open_school }
+import ../tests/helpers/listening { FakeSpeaker, played }
+import ../tests/helpers/saves { saved_aviary }
 
 with test_tabs, Speaker = FakeSpeaker {}
 

@@ -1,9 +1,8 @@
 import test_tabs { BrowserTab, css, open_tab, wait }
 import ../state/speaker { Speaker }
-import ./helpers {
-  FakeSpeaker, add_school, all_stored, branch, on_shelf, open_family, open_school, open_shelf,
-  played, raise, saved_aviary,
-}
+import ../tests/helpers/keeper { add_school, branch, on_shelf, open_school, open_shelf, raise }
+import ../tests/helpers/listening { FakeSpeaker, played }
+import ../tests/helpers/saves { all_stored, open_family, saved_aviary }
 
 with test_tabs, Speaker = FakeSpeaker {}
 

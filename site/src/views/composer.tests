@@ -5,7 +5,7 @@ import ../rules/samples { note }
 import ../rules/sound { Shape }
 import ../rules/tune { Note }
 import ../state/speaker { Speaker }
-import ./helpers { FakeSpeaker, played }
+import ../tests/helpers/listening { FakeSpeaker, played }
 
 with test_tabs, Speaker = FakeSpeaker {}
 

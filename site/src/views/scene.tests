@@ -1,6 +1,8 @@
 import test_tabs { BrowserTab, css, open_tab, role, wait }
 import ../state/speaker { Speaker }
-import ./helpers { FakeSpeaker, open_family, open_school, played }
+import ../tests/helpers/keeper { open_school }
+import ../tests/helpers/listening { FakeSpeaker, played }
+import ../tests/helpers/saves { open_family }
 
 with test_tabs, Speaker = FakeSpeaker {}
 

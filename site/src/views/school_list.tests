@@ -1,8 +1,8 @@
 import test_tabs { BrowserTab, css, open_tab, role }
 import ../state/speaker { Speaker }
-import ./helpers {
-  FakeSpeaker, add_school, all_stored, on_shelf, on_show, open_school, open_shelf, saved_aviary,
-}
+import ../tests/helpers/keeper { add_school, on_show, open_school, open_shelf }
+import ../tests/helpers/listening { FakeSpeaker }
+import ../tests/helpers/saves { all_stored, saved_aviary }
 
 with test_tabs, Speaker = FakeSpeaker {}
 

@@ -5,7 +5,9 @@ import ../rules/samples { note }
 import ../rules/sound { Shape, highest_pitch }
 import ../rules/tune { Preset }
 import ../state/speaker { Speaker }
-import ./helpers { FakeSpeaker, open_family, open_save, open_school }
+import ../tests/helpers/keeper { open_school }
+import ../tests/helpers/listening { FakeSpeaker }
+import ../tests/helpers/saves { open_family, open_save }
 
 with test_tabs, Speaker = FakeSpeaker {}
 

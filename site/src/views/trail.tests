@@ -5,7 +5,9 @@ import ../rules/aviary { Aviary }
 import ../rules/names { name }
 import ../rules/tune { Preset }
 import ../state/speaker { Speaker }
-import ./helpers { FakeSpeaker, branch, open_family, open_save, played, saved_aviary }
+import ../tests/helpers/keeper { branch }
+import ../tests/helpers/listening { FakeSpeaker, played }
+import ../tests/helpers/saves { open_family, open_save, saved_aviary }
 
 with test_tabs, Speaker = FakeSpeaker {}
 

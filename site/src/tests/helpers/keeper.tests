@@ -1,0 +1,47 @@
+// What the keeper does on the page, and reads from it.
+import test_tabs { BrowserTab, css, open_tab, wait }
+
+// Opens a school with the song that the composer starts with, and lets the old finch finish it.
+pub fn open_school() -> BrowserTab {
+  tab = open_tab("/")
+  tab.click("Teach it to Old Bramble")
+  wait(2s)
+  tab
+}
+
+pub fn raise(tab: BrowserTab, broods: Int) {
+  for _ in 0..broods {
+    tab.press_in("Raise the brood", "enter")
+    tab.press_in("Skip", "enter")
+  }
+}
+
+pub fn open_shelf(tab: BrowserTab) { tab.press_in(css("#shelf"), "enter") }
+
+pub fn on_shelf(tab: BrowserTab, button: Str) {
+  open_shelf(tab)
+  tab.press_in(button, "enter")
+}
+
+pub fn add_school(tab: BrowserTab, song: Str) {
+  on_shelf(tab, "New school")
+  tab.press_in(song, "enter")
+  tab.press_in("Teach it to Old Bramble", "enter")
+}
+
+// What the shelf says of each school.
+pub fn shelved(tab: BrowserTab) -> List<Text> {
+  open_shelf(tab)
+  entries = tab.texts(css(".shelf .about"))
+  tab.press_in("Done", "enter")
+  entries
+}
+
+// The name of the school on show, or none in the composer.
+pub fn on_show(tab: BrowserTab) -> Text? {
+  "{try tab.texts(css("#shelf"))[0].strip_prefix("Shelf · ")}"
+}
+
+pub fn branch_button(generation: Int) -> Text { "Branch from here, generation {generation}" }
+
+pub fn branch(tab: BrowserTab, generation: Int) { tab.press_in(branch_button(generation), "enter") }

@@ -1,0 +1,38 @@
+// Reads what the page has saved, and opens it on a save that a test has made.
+import json { Json }
+import test_tabs { BrowserTab, open_blank_tab }
+import ../../rules/aviary { Aviary }
+import ../../rules/samples { family }
+
+data Stored is Json { aviary: Aviary }
+
+// The shelf's places are counted from 1 here, as their keys are.
+pub fn saved_aviary(tab: BrowserTab, place: Int = 1) -> Aviary {
+  key = if place == 1 { "finch-song-school" } else { "finch-song-school-{place}" }
+  text = tab.stored(:local, key) else panic("nothing is saved")
+  json.try_decode<Stored>(text)?.aviary else panic("what's saved can't be read")
+}
+
+pub fn all_stored(tab: BrowserTab) -> List<(Text, Text?)> {
+  tab.stored_keys(:local).map(key => (key, tab.stored(:local, key)))
+}
+
+pub fn open_save(text: Str, is_phone: Bool = false) -> BrowserTab {
+  tab = open_blank_tab()
+  if is_phone { tab.add_touch_screen() }
+  tab.store(:local, "finch-song-school", text)
+  tab.visit("/")
+  tab
+}
+
+// Opens a school whose history is the hand-written family. Old Bramble has flown, Pip, Hazel and
+// Moss are its elders, and Tansy is a chick on the swing.
+pub fn open_family() -> BrowserTab {
+  elders = `[{"id":1,"perch":2},{"id":2,"perch":10},{"id":3,"perch":6}]`
+  aviary = `{"book":`
+    + json.encode(family())
+    + `,"elders":`
+    + elders
+    + `,"chicks":[{"perch":21}],"seed":1}`
+  open_save(`{"aviary":` + aviary + "}")
+}
