@@ -1,7 +1,7 @@
 // These run with the real speaker.
 import test_tabs { css, open_tab, wait }
-import ./tests/helpers/keeper { branch, branch_button, on_shelf, open_school }
-import ./tests/helpers/saves { open_family, saved_aviary }
+import ./tests/helpers/keeper { branch, branch_button, on_shelf, open_school, raise }
+import ./tests/helpers/saves { key_of, open_family, save_of, saved_aviary, saved_text }
 
 with test_tabs
 
@@ -69,7 +69,7 @@ test "a button has words unless it's a plus, a minus or a cross" {
 
 test "a save that's damaged gives way to the composer" {
   tab = open_school()
-  tab.store(:local, "finch-song-school", `{"aviary":{"book":{"birds":[]}}}`)
+  tab.store(:local, key_of(1), save_of(`{"book":{"birds":[]}}`))
   tab.reload()
   expect tab.is_enabled("Teach it to Old Bramble")
 }
@@ -91,8 +91,7 @@ test "the school goes on when the browser can't save it" {
   tab.click("Teach it to Old Bramble")
   tab.set_storage_full(true)
   tab.click("Husks for Pip")
-  tab.click("Raise the brood")
-  tab.click("Skip")
+  raise(tab, 1)
   expect tab.has_text(css(".story"), "Generation 1, raised on husks")
 }
 
@@ -104,29 +103,23 @@ test "a double click that opens the school doesn't also raise a brood" {
 }
 
 test "a tab that slept through another's school doesn't replace it" {
-  saved = open_family().stored(:local, "finch-song-school")
+  saved = saved_text(open_family())
   tab = open_tab("/", browser: "sleepy")
-  tab.store(:local, "finch-song-school", saved, is_heard: false)
+  tab.store(:local, key_of(1), saved, is_heard: false)
   tab.click("Teach it to Old Bramble")
   expect tab.is_visible("Generation 3")
 }
 
 test "a tab that slept through another's brood doesn't undo it" {
   tab = open_family()
-  earlier = tab.stored(:local, "finch-song-school")
-  tab.click("Raise the brood")
-  tab.click("Skip")
+  earlier = saved_text(tab)
+  raise(tab, 1)
   grown = saved_aviary(tab).book.birds
 
   sleepy = open_tab("/", browser: "sleepy")
-  sleepy.store(:local, "finch-song-school", earlier)
+  sleepy.store(:local, key_of(1), earlier)
   expect sleepy.is_visible("Generation 3")
-  sleepy.store(
-    :local,
-    "finch-song-school",
-    tab.stored(:local, "finch-song-school"),
-    is_heard: false,
-  )
+  sleepy.store(:local, "finch-song-school", saved_text(tab), is_heard: false)
   (button, birds) = each(("One chick more", 5), ("Hurry through 10 generations", 6))
   sleepy.click(button)
   after = saved_aviary(sleepy).book.birds

@@ -1,14 +1,13 @@
 // Going back to a generation, in a new school.
-import json
 import test_tabs { BrowserTab, css, open_tab, wait }
 import ./rules/aviary { Aviary }
 import ./rules/tune { Preset }
 import ./state/speaker { Speaker }
 import ./tests/helpers/keeper {
-  branch, branch_button, on_shelf, on_show, open_school, raise, shelved,
+  branch, branch_button, name_on_card, on_shelf, on_show, open_school, raise, release, shelved,
 }
 import ./tests/helpers/listening { FakeSpeaker }
-import ./tests/helpers/saves { all_stored, open_save, saved_aviary }
+import ./tests/helpers/saves { all_stored, open_aviary, open_save, saved_aviary, saved_text }
 
 with test_tabs, Speaker = FakeSpeaker {}
 
@@ -31,7 +30,7 @@ test "a branch has the birds up to its generation, and goes on to raise the very
   expect grown(tab).size == 13 and grown(tab).last() == "Nettle" and almanac(tab) == figures
   expect tab.texts(css(".pupil b")) == ["Quince", "Ivy", "Burr", "Maple"]
   expect tab.texts(css(".resident .name")).has("Fig")
-  expect tab.texts(css(".bird-card h2")) == ["Basil"]
+  expect name_on_card(tab) == "Basil"
   raise(tab, 7)
   expect original.book.birds.size == 41 and saved_aviary(tab, place: 2) == original
   expect saved_aviary(tab) == original
@@ -83,8 +82,7 @@ test "a branch outlives its school, whose name doesn't make the next one its par
   raise(tab, 3)
   branch(tab, 2)
   on_shelf(tab, "Show School 1")
-  tab.click("Start over")
-  tab.click("Release them")
+  release(tab)
   tab.click("Waterfall")
   tab.click("Teach it to Old Bramble")
   expect shelved(tab) == [
@@ -155,7 +153,7 @@ test "a branch's songlines open at its newest generation, whichever page it came
   var aviary = Aviary(Preset.greeting.sounds(), 1)
   for _ in 0..3 { aviary.arrange(:remove_chick) }
   for _ in 0..30 { aviary.raise_brood() }
-  tab = open_save(`{"aviary":` + json.encode(aviary) + "}")
+  tab = open_aviary(aviary)
   tab.click("Earlier")
   branch(tab, 17)
   expect tab.texts(css(".generation")).last() == "17" and tab.is_disabled("Later")
@@ -184,5 +182,5 @@ test "a save from before the shelf is School 1, and a branch says if its perches
   expect saved_aviary(tab, place: 3) == saved and tab.count(css(".snore")) == 2
   expect not tab.has_text(css("main"), "weren’t kept")
     and shelved(tab)[2].ends_with("generation 4.")
-  expect tab.stored(:local, "finch-song-school") == before_shelf
+  expect saved_text(tab) == before_shelf
 }

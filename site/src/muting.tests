@@ -1,9 +1,9 @@
 // What goes on while the sound is off. test/sound.py listens to the silence itself.
 import test_tabs { css, open_tab, wait }
 import ./state/speaker { Speaker }
-import ./tests/helpers/keeper { open_school }
+import ./tests/helpers/keeper { open_school, stage }
 import ./tests/helpers/listening { FakeSpeaker, played }
-import ./tests/helpers/saves { saved_aviary }
+import ./tests/helpers/saves { key_of, saved_aviary, saved_text }
 
 with test_tabs, Speaker = FakeSpeaker {}
 
@@ -38,14 +38,13 @@ test "a lesson keeps its pace and raises the same brood, however often it's mute
   set_time_limit(120s)
   tab = open_school()
   muted = open_tab("/", browser: "muted")
-  muted.store(:local, "finch-song-school", tab.stored(:local, "finch-song-school"))
+  muted.store(:local, key_of(1), saved_text(tab))
   tab.click("Raise the brood")
   muted.click("Raise the brood")
-  stage = css(`[aria-current="step"]`)
   for press in 0..20 {
     wait(1300ms)
     muted.click(if press % 2 == 0 { "Mute" } else { "Unmute" })
-    expect muted.texts(stage) == tab.texts(stage)
+    expect stage(muted) == stage(tab)
   }
 
   expect tab.is_visible("Generation 2")

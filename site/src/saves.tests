@@ -1,14 +1,16 @@
 // Saves that the page didn't write itself: one from an earlier release, and some edited by hand.
 import json { Json }
 import test_tabs { BrowserTab, css }
-import ./rules/aviary { Aviary, Chick, Elder }
+import ./rules/aviary { Chick, Elder }
 import ./rules/bird { Bird, BirdId, Spot, Syllable, founder }
 import ./rules/perches { all_perches }
 import ./rules/samples { hearing }
-import ./rules/tune { Preset }
 import ./state/speaker { Speaker }
+import ./tests/helpers/keeper { raise }
 import ./tests/helpers/listening { FakeSpeaker }
-import ./tests/helpers/saves { all_stored, open_save, saved_aviary }
+import ./tests/helpers/saves {
+  all_stored, aviary_after, key_of, open_save, save_of, saved_aviary, saved_text,
+}
 
 with test_tabs, Speaker = FakeSpeaker {}
 
@@ -18,8 +20,7 @@ test "an aviary that the first release saved opens, and carries on" {
   tab = open_save(first_release)
   grown = saved_aviary(tab).book.birds
   expect tab.is_visible("Generation 4") and grown.size == 7
-  tab.click("Raise the brood")
-  tab.click("Skip")
+  raise(tab, 1)
   expect tab.is_visible("Generation 5") and saved_aviary(tab).book.birds[..7] == grown
 }
 
@@ -27,14 +28,11 @@ test "an aviary that the first release saved opens, and carries on" {
 data Book is Json { birds: List<Bird> }
 data Forgery is Json { book: Book, elders: List<Elder>, chicks: List<Chick>, seed: u32 }
 
-// Each brood has four birds, so generation g ends with bird 4g.
 fn after_broods(count: Size) -> Forgery {
-  var aviary = Aviary(Preset.greeting.sounds(), 1)
-  for _ in 0..count { aviary.raise_brood() }
-  json.try_decode<Forgery>(json.encode(aviary)) else panic("it has an aviary's fields")
+  json.try_decode<Forgery>(json.encode(aviary_after(count))) else panic("it has an aviary's fields")
 }
 
-fn Forgery.open(self) -> BrowserTab { open_save(`{"aviary":` + json.encode(self) + "}") }
+fn Forgery.open(self) -> BrowserTab { open_save(save_of(json.encode(self))) }
 
 fn Forgery.is_accepted(self) -> Bool {
   tab = @open()
@@ -106,7 +104,7 @@ test "a refused save is left alone, and is set aside when a new school opens" {
   var save = after_broods(1)
   save.retutor(4, 3)
   tab = save.open()
-  refused = tab.stored(:local, "finch-song-school") else ""
+  refused = saved_text(tab) else ""
   expect refused.contains(json.encode(save))
   tab.click("Teach it to Old Bramble")
   expect tab.stored(:local, "finch-song-school.unread") == refused
@@ -115,7 +113,7 @@ test "a refused save is left alone, and is set aside when a new school opens" {
 test "each refused save is set aside once, and replaces no other" {
   tab = open_save("first")
   for text in ["first", "second", "first", "third"] {
-    tab.store(:local, "finch-song-school", text)
+    tab.store(:local, key_of(1), text)
     tab.press_in("Teach it to Old Bramble", "enter")
   }
 

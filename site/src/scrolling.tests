@@ -1,6 +1,7 @@
 // Whatever scrolls sideways has a sign on each side that has more to see.
 import test_tabs { BrowserTab, css, open_tab, wait }
 import ./state/speaker { Speaker }
+import ./tests/helpers/keeper { raise }
 import ./tests/helpers/listening { FakeSpeaker }
 import ./tests/helpers/saves { open_family }
 
@@ -15,11 +16,7 @@ fn raise_on_phone(broods: Int) -> BrowserTab {
   tab = open_tab("/")
   tab.resize(390, 800)
   tab.click("Teach it to Old Bramble")
-  for _ in 0..broods {
-    tab.press_in("Raise the brood", "enter")
-    tab.press_in("Skip", "enter")
-  }
-
+  raise(tab, broods)
   tab
 }
 

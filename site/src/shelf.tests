@@ -5,14 +5,13 @@ import test_tabs { BrowserTab, css, open_tab, role, wait }
 import ./rules/progress { Saved }
 import ./state/speaker { Speaker }
 import ./tests/helpers/keeper {
-  add_school, branch, on_shelf, on_show, open_school, open_shelf, raise, shelved,
+  add_school, branch, name_on_card, on_shelf, on_show, open_school, open_shelf, raise, release,
+  shelved,
 }
 import ./tests/helpers/listening { FakeSpeaker, played }
-import ./tests/helpers/saves { all_stored, open_family, saved_aviary }
+import ./tests/helpers/saves { all_stored, key_of, open_family, saved_aviary, saved_text }
 
 with test_tabs, Speaker = FakeSpeaker {}
-
-fn selected(tab: BrowserTab) -> List<Text> { tab.texts(css(".bird-card h2")) }
 
 // School 1 is the hand-written family, and School 2, which is on show, sings Waterfall.
 fn open_two() -> BrowserTab {
@@ -49,12 +48,12 @@ test "changing school, or a reload, selects the first bird of the newest generat
   raise(tab, 2)
   tab.click("Show Nettle")
   on_shelf(tab, "Show School 1")
-  expect selected(tab) == ["Moss"]
+  expect name_on_card(tab) == "Moss"
   on_shelf(tab, "Show School 2")
-  expect selected(tab) == ["Fig"]
+  expect name_on_card(tab) == "Fig"
   tab.click("Show Nettle")
   tab.reload()
-  expect on_show(tab) == "School 2" and selected(tab) == ["Fig"]
+  expect on_show(tab) == "School 2" and name_on_card(tab) == "Fig"
 }
 
 test "changing school, here or in another tab, stops whatever was going on" {
@@ -76,7 +75,7 @@ test "changing school, here or in another tab, stops whatever was going on" {
   sent = played().size
   expect Speaker.start_over.calls.size == stops + 1
   wait(30s)
-  expect on_show(tab) == "School 1" and selected(tab) == ["Moss"] and played().size == sent
+  expect on_show(tab) == "School 1" and name_on_card(tab) == "Moss" and played().size == sent
   expect tab.count(css(".trail, .classroom")) == 0 and tab.is_enabled("Raise the brood")
   expect (saved_aviary(tab, place: 1), saved_aviary(tab, place: 2)) == before
 }
@@ -95,10 +94,9 @@ test "starting over names the school on show, and releases only that one" {
 
 test "a school that takes a released one's place has its old finch selected in every tab" {
   (tab, other) = (open_family(), open_tab("/"))
-  tab.click("Start over")
-  tab.click("Release them")
+  release(tab)
   each(tab, other).click("Teach it to Old Bramble")
-  expect selected(tab) == ["Old Bramble"] and selected(other) == ["Old Bramble"]
+  expect name_on_card(tab) == "Old Bramble" and name_on_card(other) == "Old Bramble"
 }
 
 test "a question about one school goes away when another tab shows another" {
@@ -114,30 +112,30 @@ test "a tab that slept through a change of school goes on with the one that it s
   family = saved_aviary(tab)
   tab.store(:local, "finch-song-shown", "0", is_heard: false)
   raise(tab, 1)
-  tab.click("Start over")
-  tab.click("Release them")
+  release(tab)
   expect saved_aviary(tab) == family and shelved(tab) == ["School 1 Newest generation: 2"]
 }
 
 test "a tab that slept through a new school takes neither its place nor its name" {
-  second = open_two().stored(:local, "finch-song-school-2")
+  second = saved_text(open_two(), place: 2)
   tab = open_tab("/", browser: "sleepy")
   tab.click("Teach it to Old Bramble")
-  tab.store(:local, "finch-song-school-2", second, is_heard: false)
+  tab.store(:local, key_of(2), second, is_heard: false)
   add_school(tab, "Question")
-  expect on_show(tab) == "School 3" and tab.stored(:local, "finch-song-school-2") == second
+  expect on_show(tab) == "School 3" and saved_text(tab, place: 2) == second
 }
 
 test "a tab that slept through its school's release doesn't change the one that took its place" {
   tab = open_school()
   other = open_tab("/", browser: "elsewhere")
   for (key, text) in all_stored(tab) { other.store(:local, key, text) }
-  for button in ["Start over", "Release them", "Teach it to Old Bramble"] { other.click(button) }
-  successor = other.stored(:local, "finch-song-school")
-  tab.store(:local, "finch-song-school", successor, is_heard: false)
+  release(other)
+  other.click("Teach it to Old Bramble")
+  successor = saved_text(other)
+  tab.store(:local, key_of(1), successor, is_heard: false)
   tab.click(each("Hush", "Husks for Pip", "Hurry through 10 generations"))
   wait(30s)
-  expect tab.stored(:local, "finch-song-school") == successor
+  expect saved_text(tab) == successor
 }
 
 const no_room = "This browser has no room for another school."
@@ -229,10 +227,7 @@ test "whatever two tabs do in one school, no other changes, and both show the sa
         on_shelf(tab, "Compare with {others[rng.below(others.size)]}")
         tab.press_in("Hear both", "enter")
       }
-      :start_over => {
-        tab.press_in("Start over", "enter")
-        tab.press_in("Release them", "enter")
-      }
+      :start_over => release(tab)
       :teach if shown is none => tab.press_in("Teach it to Old Bramble", "enter")
       :teach => if before.size < 6 { on_shelf(tab, "New school") }
       :reload => tab.reload()

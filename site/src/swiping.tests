@@ -1,6 +1,7 @@
 // On a phone, a finger has to be able to scroll the composer without changing the song.
 import test_tabs { BrowserTab, css, open_blank_tab }
 import ./state/speaker { Speaker }
+import ./tests/helpers/keeper { notes }
 import ./tests/helpers/listening { FakeSpeaker }
 
 with test_tabs, Speaker = FakeSpeaker {}
@@ -14,8 +15,6 @@ fn open_phone(width: Int) -> BrowserTab {
   tab.visit("/")
   tab
 }
-
-fn notes(tab: BrowserTab) -> List<Text> { tab.texts(css(".note p")) }
 
 // From the card's top left corner.
 data Point { x: F64, y: F64 }

@@ -1,7 +1,7 @@
 // What can't be undone must apply only to the aviary that the keeper was looking at.
 import test_tabs { BrowserTab, css, open_tab, wait }
 import ./state/speaker { Speaker }
-import ./tests/helpers/keeper { open_school }
+import ./tests/helpers/keeper { open_school, raise, release }
 import ./tests/helpers/listening { FakeSpeaker, played }
 import ./tests/helpers/saves { saved_aviary }
 
@@ -39,12 +39,10 @@ test "a tab that slept through a change releases the birds only once it has show
   tab = open_school()
   change_unheard(tab)
   changed = tab.stored(:local, key)
-  tab.click("Start over")
-  tab.click("Release them")
+  release(tab)
   expect tab.stored(:local, key) == changed
   expect tab.is_visible("Another tab has changed the aviary, so no bird was released.")
-  tab.click("Start over")
-  tab.click("Release them")
+  release(tab)
   expect tab.is_visible("Teach it to Old Bramble")
 }
 
@@ -83,8 +81,7 @@ test "a lesson raises nobody if its tab slept through a change, before it or dur
   expect saved_aviary(tab) == changed
 
   // It has caught up, so the next lesson counts.
-  tab.click("Raise the brood")
-  tab.click("Skip")
+  raise(tab, 1)
   expect saved_aviary(tab).book.latest_generation() == changed.book.latest_generation() + 1
 }
 

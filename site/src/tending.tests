@@ -1,9 +1,11 @@
 // Moving, hushing and feeding the birds during a lesson or a hurry.
-import test_tabs { BrowserTab, becomes_true, css, role, wait }
+import test_tabs { BrowserTab, becomes_true, css, wait }
 import ./rules/aviary { Chick }
 import ./rules/bird { BirdId, Food }
 import ./state/speaker { Speaker }
-import ./tests/helpers/keeper { branch, branch_button, on_shelf, open_school, raise }
+import ./tests/helpers/keeper {
+  branch, branch_button, name_in_halo, name_on_card, on_shelf, open_school, picture, raise, stage,
+}
 import ./tests/helpers/listening { FakeSpeaker, played }
 import ./tests/helpers/saves { all_stored, saved_aviary }
 
@@ -11,13 +13,10 @@ with test_tabs, Speaker = FakeSpeaker {}
 
 const teach = "Raise the brood"
 const hurry = "Hurry through 10 generations"
-const picture = "The aviary"
 
 const pip: BirdId = 1
 const fig: BirdId = 5
 const basil: BirdId = 9
-
-fn stage(tab: BrowserTab) -> Text { tab.texts(css(`[aria-current="step"]`)).join("") }
 
 fn wait_for_song(singer: BirdId) {
   expect becomes_true(20s, () => played().any(cue => cue.spot.bird == singer))
@@ -37,9 +36,9 @@ fn open_with_pip_hushed() -> BrowserTab {
 }
 
 fn hold_pip_over_first_branch(tab: BrowserTab) {
-  tab.point_at(role(:group, picture), 235.0, 96.0)
+  tab.point_at(picture(), 235.0, 96.0)
   tab.pointer_down()
-  tab.point_at(role(:group, picture), 150.0, 106.0)
+  tab.point_at(picture(), 150.0, 106.0)
   expect tab.is_visible("Pip, on apple branch 1") and tab.count(css(".held")) == 1
 }
 
@@ -89,7 +88,7 @@ test "a drag is cancelled if a brood grows up meanwhile" {
   expect becomes_true(30s, () => stage(tab) == "")
   expect tab.is_visible("Pip, on apple branch 2") and tab.count(css(".held")) == 0
   (before, heard) = (saved_aviary(tab), played().size)
-  tab.point_at(role(:group, picture), 152.0, 106.0)
+  tab.point_at(picture(), 152.0, 106.0)
   expect tab.count(css(".held, .target")) == 0
   tab.pointer_up()
   wait(1s)
@@ -101,8 +100,8 @@ test "a hurry's next brood cancels a finger's drag too" {
   set_time_limit(120s)
   tab = open_school()
   tab.click(hurry)
-  tab.finger_down(role(:group, picture), 235.0, 96.0)
-  tab.finger_move(role(:group, picture), 160.0, 344.0)
+  tab.finger_down(picture(), 235.0, 96.0)
+  tab.finger_move(picture(), 160.0, 344.0)
   expect tab.is_visible("Pip, on apple branch 8")
   wait_for_song(fig)
   before = saved_aviary(tab)
@@ -178,8 +177,8 @@ test "the hand is free again after a bird has flown out of it" {
   tab.click(hurry)
   is_finger = each(false, true)
   if is_finger {
-    tab.finger_down(role(:group, picture), 235.0, 96.0)
-    tab.finger_move(role(:group, picture), 160.0, 344.0)
+    tab.finger_down(picture(), 235.0, 96.0)
+    tab.finger_move(picture(), 160.0, 344.0)
   } else {
     hold_pip_over_first_branch(tab)
   }
@@ -193,8 +192,6 @@ test "the hand is free again after a bird has flown out of it" {
   expect tab.is_visible("Quince, on the bird bath")
 }
 
-fn selected(tab: BrowserTab) -> Text { tab.texts(css(".resident.selected .name")).join("") }
-
 test "a bird that's selected in a hurry stays selected until it flies, and can be hushed" {
   tab = open_school()
   tab.click(hurry)
@@ -202,10 +199,10 @@ test "a bird that's selected in a hurry stays selected until it flies, and can b
   tab.press_in(css(`.resident[aria-label^="Fig,"]`), "enter")
   tab.click("Hush")
   wait_for_song(basil)
-  expect selected(tab) == "Fig" and tab.texts(css(".bird-card h2")) == ["Fig"]
+  expect name_in_halo(tab) == "Fig" and name_on_card(tab) == "Fig"
   for (first, name) in [(13, "Quince"), (17, "Dill")] {
     wait_for_song(first)
-    expect selected(tab) == name
+    expect name_in_halo(tab) == name
   }
 
   wait(30s)
@@ -231,16 +228,16 @@ test "each way of picking a bird in a hurry keeps it selected, and none makes it
   }
 
   wait_for_song(fig)
-  expect selected(tab) == "Pip" and singers() == [0, 1, 5]
+  expect name_in_halo(tab) == "Pip" and singers() == [0, 1, 5]
   tab.click("Hear Old Bramble")
   tab.click("Stop here")
-  expect selected(tab) == "Pip"
+  expect name_in_halo(tab) == "Pip"
 
   // The next hurry follows the broods again.
   tab.click("Show Poppy")
   tab.focus("Perch")
   tab.press_in(hurry, "enter")
-  expect selected(tab) == "Basil"
+  expect name_in_halo(tab) == "Basil"
 }
 
 test "a chick that's selected in a hurry grows up with the focus still on its perch" {
@@ -249,11 +246,11 @@ test "a chick that's selected in a hurry grows up with the focus still on its pe
   tab.click("Show Juniper")
   tab.focus("Perch")
   wait_for_song(basil)
-  expect selected(tab) == "Juniper" and tab.is_focused("Perch") and tab.is_enabled("Hush")
+  expect name_in_halo(tab) == "Juniper" and tab.is_focused("Perch") and tab.is_enabled("Hush")
 
   // Once she has flown, a key that was meant for her moves nobody else.
   wait_for_song(13)
-  expect selected(tab) == "Quince" and tab.is_focused(css("#bird-card"))
+  expect name_in_halo(tab) == "Quince" and tab.is_focused(css("#bird-card"))
 }
 
 test "a bird's card plays nothing in a hurry" {
@@ -298,7 +295,7 @@ test "an elder that's hushed or woken during a lesson stays so, and the brood he
   tab.press_in(if was_hushed { "Wake" } else { "Hush" }, "enter")
   tab.click("Skip")
   grown = saved_aviary(tab)
-  expect grown.elder(0)?.is_hushed == (not was_hushed) and selected(tab) == "Old Bramble"
+  expect grown.elder(0)?.is_hushed == (not was_hushed) and name_in_halo(tab) == "Old Bramble"
   expect grown.book.birds[1..].all(bird => bird.heard.has(0) == (not was_hushed))
 }
 
@@ -334,5 +331,5 @@ test "if that bird flies as the lesson ends, the focus goes to the next one's ca
   tab.press_in("Old Bramble, on the swing", "enter")
   tab.focus("Hush")
   wait(30s)
-  expect selected(tab) == "Fig" and tab.is_focused(css("#bird-card"))
+  expect name_in_halo(tab) == "Fig" and tab.is_focused(css("#bird-card"))
 }

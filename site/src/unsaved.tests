@@ -4,9 +4,11 @@ import random { Rng }
 import test_tabs { BrowserTab, css, open_tab, wait }
 import ./rules/progress { Saved }
 import ./state/speaker { Speaker }
-import ./tests/helpers/keeper { branch, on_shelf, on_show, open_school, raise, shelved }
+import ./tests/helpers/keeper {
+  branch, brood_heading, name_on_card, on_shelf, on_show, open_school, raise, release, shelved,
+}
 import ./tests/helpers/listening { FakeSpeaker }
-import ./tests/helpers/saves { all_stored, open_save, saved_aviary }
+import ./tests/helpers/saves { all_stored, key_of, open_save, saved_aviary, saved_text }
 
 with test_tabs, Speaker = FakeSpeaker {}
 
@@ -30,11 +32,6 @@ fn dismiss_messages(tab: BrowserTab) {
   while tab.count(css(".toast button")) > 0 {
     tab.press_in(css(".toast:first-child button"), "enter")
   }
-}
-
-fn release(tab: BrowserTab) {
-  tab.press_in("Start over", "enter")
-  tab.press_in("Release them", "enter")
 }
 
 // Every syllable in the songlines, as it's drawn and described.
@@ -107,7 +104,7 @@ test "a first school opens in a full browser, and is saved by the first change t
   expect marks(tab) == []
   tab.reload()
   expect shelved(tab) == ["School 1 Newest generation: 1"]
-  expect tab.texts(css(".bird-card h2")) == ["Pip"] and tab.is_visible("Wake")
+  expect name_on_card(tab) == "Pip" and tab.is_visible("Wake")
 }
 
 test "however the shelf came to be as it is, a school is refused for room just if it isn't empty" {
@@ -167,7 +164,7 @@ test "a change to another school or to the song, or a release in another tab, sa
   match way {
     0 => tab.click("Hush")
     1 => tab.click("Add chirp")
-    else => tab.store(:local, "finch-song-school-2", none)
+    else => tab.store(:local, key_of(2), none)
   }
 
   expect saved_aviary(tab).book.latest_generation() == 1
@@ -176,10 +173,10 @@ test "a change to another school or to the song, or a release in another tab, sa
 test "unsaved changes don't replace a save that their tab slept through" {
   tab = open_with_brood_waiting()
   other = open_tab("/", browser: "elsewhere")
-  other.store(:local, "finch-song-school", tab.stored(:local, "finch-song-school"))
+  other.store(:local, key_of(1), saved_text(tab))
   other.click("Hush")
   tab.set_storage_full(false)
-  tab.store(:local, "finch-song-school", other.stored(:local, "finch-song-school"), is_heard: false)
+  tab.store(:local, key_of(1), saved_text(other), is_heard: false)
   tab.click("Husks for Pip")
   expect saved_aviary(tab) == saved_aviary(other) and tab.is_visible(dropped)
 }
@@ -192,7 +189,7 @@ test "a save that can't be read outlasts a new school whose room doesn't stretch
   expect marks(tab) == [mark]
   release(tab)
   expect marks(tab) == [] and tab.is_visible("Download it")
-  expect tab.stored(:local, "finch-song-school") == damaged
+  expect saved_text(tab) == damaged
 }
 
 // A school's name, newest generation and chicks' food, which are all that the deeds below change.
@@ -212,7 +209,7 @@ fn stored_looks(tab: BrowserTab) -> List<Look> {
 fn expect_truth(tab: BrowserTab) -> Int {
   stored = stored_looks(tab)
   if on_show(tab) is some(name) {
-    (heading, food) = (tab.texts(css("#brood"))[0], tab.texts(css(`.food [aria-pressed="true"]`)))
+    (heading, food) = (brood_heading(tab), tab.texts(css(`.food [aria-pressed="true"]`)))
     is_stored = stored.any(look => {
       (look.name, "Generation {look.generation + 1}", look.food) == (name, heading, food)
     })

@@ -1,6 +1,6 @@
 import test_tabs { css, wait }
 import ../state/speaker { Speaker }
-import ../tests/helpers/keeper { open_school }
+import ../tests/helpers/keeper { open_school, raise }
 import ../tests/helpers/listening { FakeSpeaker }
 import ../tests/helpers/saves { open_family }
 
@@ -29,12 +29,10 @@ test "the chart has a dot for each bird, and a line through each generation's av
 test "a sighting is announced once, and ticked off" {
   tab = open_school()
   tab.click("Hush")
-  tab.click("Raise the brood")
-  tab.click("Skip")
+  raise(tab, 1)
   expect tab.is_visible("New field note: The hermit")
     and tab.texts(css(".seen b")) == ["The hermit"]
   wait(10s)
-  tab.click("Raise the brood")
-  tab.click("Skip")
+  raise(tab, 1)
   expect not tab.is_visible("New field note: The hermit")
 }

@@ -1,6 +1,6 @@
 import test_tabs { css, wait }
 import ../state/speaker { Speaker }
-import ../tests/helpers/keeper { open_school }
+import ../tests/helpers/keeper { name_on_card, open_school, raise }
 import ../tests/helpers/listening { FakeSpeaker, played }
 import ../tests/helpers/saves { open_family }
 
@@ -34,7 +34,7 @@ test "the card moves on when its chick is taken out of the brood" {
   tab.click("One chick more")
   tab.click("Show Fig")
   tab.click("One chick fewer")
-  expect tab.texts(css(".bird-card h2")) == ["Tansy"]
+  expect name_on_card(tab) == "Tansy"
 }
 
 test "a bird's childhood can be heard again, and ends in its song" {
@@ -66,11 +66,7 @@ test "a bird's drift can be found with the keyboard" {
 
 test "whatever hovering tells, the keyboard can find on a bird's card" {
   tab = open_school()
-  for _ in 0..3 {
-    tab.click("Raise the brood")
-    tab.click("Skip")
-  }
-
+  raise(tab, 3)
   for id in 1..=12 {
     (bird, drifted) = tab.name_of(css(".almanac circle:nth-of-type({id + 1})")).cut(':')
     tab.press_in("Hear {bird}", "enter")

@@ -1,23 +1,21 @@
-import test_tabs { BrowserTab, becomes_true, css, open_tab, wait }
+import test_tabs { becomes_true, css, open_tab, wait }
 import ../state/speaker { Speaker }
-import ../tests/helpers/keeper { open_school }
+import ../tests/helpers/keeper { brood_heading, open_school, stage }
 import ../tests/helpers/listening { FakeSpeaker, played }
 import ../tests/helpers/saves { saved_aviary }
 
 with test_tabs, Speaker = FakeSpeaker {}
-
-fn generation(tab: BrowserTab) -> Text { tab.texts(css("#brood")).join("") }
 
 test "chicks listen, babble and practice, and keep the songs that they're heard to settle on" {
   tab = open_school()
   tab.click("Husks for Pip")
   tab.click("Grubs for Moss")
   tab.click("Raise the brood")
-  for stage in ["Listen", "Babble", "Practice", "Settle"] {
-    expect becomes_true(6s, () => tab.texts(css(`[aria-current="step"]`)) == [stage])
+  for step in ["Listen", "Babble", "Practice", "Settle"] {
+    expect becomes_true(6s, () => stage(tab) == step)
   }
 
-  expect becomes_true(12s, () => generation(tab) == "Generation 2")
+  expect becomes_true(12s, () => brood_heading(tab) == "Generation 2")
   for id in 1..=4 {
     sung = played().filter(cue => cue.spot.bird == id)
     song = saved_aviary(tab).book.birds[id].sounds()
@@ -31,7 +29,7 @@ test "a lesson that's skipped raises just one brood" {
   tab.click("Raise the brood")
   tab.click("Skip")
   wait(30s)
-  expect generation(tab) == "Generation 2" and tab.is_focused("Raise the brood")
+  expect brood_heading(tab) == "Generation 2" and tab.is_focused("Raise the brood")
 }
 
 test "the brood's size is locked during a lesson, and a reload leaves the chicks as they were" {
@@ -51,7 +49,7 @@ test "hurrying raises ten generations, and one bird of each sings" {
   tab = open_school()
   tab.click("Hurry through 10 generations")
   wait(30s)
-  expect generation(tab) == "Generation 11"
+  expect brood_heading(tab) == "Generation 11"
   singers = played().filter(cue => cue.spot.slot == 0).map(cue => Int(cue.spot.bird))
   expect singers == [0, 1, 5, 9, 13, 17, 21, 25, 29, 33, 37]
 }
@@ -61,7 +59,7 @@ test "hurrying can be stopped" {
   tab.click("Hurry through 10 generations")
   tab.click("Stop here")
   wait(30s)
-  expect generation(tab) == "Generation 2" and tab.is_enabled("Raise the brood")
+  expect brood_heading(tab) == "Generation 2" and tab.is_enabled("Raise the brood")
 }
 
 test "a brood that two tabs raise at once grows up once" {
@@ -70,7 +68,7 @@ test "a brood that two tabs raise at once grows up once" {
   tab.click("Raise the brood")
   other.click("Raise the brood")
   wait(30s)
-  expect generation(tab) == "Generation 2" and generation(other) == "Generation 2"
+  expect brood_heading(tab) == "Generation 2" and brood_heading(other) == "Generation 2"
 }
 
 test "each stage draws a new attempt over the same memory" {
@@ -80,8 +78,8 @@ test "each stage draws a new attempt over the same memory" {
   memory = tab.attribute(css("{syllable} .faint"), "d")
   expect tab.count(css("{syllable} .sung")) == 0
   var attempts = Set<Text>()
-  for stage in ["Babble", "Practice", "Settle"] {
-    expect becomes_true(6s, () => tab.texts(css(`[aria-current="step"]`)) == [stage])
+  for step in ["Babble", "Practice", "Settle"] {
+    expect becomes_true(6s, () => stage(tab) == step)
     expect tab.attribute(css("{syllable} .faint"), "d") == memory
     attempts.add(tab.attribute(css("{syllable} .sung"), "d") else "")
   }

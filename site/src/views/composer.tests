@@ -5,11 +5,10 @@ import ../rules/samples { note }
 import ../rules/sound { Shape }
 import ../rules/tune { Note }
 import ../state/speaker { Speaker }
+import ../tests/helpers/keeper { notes, release }
 import ../tests/helpers/listening { FakeSpeaker, played }
 
 with test_tabs, Speaker = FakeSpeaker {}
-
-fn notes(tab: BrowserTab) -> List<Text> { tab.texts(css(".note p")) }
 
 test "syllables are added, tuned, stretched and removed" {
   tab = open_tab("/")
@@ -91,8 +90,7 @@ test "a song that's still being composed outlasts a reload" {
   // Starting over leaves the only copy of the first song in the composer.
   if each(false, true) {
     tab.click("Teach it to Old Bramble")
-    tab.click("Start over")
-    tab.click("Release them")
+    release(tab)
   }
 
   tab.reload()
@@ -118,8 +116,7 @@ fn make_edit(tab: BrowserTab, kind: Edit, edit rng: Rng) {
     }
     :start_over => {
       tab.click("Teach it to Old Bramble")
-      tab.click("Start over")
-      tab.click("Release them")
+      release(tab)
     }
   }
 }

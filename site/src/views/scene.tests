@@ -1,6 +1,6 @@
-import test_tabs { BrowserTab, css, open_tab, role, wait }
+import test_tabs { BrowserTab, css, open_tab, wait }
 import ../state/speaker { Speaker }
-import ../tests/helpers/keeper { open_school }
+import ../tests/helpers/keeper { open_school, picture }
 import ../tests/helpers/listening { FakeSpeaker, played }
 import ../tests/helpers/saves { open_family }
 
@@ -31,21 +31,19 @@ test "starting over asks first, and brings back the first song" {
   expect tab.is_visible("4 of 8 syllables") and tab.count(css(".resident")) == 0
 }
 
-const picture = "The aviary"
-
 fn hears(tab: BrowserTab) -> List<Text> { tab.texts(css(".hears")) }
 
 fn pick_up_pip(tab: BrowserTab) {
-  tab.point_at(role(:group, picture), 320.0, 100.0)
+  tab.point_at(picture(), 320.0, 100.0)
   tab.pointer_down()
 }
 
 test "what a chick hears follows it as it's dragged, and stays when it's put down" {
   tab = open_school()
   pick_up_pip(tab)
-  tab.point_at(role(:group, picture), 150.0, 100.0)
+  tab.point_at(picture(), 150.0, 100.0)
   expect hears(tab)[0] == "Hears nobody, and will invent a song" and tab.count(css(".stream")) == 3
-  tab.point_at(role(:group, picture), 490.0, 90.0)
+  tab.point_at(picture(), 490.0, 90.0)
   tab.pointer_up()
   tab.reload()
   expect hears(tab)[0] == "Hears Old Bramble 74%" and tab.count(css(".stream")) == 4
@@ -55,12 +53,8 @@ test "what a chick hears follows it as it's dragged, and stays when it's put dow
 test "a bird goes back if it's dropped outside the aviary, or Escape is pressed" {
   tab = open_school()
   pick_up_pip(tab)
-  tab.point_at(role(:group, picture), 150.0, 100.0)
-  if each(true, false) {
-    tab.press("escape")
-  } else {
-    tab.point_at(role(:group, picture), 1100.0, 100.0)
-  }
+  tab.point_at(picture(), 150.0, 100.0)
+  if each(true, false) { tab.press("escape") } else { tab.point_at(picture(), 1100.0, 100.0) }
 
   tab.pointer_up()
   expect tab.is_visible("Pip, on apple branch 3")
@@ -68,8 +62,8 @@ test "a bird goes back if it's dropped outside the aviary, or Escape is pressed"
 
 test "a finger can carry a bird, and an interrupted touch puts it back" {
   tab = open_school()
-  tab.finger_down(role(:group, picture), 320.0, 100.0)
-  tab.finger_move(role(:group, picture), 500.0, 210.0)
+  tab.finger_down(picture(), 320.0, 100.0)
+  tab.finger_move(picture(), 500.0, 210.0)
   expect tab.is_visible("Pip, on the swing") and tab.is_visible("Old Bramble, on apple branch 3")
   tab.cancel_touch()
   expect tab.is_visible("Pip, on apple branch 3") and tab.is_visible("Old Bramble, on the swing")

@@ -1,13 +1,11 @@
-import json
 import test_tabs { BoundingBox, css, wait }
 import ../rules/aviary { Aviary }
 import ../rules/samples { note }
 import ../rules/sound { Shape, highest_pitch }
-import ../rules/tune { Preset }
 import ../state/speaker { Speaker }
 import ../tests/helpers/keeper { open_school }
 import ../tests/helpers/listening { FakeSpeaker }
-import ../tests/helpers/saves { open_family, open_save }
+import ../tests/helpers/saves { aviary_after, open_aviary, open_family }
 
 with test_tabs, Speaker = FakeSpeaker {}
 
@@ -44,9 +42,7 @@ test "a long history is shown a page at a time" {
 }
 
 test "a syllable has its thread even if its source is on an earlier page" {
-  var aviary = Aviary(Preset.greeting.sounds(), 1)
-  for _ in 0..14 { aviary.raise_brood() }
-  tab = open_save(`{"aviary":` + json.encode(aviary) + "}")
+  tab = open_aviary(aviary_after(14))
   expect tab.texts(css(".generation"))[0] == "2"
   expect tab.count(css(".thread")) == tab.count(css(".knot")) - tab.count(css(".star"))
 }
@@ -55,7 +51,7 @@ test "no syllable reaches a bird's name, even on the highest note" {
   set_time_limit(120s)
   var aviary = Aviary(Shape.all.map(shape => note(shape, highest_pitch)), 1)
   aviary.raise_brood()
-  tab = open_save(`{"aviary":` + json.encode(aviary) + "}")
+  tab = open_aviary(aviary)
   for width in [1366, 390] {
     tab.resize(width, 800)
     names = tab.bounding_boxes(css(".singer text"))

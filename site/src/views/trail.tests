@@ -1,13 +1,10 @@
-import json
 import random
 import test_tabs { BrowserTab, css, open_tab, wait }
-import ../rules/aviary { Aviary }
 import ../rules/names { name }
-import ../rules/tune { Preset }
 import ../state/speaker { Speaker }
 import ../tests/helpers/keeper { branch }
 import ../tests/helpers/listening { FakeSpeaker, played }
-import ../tests/helpers/saves { open_family, open_save, saved_aviary }
+import ../tests/helpers/saves { aviary_after, key_of, open_aviary, open_family, saved_aviary }
 
 with test_tabs, Speaker = FakeSpeaker {}
 
@@ -50,7 +47,7 @@ test "the trail is put away by its button, Escape, a lesson, or another tab's st
     0 => tab.click("Close")
     1 => tab.press("escape")
     2 => tab.click("Raise the brood")
-    else => tab.store(:local, "finch-song-school", none)
+    else => tab.store(:local, key_of(1), none)
   }
 
   expect tab.count(css(".trail")) == 0
@@ -68,9 +65,7 @@ test "tracing leaves the aviary as it was" {
 
 // Each generation has four birds, and the youngest grown one's card is on show.
 fn open_history(generations: Size, is_phone: Bool = false) -> BrowserTab {
-  var aviary = Aviary(Preset.greeting.sounds(), 1)
-  for _ in 0..generations { aviary.raise_brood() }
-  tab = open_save(`{"aviary":` + json.encode(aviary) + "}", is_phone: is_phone)
+  tab = open_aviary(aviary_after(generations), is_phone: is_phone)
   tab.press_in("Hear {name(4 * generations)}", "enter")
   wait(3s)
   tab

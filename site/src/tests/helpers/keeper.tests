@@ -1,5 +1,5 @@
 // What the keeper does on the page, and reads from it.
-import test_tabs { BrowserTab, css, open_tab, wait }
+import test_tabs { BrowserTab, css, open_tab, role, wait }
 
 // Opens a school with the song that the composer starts with, and lets the old finch finish it.
 pub fn open_school() -> BrowserTab {
@@ -45,3 +45,27 @@ pub fn on_show(tab: BrowserTab) -> Text? {
 pub fn branch_button(generation: Int) -> Text { "Branch from here, generation {generation}" }
 
 pub fn branch(tab: BrowserTab, generation: Int) { tab.press_in(branch_button(generation), "enter") }
+
+pub fn release(tab: BrowserTab) {
+  tab.press_in("Start over", "enter")
+  tab.press_in("Release them", "enter")
+}
+
+// The note and length of each syllable in the composer.
+pub fn notes(tab: BrowserTab) -> List<Text> { tab.texts(css(".note p")) }
+
+// The picture of the aviary, to point at.
+pub fn picture() -> Text { role(:group, "The aviary") }
+
+// The selected bird has its name on the card, except during a lesson, and a halo in the picture,
+// unless it has flown.
+pub fn name_on_card(tab: BrowserTab) -> Text { tab.texts(css(".bird-card h2")).join(", ") }
+
+pub fn name_in_halo(tab: BrowserTab) -> Text {
+  tab.texts(css(".resident.selected .name")).join(", ")
+}
+
+pub fn brood_heading(tab: BrowserTab) -> Text { tab.texts(css("#brood")).join(", ") }
+
+// Which stage the lesson is at, or "" if there's no lesson.
+pub fn stage(tab: BrowserTab) -> Text { tab.texts(css(`[aria-current="step"]`)).join(", ") }
