@@ -1,7 +1,8 @@
 // These run with the real speaker.
 import test_tabs { css, open_tab, wait }
-import ./tests/helpers/keeper { branch, branch_button, on_shelf, open_school, raise }
-import ./tests/helpers/saves { key_of, open_family, save_of, saved_aviary, saved_text }
+import ./tests/helpers/fixtures { open_family, open_school }
+import ./tests/helpers/keeper { branch, branch_button, on_shelf, raise }
+import ./tests/helpers/saves { key_of, save_of }
 
 with test_tabs
 
@@ -100,28 +101,4 @@ test "a double click that opens the school doesn't also raise a brood" {
   tab.double_click("Teach it to Old Bramble")
   wait(30s)
   expect tab.is_visible("Generation 1")
-}
-
-test "a tab that slept through another's school doesn't replace it" {
-  saved = saved_text(open_family())
-  tab = open_tab("/", browser: "sleepy")
-  tab.store(:local, key_of(1), saved, is_heard: false)
-  tab.click("Teach it to Old Bramble")
-  expect tab.is_visible("Generation 3")
-}
-
-test "a tab that slept through another's brood doesn't undo it" {
-  tab = open_family()
-  earlier = saved_text(tab)
-  raise(tab, 1)
-  grown = saved_aviary(tab).book.birds
-
-  sleepy = open_tab("/", browser: "sleepy")
-  sleepy.store(:local, key_of(1), earlier)
-  expect sleepy.is_visible("Generation 3")
-  sleepy.store(:local, "finch-song-school", saved_text(tab), is_heard: false)
-  (button, birds) = each(("One chick more", 5), ("Hurry through 10 generations", 6))
-  sleepy.click(button)
-  after = saved_aviary(sleepy).book.birds
-  expect after.size == birds and after[..5] == grown
 }

@@ -3,8 +3,9 @@ import test_tabs { BrowserTab, css, open_tab, wait }
 import ./rules/aviary { Aviary }
 import ./rules/tune { Preset }
 import ./state/speaker { Speaker }
+import ./tests/helpers/fixtures { open_school }
 import ./tests/helpers/keeper {
-  branch, branch_button, name_on_card, on_shelf, on_show, open_school, raise, release, shelved,
+  branch, branch_button, name_on_card, on_shelf, on_show, raise, release, shelved,
 }
 import ./tests/helpers/listening { FakeSpeaker }
 import ./tests/helpers/saves { all_stored, open_aviary, open_save, saved_aviary, saved_text }

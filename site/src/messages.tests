@@ -1,7 +1,8 @@
 // No message may come between the keeper and Mute.
 import test_tabs { BrowserTab, css, wait }
 import ./state/speaker { Speaker }
-import ./tests/helpers/keeper { branch, on_shelf, open_school }
+import ./tests/helpers/fixtures { open_school }
+import ./tests/helpers/keeper { branch, on_shelf }
 import ./tests/helpers/listening { FakeSpeaker }
 
 with test_tabs, Speaker = FakeSpeaker {}

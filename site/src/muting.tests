@@ -1,9 +1,10 @@
 // What goes on while the sound is off. test/sound.py listens to the silence itself.
 import test_tabs { css, open_tab, wait }
 import ./state/speaker { Speaker }
-import ./tests/helpers/keeper { open_school, stage }
+import ./tests/helpers/fixtures { open_school }
+import ./tests/helpers/keeper { stage }
 import ./tests/helpers/listening { FakeSpeaker, played }
-import ./tests/helpers/saves { key_of, saved_aviary, saved_text }
+import ./tests/helpers/saves { open_copy, saved_aviary }
 
 with test_tabs, Speaker = FakeSpeaker {}
 
@@ -37,8 +38,7 @@ test "the syllables that are played after Unmute are the ones that hadn't begun"
 test "a lesson keeps its pace and raises the same brood, however often it's muted" {
   set_time_limit(120s)
   tab = open_school()
-  muted = open_tab("/", browser: "muted")
-  muted.store(:local, key_of(1), saved_text(tab))
+  muted = open_copy(tab)
   tab.click("Raise the brood")
   muted.click("Raise the brood")
   for press in 0..20 {

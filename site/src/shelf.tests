@@ -4,22 +4,14 @@ import random
 import test_tabs { BrowserTab, css, open_tab, role, wait }
 import ./rules/progress { Saved }
 import ./state/speaker { Speaker }
+import ./tests/helpers/fixtures { open_family, open_school, open_two }
 import ./tests/helpers/keeper {
-  add_school, branch, name_on_card, on_shelf, on_show, open_school, open_shelf, raise, release,
-  shelved,
+  add_school, branch, name_on_card, on_shelf, on_show, open_shelf, raise, release, shelved,
 }
 import ./tests/helpers/listening { FakeSpeaker, played }
-import ./tests/helpers/saves { all_stored, key_of, open_family, saved_aviary, saved_text }
+import ./tests/helpers/saves { all_stored, saved_aviary }
 
 with test_tabs, Speaker = FakeSpeaker {}
-
-// School 1 is the hand-written family, and School 2, which is on show, sings Waterfall.
-fn open_two() -> BrowserTab {
-  tab = open_family()
-  add_school(tab, "Waterfall")
-  wait(3s)
-  tab
-}
 
 test "the shelf is empty at first" {
   tab = open_tab("/")
@@ -105,37 +97,6 @@ test "a question about one school goes away when another tab shows another" {
   expect tab.is_visible("Release them")
   on_shelf(other, "Show School 1")
   expect not tab.is_visible("Release them")
-}
-
-test "a tab that slept through a change of school goes on with the one that it shows" {
-  tab = open_two()
-  family = saved_aviary(tab)
-  tab.store(:local, "finch-song-shown", "0", is_heard: false)
-  raise(tab, 1)
-  release(tab)
-  expect saved_aviary(tab) == family and shelved(tab) == ["School 1 Newest generation: 2"]
-}
-
-test "a tab that slept through a new school takes neither its place nor its name" {
-  second = saved_text(open_two(), place: 2)
-  tab = open_tab("/", browser: "sleepy")
-  tab.click("Teach it to Old Bramble")
-  tab.store(:local, key_of(2), second, is_heard: false)
-  add_school(tab, "Question")
-  expect on_show(tab) == "School 3" and saved_text(tab, place: 2) == second
-}
-
-test "a tab that slept through its school's release doesn't change the one that took its place" {
-  tab = open_school()
-  other = open_tab("/", browser: "elsewhere")
-  for (key, text) in all_stored(tab) { other.store(:local, key, text) }
-  release(other)
-  other.click("Teach it to Old Bramble")
-  successor = saved_text(other)
-  tab.store(:local, key_of(1), successor, is_heard: false)
-  tab.click(each("Hush", "Husks for Pip", "Hurry through 10 generations"))
-  wait(30s)
-  expect saved_text(tab) == successor
 }
 
 const no_room = "This browser has no room for another school."

@@ -3,8 +3,9 @@ import test_tabs { BrowserTab, becomes_true, css, wait }
 import ./rules/aviary { Chick }
 import ./rules/bird { BirdId, Food }
 import ./state/speaker { Speaker }
+import ./tests/helpers/fixtures { open_school }
 import ./tests/helpers/keeper {
-  branch, branch_button, name_in_halo, name_on_card, on_shelf, open_school, picture, raise, stage,
+  branch, branch_button, name_in_halo, name_on_card, on_shelf, picture, raise, stage,
 }
 import ./tests/helpers/listening { FakeSpeaker, played }
 import ./tests/helpers/saves { all_stored, saved_aviary }

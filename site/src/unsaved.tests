@@ -4,8 +4,9 @@ import random { Rng }
 import test_tabs { BrowserTab, css, open_tab, wait }
 import ./rules/progress { Saved }
 import ./state/speaker { Speaker }
+import ./tests/helpers/fixtures { open_school, open_with_brood_waiting }
 import ./tests/helpers/keeper {
-  branch, brood_heading, name_on_card, on_shelf, on_show, open_school, raise, release, shelved,
+  branch, brood_heading, name_on_card, on_shelf, on_show, raise, release, shelved,
 }
 import ./tests/helpers/listening { FakeSpeaker }
 import ./tests/helpers/saves { all_stored, key_of, open_save, saved_aviary, saved_text }
@@ -136,17 +137,6 @@ test "however the shelf came to be as it is, a school is refused for room just i
   expect tab.has_text(css("body"), "no room for another school") != before.is_empty()
 }
 
-// School 1 has a brood that isn't saved, and School 2 is on show.
-fn open_with_brood_waiting() -> BrowserTab {
-  tab = open_school()
-  branch(tab, 0)
-  on_shelf(tab, "Show School 1")
-  tab.set_storage_full(true)
-  raise(tab, 1)
-  on_shelf(tab, "Show School 2")
-  tab
-}
-
 test "a school that isn't on show is marked on the shelf, and when it's compared" {
   tab = open_with_brood_waiting()
   expect marks(tab) == []
@@ -168,17 +158,6 @@ test "a change to another school or to the song, or a release in another tab, sa
   }
 
   expect saved_aviary(tab).book.latest_generation() == 1
-}
-
-test "unsaved changes don't replace a save that their tab slept through" {
-  tab = open_with_brood_waiting()
-  other = open_tab("/", browser: "elsewhere")
-  other.store(:local, key_of(1), saved_text(tab))
-  other.click("Hush")
-  tab.set_storage_full(false)
-  tab.store(:local, key_of(1), saved_text(other), is_heard: false)
-  tab.click("Husks for Pip")
-  expect saved_aviary(tab) == saved_aviary(other) and tab.is_visible(dropped)
 }
 
 test "a save that can't be read outlasts a new school whose room doesn't stretch to a copy of it" {

@@ -1,8 +1,8 @@
 import test_tabs { css, wait }
 import ../state/speaker { Speaker }
-import ../tests/helpers/keeper { open_school, raise }
+import ../tests/helpers/fixtures { open_family, open_school }
+import ../tests/helpers/keeper { raise }
 import ../tests/helpers/listening { FakeSpeaker }
-import ../tests/helpers/saves { open_family }
 
 with test_tabs, Speaker = FakeSpeaker {}
 

@@ -1,7 +1,7 @@
 import test_tabs { css, wait }
 import ../state/speaker { Speaker }
+import ../tests/helpers/fixtures { open_family }
 import ../tests/helpers/listening { FakeSpeaker, played }
-import ../tests/helpers/saves { open_family }
 
 with test_tabs, Speaker = FakeSpeaker {}
 

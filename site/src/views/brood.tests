@@ -1,7 +1,7 @@
 import test_tabs { css }
 import ../rules/samples { hearing }
 import ../state/speaker { Speaker }
-import ../tests/helpers/keeper { open_school }
+import ../tests/helpers/fixtures { open_school }
 import ../tests/helpers/listening { FakeSpeaker }
 
 with test_tabs, Speaker = FakeSpeaker {}

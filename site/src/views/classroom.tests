@@ -1,6 +1,7 @@
 import test_tabs { becomes_true, css, open_tab, wait }
 import ../state/speaker { Speaker }
-import ../tests/helpers/keeper { brood_heading, open_school, stage }
+import ../tests/helpers/fixtures { open_school }
+import ../tests/helpers/keeper { brood_heading, stage }
 import ../tests/helpers/listening { FakeSpeaker, played }
 import ../tests/helpers/saves { saved_aviary }
 

@@ -1,8 +1,9 @@
 import test_tabs { BrowserTab, css, open_tab, wait }
 import ../state/speaker { Speaker }
-import ../tests/helpers/keeper { add_school, branch, on_shelf, open_school, open_shelf, raise }
+import ../tests/helpers/fixtures { open_family, open_school }
+import ../tests/helpers/keeper { add_school, branch, on_shelf, open_shelf, raise }
 import ../tests/helpers/listening { FakeSpeaker, played }
-import ../tests/helpers/saves { all_stored, open_family, saved_aviary }
+import ../tests/helpers/saves { all_stored, saved_aviary }
 
 with test_tabs, Speaker = FakeSpeaker {}
 

@@ -1,8 +1,8 @@
 import test_tabs { BrowserTab, css, open_tab, wait }
 import ../state/speaker { Speaker }
-import ../tests/helpers/keeper { open_school, picture }
+import ../tests/helpers/fixtures { open_family, open_school }
+import ../tests/helpers/keeper { picture }
 import ../tests/helpers/listening { FakeSpeaker, played }
-import ../tests/helpers/saves { open_family }
 
 with test_tabs, Speaker = FakeSpeaker {}
 

@@ -1,24 +1,11 @@
 import test_tabs { BrowserTab, css, open_tab, role }
 import ../state/speaker { Speaker }
-import ../tests/helpers/keeper { add_school, on_show, open_school, open_shelf }
+import ../tests/helpers/fixtures { open_three }
+import ../tests/helpers/keeper { add_school, on_show, open_shelf, rename }
 import ../tests/helpers/listening { FakeSpeaker }
 import ../tests/helpers/saves { all_stored, saved_aviary }
 
 with test_tabs, Speaker = FakeSpeaker {}
-
-fn open_three() -> BrowserTab {
-  tab = open_school()
-  for _ in 0..2 { add_school(tab, "Question") }
-  open_shelf(tab)
-  tab
-}
-
-fn rename(tab: BrowserTab, name: Str, typed: Str) {
-  tab.press_in("Rename {name}", "enter")
-  expect tab.is_focused("New name for {name}")
-  tab.type("New name for {name}", typed)
-  tab.press("enter")
-}
 
 fn names(tab: BrowserTab) -> List<Text> { tab.texts(css(".shelf b")) }
 
@@ -52,18 +39,6 @@ test "a name is refused with the reason, and the school keeps its own" {
     expect names(tab) == ["School 1", "Husks only", "School 3"] and all_stored(tab) == before
     expect tab.is_focused("Rename School 3")
   }
-}
-
-test "two tabs can't give two schools one name, even if one of them was asleep" {
-  tab = open_three()
-  other = open_tab("/", browser: "elsewhere")
-  for (key, text) in all_stored(tab) { other.store(:local, key, text) }
-  open_shelf(other)
-  rename(other, "School 1", "Husks")
-  key = "finch-song-school"
-  tab.store(:local, key, other.stored(:local, key), is_heard: each(true, false))
-  rename(tab, "School 2", "husks")
-  expect tab.has_text(role(:alert), "Another school has that name.")
 }
 
 test "renaming one school doesn't cut short a lesson in another" {

@@ -3,9 +3,9 @@ import ../rules/aviary { Aviary }
 import ../rules/samples { note }
 import ../rules/sound { Shape, highest_pitch }
 import ../state/speaker { Speaker }
-import ../tests/helpers/keeper { open_school }
+import ../tests/helpers/fixtures { open_family, open_school }
 import ../tests/helpers/listening { FakeSpeaker }
-import ../tests/helpers/saves { aviary_after, open_aviary, open_family }
+import ../tests/helpers/saves { aviary_after, open_aviary }
 
 with test_tabs, Speaker = FakeSpeaker {}
 

@@ -2,9 +2,10 @@ import random
 import test_tabs { BrowserTab, css, open_tab, wait }
 import ../rules/names { name }
 import ../state/speaker { Speaker }
+import ../tests/helpers/fixtures { open_family }
 import ../tests/helpers/keeper { branch }
 import ../tests/helpers/listening { FakeSpeaker, played }
-import ../tests/helpers/saves { aviary_after, key_of, open_aviary, open_family, saved_aviary }
+import ../tests/helpers/saves { aviary_after, key_of, open_aviary, saved_aviary }
 
 with test_tabs, Speaker = FakeSpeaker {}
 

@@ -1,13 +1,5 @@
 // What the keeper does on the page, and reads from it.
-import test_tabs { BrowserTab, css, open_tab, role, wait }
-
-// Opens a school with the song that the composer starts with, and lets the old finch finish it.
-pub fn open_school() -> BrowserTab {
-  tab = open_tab("/")
-  tab.click("Teach it to Old Bramble")
-  wait(2s)
-  tab
-}
+import test_tabs { BrowserTab, css, role }
 
 pub fn raise(tab: BrowserTab, broods: Int) {
   for _ in 0..broods {
@@ -69,3 +61,11 @@ pub fn brood_heading(tab: BrowserTab) -> Text { tab.texts(css("#brood")).join(",
 
 // Which stage the lesson is at, or "" if there's no lesson.
 pub fn stage(tab: BrowserTab) -> Text { tab.texts(css(`[aria-current="step"]`)).join(", ") }
+
+// The shelf has to be open.
+pub fn rename(tab: BrowserTab, name: Str, typed: Str) {
+  tab.press_in("Rename {name}", "enter")
+  expect tab.is_focused("New name for {name}")
+  tab.type("New name for {name}", typed)
+  tab.press("enter")
+}

@@ -1,8 +1,7 @@
 // Reads what the page has saved, and opens it on a save that a test has made.
 import json { Json }
-import test_tabs { BrowserTab, open_blank_tab }
+import test_tabs { BrowserTab, open_blank_tab, open_tab }
 import ../../rules/aviary { Aviary }
-import ../../rules/samples { family }
 import ../../rules/tune { Preset }
 
 // The shelf's places are counted from 1 here, as their keys are.
@@ -45,14 +44,9 @@ pub fn aviary_after(broods: Size) -> Aviary {
   aviary
 }
 
-// Opens a school whose history is the hand-written family. Old Bramble has flown, Pip, Hazel and
-// Moss are its elders, and Tansy is a chick on the swing.
-pub fn open_family() -> BrowserTab {
-  elders = `[{"id":1,"perch":2},{"id":2,"perch":10},{"id":3,"perch":6}]`
-  aviary = `{"book":`
-    + json.encode(family())
-    + `,"elders":`
-    + elders
-    + `,"chicks":[{"perch":21}],"seed":1}`
-  open_save(save_of(aviary))
+// Opens the page in another browser, which begins with all that this one has stored.
+pub fn open_copy(tab: BrowserTab) -> BrowserTab {
+  other = open_tab("/", browser: "elsewhere")
+  for (key, text) in all_stored(tab) { other.store(:local, key, text) }
+  other
 }
