@@ -1,7 +1,7 @@
 // These run with the real speaker.
 import test_tabs { css, open_tab, wait }
 import ./tests/helpers/fixtures { open_family, open_school }
-import ./tests/helpers/keeper { branch, branch_button, on_shelf, raise }
+import ./tests/helpers/keeper { branch, branch_button, on_shelf }
 import ./tests/helpers/saves { key_of, save_of }
 
 with test_tabs
@@ -85,15 +85,6 @@ test "random use never breaks the page" {
   }
 
   tab.run_random_steps(60)
-}
-
-test "the school goes on when the browser can't save it" {
-  tab = open_tab("/")
-  tab.click("Teach it to Old Bramble")
-  tab.set_storage_full(true)
-  tab.click("Husks for Pip")
-  raise(tab, 1)
-  expect tab.has_text(css(".story"), "Generation 1, raised on husks")
 }
 
 test "a double click that opens the school doesn't also raise a brood" {

@@ -8,7 +8,7 @@ import ./tests/helpers/keeper {
   branch, branch_button, name_on_card, on_shelf, on_show, raise, release, shelved,
 }
 import ./tests/helpers/listening { FakeSpeaker }
-import ./tests/helpers/saves { all_stored, open_aviary, open_save, saved_aviary, saved_text }
+import ./tests/helpers/saves { open_aviary, open_save, saved_aviary, saved_text }
 
 with test_tabs, Speaker = FakeSpeaker {}
 
@@ -107,26 +107,6 @@ test "the shelf gives a branch's parent by its present name" {
   tab.type("New name for School 1", "Control")
   tab.click("Save")
   expect tab.is_visible("Branched from Control at generation 0.")
-}
-
-test "with six schools or no room, a branch and a new school are refused, and nothing changes" {
-  set_time_limit(120s)
-  tab = open_school()
-  (branches, reason) = each(
-    (5, "The shelf holds six schools at most. Release one with “Start over” first."),
-    (4, "This browser has no room for another school."),
-  )
-
-  for _ in 0..branches { branch(tab, 0) }
-  before = (all_stored(tab), shelved(tab), on_show(tab))
-  expect before.1.size == branches + 1
-  tab.set_storage_full(branches < 5)
-  branch(tab, 0)
-  expect tab.has_text(css(".toast"), reason)
-  on_shelf(tab, "New school")
-  expect tab.texts(css(`.shelf [role="alert"]`)) == [reason]
-  tab.click("Done")
-  expect (all_stored(tab), shelved(tab), on_show(tab)) == before
 }
 
 test "no generation offers a branch during a lesson or a hurry" {

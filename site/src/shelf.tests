@@ -6,7 +6,8 @@ import ./rules/progress { Saved }
 import ./state/speaker { Speaker }
 import ./tests/helpers/fixtures { open_family, open_school, open_two }
 import ./tests/helpers/keeper {
-  add_school, branch, name_on_card, on_shelf, on_show, open_shelf, raise, release, shelved,
+  add_school, branch, expect_no_more_schools, name_on_card, on_shelf, on_show, open_shelf, raise,
+  release, shelved,
 }
 import ./tests/helpers/listening { FakeSpeaker, played }
 import ./tests/helpers/saves { all_stored, saved_aviary }
@@ -33,6 +34,17 @@ test "a new school keeps the others, which can be reached from the composer" {
   expect saved_aviary(tab) == family
   open_shelf(tab)
   expect tab.texts(css(`.shelf [aria-current="true"] :is(b, .badge)`)) == ["School 2", "On show"]
+}
+
+test "with six schools, a branch and a new school are refused, and nothing changes" {
+  set_time_limit(120s)
+  tab = open_school()
+  for _ in 0..5 { branch(tab, 0) }
+  expect shelved(tab).size == 6
+  expect_no_more_schools(
+    tab,
+    "The shelf holds six schools at most. Release one with “Start over” first.",
+  )
 }
 
 test "changing school, or a reload, selects the first bird of the newest generation" {
@@ -97,33 +109,6 @@ test "a question about one school goes away when another tab shows another" {
   expect tab.is_visible("Release them")
   on_shelf(other, "Show School 1")
   expect not tab.is_visible("Release them")
-}
-
-const no_room = "This browser has no room for another school."
-
-test "with no room, a second school is refused and nothing changes" {
-  tab = open_school()
-  button = each("New school", "Teach it to Old Bramble")
-  if button != "New school" { on_shelf(tab, "New school") }
-  before = (all_stored(tab), shelved(tab), on_show(tab))
-  tab.set_storage_full(true)
-  if button == "New school" { open_shelf(tab) }
-  tab.click(button)
-  expect tab.is_visible(no_room)
-  tab.press("escape")
-  expect (all_stored(tab), shelved(tab), on_show(tab)) == before
-}
-
-test "broods that couldn't be saved are still there after a look at another school" {
-  tab = open_two()
-  tab.set_storage_full(true)
-  raise(tab, 1)
-  on_shelf(tab, "Show School 1")
-  expect on_show(tab) == "School 1"
-  on_shelf(tab, "Show School 2")
-  tab.set_storage_full(false)
-  raise(tab, 1)
-  expect saved_aviary(tab, place: 2).book.latest_generation() == 2
 }
 
 test "a school that can't be read gets the notice, keeps its place, and costs no other" {

@@ -17,17 +17,6 @@ test "a question that's left open doesn't release birds that another tab has rai
   expect other.is_visible("Generation 11")
 }
 
-test "a tab's own broods don't stop it from starting over, even if they couldn't be saved" {
-  tab = open_school()
-  tab.set_storage_full(each(false, true))
-  tab.click("Hurry through 10 generations")
-  tab.click("Start over")
-  wait(5s)
-  tab.click("Release them")
-  wait(5s)
-  expect tab.is_visible("Teach it to Old Bramble")
-}
-
 test "a change in one tab cuts short another's lesson, even if both tabs are tending" {
   (tab, other) = (open_school(), open_tab("/"))
   tab.click("Raise the brood")

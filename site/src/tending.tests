@@ -151,16 +151,6 @@ test "a lesson or a hurry in which nothing is changed raises the birds that it a
   expect saved_aviary(tab) == expected
 }
 
-test "a change during a lesson counts even if the browser can't save it" {
-  tab = open_school()
-  tab.set_storage_full(true)
-  tab.click(teach)
-  tab.click("Husks for Pip")
-  tab.click("Skip")
-  expect tab.has_text(css(".story"), "Generation 1, raised on millet")
-  expect tab.attribute("Husks for Fig", "aria-pressed") == "true"
-}
-
 test "the brood's size, branching and tracing stay locked" {
   tab = open_school()
   tab.click(each(teach, hurry))

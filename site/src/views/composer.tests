@@ -133,15 +133,6 @@ test "whatever is done to a song, another tab sees it and a reload brings it bac
   }
 }
 
-test "the composer says once that it can't save, and goes on" {
-  tab = open_tab("/")
-  tab.set_storage_full(true)
-  tab.click("Add chirp")
-  tab.click("Add trill")
-  expect notes(tab).size == 8
-  expect tab.screen().split_text("Your song couldn’t be saved").list().size == 2
-}
-
 test "a saved song is refused if it's too long, or two of its notes share an id" {
   (count, ids, shown) = each((8, 8, 8), (9, 9, 6), (8, 7, 6))
   forged = List.filled_by(count, i => Note { id: i % ids, sound: note(:chirp, 1200) })

@@ -1,5 +1,6 @@
 // What the keeper does on the page, and reads from it.
 import test_tabs { BrowserTab, css, role }
+import ./saves { all_stored }
 
 pub fn raise(tab: BrowserTab, broods: Int) {
   for _ in 0..broods {
@@ -68,4 +69,15 @@ pub fn rename(tab: BrowserTab, name: Str, typed: Str) {
   expect tab.is_focused("New name for {name}")
   tab.type("New name for {name}", typed)
   tab.press("enter")
+}
+
+// Tries for a branch and a new school, which both have to be refused and to change nothing.
+pub fn expect_no_more_schools(tab: BrowserTab, reason: Str) {
+  before = (all_stored(tab), shelved(tab), on_show(tab))
+  branch(tab, 0)
+  expect tab.has_text(css(".toast"), reason)
+  on_shelf(tab, "New school")
+  expect tab.texts(css(`.shelf [role="alert"]`)) == [reason]
+  tab.click("Done")
+  expect (all_stored(tab), shelved(tab), on_show(tab)) == before
 }

@@ -1,15 +1,16 @@
-// What becomes of the changes that the browser has no room for.
+// What becomes of a change, or a new school, that the browser has no room for.
 import json
 import random { Rng }
 import test_tabs { BrowserTab, css, open_tab, wait }
-import ./rules/progress { Saved }
-import ./state/speaker { Speaker }
-import ./tests/helpers/fixtures { open_school, open_with_brood_waiting }
-import ./tests/helpers/keeper {
-  branch, brood_heading, name_on_card, on_shelf, on_show, raise, release, shelved,
+import ../rules/progress { Saved }
+import ../state/speaker { Speaker }
+import ./helpers/fixtures { open_school, open_two, open_with_brood_waiting }
+import ./helpers/keeper {
+  branch, brood_heading, expect_no_more_schools, name_on_card, notes, on_shelf, on_show, open_shelf,
+  raise, release, shelved,
 }
-import ./tests/helpers/listening { FakeSpeaker }
-import ./tests/helpers/saves { all_stored, key_of, open_save, saved_aviary, saved_text }
+import ./helpers/listening { FakeSpeaker }
+import ./helpers/saves { all_stored, key_of, open_save, saved_aviary, saved_text }
 
 with test_tabs, Speaker = FakeSpeaker {}
 
@@ -17,6 +18,7 @@ with test_tabs, Speaker = FakeSpeaker {}
 const quota = 5 * 1024 * 1024 - 200
 
 const mark = "School 1 is unsaved: this browser has no room."
+const no_room = "This browser has no room for another school."
 const dropped = "Another tab changed School 1, so this tab’s unsaved changes were dropped."
 
 // Unlike `set_storage_full`, this still lets a save shrink, or take the room that another gave up.
@@ -37,6 +39,57 @@ fn dismiss_messages(tab: BrowserTab) {
 
 // Every syllable in the songlines, as it's drawn and described.
 fn songs(tab: BrowserTab) -> List<Text> { tab.texts(css(".singer, .knot, .song .tile")) }
+
+test "the school goes on when the browser can't save it" {
+  tab = open_tab("/")
+  tab.click("Teach it to Old Bramble")
+  tab.set_storage_full(true)
+  tab.click("Husks for Pip")
+  raise(tab, 1)
+  expect tab.has_text(css(".story"), "Generation 1, raised on husks")
+}
+
+test "a change during a lesson counts even if the browser can't save it" {
+  tab = open_school()
+  tab.set_storage_full(true)
+  tab.click("Raise the brood")
+  tab.click("Husks for Pip")
+  tab.click("Skip")
+  expect tab.has_text(css(".story"), "Generation 1, raised on millet")
+  expect tab.attribute("Husks for Fig", "aria-pressed") == "true"
+}
+
+test "a tab's own broods don't stop it from starting over, even if they couldn't be saved" {
+  tab = open_school()
+  tab.set_storage_full(each(false, true))
+  tab.click("Hurry through 10 generations")
+  tab.click("Start over")
+  wait(5s)
+  tab.click("Release them")
+  wait(5s)
+  expect tab.is_visible("Teach it to Old Bramble")
+}
+
+test "the composer says once that it can't save, and goes on" {
+  tab = open_tab("/")
+  tab.set_storage_full(true)
+  tab.click("Add chirp")
+  tab.click("Add trill")
+  expect notes(tab).size == 8
+  expect tab.screen().split_text("Your song couldn’t be saved").list().size == 2
+}
+
+test "broods that couldn't be saved are still there after a look at another school" {
+  tab = open_two()
+  tab.set_storage_full(true)
+  raise(tab, 1)
+  on_shelf(tab, "Show School 1")
+  expect on_show(tab) == "School 1"
+  on_shelf(tab, "Show School 2")
+  tab.set_storage_full(false)
+  raise(tab, 1)
+  expect saved_aviary(tab, place: 2).book.latest_generation() == 2
+}
 
 test "a school says that it's unsaved until releasing another makes room for it" {
   set_time_limit(120s)
@@ -108,6 +161,28 @@ test "a first school opens in a full browser, and is saved by the first change t
   expect name_on_card(tab) == "Pip" and tab.is_visible("Wake")
 }
 
+test "with no room, a second school is refused and nothing changes" {
+  tab = open_school()
+  button = each("New school", "Teach it to Old Bramble")
+  if button != "New school" { on_shelf(tab, "New school") }
+  before = (all_stored(tab), shelved(tab), on_show(tab))
+  tab.set_storage_full(true)
+  if button == "New school" { open_shelf(tab) }
+  tab.click(button)
+  expect tab.is_visible(no_room)
+  tab.press("escape")
+  expect (all_stored(tab), shelved(tab), on_show(tab)) == before
+}
+
+test "with five schools and no room, a branch and a new school are refused, and nothing changes" {
+  set_time_limit(120s)
+  tab = open_school()
+  for _ in 0..4 { branch(tab, 0) }
+  expect shelved(tab).size == 5
+  tab.set_storage_full(true)
+  expect_no_more_schools(tab, no_room)
+}
+
 test "however the shelf came to be as it is, a school is refused for room just if it isn't empty" {
   set_time_limit(120s)
   (opened, released) = each((0, 0), (1, 0), (1, 1), (2, 1), (2, 2))
@@ -125,7 +200,7 @@ test "however the shelf came to be as it is, a school is refused for room just i
   before = shelved(tab)
   expect before.size == opened - released
   on_shelf(tab, "New school")
-  expect tab.is_visible("This browser has no room for another school.") != before.is_empty()
+  expect tab.is_visible(no_room) != before.is_empty()
   tab.press("escape")
   if on_show(tab) is none {
     tab.press_in("Teach it to Old Bramble", "enter")
