@@ -1,8 +1,7 @@
-// These run with the real speaker.
+// The page as a whole, with the real speaker.
 import test_tabs { css, open_tab, wait }
-import ./tests/helpers/fixtures { open_family, open_school }
+import ./tests/helpers/fixtures { open_family }
 import ./tests/helpers/keeper { branch, branch_button, on_shelf }
-import ./tests/helpers/saves { key_of, save_of }
 
 with test_tabs
 
@@ -66,13 +65,6 @@ test "a button has words unless it's a plus, a minus or a cross" {
   tab.click(each("Trace syllable 1 of Pip", "Raise the brood", "Hurry through 10 generations"))
   signs = `[aria-label^="One chick"], [aria-label="Close"]`
   expect not tab.texts(css("button:not({signs})")).has("")
-}
-
-test "a save that's damaged gives way to the composer" {
-  tab = open_school()
-  tab.store(:local, key_of(1), save_of(`{"book":{"birds":[]}}`))
-  tab.reload()
-  expect tab.is_enabled("Teach it to Old Bramble")
 }
 
 test "random use never breaks the page" {

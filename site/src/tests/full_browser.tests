@@ -6,8 +6,8 @@ import ../rules/progress { Saved }
 import ../state/speaker { Speaker }
 import ./helpers/fixtures { open_school, open_two, open_with_brood_waiting }
 import ./helpers/keeper {
-  branch, brood_heading, expect_no_more_schools, name_on_card, notes, on_shelf, on_show, open_shelf,
-  raise, release, shelved,
+  branch, brood_heading, expect_no_more_schools, foods, name_on_card, notes, on_shelf, on_show,
+  open_shelf, raise, release, shelved,
 }
 import ./helpers/listening { FakeSpeaker }
 import ./helpers/saves { all_stored, key_of, open_save, saved_aviary, saved_text }
@@ -263,7 +263,7 @@ fn stored_looks(tab: BrowserTab) -> List<Look> {
 fn expect_truth(tab: BrowserTab) -> Int {
   stored = stored_looks(tab)
   if on_show(tab) is some(name) {
-    (heading, food) = (brood_heading(tab), tab.texts(css(`.food [aria-pressed="true"]`)))
+    (heading, food) = (brood_heading(tab), foods(tab))
     is_stored = stored.any(look => {
       (look.name, "Generation {look.generation + 1}", look.food) == (name, heading, food)
     })

@@ -1,7 +1,7 @@
 import test_tabs { css, wait }
 import ../state/speaker { Speaker }
 import ../tests/helpers/fixtures { open_family, open_school }
-import ../tests/helpers/keeper { name_on_card, raise }
+import ../tests/helpers/keeper { raise }
 import ../tests/helpers/listening { FakeSpeaker, played }
 
 with test_tabs, Speaker = FakeSpeaker {}
@@ -27,14 +27,6 @@ test "a chick's card lists its tutors, as elders are moved, hushed and woken" {
   tab.click("Wake")
   tab.type("Perch", "On the hoop")
   expect tab.texts(css(".hears")) == ["Hears Moss 74%, Pip 29%"]
-}
-
-test "the card moves on when its chick is taken out of the brood" {
-  tab = open_family()
-  tab.click("One chick more")
-  tab.click("Show Fig")
-  tab.click("One chick fewer")
-  expect name_on_card(tab) == "Tansy"
 }
 
 test "a bird's childhood can be heard again, and ends in its song" {

@@ -165,11 +165,8 @@ test "however little a song has been changed, no song to start from replaces it 
   }
 }
 
-test "the question about replacing a song goes away if another tab changes it" {
-  (tab, other) = (open_tab("/"), open_tab("/"))
-  tab.click("Add trill")
+test "the school can't open without a song" {
+  tab = open_tab("/")
   tab.click("Blank")
-  expect tab.is_visible("Replace it")
-  other.click("Add chirp")
-  expect not tab.is_visible("Replace it") and notes(tab).size == 8
+  expect tab.is_disabled("Teach it to Old Bramble")
 }

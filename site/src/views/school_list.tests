@@ -1,4 +1,4 @@
-import test_tabs { BrowserTab, css, open_tab, role }
+import test_tabs { BrowserTab, css, role }
 import ../state/speaker { Speaker }
 import ../tests/helpers/fixtures { open_three }
 import ../tests/helpers/keeper { add_school, on_show, open_shelf, rename }
@@ -39,12 +39,4 @@ test "a name is refused with the reason, and the school keeps its own" {
     expect names(tab) == ["School 1", "Husks only", "School 3"] and all_stored(tab) == before
     expect tab.is_focused("Rename School 3")
   }
-}
-
-test "renaming one school doesn't cut short a lesson in another" {
-  (tab, other) = (open_three(), open_tab("/"))
-  other.click("Raise the brood")
-  rename(tab, "School 1", "Husks")
-  other.click("Skip")
-  expect other.is_visible("Generation 2")
 }

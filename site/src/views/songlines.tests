@@ -4,6 +4,7 @@ import ../rules/samples { note }
 import ../rules/sound { Shape, highest_pitch }
 import ../state/speaker { Speaker }
 import ../tests/helpers/fixtures { open_family, open_school }
+import ../tests/helpers/keeper { in_songlines }
 import ../tests/helpers/listening { FakeSpeaker }
 import ../tests/helpers/saves { aviary_after, open_aviary }
 
@@ -11,7 +12,7 @@ with test_tabs, Speaker = FakeSpeaker {}
 
 test "each syllable has one thread or a star" {
   tab = open_family()
-  expect tab.texts(css(".singer text")) == ["Old Bramble", "Pip", "Hazel", "Moss"]
+  expect in_songlines(tab) == ["Old Bramble", "Pip", "Hazel", "Moss"]
   expect (tab.count(css(".knot")), tab.count(css(".thread")), tab.count(css(".star"))) == (10, 6, 4)
   expect tab.count(css(".thread:not(.skipping)")) == 6
 }

@@ -81,3 +81,8 @@ pub fn expect_no_more_schools(tab: BrowserTab, reason: Str) {
   tab.click("Done")
   expect (all_stored(tab), shelved(tab), on_show(tab)) == before
 }
+
+// The birds that have a card in the songlines.
+pub fn in_songlines(tab: BrowserTab) -> List<Text> { tab.texts(css(".singer text")) }
+
+pub fn foods(tab: BrowserTab) -> List<Text> { tab.texts(css(`.food [aria-pressed="true"]`)) }

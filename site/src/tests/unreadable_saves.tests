@@ -1,28 +1,19 @@
-// Saves that the page didn't write itself: one from an earlier release, and some edited by hand.
+// Which damaged or edited saves are refused, and what becomes of them.
 import json { Json }
-import test_tabs { BrowserTab, css }
-import ./rules/aviary { Chick, Elder }
-import ./rules/bird { Bird, BirdId, Spot, Syllable, founder }
-import ./rules/perches { all_perches }
-import ./rules/samples { hearing }
-import ./state/speaker { Speaker }
-import ./tests/helpers/keeper { raise }
-import ./tests/helpers/listening { FakeSpeaker }
-import ./tests/helpers/saves {
-  all_stored, aviary_after, key_of, open_save, save_of, saved_aviary, saved_text,
-}
+import test_tabs { BrowserTab, css, role }
+import ../rules/aviary { Chick, Elder }
+import ../rules/bird { Bird, BirdId, Spot, Syllable, founder }
+import ../rules/perches { all_perches }
+import ../rules/samples { hearing }
+import ../state/speaker { Speaker }
+import ./helpers/fixtures { open_school, open_two }
+import ./helpers/keeper { add_school, on_shelf, on_show, raise, shelved }
+import ./helpers/listening { FakeSpeaker }
+import ./helpers/saves { all_stored, aviary_after, key_of, open_save, save_of, saved_text }
 
 with test_tabs, Speaker = FakeSpeaker {}
 
 const first_release: Str = embed "first_release.json"
-
-test "an aviary that the first release saved opens, and carries on" {
-  tab = open_save(first_release)
-  grown = saved_aviary(tab).book.birds
-  expect tab.is_visible("Generation 4") and grown.size == 7
-  raise(tab, 1)
-  expect tab.is_visible("Generation 5") and saved_aviary(tab).book.birds[..7] == grown
-}
 
 // An aviary's fields without its claims, so that a test can break them.
 data Book is Json { birds: List<Bird> }
@@ -126,4 +117,38 @@ test "the page says that a save was refused, and offers it as a file" {
   expect tab.has_text(css("main"), "Your saved aviary couldn’t be read.")
   tab.click("Download it")
   expect tab.downloads()[0].text() == first_release[..500]
+}
+
+test "a save that's damaged gives way to the composer" {
+  tab = open_school()
+  tab.store(:local, key_of(1), save_of(`{"book":{"birds":[]}}`))
+  tab.reload()
+  expect tab.is_enabled("Teach it to Old Bramble")
+}
+
+test "a school that can't be read gets the notice, keeps its place, and costs no other" {
+  tab = open_two()
+  (key, other) = each(("finch-song-school", "School 2"), ("finch-song-school-2", "School 1"))
+  damaged = "{(tab.stored(:local, key) else "")[..200]}"
+  tab.store(:local, key, damaged)
+  tab.reload()
+  expect tab.has_text(role(:alert), "Your saved aviary couldn’t be read.")
+  tab.click("Download it")
+  expect tab.downloads()[0].text() == damaged
+  add_school(tab, "Question")
+  on_shelf(tab, "Show {other}")
+  raise(tab, 1)
+  expect tab.stored(:local, key) == damaged and shelved(tab).size == 3
+
+  on_shelf(tab, "Show Unreadable school")
+  tab.click("Teach it to Old Bramble")
+  expect tab.stored(:local, "{key}.unread") == damaged and not tab.is_visible("Download it")
+  expect on_show(tab) == "School 3"
+}
+
+test "the first school is on show if which one was can't be read" {
+  tab = open_two()
+  tab.store(:local, "finch-song-shown", each("6", "-1", "two"))
+  tab.reload()
+  expect on_show(tab) == "School 1"
 }

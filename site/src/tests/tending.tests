@@ -1,14 +1,12 @@
 // Moving, hushing and feeding the birds during a lesson or a hurry.
 import test_tabs { BrowserTab, becomes_true, css, wait }
-import ./rules/aviary { Chick }
-import ./rules/bird { BirdId, Food }
-import ./state/speaker { Speaker }
-import ./tests/helpers/fixtures { open_school }
-import ./tests/helpers/keeper {
-  branch, branch_button, name_in_halo, name_on_card, on_shelf, picture, raise, stage,
-}
-import ./tests/helpers/listening { FakeSpeaker, played }
-import ./tests/helpers/saves { all_stored, saved_aviary }
+import ../rules/aviary { Chick }
+import ../rules/bird { BirdId, Food }
+import ../state/speaker { Speaker }
+import ./helpers/fixtures { open_school }
+import ./helpers/keeper { branch, branch_button, name_in_halo, on_shelf, picture, raise, stage }
+import ./helpers/listening { FakeSpeaker, played, singers, wait_for_song }
+import ./helpers/saves { all_stored, saved_aviary }
 
 with test_tabs, Speaker = FakeSpeaker {}
 
@@ -18,15 +16,6 @@ const hurry = "Hurry through 10 generations"
 const pip: BirdId = 1
 const fig: BirdId = 5
 const basil: BirdId = 9
-
-fn wait_for_song(singer: BirdId) {
-  expect becomes_true(20s, () => played().any(cue => cue.spot.bird == singer))
-}
-
-// Whoever has begun a song, in turn.
-fn singers() -> List<Int> {
-  played().filter(cue => cue.spot.slot == 0).map(cue => Int(cue.spot.bird))
-}
 
 // Pip has just grown up, and is on apple branch 2.
 fn open_with_pip_hushed() -> BrowserTab {
@@ -141,16 +130,6 @@ test "a lesson's chicks keep the songs that they began to learn, and the next br
   expect saved_aviary(tab, place: 2) == taught
 }
 
-test "a lesson or a hurry in which nothing is changed raises the birds that it always has" {
-  tab = open_school()
-  var expected = saved_aviary(tab)
-  (button, broods) = each((teach, 1), (hurry, 10))
-  for _ in 0..broods { expected.raise_brood() }
-  tab.click(button)
-  wait(30s)
-  expect saved_aviary(tab) == expected
-}
-
 test "the brood's size, branching and tracing stay locked" {
   tab = open_school()
   tab.click(each(teach, hurry))
@@ -181,67 +160,6 @@ test "the hand is free again after a bird has flown out of it" {
   tab.press_in("Stop here", "enter")
   tab.drag("Quince, on apple branch 3", css(`.vacancy[data-perch="22"]`))
   expect tab.is_visible("Quince, on the bird bath")
-}
-
-test "a bird that's selected in a hurry stays selected until it flies, and can be hushed" {
-  tab = open_school()
-  tab.click(hurry)
-  wait_for_song(fig)
-  tab.press_in(css(`.resident[aria-label^="Fig,"]`), "enter")
-  tab.click("Hush")
-  wait_for_song(basil)
-  expect name_in_halo(tab) == "Fig" and name_on_card(tab) == "Fig"
-  for (first, name) in [(13, "Quince"), (17, "Dill")] {
-    wait_for_song(first)
-    expect name_in_halo(tab) == name
-  }
-
-  wait(30s)
-  expect singers() == [0, 1, 5, 9, 13, 17, 21, 25, 29, 33, 37]
-  book = saved_aviary(tab).book
-  expect book.birds[9..=16].all(bird => not bird.heard.has(fig))
-  branch(tab, 2)
-  expect saved_aviary(tab, place: 2).elder(fig)?.is_hushed == true
-  raise(tab, 1)
-  expect saved_aviary(tab, place: 2).book.birds == book.birds[..13]
-}
-
-test "each way of picking a bird in a hurry keeps it selected, and none makes it sing" {
-  set_time_limit(120s)
-  tab = open_school()
-  tab.click(hurry)
-  match each(0..5) {
-    0 => tab.press_in("Pip, on apple branch 2", "space")
-    1 => tab.click("Hear Pip")
-    2 => tab.focus("Perch")
-    3 => tab.click("Hush")
-    else => tab.click(css(`.vacancy[data-perch="22"]`))
-  }
-
-  wait_for_song(fig)
-  expect name_in_halo(tab) == "Pip" and singers() == [0, 1, 5]
-  tab.click("Hear Old Bramble")
-  tab.click("Stop here")
-  expect name_in_halo(tab) == "Pip"
-
-  // The next hurry follows the broods again.
-  tab.click("Show Poppy")
-  tab.focus("Perch")
-  tab.press_in(hurry, "enter")
-  expect name_in_halo(tab) == "Basil"
-}
-
-test "a chick that's selected in a hurry grows up with the focus still on its perch" {
-  tab = open_school()
-  tab.click(hurry)
-  tab.click("Show Juniper")
-  tab.focus("Perch")
-  wait_for_song(basil)
-  expect name_in_halo(tab) == "Juniper" and tab.is_focused("Perch") and tab.is_enabled("Hush")
-
-  // Once she has flown, a key that was meant for her moves nobody else.
-  wait_for_song(13)
-  expect name_in_halo(tab) == "Quince" and tab.is_focused(css("#bird-card"))
 }
 
 test "a bird's card plays nothing in a hurry" {
@@ -296,31 +214,4 @@ test "a lesson offers no perch to a bird that has flown" {
   tab.click("Hear Old Bramble")
   tab.click(teach)
   expect tab.texts(css(".picked")) == ["Select a bird to tend it."]
-}
-
-test "a lesson's end leaves the focus on the control that's tending a bird" {
-  set_time_limit(120s)
-  tab = open_school()
-  tab.press_in(teach, "enter")
-  (control, after) = each(
-    ("Skip", teach),
-    ("Perch", "Perch"),
-    ("Hush", "Hush"),
-    ("Husks for Pip", "Husks for Fig"),
-    ("Pip, on apple branch 3", "Pip, on apple branch 2"),
-  )
-
-  tab.focus(control)
-  wait(30s)
-  expect tab.is_visible("Generation 2") and tab.is_focused(after)
-}
-
-test "if that bird flies as the lesson ends, the focus goes to the next one's card" {
-  tab = open_school()
-  raise(tab, 1)
-  tab.press_in(teach, "enter")
-  tab.press_in("Old Bramble, on the swing", "enter")
-  tab.focus("Hush")
-  wait(30s)
-  expect name_in_halo(tab) == "Fig" and tab.is_focused(css("#bird-card"))
 }

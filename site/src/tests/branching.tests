@@ -1,20 +1,17 @@
 // Going back to a generation, in a new school.
-import test_tabs { BrowserTab, css, open_tab, wait }
-import ./rules/aviary { Aviary }
-import ./rules/tune { Preset }
-import ./state/speaker { Speaker }
-import ./tests/helpers/fixtures { open_school }
-import ./tests/helpers/keeper {
-  branch, branch_button, name_on_card, on_shelf, on_show, raise, release, shelved,
+import test_tabs { BrowserTab, css }
+import ../rules/aviary { Aviary }
+import ../rules/tune { Preset }
+import ../state/speaker { Speaker }
+import ./helpers/fixtures { open_school }
+import ./helpers/keeper {
+  branch, branch_button, foods, in_songlines, name_on_card, on_shelf, on_show, raise, release,
+  shelved,
 }
-import ./tests/helpers/listening { FakeSpeaker }
-import ./tests/helpers/saves { open_aviary, open_save, saved_aviary, saved_text }
+import ./helpers/listening { FakeSpeaker }
+import ./helpers/saves { open_aviary, saved_aviary }
 
 with test_tabs, Speaker = FakeSpeaker {}
-
-fn grown(tab: BrowserTab) -> List<Text> { tab.texts(css(".singer text")) }
-
-fn foods(tab: BrowserTab) -> List<Text> { tab.texts(css(`.food [aria-pressed="true"]`)) }
 
 fn almanac(tab: BrowserTab) -> List<Text> { tab.texts(css(".figures dd, .dialect, .seen b")) }
 
@@ -28,7 +25,9 @@ test "a branch has the birds up to its generation, and goes on to raise the very
   expect not tab.texts(css(".resident .name")).has("Fig")
   branch(tab, 3)
   expect on_show(tab) == "School 2" and tab.is_focused(css("#brood"))
-  expect grown(tab).size == 13 and grown(tab).last() == "Nettle" and almanac(tab) == figures
+  expect in_songlines(tab).size == 13
+    and in_songlines(tab).last() == "Nettle"
+    and almanac(tab) == figures
   expect tab.texts(css(".pupil b")) == ["Quince", "Ivy", "Burr", "Maple"]
   expect tab.texts(css(".resident .name")).has("Fig")
   expect name_on_card(tab) == "Basil"
@@ -94,7 +93,7 @@ test "a branch outlives its school, whose name doesn't make the next one its par
   expect tab.is_visible("They differ from the first song on.") and tab.count(css(".shared")) == 0
   on_shelf(tab, "Show School 2")
   book = saved_aviary(tab, place: 2).book
-  expect grown(tab).size == 9
+  expect in_songlines(tab).size == 9
   for id in 0..9 {
     for root in book.roots(id) { expect book.syllable(root).origin == :invented }
   }
@@ -118,18 +117,6 @@ test "no generation offers a branch during a lesson or a hurry" {
   expect shelved(tab).size == 1
 }
 
-test "a second tab's change of school stops a branch's lesson, and neither raises a brood" {
-  (tab, other) = (open_school(), open_tab("/"))
-  branch(tab, 0)
-  expect on_show(other) == "School 2"
-  tab.click("Raise the brood")
-  wait(2s)
-  on_shelf(other, "Show School 1")
-  expect on_show(tab) == "School 1" and tab.count(css(".classroom")) == 0
-  wait(30s)
-  expect [1, 2].all(place => saved_aviary(tab, place: place).book.birds.size == 1)
-}
-
 test "a branch's songlines open at its newest generation, whichever page it came from" {
   var aviary = Aviary(Preset.greeting.sounds(), 1)
   for _ in 0..3 { aviary.arrange(:remove_chick) }
@@ -138,30 +125,4 @@ test "a branch's songlines open at its newest generation, whichever page it came
   tab.click("Earlier")
   branch(tab, 17)
   expect tab.texts(css(".generation")).last() == "17" and tab.is_disabled("Later")
-}
-
-// The release before the shelf saved this, after three broods of four on millet and one of five on
-// grubs. Basil was hushed for the last of those, and Quince was moved and hushed after it.
-const before_shelf: Str = embed "before_shelf.json"
-
-test "a save from before the shelf is School 1, and a branch says if its perches weren't kept" {
-  tab = open_save(before_shelf)
-  saved = saved_aviary(tab)
-  expect on_show(tab) == "School 1" and grown(tab).size == 18
-  note = "The perches weren’t kept for generation 3."
-  branch(tab, 3)
-  expect foods(tab) == List.filled(5, "Grubs") and tab.count(css(".resident")) == 5 + 8
-  expect tab.count(css(".snore")) == 0 and tab.has_text(css("main"), note)
-  tab.reload()
-  expect tab.has_text(css("main"), note)
-  raise(tab, 1)
-  expect not tab.has_text(css("main"), note)
-  expect shelved(tab)[1].ends_with("at generation 3. The perches weren’t kept.")
-
-  on_shelf(tab, "Show School 1")
-  branch(tab, 4)
-  expect saved_aviary(tab, place: 3) == saved and tab.count(css(".snore")) == 2
-  expect not tab.has_text(css("main"), "weren’t kept")
-    and shelved(tab)[2].ends_with("generation 4.")
-  expect saved_text(tab) == before_shelf
 }

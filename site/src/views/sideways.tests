@@ -1,9 +1,9 @@
 // Whatever scrolls sideways has a sign on each side that has more to see.
 import test_tabs { BrowserTab, css, open_tab, wait }
-import ./state/speaker { Speaker }
-import ./tests/helpers/fixtures { open_family }
-import ./tests/helpers/keeper { raise }
-import ./tests/helpers/listening { FakeSpeaker }
+import ../state/speaker { Speaker }
+import ../tests/helpers/fixtures { open_family }
+import ../tests/helpers/keeper { raise }
+import ../tests/helpers/listening { FakeSpeaker }
 
 with test_tabs, Speaker = FakeSpeaker {}
 
