@@ -79,6 +79,14 @@ test "anywhere on a card, a swipe up or down either tunes the syllable that it's
   }
 }
 
+test "a finger tunes a syllable no higher than A7 and no lower than E♭5" {
+  set_time_limit(120s)
+  tab = open_phone(390)
+  for (down, note) in [(-200.0, "A7 90 ms"), (200.0, "E♭5 90 ms")] {
+    expect swipe(tab, point_on(tab, ".stroke"), 0.0, down) == 0.0 and notes(tab)[1] == note
+  }
+}
+
 test "a finger still sets a length by a sideways drag, taps either slider, and reorders by the handle" {
   set_time_limit(120s)
   tab = open_phone(390)

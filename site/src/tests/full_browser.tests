@@ -7,7 +7,7 @@ import ../state/speaker { Speaker }
 import ./helpers/fixtures { open_school, open_two, open_with_brood_waiting }
 import ./helpers/keeper {
   branch, brood_heading, expect_no_more_schools, foods, name_on_card, notes, on_shelf, on_show,
-  open_shelf, raise, release, shelved,
+  open_shelf, raise, release, rename, shelved,
 }
 import ./helpers/listening { FakeSpeaker }
 import ./helpers/saves { all_stored, key_of, open_save, saved_aviary, saved_text }
@@ -28,6 +28,11 @@ fn fill(tab: BrowserTab) {
 }
 
 fn free(tab: BrowserTab) { tab.store(:local, "filler", none) }
+
+fn free_some(tab: BrowserTab, characters: Size) {
+  filler = tab.stored(:local, "filler") else panic("the browser has been filled")
+  tab.store(:local, "filler", filler[characters..])
+}
 
 fn marks(tab: BrowserTab) -> List<Text> { tab.texts(css(".unsaved p")) }
 
@@ -77,6 +82,20 @@ test "the composer says once that it can't save, and goes on" {
   tab.click("Add trill")
   expect notes(tab).size == 8
   expect tab.screen().split_text("Your song couldn’t be saved").list().size == 2
+}
+
+test "a song that couldn't be saved is saved by showing a school, once there's room" {
+  set_time_limit(120s)
+  tab = open_school()
+  on_shelf(tab, "New school")
+  fill(tab)
+  for button in ["Add chirp", "Add trill"] { tab.press_in(button, "enter") }
+  expect tab.is_visible("Your song couldn’t be saved on this device.")
+  free(tab)
+  on_shelf(tab, "Show School 1")
+  tab.reload()
+  on_shelf(tab, "New school")
+  expect notes(tab).size == 8 and notes(tab)[6..] == ["B♭6 90 ms", "B♭6 300 ms"]
 }
 
 test "broods that couldn't be saved are still there after a look at another school" {
@@ -143,6 +162,54 @@ test "another tab's save wins over unsaved changes, and this tab saves as usual 
   tab.reload()
   expect shelved(tab) == ["School 1 Newest generation: 1"]
   expect saved_aviary(tab).book.birds[0].song.size == 7
+}
+
+// Each brood needs about 2,900 characters.
+test "where there's room for only one school's changes, the one on show gets it" {
+  set_time_limit(120s)
+  tab = open_school()
+  branch(tab, 0)
+  fill(tab)
+  for name in ["School 1", "School 2"] {
+    on_shelf(tab, "Show {name}")
+    raise(tab, 1)
+    expect marks(tab) == ["{name} is unsaved: this browser has no room."]
+  }
+
+  free_some(tab, 4000)
+  expect name_on_card(tab) == "Pip"
+  tab.press_in("Hush", "enter")
+  expect marks(tab) == [] and shelved(tab).map(it => it.contains("Unsaved")) == [true, false]
+  tab.reload()
+  expect shelved(tab) == [
+    "School 1 Newest generation: 0",
+    "School 2 Newest generation: 1 Branched from School 1 at generation 0.",
+  ]
+}
+
+test "a school that's changed back to what's stored is no longer unsaved" {
+  tab = open_school()
+  tab.set_storage_full(true)
+  open_shelf(tab)
+  rename(tab, "School 1", "The husks experiment")
+  expect marks(tab) == ["The husks experiment is unsaved: this browser has no room."]
+  rename(tab, "The husks experiment", "School 1")
+  expect marks(tab) == []
+}
+
+test "a school that another tab opens wins the place of a first one that was never saved" {
+  set_time_limit(120s)
+  tab = open_tab("/")
+  fill(tab)
+  tab.click("Teach it to Old Bramble")
+  expect marks(tab) == [mark]
+  free(tab)
+  other = open_tab("/")
+  other.press_in("Waterfall", "enter")
+  other.press_in("Teach it to Old Bramble", "enter")
+  expect name_on_card(tab) == "Old Bramble" and tab.count(css(".song .tile")) == 7
+  expect marks(tab) == [] and tab.is_visible(dropped)
+  expect shelved(tab) == ["School 1 Newest generation: 0"]
 }
 
 test "a first school opens in a full browser, and is saved by the first change that has room" {

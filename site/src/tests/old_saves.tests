@@ -42,3 +42,18 @@ test "a save from before the shelf is School 1, and a branch says if its perches
     and shelved(tab)[2].ends_with("generation 4.")
   expect saved_text(tab) == before_shelf
 }
+
+test "where the perches weren't kept, the chicks get a new school's, and the elders gather round" {
+  tab = open_save(before_shelf)
+  branch(tab, 3)
+  for resident in [
+    "Quince, on apple branch 3", "Ivy, on apple branch 7", "Burr, on pear branch 7",
+    "Maple, on pear branch 10", "Dill, on the hoop", "Basil, on the swing",
+  ] {
+    expect tab.is_visible(resident)
+  }
+
+  on_shelf(tab, "Show School 1")
+  branch(tab, 0)
+  expect on_show(tab) == "School 3" and tab.is_visible("Old Bramble, on the swing")
+}

@@ -3,7 +3,9 @@ import test_tabs { css, open_tab, wait }
 import ../rules/bird { BirdId }
 import ../state/speaker { Speaker }
 import ./helpers/fixtures { open_family, open_school, open_two }
-import ./helpers/keeper { branch, name_in_halo, name_on_card, on_shelf, on_show, raise, release }
+import ./helpers/keeper {
+  branch, brood_heading, name_in_halo, name_on_card, on_shelf, on_show, raise, release,
+}
 import ./helpers/listening { FakeSpeaker, singers, wait_for_song }
 import ./helpers/saves { saved_aviary }
 
@@ -32,6 +34,16 @@ test "a school that takes a released one's place has its old finch selected in e
   release(tab)
   each(tab, other).click("Teach it to Old Bramble")
   expect name_on_card(tab) == "Old Bramble" and name_on_card(other) == "Old Bramble"
+}
+
+test "a brood that's raised in another tab leaves this tab's bird selected" {
+  tab = open_school()
+  raise(tab, 1)
+  tab.press_in("Hear Hazel", "enter")
+  other = open_tab("/")
+  raise(other, 1)
+  expect brood_heading(tab) == "Generation 3" and brood_heading(other) == "Generation 3"
+  expect name_on_card(other) == "Fig" and name_on_card(tab) == "Hazel"
 }
 
 test "the card moves on when its chick is taken out of the brood" {
