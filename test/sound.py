@@ -28,18 +28,15 @@ COMPARING = [
 ]
 
 
-class Page:
-    def __init__(self, evaluate):
-        self.evaluate = evaluate
-        self.now = 0
+class RecordedPage(chromium.Tab):
+    """A tab whose clock moves only when the test says so."""
 
-    def buttons(self):
-        return self.evaluate("[...controls.buttons().keys()]")
+    now = 0
 
     def press(self, *labels):
-        """Presses each button in turn, and gives the time."""
+        """Also runs the timers that each button sets off, and gives the time."""
         for label in labels:
-            self.evaluate(f"controls.press({json.dumps(label)})")
+            super().press(label)
             self.wait(0)
         return self.now
 
@@ -69,9 +66,8 @@ class Page:
 
 @contextlib.contextmanager
 def recorded_page(setup=""):
-    with browser.first_visit(setup + chromium.scripts("controls.js", "recorder.js", "ear.js")) as evaluate:
-        evaluate("controls.loaded")
-        yield Page(evaluate)
+    with browser.first_visit(setup + chromium.scripts("recorder.js", "ear.js")) as tab:
+        yield RecordedPage(tab.browser, tab.session)
 
 
 def onsets(levels):
@@ -82,10 +78,9 @@ def onsets(levels):
 
 class Playing(unittest.TestCase):
     def test_the_first_press_of_listen_reaches_the_speakers(self):
-        with browser.first_visit(chromium.scripts("controls.js", "live.js")) as evaluate:
-            evaluate("controls.loaded")
-            evaluate("controls.press('Listen')", is_gesture=True)
-            self.assertTrue(evaluate(f"becomesLouderThan({SINGING}, 20000)"))
+        with browser.first_visit(chromium.scripts("live.js")) as tab:
+            tab.press("Listen", is_gesture=True)
+            self.assertTrue(tab.evaluate(f"becomesLouderThan({SINGING}, 20000)"))
 
     def test_a_song_that_is_stopped_falls_silent(self):
         with recorded_page() as page:

@@ -18,6 +18,37 @@ def scripts(*names):
     return "\n".join((pathlib.Path(__file__).parent / name).read_text() for name in names)
 
 
+class Tab:
+    """One visit to the page."""
+
+    def __init__(self, browser, session):
+        self.browser, self.session = browser, session
+
+    def devtools(self, method, **params):
+        return self.browser.call(method, self.session, **params)
+
+    def evaluate(self, code, is_gesture=False):
+        return self.devtools(
+            "Runtime.evaluate", expression=code, userGesture=is_gesture, awaitPromise=True, returnByValue=True
+        )["result"].get("value")
+
+    def press(self, *labels, is_gesture=False):
+        """Presses each button in turn. Only a gesture lets the page make a sound."""
+        self.evaluate(f"controls.pressEach({json.dumps(labels)})", is_gesture)
+
+    def buttons(self):
+        return self.evaluate("[...controls.buttons().keys()]")
+
+    def texts(self, selector):
+        return self.evaluate(f"controls.texts({json.dumps(selector)})")
+
+    def become_phone(self, width, height):
+        self.devtools(
+            "Emulation.setDeviceMetricsOverride", width=width, height=height, deviceScaleFactor=1, mobile=True
+        )
+        self.devtools("Emulation.setTouchEmulationEnabled", enabled=True)
+
+
 class Browser:
     """Speaks the DevTools protocol over a pair of pipes."""
 
@@ -48,28 +79,23 @@ class Browser:
         return json.loads(message)
 
     @contextlib.contextmanager
-    def first_visit(self, preamble):
-        """Loads the page after `preamble`, and gives a function that evaluates code in it.
+    def first_visit(self, preamble="", phone=None):
+        """Runs controls.js and `preamble`, loads the page, and gives its Tab.
 
-        Its `devtools` sends the tab any other command.
+        `phone` is the width and height of a phone's screen to load it on.
         """
         profile = self.call("Target.createBrowserContext")
-        self.call("Browser.setDownloadBehavior", behavior="deny", **profile)
-        tab = self.call("Target.createTarget", url="about:blank", **profile)
-        session = self.call("Target.attachToTarget", flatten=True, **tab)["sessionId"]
-        self.call("Page.enable", session)
-        self.call("Page.addScriptToEvaluateOnNewDocument", session, source=preamble)
-        self.call("Page.navigate", session, url=self.address)
-
-        def evaluate(code, is_gesture=False):
-            return self.call(
-                "Runtime.evaluate", session, expression=code, userGesture=is_gesture,
-                awaitPromise=True, returnByValue=True,
-            )["result"].get("value")
-
-        evaluate.devtools = functools.partial(self.call, session=session)
         try:
-            yield evaluate
+            self.call("Browser.setDownloadBehavior", behavior="deny", **profile)
+            target = self.call("Target.createTarget", url="about:blank", **profile)
+            tab = Tab(self, self.call("Target.attachToTarget", flatten=True, **target)["sessionId"])
+            if phone:
+                tab.become_phone(*phone)
+            tab.devtools("Page.enable")
+            tab.devtools("Page.addScriptToEvaluateOnNewDocument", source=scripts("controls.js") + ";" + preamble)
+            tab.devtools("Page.navigate", url=self.address)
+            tab.evaluate("controls.loaded")
+            yield tab
         finally:
             self.call("Target.disposeBrowserContext", **profile)
 
