@@ -9,11 +9,10 @@ import ../rules/sound {
 import ../rules/tune { Note }
 import ../state/draft
 import ../state/player
-import ./strokes { Scale, tint_of }
+import ./strokes { Scale, lane_scale, lane_width, tint_of }
 
-const lane = Scale { per_millisecond: 0.19, height: 150.0 }
+const lane = lane_scale(150.0)
 const icon = Scale { per_millisecond: 0.09, height: 72.0 }
-const lane_width = 80.0
 
 // The sliders' limits and steps. Pitches are in semitones here.
 const lowest_note = 3
@@ -160,13 +159,12 @@ view NoteCard(note: Note) {
   }
 
   spot = Spot { bird: founder, slot: @slot else return }
-  tint = tint_of(spot)
 
   <div
     class="note"
     class.sounding={player.is_sounding(spot)}
     class.moused={@is_moused}
-    style.color="hsl({tint.hue} 85% {tint.lightness}%)"
+    style.color="{tint_of(spot)}"
     on.pointerover={@is_moused = not event.touch}
     on.touchstart={touch(event)}
     on.touchmove={drag(event)}
@@ -180,7 +178,7 @@ view NoteCard(note: Note) {
     </button>
     <div class="lane">
       <svg viewBox="0 0 {lane_width} {lane.height}" aria-hidden="true">
-        <path class="stroke" d={lane.centered_stroke(note.sound, lane_width / 2.0)}/>
+        <path class="stroke" d={lane.lane_stroke(note.sound)}/>
       </svg>
       // The slider lies unseen over the drawing, so the syllable itself seems to be dragged.
       <input

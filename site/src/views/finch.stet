@@ -1,8 +1,8 @@
 // The birds. Each is drawn facing right, with its feet at the origin.
-import ./strokes { Tint }
+import colors { Color }
 
 // A grown finch wears its song: its wing has a bar in the color of each syllable.
-pub view Finch(bars: List<Tint>, is_old: Bool, is_singing: Bool) {
+pub view Finch(bars: List<Color>, is_old: Bool, is_singing: Bool) {
   <path class="legs" d="M-4 0L-3-10M5 0L4-10"/>
   <g class="body" class.old={is_old} class.singing={is_singing}>
     <path d="M-14-20L-40-6L-36 0L-8-11Z" fill="#3d3a3c"/>
@@ -14,7 +14,7 @@ pub view Finch(bars: List<Tint>, is_old: Bool, is_singing: Bool) {
       <path
         class="bar"
         d="M-17-18l2 3.5"
-        stroke="hsl({bar.hue} 85% {bar.lightness}%)"
+        stroke="{bar}"
         transform="translate({F64(i) * 22.0 / F64(bars.size)} {F64(i) * -12.0 / F64(bars.size)})"
       />
     }

@@ -1,7 +1,7 @@
 import test_tabs { BrowserTab, css, wait }
 import ../state/speaker { Speaker }
 import ../tests/helpers/fixtures { open_family, open_school }
-import ../tests/helpers/keeper { picture }
+import ../tests/helpers/keeper { is_color, picture }
 import ../tests/helpers/listening { FakeSpeaker, played }
 
 with test_tabs, Speaker = FakeSpeaker {}
@@ -69,7 +69,7 @@ test "a grown bird sings when it's clicked" {
 test "a wing is barred with its song, and a clearer tutor's stream is thicker" {
   tab = open_family()
   first_bar = css(`[aria-label^="Pip"] .bar[transform^="translate(0 "]`)
-  expect tab.attribute(first_bar, "stroke") == "hsl(10 85% 64%)"
+  expect is_color(tab.attribute(first_bar, "stroke"), "hsl(10 85% 64%)")
 
   // Moss is heard at 72% and Pip at 29%.
   expect tab.attribute(css(`.stream[d^="M366 "]`), "stroke-width") == "5.6"

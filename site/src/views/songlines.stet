@@ -115,7 +115,7 @@ view Strand(book: Songbook, thread: Thread) {
     class.skipping={thread.skips_a_row}
     class.traced={tracing.trail.has(thread.spot)}
     d={thread.path}
-    stroke="hsl({@tint.hue} 85% {@tint.lightness}%)"
+    stroke="{@tint}"
   />
 }
 
@@ -160,7 +160,7 @@ view Knot(book: Songbook, card: Card, spot: Spot) {
     role="button"
     aria-label="Trace syllable {spot.slot + 1} of {name(spot.bird)}"
     transform="translate({x} {name_height})"
-    style.color="hsl({@tint.hue} 85% {@tint.lightness}%)"
+    style.color="{@tint}"
     tabindex="-1"
     on.click={tracing.follow(spot, :bottom)}
     on.keydown.enter.prevent={tracing.follow(spot, :bottom)}

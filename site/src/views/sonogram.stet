@@ -1,9 +1,10 @@
 // A whole song, drawn small.
+import colors { Color }
 import ../rules/bird { BirdId, Spot }
 import ../rules/songbook { Songbook }
 import ../rules/sound { Sound, longest_length }
 import ../state/player
-import ./strokes { Scale, Tint, tint_of }
+import ./strokes { Scale, lane_scale, lane_width, tint_of }
 
 const width = 220.0
 
@@ -11,7 +12,7 @@ const width = 220.0
 pub view Sonogram(
   bird: BirdId,
   sounds: List<Sound>,
-  tints: List<Tint>,
+  tints: List<Color>,
   height: F64,
   ghosts: List<Sound> = [],
   is_visitor: Bool = false,
@@ -22,7 +23,7 @@ pub view Sonogram(
   <svg class="sonogram" viewBox="0 0 {width} {scale.bottom()}" aria-hidden="true">
     for slot, tint in tints key slot {
       middle = cell * (F64(slot) + 0.5)
-      <g style.color="hsl({tint.hue} 85% {tint.lightness}%)">
+      <g style.color="{tint}">
         if ghosts.get(slot) is some(ghost) {
           <path class="stroke faint" d={scale.centered_stroke(ghost, middle)}/>
         }
@@ -42,24 +43,24 @@ pub view Sonogram(
 pub view Lane(book: Songbook, spot: Spot, height: F64) {
   live tint = tint_of(book.root(spot))
 
-  scale = Scale { per_millisecond: 0.19, height }
+  scale = lane_scale(height)
   syllable = book.syllable(spot)
 
   <svg
     class="sonogram"
-    viewBox="0 0 80 {scale.bottom()}"
+    viewBox="0 0 {lane_width} {scale.bottom()}"
     height={height}
     aria-hidden="true"
-    style.color="hsl({@tint.hue} 85% {@tint.lightness}%)"
+    style.color="{@tint}"
   >
-    <path class="octaves" d="M0 {height / 3.0}H80M0 {height * 2.0 / 3.0}H80"/>
+    <path class="octaves" d="M0 {height / 3.0}H{lane_width}M0 {height * 2.0 / 3.0}H{lane_width}"/>
     if syllable.origin is :learned(source) {
-      <path class="stroke faint" d={scale.centered_stroke(book.syllable(source).sound, 40.0)}/>
+      <path class="stroke faint" d={scale.lane_stroke(book.syllable(source).sound)}/>
     }
     <path
       class="stroke sung"
       class.sounding={player.is_sounding(spot)}
-      d={scale.centered_stroke(syllable.sound, 40.0)}
+      d={scale.lane_stroke(syllable.sound)}
     />
   </svg>
 }

@@ -1,4 +1,6 @@
-// A syllable is drawn as a sonogram shows it, with time running across and pitch running up.
+// How a syllable looks in every view. It's drawn as a sonogram shows it, with time running across
+// and pitch running up, in the color of its root.
+import colors { Color }
 import ../rules/bird { BirdId, Spot, founder }
 import ../rules/songbook { Songbook }
 import ../rules/sound { Shape, Sound, highest_pitch }
@@ -31,17 +33,28 @@ pub fn Scale.centered_stroke(self, sound: Sound, middle: F64) -> Text {
   @stroke(sound, middle - @width(sound.length) / 2.0)
 }
 
-pub data Tint { hue: Int, lightness: Int }
+// A lane shows one syllable, large, in the composer, on a bird's card and in a trail.
+pub const lane_width = 80.0
 
-const founder_hues = [44, 10, 160, 202, 322, 88, 262, 28]
+pub fn lane_scale(height: F64) -> Scale { Scale { per_millisecond: 0.19, height } }
 
-// A syllable keeps the color of its root. The old finch's are vivid, and later inventions are pale.
-pub fn tint_of(root: Spot) -> Tint {
-  if root.bird == founder { return Tint { hue: founder_hues[root.slot], lightness: 64 } }
-  Tint { hue: (root.bird * 137 + root.slot * 83) % 360, lightness: 86 }
+pub fn Scale.lane_stroke(self, sound: Sound) -> Text { @centered_stroke(sound, lane_width / 2.0) }
+
+// A style takes a Color and not text, so these are all worked out as the page is built.
+const founder_tints = [44, 10, 160, 202, 322, 88, 262, 28].map(hue => shade(hue, 64))
+const later_tints = List.filled_by(360, hue => shade(hue, 86))
+
+fn shade(hue: Int, lightness: Int) -> Color {
+  colors.parse("hsl({hue} 85% {lightness}%)") else panic("that's a color")
 }
 
-pub fn tints(book: Songbook, bird: BirdId) -> List<Tint> { book.roots(bird).map(tint_of) }
+// A syllable keeps the color of its root. The old finch's are vivid, and later inventions are pale.
+pub fn tint_of(root: Spot) -> Color {
+  if root.bird == founder { return founder_tints[root.slot] }
+  later_tints[(root.bird * 137 + root.slot * 83) % 360]
+}
+
+pub fn tints(book: Songbook, bird: BirdId) -> List<Color> { book.roots(bird).map(tint_of) }
 
 test "an up-slide is drawn from three semitones below its pitch to three above" {
   scale = Scale { per_millisecond: 0.5, height: 360.0 }

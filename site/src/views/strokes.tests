@@ -2,13 +2,14 @@
 import test_tabs { css }
 import ../state/speaker { Speaker }
 import ../tests/helpers/fixtures { open_school }
+import ../tests/helpers/keeper { is_color }
 import ../tests/helpers/listening { FakeSpeaker }
 
 with test_tabs, Speaker = FakeSpeaker {}
 
 test "an invented syllable has one color on its desk, its card, its wing and the songlines" {
   set_time_limit(120s)
-  colors = ["hsl(137 85% 86%)", "hsl(220 85% 86%)", "hsl(303 85% 86%)"]
+  expected = ["hsl(137 85% 86%)", "hsl(220 85% 86%)", "hsl(303 85% 86%)"]
 
   // The same colors, as a browser gives them back from a style.
   styles = ["189, 250, 206", "189, 209, 250", "250, 189, 247"].map(it => "color: rgb({it});")
@@ -26,6 +27,6 @@ test "an invented syllable has one color on its desk, its card, its wing and the
     expect tab.attribute(css(".song .tile:nth-child({slot + 1}) svg"), "style") == style
     expect tab.attribute("Trace syllable {slot + 1} of Pip", "style") == style
     bar = css(`[aria-label^="Pip,"] ` + ":nth-child({slot + 1} of .bar)")
-    expect tab.attribute(bar, "stroke") == colors[slot]
+    expect is_color(tab.attribute(bar, "stroke"), expected[slot])
   }
 }

@@ -1,4 +1,5 @@
 // What the keeper does on the page, and reads from it.
+import colors
 import test_tabs { BrowserTab, css, role }
 import ./saves { all_stored }
 
@@ -86,3 +87,8 @@ pub fn expect_no_more_schools(tab: BrowserTab, reason: Str) {
 pub fn in_songlines(tab: BrowserTab) -> List<Text> { tab.texts(css(".singer text")) }
 
 pub fn foods(tab: BrowserTab) -> List<Text> { tab.texts(css(`.food [aria-pressed="true"]`)) }
+
+// Whether an attribute has this color, however the two are written.
+pub fn is_color(attribute: Text?, expected: Str) -> Bool {
+  colors.parse(attribute else "") is some(color) and color == colors.parse(expected)
+}
