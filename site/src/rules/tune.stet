@@ -3,6 +3,11 @@ import json { Json }
 import ./bird { max_syllables }
 import ./sound { Length, Shape, Sound, semitone }
 
+// A note is composed in whole semitones above C5, and its length in steps of this many ms.
+pub const lowest_note = 3
+pub const highest_note = 33
+pub const length_step = 10
+
 // The id lets a note keep its place on the page while it's moved.
 pub data Note is Json { key id: Size, sound: Sound }
 

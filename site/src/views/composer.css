@@ -56,13 +56,6 @@ header button .stroke { stroke-width: 2.2; }
   cursor: ns-resize;
 }
 
-/* This part of a slider jumps to wherever it's touched, even by a finger that's about to scroll.
-   Without it the slider still takes the mouse and taps, and the card itself follows a finger. */
-.note input::-webkit-slider-container { pointer-events: none; }
-
-/* A mouse can take hold of the thumb without moving it. `:hover` alone would also follow a tap. */
-.moused input:hover::-webkit-slider-thumb { pointer-events: auto; }
-
 @media (max-width: 700px) {
   .notes { grid-template-columns: repeat(4, minmax(0, 1fr)); }
 }

@@ -1,28 +1,18 @@
 // Where the old finch's song is composed, with a card for each syllable.
-import browser
 import icons { Icon }
 import extra/sortable { Sortable }
 import ../rules/bird { Spot, founder, max_syllables }
 import ../rules/sound {
   Length, Pitch, Shape, Sound, longest_length, note_name, semitone, shortest_length,
 }
-import ../rules/tune { Note }
+import ../rules/tune { Note, highest_note, length_step, lowest_note }
 import ../state/draft
 import ../state/player
 import ./strokes { Scale, lane_scale, lane_width, tint_of }
+import ./touchable { Touchable }
 
 const lane = lane_scale(150.0)
 const icon = Scale { per_millisecond: 0.09, height: 72.0 }
-
-// The sliders' limits and steps. Pitches are in semitones here.
-const lowest_note = 3
-const highest_note = 33
-const length_step = 10
-
-// These are in pixels. A finger has to move by `slop` before it's clear which way it's going.
-const reach = 22.0
-const slop = 8.0
-const thumb_width = 16.0
 
 pub view Composer() {
   <section class="slate composer" aria-label="Composer" tabindex="-1">
@@ -72,48 +62,7 @@ view AddButton(shape: Shape) {
   </button>
 }
 
-// What a finger is doing on a card. One that's on the length slider may yet turn out to be
-// scrolling.
-type Grip = tuning | on_length(x: F64, y: F64) | stretching
-
-data Finger { x: F64, y: F64, target: Element }
-
-// There's none once the browser has begun to scroll.
-fn finger_of(event: BasicEvent) -> Finger? {
-  touching = try (try browser.event_of(event.handle)).as<TouchEvent>()
-  if not touching.cancelable { return none }
-  touch = try touching.changed_touches.first()
-  Finger { x: touch.client_x, y: touch.client_y, target: try touch.target.as<Element>() }
-}
-
-fn Finger.box_of(self, part: Str) -> DOMRect {
-  found = @target.closest(".note")?.query_selector(part) else panic("a card has that part")
-  found.get_bounding_client_rect()
-}
-
-fn Finger.height_above_syllable(self) -> F64 {
-  stroke = @box_of(".lane .stroke")
-  stroke.y + stroke.height / 2.0 - @y
-}
-
-// The note that puts the syllable's middle under the finger. A narrow card shrinks its drawing.
-fn Finger.semitones(self, now: Pitch) -> Int {
-  per_semitone =
-    (lane.y(0.0) - lane.y(F64(semitone))) * min(@box_of(".lane").width / lane_width, 1.0)
-  (F64(now / semitone) + @height_above_syllable() / per_semitone).round()
-    .to_int_clamped(lowest_note, highest_note)
-}
-
-fn Finger.milliseconds(self) -> Int {
-  slider = @box_of(".length")
-  steps = (longest_length - shortest_length) / length_step
-  share = (@x - slider.x - thumb_width / 2.0) / (slider.width - thumb_width)
-  shortest_length + length_step * (share * F64(steps)).round().to_int_clamped(0, steps)
-}
-
 view NoteCard(note: Note) {
-  var grip: Grip? = none
-  var is_moused = false
   live slot = draft.notes.find_where(other => other.id == note.id)
 
   fn set_pitch(semitones: Int) {
@@ -126,48 +75,17 @@ view NoteCard(note: Note) {
     draft.change(note.id, Sound { ..note.sound, length })
   }
 
-  fn touch(event: BasicEvent) {
-    @grip = none
-    finger = finger_of(event) else return
-    if finger.target.closest("button") is not none { return }
-
-    // The syllable comes first, since the browser gives the slider any touch that's near it.
-    if finger.height_above_syllable().abs() <= reach {
-      @grip = :tuning
-      drag(event)
-    } else if finger.target.matches(".length") {
-      @grip = :on_length(finger.x, finger.y)
-    }
-  }
-
-  fn drag(event: BasicEvent) {
-    finger = finger_of(event) else return
-    if @grip is some(:on_length(x, y)) {
-      (across, down) = ((finger.x - x).abs(), (finger.y - y).abs())
-      if max(across, down) < slop { return }
-      @grip = if across > down { :stretching } else { none }
-    }
-
-    if @grip is none { return }
-    event.prevent_default()
-    if @grip == :tuning {
-      semitones = finger.semitones(note.sound.pitch)
-      if semitones != note.sound.pitch / semitone { set_pitch(semitones) }
-    } else if finger.milliseconds() != note.sound.length {
-      set_length(finger.milliseconds())
-    }
-  }
-
   spot = Spot { bird: founder, slot: @slot else return }
 
-  <div
+  // Touchable measures the parts that have the classes "lane", "stroke" and "length".
+  <Touchable
     class="note"
     class.sounding={player.is_sounding(spot)}
-    class.moused={@is_moused}
     style.color="{tint_of(spot)}"
-    on.pointerover={@is_moused = not event.touch}
-    on.touchstart={touch(event)}
-    on.touchmove={drag(event)}
+    sound={note.sound}
+    lane={lane}
+    on.tune={set_pitch(value)}
+    on.stretch={set_length(value)}
   >
     <button
       class="plain remove"
@@ -202,5 +120,5 @@ view NoteCard(note: Note) {
       value={Int(note.sound.length)}
       on.input={set_length(value)}
     />
-  </div>
+  </Touchable>
 }

@@ -1,8 +1,8 @@
 // On a phone, a finger has to be able to scroll the composer without changing the song.
 import test_tabs { BrowserTab, css, open_blank_tab }
-import ./state/speaker { Speaker }
-import ./tests/helpers/keeper { notes }
-import ./tests/helpers/listening { FakeSpeaker }
+import ../state/speaker { Speaker }
+import ../tests/helpers/keeper { notes }
+import ../tests/helpers/listening { FakeSpeaker }
 
 with test_tabs, Speaker = FakeSpeaker {}
 
