@@ -1,7 +1,7 @@
 // Plays one score at a time, and tells the views which syllables are sounding.
 import ../rules/bird { BirdId, Spot }
 import ../rules/score { Cue, duration }
-import ./speaker { Speaker }
+import ./speaker { Speaker, SpeakerTime }
 
 // Cues go to the speaker this many milliseconds early, which keeps the rhythm on a busy page and
 // spreads out the work of synthesizing a long score.
@@ -11,30 +11,55 @@ const tick = 20ms
 pub var sounding = List<Cue>()
 pub var is_muted = false
 
-// The score is in order of time, and `next` is its first cue that has been neither sent nor missed.
-// Whenever a cue is late, `began` is moved up to suit it, so the rest of the score waits too.
-type Performance { score: List<Cue>, began: MonotonicTime, next: Size = 0 }
-
-fn Performance.elapsed(self) -> Int { (Clock.monotonic() - @began).ms() }
-
-fn Performance.miss_cues_before(edit self, time: Int) {
-  @next = max(@next, @score.count(cue => cue.at < time))
+type Performance {
+  // This is in order of time, and `next` is its first cue that has been neither sent nor missed.
+  score: List<Cue>,
+  next: Size = 0,
+  // How many milliseconds of the score had passed when the clock was last read.
+  position: Int = 0,
+  // The pictures go by the page's clock, and the sound by the speaker's, which may drift from it.
+  began: MonotonicTime,
+  began_aloud: SpeakerTime,
 }
 
-var performance = Performance { score: [], began: Clock.monotonic() }
+fn Performance.read_clock(edit self) { @position = (Clock.monotonic() - @began).ms() }
+
+fn Performance.miss_past_cues(edit self) {
+  @next = max(@next, @score.count(cue => cue.at < @position))
+}
+
+fn Performance.send_next(edit self) {
+  cue = @score[@next]
+  offset = F64(cue.at) / 1000.0
+  @next += 1
+
+  // This is all that lateness does. The score goes on as if it had begun late enough for this cue.
+  if Speaker.schedule(cue, @began_aloud + offset) is some(late) {
+    @began = Clock.monotonic() - Duration.from_ms(cue.at)
+    @began_aloud = late - offset
+    @position = min(@position, cue.at)
+  }
+}
+
+var performance = Performance { score: [], began: Clock.monotonic(), began_aloud: 0.0 }
 
 pub action play(score: List<Cue>) {
   restart if running
 
-  Speaker.start_over()
-  @performance = Performance { score: score.sorted_by(cue => cue.at), began: Clock.monotonic() }
+  began_aloud = Speaker.begin_score()
+  @performance = Performance {
+    score: score.sorted_by(cue => cue.at),
+    began: Clock.monotonic(),
+    began_aloud,
+  }
+
   end = duration(score)
-  var now = send_ahead(0)
-  while now < end {
-    due = score.filter(cue => cue.at <= now < cue.end())
+  send_ahead()
+  while @performance.position < end {
+    due = score.filter(cue => cue.at <= @performance.position < cue.end())
     if due != @sounding { @sounding = due }
     await sleep(tick)
-    now = send_ahead(@performance.elapsed())
+    keep_up()
   }
 
   @sounding = []
@@ -46,10 +71,13 @@ pub fn play_for(score: List<Cue>, length: Duration) {
   var left = length
   while left > 0s {
     await sleep(left)
-    left = length - Duration.from_ms(send_ahead(@performance.elapsed()))
+    keep_up()
+    left = length - Duration.from_ms(@performance.position)
   }
 }
 
+// Any new score fades out the last, and leaves none of its cues lit or waiting for Unmute. An empty
+// one does just that.
 pub fn stop() {
   if play.running { play([]) }
 }
@@ -59,13 +87,14 @@ pub fn toggle_mute() {
 
   @is_muted = not @is_muted
   if @is_muted {
+    // This also cuts off the cues that were sent early, so none counts as sent any more. Unmute
+    // skips those that have begun by then, and sends the rest again.
     Speaker.silence()
     @performance.next = 0
   } else {
     // The next syllable may begin before the next tick.
-    now = @performance.elapsed()
-    @performance.miss_cues_before(now)
-    _ = send_ahead(now)
+    skip_to_now()
+    send_ahead()
   }
 }
 
@@ -73,25 +102,29 @@ pub fn toggle_mute() {
 task skip_hidden_time {
   loop {
     await Window.wait_for(["visibilitychange"])
-    @performance.miss_cues_before(@performance.elapsed())
+    skip_to_now()
   }
 }
 
-// Gives the time in the score, which is less than `elapsed` if a cue was late.
-fn send_ahead(elapsed: Int) -> Int {
-  if @is_muted { return elapsed }
-  if not Window.is_visible() { @performance.miss_cues_before(elapsed) }
-  var now = elapsed
-  while @performance.score.get(@performance.next) is some(cue) and cue.at < now + lookahead {
-    is_late = Speaker.schedule(cue)
-    @performance.next += 1
-    if is_late {
-      @performance.began = Clock.monotonic() - Duration.from_ms(cue.at)
-      now = min(now, cue.at)
-    }
-  }
+fn skip_to_now() {
+  @performance.read_clock()
+  @performance.miss_past_cues()
+}
 
-  now
+fn keep_up() {
+  @performance.read_clock()
+  send_ahead()
+}
+
+// The clock isn't read again afterwards. Synthesizing takes time, so the score could seem to be
+// over with cues still to send.
+fn send_ahead() {
+  if @is_muted { return }
+  if not Window.is_visible() { @performance.miss_past_cues() }
+  while @performance.score.get(@performance.next) is some(cue)
+      and cue.at < @performance.position + lookahead {
+    @performance.send_next()
+  }
 }
 
 pub fn is_sounding(spot: Spot, is_visitor: Bool = false) -> Bool {

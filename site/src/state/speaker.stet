@@ -3,22 +3,26 @@ import browser
 import ../rules/score { Cue }
 import ../rules/synth { sample_rate, synthesize }
 
+// Seconds on the audio clock, which is exact to the sample but stands still while sound is
+// suspended. The speaker only reads it, and it's the player that keeps a score's time.
+pub type SpeakerTime = F64
+
 pub port Speaker {
-  // Silences whatever is playing, and starts the clock that cues are timed by.
-  start_over()
+  // Fades out whatever is playing, and gives the soonest that another score can begin.
+  begin_score() -> SpeakerTime
 
-  // If the cue's time has passed, this puts the clock back to that time, and gives true.
-  schedule(cue: Cue) -> Bool
+  // If it's too late for the cue to be heard when it's `due`, gives when it will be instead.
+  schedule(cue: Cue, due: SpeakerTime) -> SpeakerTime?
 
-  // Cuts off all that has been scheduled, and its echo too. The clock runs on.
+  // Cuts off all that has been scheduled, and its echo too.
   silence()
 }
 
 pub data WebSpeaker {}
 
 pub WebSpeaker is Speaker {
-  fn start_over(self) { open_channel() }
-  fn schedule(self, cue: Cue) -> Bool { send(cue) }
+  fn begin_score(self) -> SpeakerTime { open_channel() }
+  fn schedule(self, cue: Cue, due: SpeakerTime) -> SpeakerTime? { send(cue, due) }
   fn silence(self) { replace_glasshouse() }
 }
 
@@ -29,18 +33,18 @@ const lead_seconds = 0.04
 type Glasshouse { input: AudioNode, exit: GainNode }
 
 // Each score has a channel of its own, so that one which is cut short can fade without a click.
-type Channel { context: AudioContext, output: Glasshouse, volume: GainNode, start: F64 }
+type Channel { context: AudioContext, output: Glasshouse, volume: GainNode }
 
-fn Channel.new(context: AudioContext, output: Glasshouse, start: F64) -> Channel {
+fn Channel.new(context: AudioContext, output: Glasshouse) -> Channel {
   volume = GainNode(context)
   volume.connect(output.input)
-  Channel { context, output, volume, start }
+  Channel { context, output, volume }
 }
 
 var channel: Channel? = none
 
-fn open_channel() {
-  if not window.supports("AudioContext") { return }
+fn open_channel() -> SpeakerTime {
+  if not window.supports("AudioContext") { return 0.0 }
   (context, output) = if @channel is some(last) {
     fade_out(last.volume)
     (last.context, last.output)
@@ -51,14 +55,15 @@ fn open_channel() {
   }
 
   wake(context)
-  @channel = Channel(context, output, context.current_time + lead_seconds)
+  @channel = Channel(context, output)
+  context.current_time + lead_seconds
 }
 
 // An echo can't be taken back, so the old glasshouse is shut for good with its sound inside.
 fn replace_glasshouse() {
   last = @channel else return
   fade_out(last.output.exit)
-  @channel = Channel(last.context, glasshouse(last.context), last.start)
+  @channel = Channel(last.context, glasshouse(last.context))
 }
 
 fn fade_out(node: GainNode) {
@@ -90,8 +95,8 @@ fn glasshouse(context: AudioContext) -> Glasshouse {
   Glasshouse { input, exit }
 }
 
-fn send(cue: Cue) -> Bool {
-  Channel { context, output, volume, start } = @channel else return false
+fn send(cue: Cue, due: SpeakerTime) -> SpeakerTime? {
+  Channel { context, volume, .. } = try @channel
   samples = synthesize(cue.sound, cue.voice)
   buffer = AudioBuffer(length: samples.size, sample_rate: sample_rate)
   buffer.copy_to_channel(Float32Array(samples), 0)
@@ -101,10 +106,8 @@ fn send(cue: Cue) -> Bool {
   panner.connect(volume)
 
   // The clock is read only now, since synthesizing takes time too.
-  (now, offset) = (context.current_time, F64(cue.at) / 1000.0)
-  is_late = start + offset < now
-  began = if is_late { now + lead_seconds - offset } else { start }
-  @channel = Channel { context, output, volume, start: began }
-  source.start(began + offset)
-  is_late
+  now = context.current_time
+  late = if due < now { now + lead_seconds } else { none }
+  source.start(late else due)
+  late
 }

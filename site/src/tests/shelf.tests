@@ -58,10 +58,10 @@ test "changing school, here or in another tab, stops whatever was going on" {
   )
 
   before = (saved_aviary(tab, place: 1), saved_aviary(tab, place: 2))
-  stops = Speaker.start_over.calls.size
+  stops = Speaker.begin_score.calls.size
   on_shelf(changer, "Show School 1")
   sent = played().size
-  expect Speaker.start_over.calls.size == stops + 1
+  expect Speaker.begin_score.calls.size == stops + 1
   wait(30s)
   expect on_show(tab) == "School 1" and name_on_card(tab) == "Moss" and played().size == sent
   expect tab.count(css(".trail, .classroom")) == 0 and tab.is_enabled("Raise the brood")

@@ -183,13 +183,13 @@ test "the keyboard alone moves a bird during a lesson, and the move outlasts a r
   tab = open_with_pip_hushed()
   tab.press_in("Show Fig", "enter")
   tab.press_in(teach, "enter")
-  scores = Speaker.start_over.calls.size
+  scores = Speaker.begin_score.calls.size
   tab_to(tab, "Pip, on apple branch 2", "shift+tab")
   tab.press("enter")
   tab_to(tab, "Perch", "tab")
   tab.press("up")
   expect tab.is_visible("Pip, on apple branch 1") and tab.texts(css(".picked b")) == ["Pip"]
-  expect Speaker.start_over.calls.size == scores
+  expect Speaker.begin_score.calls.size == scores
   expect stage(tab) == "Listen" and tab.count(css(".desk")) == 4 and tab.is_visible("Wake")
   tab.reload()
   expect tab.is_visible("Pip, on apple branch 1") and tab.is_visible("Show Fig")

@@ -129,9 +129,9 @@ test "a lesson goes on beside a comparison, which can't be played meanwhile" {
   tab.click("Raise the brood")
   on_shelf(tab, "Compare with School 1")
   expect tab.is_disabled("Hear both") and tab.is_disabled("Hear Old Bramble in School 1")
-  stops = Speaker.start_over.calls.size
+  stops = Speaker.begin_score.calls.size
   tab.click("Stop comparing")
-  expect Speaker.start_over.calls.size == stops and tab.is_focused(css("#shelf"))
+  expect Speaker.begin_score.calls.size == stops and tab.is_focused(css("#shelf"))
   wait(30s)
   expect tab.is_visible("Generation 2")
 }

@@ -2,13 +2,13 @@
 import test_tabs { becomes_true }
 import ../../rules/bird { BirdId }
 import ../../rules/score { Cue }
-import ../../state/speaker { Speaker }
+import ../../state/speaker { Speaker, SpeakerTime }
 
 pub data FakeSpeaker {}
 
 pub FakeSpeaker is Speaker {
-  fn start_over(self) {}
-  fn schedule(self, _cue: Cue) -> Bool { false }
+  fn begin_score(self) -> SpeakerTime { 0.0 }
+  fn schedule(self, _cue: Cue, _due: SpeakerTime) -> SpeakerTime? { none }
   fn silence(self) {}
 }
 
