@@ -61,7 +61,7 @@ view Page() {
       <GuessedPerches newest={aviary.book.latest_generation()}/>
       <div class="stage" key={shelf.shown}>
         <Scene aviary={aviary}/>
-        if lesson.stage is some(stage) and lesson.taught is some(taught) {
+        if lesson.activity is :teaching(taught, stage) {
           <Classroom aviary={aviary} taught={taught} stage={stage}/>
         } else {
           <BirdCard aviary={aviary} id={school.selected}/>

@@ -2,10 +2,10 @@
 //
 // The stages only show what `graduate` is going to do, and the brood grows up in one step at the
 // end. So a lesson that's cut short by a reload leaves them chicks.
-import browser
 import ../rules/aviary { Aviary }
 import ../rules/recital { Stage }
 import ../rules/score { Cue, duration }
+import ./focus
 import ./hand
 import ./player
 import ./school
@@ -16,34 +16,35 @@ pub const hurried_generations = 10
 const shortest_scene = 1200ms
 const pause = 300ms
 
-pub var stage: Stage? = none
-pub var is_hurrying = false
+// `taught` is the aviary as the lesson began, which is what its chicks learn from.
+pub type Activity = idle | teaching(taught: Aviary, stage: Stage) | hurrying
 
-// The aviary as the lesson began, which is what its chicks learn from.
-pub var taught: Aviary? = none
+pub var activity = Activity.idle
+pub live is_teaching = @activity is :teaching(_, _)
+pub live is_hurrying = @activity is :hurrying
 
 // The birds can be tended meanwhile, but the brood keeps its size, and nothing else is played.
-pub live is_running = @stage is not none or @is_hurrying
+pub live is_running = @activity is not :idle
 
 pub action teach() {
   skip if running
 
   if @is_running { return }
+  taught = school.current else return
   clear_the_room()
-  @taught = school.current
-  for next in Stage.all {
-    @stage = next
-    await perform(recital.lesson(@taught else break, next, school.current else break))
+  for stage in Stage.all {
+    @activity = :teaching(taught, stage)
+    await perform(recital.lesson(taught, stage, school.current else break))
   }
 
-  graduate()
+  graduate(taught)
 }
 
 pub fn skip_to_end() {
-  if @stage is none { return }
+  :teaching(taught, _) = @activity else return
   teach.stop()
   player.stop()
-  graduate()
+  graduate(taught)
 }
 
 pub action hurry() {
@@ -51,7 +52,7 @@ pub action hurry() {
 
   if @is_running { return }
   clear_the_room()
-  @is_hurrying = true
+  @activity = :hurrying
   for _ in 0..hurried_generations {
     first = school.current?.book.birds.size else break
     school.raise_brood()
@@ -62,14 +63,14 @@ pub action hurry() {
     await perform(recital.song(aviary, first))
   }
 
-  @is_hurrying = false
+  @activity = :idle
 }
 
 pub fn interrupt() {
   teach.stop()
   hurry.stop()
   player.stop()
-  (@stage, @taught, @is_hurrying) = (none, none, false)
+  @activity = :idle
 }
 
 fn clear_the_room() {
@@ -78,18 +79,11 @@ fn clear_the_room() {
   school.follow_the_broods()
 }
 
-fn graduate() {
-  @stage = none
+fn graduate(taught: Aviary) {
+  @activity = :idle
   tended = school.selected
-  school.graduate(@taught.take() else return)
-
-  // A key that was meant for a bird mustn't begin another lesson. The lesson's perch and Hush give
-  // way to the card's, unless their bird has just flown.
-  if document.active_element?.closest(".tending > *") is some(control) {
-    Window.focus(if school.selected == tended { control.id } else { "bird-card" })
-  } else if document.active_element?.closest(".resident, .singer, .pupil") is none {
-    Window.focus("raise")
-  }
+  school.graduate(taught)
+  focus.after_lesson(is_same_bird: school.selected == tended)
 }
 
 fn perform(score: List<Cue>) {

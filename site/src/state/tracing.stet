@@ -2,6 +2,7 @@
 import browser
 import ../rules/bird { Spot }
 import ../rules/recital
+import ./focus
 import ./lesson
 import ./player
 import ./school
@@ -33,7 +34,7 @@ pub fn play(spots: List<Spot>) {
 pub fn close() {
   if @trail.is_empty() { return }
   if document.active_element?.closest(".trail") is not none {
-    focus_first_of([control_id(@trail[0], @edge), "bird-card"])
+    focus_first_of([control_id(@trail[0], @edge), focus.bird_card])
   }
 
   @trail = []

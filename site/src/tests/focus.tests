@@ -18,6 +18,7 @@ test "a lesson's end leaves the focus on the control that's tending a bird" {
     ("Perch", "Perch"),
     ("Hush", "Hush"),
     ("Husks for Pip", "Husks for Fig"),
+    ("Hear Old Bramble", "Hear Old Bramble"),
     ("Pip, on apple branch 3", "Pip, on apple branch 2"),
   )
 

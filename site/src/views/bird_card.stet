@@ -8,6 +8,7 @@ import ../rules/recital
 import ../rules/songbook { Songbook }
 import ../rules/sound { note_name }
 import ../rules/survey { drift }
+import ../state/focus
 import ../state/lesson
 import ../state/player
 import ../state/school
@@ -18,7 +19,12 @@ import ./strokes { tints }
 import ./words { provenance, semitones }
 
 pub view BirdCard(aviary: Aviary, id: BirdId) {
-  <fieldset class="slate bird-card" id="bird-card" tabindex="-1" aria-label="The selected bird">
+  <fieldset
+    class="slate bird-card"
+    id={focus.bird_card}
+    tabindex="-1"
+    aria-label="The selected bird"
+  >
     <header>
       <h2>{name(id)}</h2>
       <div class="row">
@@ -59,7 +65,12 @@ pub view Tending(aviary: Aviary, id: BirdId) {
   <div class="tending" key={id} on.focusin={school.select_quietly(id)}>
     <PerchPicker aviary={aviary} id={id} perch={perch}/>
     if aviary.elder(id) is some(elder) {
-      <button class="small" id="hush" on.click={school.arrange(:hush(id, not elder.is_hushed))}>
+      <button
+        class="small"
+        id="hush"
+        data-focus={focus.Mark.tending.name}
+        on.click={school.arrange(:hush(id, not elder.is_hushed))}
+      >
         <Icon name={icons.moon}/>
         if elder.is_hushed { "Wake" } else { "Hush" }
       </button>
@@ -87,6 +98,7 @@ view SongButtons(aviary: Aviary, id: BirdId) {
 view PerchPicker(aviary: Aviary, id: BirdId, perch: Perch) {
   <select
     id="perch"
+    data-focus={focus.Mark.tending.name}
     aria-label="Perch"
     value={Int(perch)}
     on.change={school.arrange(:move(id, Perch.of(value) else return))}

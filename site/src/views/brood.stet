@@ -3,6 +3,7 @@ import icons { Icon }
 import ../rules/aviary { Aviary, Chick }
 import ../rules/bird { BirdId, Food, Hearing, clearest_first, max_chicks }
 import ../rules/names { name }
+import ../state/focus
 import ../state/lesson
 import ../state/school
 import ./almanac { Figures }
@@ -26,13 +27,11 @@ pub view Brood(aviary: Aviary) {
 
 // Both hints take up room all the time, so that the food doesn't move as a lesson ends.
 view Hint() {
-  is_teaching = lesson.stage is not none
-
   <div class="hint">
-    <p class.unseen={is_teaching}>
+    <p class.unseen={lesson.is_teaching}>
       "Drag birds between perches to choose who hears whom. A chick that’s fed less tires sooner, and settles flat."
     </p>
-    <p class.unseen={not is_teaching}>
+    <p class.unseen={not lesson.is_teaching}>
       <b>"What you change now counts from the next brood."</b>
       " These chicks finish their lesson with the tutors and food that they began with."
     </p>
@@ -42,11 +41,16 @@ view Hint() {
 view Bells() {
   // On a phone, the birds are off the screen while these buttons are on it.
   <footer on.click={Window.scroll_into_view("scene")}>
-    <button class="primary" id="raise" disabled={lesson.is_running} on.click={lesson.teach()}>
+    <button
+      class="primary"
+      id={focus.raise_button}
+      disabled={lesson.is_running}
+      on.click={lesson.teach()}
+    >
       <Icon name={icons.music}/>"Raise the brood"
     </button>
     <button
-      disabled={lesson.stage is not none}
+      disabled={lesson.is_teaching}
       on.click={if lesson.is_hurrying { lesson.interrupt() } else { lesson.hurry() }}
     >
       if lesson.is_hurrying {
@@ -81,7 +85,7 @@ view BroodSize(size: Int) {
 }
 
 view Pupil(id: BirdId, chick: Chick, heard: Hearing) {
-  <li class="pupil" class.selected={school.selected == id}>
+  <li class="pupil" data-focus={focus.Mark.bird.name} class.selected={school.selected == id}>
     <button class="plain who" aria-label="Show {name(id)}" on.click={school.select(id)}>
       <b>{name(id)}</b>
       <small>"stamina {chick.food.stamina}"</small>

@@ -7,6 +7,7 @@ import ../rules/perches {
   Perch, all_perches, aviary_height, aviary_width, perch_name, position, swing,
 }
 import ../state/draft
+import ../state/focus
 import ../state/hand
 import ../state/player
 import ../state/school
@@ -95,6 +96,7 @@ view Resident(aviary: Aviary, id: BirdId, perch: Perch) {
 
   <g
     class="resident"
+    data-focus={focus.Mark.bird.name}
     class.held={is_held}
     class.selected={school.selected == id}
     style.translate="{point.x}px {point.y}px"

@@ -5,6 +5,7 @@ import ../rules/bird { Spot }
 import ../rules/names { name }
 import ../rules/songbook { Songbook }
 import ../rules/sound { longest_length }
+import ../state/focus
 import ../state/lesson
 import ../state/player
 import ../state/school
@@ -125,6 +126,7 @@ view SongCard(book: Songbook, card: Card) {
   <g transform="translate(0 {card.top})">
     <g
       class="singer"
+      data-focus={focus.Mark.bird.name}
       class.selected={school.selected == card.bird}
       role="button"
       tabindex="0"
