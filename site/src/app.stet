@@ -9,6 +9,7 @@ import ./state/hand
 import ./state/lesson
 import ./state/player
 import ./state/school
+import ./state/selection
 import ./state/shelf
 import ./state/speaker { Speaker, WebSpeaker }
 import ./state/tracing
@@ -64,7 +65,7 @@ view Page() {
         if lesson.activity is :teaching(taught, stage) {
           <Classroom aviary={aviary} taught={taught} stage={stage}/>
         } else {
-          <BirdCard aviary={aviary} id={school.selected}/>
+          <BirdCard aviary={aviary} id={selection.bird}/>
         }
         <Brood aviary={aviary}/>
       </div>

@@ -6,6 +6,7 @@ import ../rules/aviary { Aviary, Change }
 import ../rules/bird { BirdId }
 import ../rules/perches { Point, all_perches, aviary_height, aviary_width, nearest }
 import ./school
+import ./selection
 
 // A bird is held by its body, which is this far above its feet.
 const grip_height = 22.0
@@ -49,7 +50,7 @@ task cancel_on_escape {
 
 fn lift(id: BirdId) {
   @held = id
-  school.select_quietly(id)
+  selection.select_quietly(id)
   follow()
 }
 

@@ -9,6 +9,7 @@ import ./focus
 import ./hand
 import ./player
 import ./school
+import ./selection
 import ./tracing
 
 pub const hurried_generations = 10
@@ -76,14 +77,14 @@ pub fn interrupt() {
 fn clear_the_room() {
   hand.let_go()
   tracing.close()
-  school.follow_the_broods()
+  selection.follow(:lesson_begins)
 }
 
 fn graduate(taught: Aviary) {
   @activity = :idle
-  tended = school.selected
+  tended = selection.bird
   school.graduate(taught)
-  focus.after_lesson(is_same_bird: school.selected == tended)
+  focus.after_lesson(is_same_bird: selection.bird == tended)
 }
 
 fn perform(score: List<Cue>) {

@@ -1,19 +1,18 @@
-// The school that's on show, and the bird that's selected in it.
+// The school that's on show.
 import browser
 import widgets/dialog
 import widgets/toasts
 import ../rules/aviary { Aviary, Change }
-import ../rules/bird { BirdId, founder }
+import ../rules/bird { founder }
 import ../rules/field_notes { sightings }
 import ../rules/progress { Progress, Saved }
-import ../rules/recital
 import ../rules/schools { Fork, Place, free_place, new_plaque }
 import ../rules/tune { Preset }
 import ./comparing
 import ./draft
 import ./hand
 import ./lesson
-import ./player
+import ./selection
 import ./shelf
 import ./tracing
 
@@ -23,22 +22,6 @@ live saved = shelf.at(shelf.shown)
 pub live current = @saved.aviary
 pub live plaque = @saved.plaque
 pub live seen = @current.map(aviary => sightings(aviary.book)) else []
-
-var chosen = first_of_newest()
-
-// Whether the keeper has chosen that bird since the lesson or hurry began.
-var is_picked = false
-
-// A chick that's chosen may since have been taken out of the brood.
-pub live selected: BirdId = match @current {
-  some(aviary) => min(@chosen, aviary.chick_id(aviary.chicks.size - 1))
-  none => founder
-}
-
-fn first_of_newest() -> BirdId {
-  aviary = @current else return founder
-  aviary.book.brood(aviary.book.latest_generation())[0]
-}
 
 // Why there can't be another school.
 pub table Refusal | reason: Str {
@@ -65,7 +48,7 @@ pub fn open() {
   if draft.sounds.is_empty() { return }
   shelf.catch_up()
   found(shelf.shown, Aviary(draft.sounds, lucky_number()), none)
-  select(founder)
+  selection.select(founder)
 }
 
 // Makes a new school from this one as it was at a generation, and shows it.
@@ -114,33 +97,16 @@ pub fn start_over() {
   aviary = @current else return
   drop_everything()
   if shelf.erase(shelf.shown, @saved) {
-    @chosen = founder
+    selection.follow(:school_is_replaced)
     draft.load(aviary.book.birds[founder].sounds())
   } else if @current is not none {
     toasts.show("Another tab has changed the aviary, so no bird was released.")
   }
 }
 
-// A grown bird sings when it's selected. During a lesson or a hurry, a bird is selected only to be
-// tended.
-pub fn select(id: BirdId) {
-  aviary = @current else return
-  if lesson.is_running {
-    if aviary.perch_of(id) is not none { select_quietly(id) }
-    return
-  }
-
-  @chosen = id
-  if id < aviary.book.birds.size { player.play(recital.song(aviary, id)) }
-}
-
-pub fn select_quietly(id: BirdId) { (@chosen, @is_picked) = (id, true) }
-
-pub fn follow_the_broods() { @is_picked = false }
-
 pub fn arrange(change: Change) {
   if lesson.is_running and change is :add_chick | :remove_chick { return }
-  if change is :move(id, _) | :hush(id, _) { select_quietly(id) }
+  if change is :move(id, _) | :hush(id, _) { selection.select_quietly(id) }
   shelf.save(shelf.shown, @plaque.id, :arrange(change))
 }
 
@@ -148,15 +114,10 @@ pub fn raise_brood() { grow_up(:raise_brood) }
 
 pub fn graduate(taught: Aviary) { grow_up(:graduate(taught, @current else return)) }
 
-// The first of the brood is selected, so that its new song is on show, unless the keeper has picked
-// a bird that's staying.
 fn grow_up(progress: Progress) {
   hand.put_back()
-  aviary = @current else return
-  if not (@is_picked and aviary.will_stay(@chosen)) {
-    (@chosen, @is_picked) = (aviary.book.birds.size, false)
-  }
-
+  if @current is none { return }
+  selection.follow(:brood_is_growing_up)
   seen_before = copy @seen
   shelf.save(shelf.shown, @plaque.id, progress)
   for sighting in @seen {
@@ -169,14 +130,14 @@ fn grow_up(progress: Progress) {
 // Another school has come on show.
 pub fn arrive() {
   follow_other_tab()
-  @chosen = first_of_newest()
+  selection.follow(:school_is_replaced)
 }
 
 // A question that's still open was about the aviary as it used to be.
 pub fn follow_other_tab() {
   ask_to_start_over.stop()
   drop_everything()
-  if @current is none { @chosen = founder }
+  if @current is none { selection.follow(:school_is_replaced) }
 }
 
 // When the aviary is replaced, here or by another tab, the birds that were in use may be gone.

@@ -1,12 +1,13 @@
 // The figures that say how far the song has drifted and split.
 import icons { Icon }
 import ../rules/aviary { Aviary }
-import ../rules/names { name }
 import ../rules/bird { founder }
 import ../rules/field_notes { Sighting }
+import ../rules/names { name }
 import ../rules/survey { dialects, drift, survivors }
 import ../state/lesson
 import ../state/school
+import ../state/selection
 import ./pitch_chart { PitchChart }
 import ./sonogram { Sonogram }
 import ./strokes { tints }
@@ -52,7 +53,7 @@ view Dialects(aviary: Aviary) {
     <button
       class="plain tile dialect"
       disabled={lesson.is_running}
-      on.click={school.select(youngest)}
+      on.click={selection.select(youngest)}
     >
       <Sonogram
         bird={youngest}

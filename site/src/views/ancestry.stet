@@ -8,13 +8,13 @@ import ../rules/recital
 import ../rules/recording { wav }
 import ../state/lesson
 import ../state/player
-import ../state/school
+import ../state/selection
 
 pub view Ancestry(aviary: Aviary) {
   // The line ends at the selected bird if that has had a tutor, and otherwise at the youngest
   // adult.
-  live was_tutored = (aviary.book.birds.get(school.selected)?.heard.size else 0) > 0
-  live heir: BirdId = if @was_tutored { school.selected } else { aviary.book.birds.size - 1 }
+  live was_tutored = (aviary.book.birds.get(selection.bird)?.heard.size else 0) > 0
+  live heir: BirdId = if @was_tutored { selection.bird } else { aviary.book.birds.size - 1 }
   live line = aviary.book.line_of_tutors(@heir)
   live title = "{name(@line[0])} to {name(@heir)}"
 

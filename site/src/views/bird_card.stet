@@ -12,6 +12,7 @@ import ../state/focus
 import ../state/lesson
 import ../state/player
 import ../state/school
+import ../state/selection
 import ../state/tracing
 import ./sideways { Sideways }
 import ./sonogram { Lane, Sonogram }
@@ -62,7 +63,7 @@ fn story(aviary: Aviary, id: BirdId, bird: Bird) -> Text {
 pub view Tending(aviary: Aviary, id: BirdId) {
   perch = aviary.perch_of(id) else return
 
-  <div class="tending" key={id} on.focusin={school.select_quietly(id)}>
+  <div class="tending" key={id} on.focusin={selection.select_quietly(id)}>
     <PerchPicker aviary={aviary} id={id} perch={perch}/>
     if aviary.elder(id) is some(elder) {
       <button
@@ -88,7 +89,7 @@ view SongButtons(aviary: Aviary, id: BirdId) {
       <Icon name={icons.egg}/>"From babble to song"
     </button>
   }
-  <button class="small play" disabled={lesson.is_running} on.click={school.select(id)}>
+  <button class="small play" disabled={lesson.is_running} on.click={selection.select(id)}>
     <Icon name={icons.play}/>"Sing"
   </button>
 }
@@ -134,7 +135,7 @@ view Tutors(book: Songbook, heard: Hearing) {
   </p>
   <Sideways class="tutors">
     for tutor in clearest_first(heard) {
-      <button class="plain tile" on.click={school.select(tutor)}>
+      <button class="plain tile" on.click={selection.select(tutor)}>
         <b>{name(tutor)}</b>
         <Sonogram
           bird={tutor}

@@ -6,6 +6,7 @@ import ../rules/names { name }
 import ../state/focus
 import ../state/lesson
 import ../state/school
+import ../state/selection
 import ./almanac { Figures }
 
 pub view Brood(aviary: Aviary) {
@@ -85,8 +86,8 @@ view BroodSize(size: Int) {
 }
 
 view Pupil(id: BirdId, chick: Chick, heard: Hearing) {
-  <li class="pupil" data-focus={focus.Mark.bird.name} class.selected={school.selected == id}>
-    <button class="plain who" aria-label="Show {name(id)}" on.click={school.select(id)}>
+  <li class="pupil" data-focus={focus.Mark.bird.name} class.selected={selection.bird == id}>
+    <button class="plain who" aria-label="Show {name(id)}" on.click={selection.select(id)}>
       <b>{name(id)}</b>
       <small>"stamina {chick.food.stamina}"</small>
     </button>

@@ -6,7 +6,7 @@ import ../rules/names { name }
 import ../rules/recital { Stage }
 import ../rules/sound { Sound }
 import ../state/lesson
-import ../state/school
+import ../state/selection
 import ./bird_card { Tending }
 import ./sonogram { Sonogram }
 import ./strokes { tint_of }
@@ -31,11 +31,11 @@ pub view Classroom(aviary: Aviary, taught: Aviary, stage: Stage) {
         }
       </ol>
       <div class="row picked" role="group" aria-label="The selected bird">
-        if aviary.perch_of(school.selected) is none {
+        if aviary.perch_of(selection.bird) is none {
           <p>"Select a bird to tend it."</p>
         } else {
-          <b>{name(school.selected)}</b>
-          <Tending aviary={aviary} id={school.selected}/>
+          <b>{name(selection.bird)}</b>
+          <Tending aviary={aviary} id={selection.bird}/>
         }
       </div>
       <button class="small" autofocus on.click={lesson.skip_to_end()}>

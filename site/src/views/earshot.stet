@@ -1,13 +1,13 @@
 // What the picture of the aviary shows about hearing.
 import ../rules/aviary { Aviary }
 import ../rules/perches { Point, earshot, position }
-import ../state/school
+import ../state/selection
 
 // A ring takes in the perches that are within earshot of the selected bird, and a stream of dots
 // runs from each tutor to each chick that hears it. The clearer the song, the larger the dots.
 pub view Earshot(aviary: Aviary) {
   <g class="earshot" aria-hidden="true">
-    if aviary.perch_of(school.selected) is some(perch) {
+    if aviary.perch_of(selection.bird) is some(perch) {
       <circle class="ring" cx={position(perch).x} cy={position(perch).y} r={earshot}/>
     }
     for i, chick in aviary.chicks key i {
@@ -15,7 +15,7 @@ pub view Earshot(aviary: Aviary) {
         from = position(aviary.perch_of(tutor) else continue)
         <path
           class="stream"
-          class.chosen={school.selected == tutor or school.selected == aviary.chick_id(i)}
+          class.chosen={selection.bird == tutor or selection.bird == aviary.chick_id(i)}
           d={arc(from, position(chick.perch))}
           stroke-width={2.0 + F64(clarity) / 20.0}
         />

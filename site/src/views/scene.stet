@@ -11,6 +11,7 @@ import ../state/focus
 import ../state/hand
 import ../state/player
 import ../state/school
+import ../state/selection
 import ./earshot { Earshot }
 import ./finch { Chick, Finch }
 import ./scenery { Scenery }
@@ -49,7 +50,7 @@ pub view Scene(aviary: Aviary) {
       <Scenery/>
       <Earshot aviary={aviary}/>
       // A bird that has flown can be selected, but not moved.
-      if aviary.perch_of(school.selected) is not none {
+      if aviary.perch_of(selection.bird) is not none {
         for perch in all_perches() {
           if aviary.is_free(perch) or hand.target == perch { <Vacancy perch={perch}/> }
         }
@@ -82,9 +83,9 @@ view Vacancy(perch: Perch) {
     class.target={hand.target == perch}
     data-perch={perch}
     transform="translate({point.x} {point.y - 14})"
-    on.click={school.arrange(:move(school.selected, perch))}
+    on.click={school.arrange(:move(selection.bird, perch))}
   >
-    <title>"Move {name(school.selected)} to {perch_name(perch)}"</title>
+    <title>"Move {name(selection.bird)} to {perch_name(perch)}"</title>
     <circle r="28" fill="transparent"/>
     <circle class="mark" r="8"/>
   </g>
@@ -98,16 +99,16 @@ view Resident(aviary: Aviary, id: BirdId, perch: Perch) {
     class="resident"
     data-focus={focus.Mark.bird.name}
     class.held={is_held}
-    class.selected={school.selected == id}
+    class.selected={selection.bird == id}
     style.translate="{point.x}px {point.y}px"
     role="button"
     tabindex="0"
     aria-label="{name(id)}, on {perch_name(perch)}"
     on.pointerdown={hand.reach_for(id, event)}
     on.touchmove={event.prevent_default()}
-    on.click={school.select(id)}
-    on.keydown.enter={school.select(id)}
-    on.keydown.space.prevent={school.select(id)}
+    on.click={selection.select(id)}
+    on.keydown.enter={selection.select(id)}
+    on.keydown.space.prevent={selection.select(id)}
   >
     <Figure aviary={aviary} id={id} faces_left={point.x > aviary_width / 2}/>
   </g>

@@ -9,6 +9,7 @@ import ../state/focus
 import ../state/lesson
 import ../state/player
 import ../state/school
+import ../state/selection
 import ../state/tracing
 import ./sideways { Sideways }
 import ./strokes { Scale, tint_of }
@@ -127,13 +128,13 @@ view SongCard(book: Songbook, card: Card) {
     <g
       class="singer"
       data-focus={focus.Mark.bird.name}
-      class.selected={school.selected == card.bird}
+      class.selected={selection.bird == card.bird}
       role="button"
       tabindex="0"
       aria-label="Hear {name(card.bird)}"
-      on.click={school.select(card.bird)}
-      on.keydown.enter={school.select(card.bird)}
-      on.keydown.space.prevent={school.select(card.bird)}
+      on.click={selection.select(card.bird)}
+      on.keydown.enter={selection.select(card.bird)}
+      on.keydown.space.prevent={selection.select(card.bird)}
     >
       <rect x={left} width={card.width} height={card_height} rx="9"/>
       <text x={left + 8.0} y="15">{name(card.bird)}</text>
