@@ -8,6 +8,7 @@ import ./state/draft
 import ./state/hand
 import ./state/lesson
 import ./state/player
+import ./state/releasing
 import ./state/school
 import ./state/selection
 import ./state/shelf
@@ -29,15 +30,15 @@ import ./views/welcome { Welcome }
 with Speaker = WebSpeaker {}
 
 // Generations of work are never thrown away unasked.
-claim before school.start_over() { dialog.confirm returned true }
-claim never uses school.start_over except [school.ask_to_start_over]
-claim never uses shelf.erase except [school.start_over]
+claim before releasing.release() { dialog.confirm returned true }
+claim never uses releasing.release except [releasing.ask_first]
+claim never uses shelf.release except [releasing.release]
 
 // Only these two replace the song that's being composed. That the first one asks is only tested.
-claim never uses draft.load except [draft.start_from, school.start_over]
+claim never uses draft.load except [draft.start_from, releasing.release]
 
-// Short of erasing it, the only way to change a school keeps every grown bird as it was.
-claim never uses Keeping.release except [shelf.erase]
+// Short of releasing it, the only way to change a school keeps every grown bird as it was.
+claim never uses Keeping.release except [shelf.release]
 
 // Only the first of these writes a school. The others claim that they write under other keys.
 claim never uses Storage.set except [
@@ -100,7 +101,7 @@ view Masthead() {
         if player.is_muted { "Unmute" } else { "Mute" }
       </button>
       if school.current is not none {
-        <button class="small ghost" on.click={school.ask_to_start_over()}>
+        <button class="small ghost" on.click={releasing.ask_first()}>
           <Icon name={icons.rotate_ccw}/>"Start over"
         </button>
       }
@@ -125,7 +126,7 @@ view RefusedSave(place: Place) {
   <section class="panel" role="alert">
     <header>
       <p>"Your saved aviary couldn’t be read. Keep a copy before a new school takes its place."</p>
-      <button class="small" on.click={school.download_save(place)}>
+      <button class="small" on.click={shelf.download(place)}>
         <Icon name={icons.download}/>"Download it"
       </button>
     </header>

@@ -58,7 +58,7 @@ pub fn advance(edit school: Saved, meant: Size, progress: Progress) {
   }
 }
 
-// Starts over, which the keeper agreed to while looking at `shown`.
+// Empties the place, which the keeper agreed to while looking at `shown`.
 pub fn release(edit school: Saved, shown: Saved) -> Bool {
   claim result == ((old school) == shown)
   claim if result { school.aviary is none } else { identical(school, old school) }

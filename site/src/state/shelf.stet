@@ -2,6 +2,7 @@
 //
 // Each has a key of its own. So saving one never writes another, and one that can't be read costs
 // no other.
+import browser
 import json
 import storage
 import widgets/toasts
@@ -29,7 +30,7 @@ pub live plaques = @cubbies.filter_map(it => it.plaque())
 pub var shown = saved_place()
 live other_tabs = storage.watch(shown_key, on.outside_change: turn_to(saved_place()))
 
-pub fn key_of(place: Place) -> Text {
+fn key_of(place: Place) -> Text {
   if place == 0 { first_key } else { "{first_key}-{place + 1}" }
 }
 
@@ -77,7 +78,7 @@ pub fn save(place: Place, meant: Size, progress: Progress) {
   save_waiting()
 }
 
-pub fn erase(place: Place, seen: Saved) -> Bool {
+pub fn release(place: Place, seen: Saved) -> Bool {
   read_again(place)
   is_released = @keepings[place].release(seen)
   save_waiting()
@@ -114,6 +115,12 @@ fn set_aside(place: Place, text: Text?) -> Bool {
   }
 
   Storage.set(:local, key, text)
+}
+
+// Offers a place's save as a file, whether or not it can be read.
+pub fn download(place: Place) {
+  text = Storage.get(:local, key_of(place)) else return
+  Files.download(File([text], "{key_of(place)}.json"))
 }
 
 pub fn rename(place: Place, id: Size, typed: Str) {
@@ -156,7 +163,7 @@ fn remember(place: Place) {
 fn turn_to(place: Place) {
   if place == @shown { return }
   @shown = place
-  school.arrive()
+  school.follow_new_place()
 }
 
 fn saved_place() -> Place {

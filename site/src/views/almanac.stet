@@ -6,7 +6,7 @@ import ../rules/field_notes { Sighting }
 import ../rules/names { name }
 import ../rules/survey { dialects, drift, survivors }
 import ../state/lesson
-import ../state/school
+import ../state/notebook
 import ../state/selection
 import ./pitch_chart { PitchChart }
 import ./sonogram { Sonogram }
@@ -67,10 +67,10 @@ view Dialects(aviary: Aviary) {
 }
 
 view FieldNotes() {
-  <h3>"Field notes · {school.seen.size} of {Sighting.all.size} seen"</h3>
+  <h3>"Field notes · {notebook.seen.size} of {Sighting.all.size} seen"</h3>
   <ul class="sightings">
     for sighting in Sighting.all {
-      is_seen = school.seen.has(sighting)
+      is_seen = notebook.seen.has(sighting)
       <li class.seen={is_seen}>
         <span role="img" aria-label={if is_seen { "Seen" } else { "Not yet seen" }}>
           <Icon name={if is_seen { icons.check } else { icons.feather }}/>

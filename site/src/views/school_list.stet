@@ -3,7 +3,8 @@ import icons { Icon }
 import widgets/dialog
 import ../rules/schools { Cubby, NameProblem, Place, Plaque, longest_name, max_schools }
 import ../state/comparing
-import ../state/school { Refusal }
+import ../state/founding { Refusal }
+import ../state/school
 import ../state/shelf
 import ./words { branching }
 
@@ -24,7 +25,7 @@ view Shelf(on.close) {
   live count = shelf.cubbies.count(cubby => cubby != :empty)
 
   fn compose() {
-    school.compose() catch reason {
+    founding.compose() catch reason {
       @refusal = reason
       return
     }

@@ -6,9 +6,9 @@ import ../rules/names { name }
 import ../rules/songbook { Songbook }
 import ../rules/sound { longest_length }
 import ../state/focus
+import ../state/founding
 import ../state/lesson
 import ../state/player
-import ../state/school
 import ../state/selection
 import ../state/tracing
 import ./sideways { Sideways }
@@ -88,7 +88,7 @@ view Cloth(book: Songbook, first: Int, last: Int) {
 
 fn branch(generation: Size) {
   if lesson.is_running { return }
-  school.branch(generation) catch refusal { return toasts.show(refusal.reason, kind: :error) }
+  founding.branch(generation) catch refusal { return toasts.show(refusal.reason, kind: :error) }
   Window.focus("brood")
   Window.scroll("html", 0, 0)
 }

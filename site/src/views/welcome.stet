@@ -2,10 +2,10 @@
 import widgets/toasts
 import ../rules/tune { Preset }
 import ../state/draft
-import ../state/school
+import ../state/founding
 
 fn open_school() {
-  school.open() catch refusal { return toasts.show(refusal.reason, kind: :error) }
+  founding.open() catch refusal { return toasts.show(refusal.reason, kind: :error) }
   Window.focus("brood")
   Window.scroll("html", 0, 0)
 }
