@@ -1,24 +1,24 @@
-// All that can happen to a saved school.
+// All that can happen to a school.
 import json { Json }
 import ./aviary { Aviary, Change, leads_to }
 import ./schools { Plaque }
 import ./songbook { keeps_grown_birds }
 
 // A place on the shelf is empty if it has no aviary.
-pub data Saved { aviary: Aviary? = none, plaque: Plaque = Plaque {} }
-Saved is Json { is_saved = true }
+pub data School { aviary: Aviary? = none, plaque: Plaque = Plaque {} }
+School is Json { is_saved = true }
 
 // `graduate` ends a lesson. It holds the aviary that the lesson was played for, and the one that's
 // on show, in which the keeper may have tended the birds since.
 pub type Progress =
-  | open(Saved)
+  | open(School)
   | rename(name: Text)
   | arrange(Change)
   | raise_brood
   | graduate(taught: Aviary, shown: Aviary)
 
 // `meant` is the id of the school that the keeper was looking at.
-pub fn advance(edit school: Saved, meant: Size, progress: Progress) {
+pub fn advance(edit school: School, meant: Size, progress: Progress) {
   // Once there's an aviary, it isn't erased, and none of its grown birds is lost or changed.
   // Nor is its luck, or its past.
   claim if old school.aviary is some(was) {
@@ -59,11 +59,11 @@ pub fn advance(edit school: Saved, meant: Size, progress: Progress) {
 }
 
 // Empties the place, which the keeper agreed to while looking at `shown`.
-pub fn release(edit school: Saved, shown: Saved) -> Bool {
+pub fn release(edit school: School, shown: School) -> Bool {
   claim result == ((old school) == shown)
   claim if result { school.aviary is none } else { identical(school, old school) }
 
   if school != shown { return false }
-  school = Saved {}
+  school = School {}
   true
 }

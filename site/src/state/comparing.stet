@@ -1,5 +1,5 @@
 // The school that the one on show is being compared with.
-import ../rules/progress { Saved }
+import ../rules/progress { School }
 import ../rules/schools { Place }
 import ../rules/score { Cue }
 import ./lesson
@@ -11,9 +11,9 @@ import ./tracing
 pub var place: Place? = none
 var picked: Size? = none
 
-live saved: Saved? = shelf.at(try @place)
-pub live other = @saved?.aviary
-pub live other_name = @saved?.plaque.name else ""
+live compared: School? = shelf.at(try @place)
+pub live other = @compared?.aviary
+pub live other_name = @compared?.plaque.name else ""
 
 // The last generation that both schools have reached.
 pub live latest: Size =

@@ -1,7 +1,7 @@
 // Puts a new school on the shelf, from the composer's song or as a branch of the one on show.
 import ../rules/aviary { Aviary }
 import ../rules/bird { founder }
-import ../rules/progress { Saved }
+import ../rules/progress { School }
 import ../rules/schools { Fork, Place, free_place, new_plaque }
 import ../rules/tune { Preset }
 import ./draft
@@ -18,7 +18,7 @@ pub table Refusal | reason: Str {
 }
 
 // On an empty shelf, a school opens even if it can't be saved.
-fn check_room(fresh: Saved) {
+fn check_room(fresh: School) {
   if shelf.cubbies.all(cubby => cubby == :empty) or shelf.has_room_for(fresh) { return }
   fail if shelf.is_blocked { Refusal.no_storage } else { Refusal.no_room }
 }
@@ -27,7 +27,7 @@ fn check_room(fresh: Saved) {
 pub fn compose() {
   shelf.catch_up()
   place = free_place(shelf.cubbies) else fail Refusal.shelf_is_full
-  check_room(Saved { aviary: Aviary(Preset.greeting.sounds(), 0) })
+  check_room(School { aviary: Aviary(Preset.greeting.sounds(), 0) })
   shelf.show(place)
 }
 
@@ -53,8 +53,8 @@ pub fn branch(generation: Size) {
 fn lucky_number() -> u32 { u32(Random.below(1_000_000_000)) }
 
 fn found(place: Place, take aviary: Aviary, fork: Fork?) {
-  fresh = Saved { aviary, plaque: new_plaque(shelf.plaques, lucky_number(), fork: fork) }
+  fresh = School { aviary, plaque: new_plaque(shelf.plaques, lucky_number(), fork: fork) }
   check_room(fresh)
-  shelf.save(place, fresh.plaque.id, :open(fresh))
+  shelf.change(place, fresh.plaque.id, :open(fresh))
   shelf.show(place)
 }

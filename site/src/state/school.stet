@@ -19,7 +19,7 @@ pub live plaque = @on_show.plaque
 pub fn arrange(change: Change) {
   if lesson.is_running and change is :add_chick | :remove_chick { return }
   if change is :move(id, _) | :hush(id, _) { selection.select_quietly(id) }
-  shelf.save(shelf.shown, @plaque.id, :arrange(change))
+  shelf.change(shelf.shown, @plaque.id, :arrange(change))
 }
 
 pub fn raise_brood() { grow_up(:raise_brood) }
@@ -31,7 +31,7 @@ fn grow_up(progress: Progress) {
   if @current is none { return }
   selection.follow(:brood_is_growing_up)
   seen_before = copy notebook.seen
-  shelf.save(shelf.shown, @plaque.id, progress)
+  shelf.change(shelf.shown, @plaque.id, progress)
   notebook.announce_all_but(seen_before)
 }
 

@@ -7,19 +7,19 @@ import json
 import storage
 import widgets/toasts
 import ../rules/keeping { Keeping }
-import ../rules/progress { Progress, Saved }
+import ../rules/progress { Progress, School }
 import ../rules/schools { Cubby, Place, checked_name, max_schools }
 import ./draft
 import ./school
 
-// Earlier releases kept their one aviary under this key.
-const first_key = "finch-song-school"
+// Every school's key has to begin with this, since that's how `other_schools` hears all six places.
+const key_prefix = "finch-song-school"
 const shown_key = "finch-song-shown"
 const trial_key = "finch-song-trial"
 
 // A `storage.slot` won't do here. Once its save has failed, it no longer follows other tabs.
 var keepings = List.filled_by(max_schools, place => Keeping(Storage.get(:local, key_of(place))))
-live other_schools = storage.watch(first_key, on.outside_change: catch_up())
+live other_schools = storage.watch(key_prefix, on.outside_change: catch_up())
 
 pub var is_blocked = not has_storage()
 
@@ -30,18 +30,19 @@ pub live plaques = @cubbies.filter_map(it => it.plaque())
 pub var shown = saved_place()
 live other_tabs = storage.watch(shown_key, on.outside_change: turn_to(saved_place()))
 
+// The first place has the key under which earlier releases kept their one aviary.
 fn key_of(place: Place) -> Text {
-  if place == 0 { first_key } else { "{first_key}-{place + 1}" }
+  if place == 0 { key_prefix } else { "{key_prefix}-{place + 1}" }
 }
 
 fn cubby_at(place: Place) -> Cubby {
-  saved = at(place)
-  aviary = saved.aviary
-    else return if @keepings[place].is_unreadable { :unreadable } else { :empty }
-  :school(saved.plaque, aviary.book.latest_generation())
+  kept = at(place)
+  aviary = kept.aviary else return if @keepings[place].is_unreadable { :unreadable } else { :empty }
+  :school(kept.plaque, aviary.book.latest_generation())
 }
 
-pub fn at(place: Place) -> Saved { @keepings[place].school() }
+// The school as this tab shows it, saved or not.
+pub fn at(place: Place) -> School { @keepings[place].school() }
 
 pub fn is_unsaved(place: Place) -> Bool { @keepings[place].unsaved is not none }
 
@@ -70,15 +71,15 @@ fn read_again(place: Place) {
   if place == @shown { school.follow_other_tab() }
 }
 
-// Only these two functions change a school. Keep each to one change, since what they may do is
-// proved of `advance` and `release`.
-pub fn save(place: Place, meant: Size, progress: Progress) {
+// Only these two functions change a school. The change shows at once, and is saved if there's room.
+// Keep each to one change, since what they may do is proved of `advance` and `release`.
+pub fn change(place: Place, meant: Size, progress: Progress) {
   read_again(place)
   @keepings[place].advance(meant, progress)
   save_waiting()
 }
 
-pub fn release(place: Place, seen: Saved) -> Bool {
+pub fn release(place: Place, seen: School) -> Bool {
   read_again(place)
   is_released = @keepings[place].release(seen)
   save_waiting()
@@ -125,12 +126,12 @@ pub fn download(place: Place) {
 
 pub fn rename(place: Place, id: Size, typed: Str) {
   catch_up()
-  save(place, id, :rename(checked_name(typed, @plaques.filter(other => other.id != id))))
+  change(place, id, :rename(checked_name(typed, @plaques.filter(other => other.id != id))))
 }
 
 // A new school is tried under another key first, so that one which is refused changes nothing. The
 // padding leaves room for its own key and for `shown_key`.
-pub fn has_room_for(fresh: Saved) -> Bool {
+pub fn has_room_for(fresh: School) -> Bool {
   claim before Storage.set(_, key, _) { key == "finch-song-trial" }
 
   fits = Storage.set(:local, trial_key, json.encode(fresh) + " ".repeat(64))

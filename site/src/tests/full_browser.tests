@@ -2,7 +2,7 @@
 import json
 import random { Rng }
 import test_tabs { BrowserTab, css, open_tab, wait }
-import ../rules/progress { Saved }
+import ../rules/progress { School }
 import ../state/speaker { Speaker }
 import ./helpers/fixtures { open_school, open_two, open_with_brood_waiting }
 import ./helpers/keeper {
@@ -318,7 +318,7 @@ data Look { name: Text, generation: Int, food: List<Text> }
 
 fn stored_looks(tab: BrowserTab) -> List<Look> {
   all_stored(tab).filter_map(((_, text)) => {
-    saved = try json.try_decode<Saved>(try text)
+    saved = try json.try_decode<School>(try text)
     aviary = try saved.aviary
     food = aviary.chicks.map(chick => "{chick.food.label}")
     Look { name: saved.plaque.name, generation: aviary.book.latest_generation(), food }

@@ -2,7 +2,7 @@
 import json
 import random
 import test_tabs { BrowserTab, css, open_tab, wait }
-import ../rules/progress { Saved }
+import ../rules/progress { School }
 import ../state/speaker { Speaker }
 import ./helpers/fixtures { open_school, open_three, open_two }
 import ./helpers/keeper { branch, brood_heading, notes, on_shelf, on_show, raise, release, rename }
@@ -87,7 +87,7 @@ fn schools(tab: BrowserTab) -> Map<Text, Text> {
   var found = Map<Text, Text>()
   for (key, stored) in all_stored(tab) {
     text = stored else continue
-    if key.starts_with("finch-song-school") and json.try_decode<Saved>(text) is some(saved) {
+    if key.starts_with("finch-song-school") and json.try_decode<School>(text) is some(saved) {
       if saved.aviary is not none { found[saved.plaque.name] = text }
     }
   }
