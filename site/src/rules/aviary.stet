@@ -5,8 +5,10 @@ import random
 import ./bird {
   Bird, BirdId, Food, Hearing, Syllable, borrowed_from, founder, max_chicks, max_syllables,
 }
+import ./guesswork { are_fed_like_next_brood, guess_perching }
 import ./memory { is_invented, is_true_to_source, memorize }
-import ./perches { Perch, all_perches, clarity, is_near, nearest, perch_count, position, swing }
+import ./perches { Perch, clarity, is_near, swing }
+import ./perching { Chick, Elder, Perching, has_elder, is_recent, nests }
 import ./practice { Study, has_shape_heard_or_babbled, is_flat, is_in_tune, study }
 import ./songbook {
   Songbook, borrows_only_what_it_heard, favors_by_a_margin, favors_clearer_tutors,
@@ -14,12 +16,6 @@ import ./songbook {
   sounds_like_its_sources,
 }
 import ./sound { Sound }
-
-pub data Elder is Json { id: BirdId, perch: Perch, is_hushed: Bool = false }
-pub data Chick is Json { perch: Perch, food: Food = :millet }
-
-// Who perched where, who was hushed and what each chick ate, when a brood was raised.
-data Perching is Json { elders: List<Elder>, chicks: List<Chick> }
 
 pub type Aviary {
   pub readonly book: Songbook,
@@ -37,17 +33,11 @@ pub type Aviary {
   }
   claim 1 <= @chicks.size <= max_chicks
   // allow(slow-guard): There are never more birds than perches.
-  claim is_one_to_a_perch(@elders, @chicks)
+  claim Perching { elders: @elders, chicks: @chicks }.is_one_to_a_perch()
   claim every method { keeps_grown_birds(old @book, @book) }
   claim every method { leads_to(old self, self) }
 
 pub Aviary is Json
-
-fn is_recent(book: Songbook, id: BirdId) -> Bool {
-  book.birds.get(id) is some(bird) and is_elder_to(bird.generation, book.latest_generation() + 1)
-}
-
-fn has_elder(elders: [Elder], id: BirdId) -> Bool { elders.any(elder => elder.id == id) }
 
 // This is why there's always a free perch.
 proof fn elders_are_few(aviary: Aviary) {
@@ -62,17 +52,6 @@ proof fn elders_are_few(aviary: Aviary) {
   pigeonhole_in_range(aviary.elders, elder => elder.id, oldest, size)
 }
 
-// No two birds share a perch, and no elder is on two at once.
-fn is_one_to_a_perch(elders: [Elder], chicks: [Chick]) -> Bool {
-  (every i, a in elders {
-    every j, b in elders { i == j or (a.perch != b.perch and a.id != b.id) }
-  })
-    and (every i, a in chicks {
-      every j, b in chicks { i == j or a.perch != b.perch }
-    })
-    and (elders.all(elder => chicks.all(chick => elder.perch != chick.perch)))
-}
-
 // The old finch starts on the swing, with two chicks within earshot in each tree.
 pub fn Aviary.new(tune: [Sound], seed: u32) -> Aviary {
   require 1 <= tune.size <= max_syllables
@@ -82,7 +61,7 @@ pub fn Aviary.new(tune: [Sound], seed: u32) -> Aviary {
   Aviary {
     book: Songbook(tune),
     elders: [Elder { id: founder, perch: swing }],
-    chicks: [Chick { perch: 2 }, Chick { perch: 6 }, Chick { perch: 16 }, Chick { perch: 19 }],
+    chicks: nests[..4].map(perch => Chick { perch }),
     seed,
   }
 }
@@ -222,9 +201,9 @@ pub fn Aviary.raise_brood(edit self) {
     }
   }
 
-  (book, elders) = (@book_with_brood(), @elders_with_brood())
-  @past.push(Perching { elders: @elders, chicks: @chicks })
-  (@book, @elders) = (book, elders)
+  (book, next) = (@book_with_brood(), @perching_with_brood())
+  @past.push(@perching())
+  (@book, @elders) = (book, next.elders)
 }
 
 // Whether this differs from the aviary that a lesson began with only in perches, hushing and food.
@@ -260,10 +239,10 @@ pub fn Aviary.graduate(edit self, taught: Aviary) {
     }
   }
 
-  (elders, chicks) = (@elders_with_brood(), copy @chicks)
+  tended = @perching_with_brood()
   (@elders, @chicks) = (taught.elders, taught.chicks)
   @raise_brood()
-  (@elders, @chicks) = (elders, chicks)
+  (@elders, @chicks) = (tended.elders, tended.chicks)
 }
 
 spec fn Aviary.perched_like(self, taught: Aviary) -> Aviary {
@@ -278,22 +257,23 @@ spec fn raised(aviary: Aviary) -> Aviary {
   grown
 }
 
-fn Aviary.elders_with_brood(self) -> List<Elder> {
+// Who sits where once the chicks have grown up and hopped aside, and new ones have hatched.
+fn Aviary.perching_with_brood(self) -> Perching {
   spec end = @book.birds.size + @chicks.size
-  claim is_one_to_a_perch(result, @chicks)
+  claim result.is_one_to_a_perch() and identical(result.chicks, @chicks)
   claim every elder in @elders {
-    if @will_stay(elder.id) { result.has(elder) }
+    if @will_stay(elder.id) { result.elders.has(elder) }
   }
 
-  claim every elder in result { elder.id < end and @will_stay(elder.id) }
+  claim every elder in result.elders { elder.id < end and @will_stay(elder.id) }
   claim every id in 0..end {
-    if @will_stay(id) { has_elder(result, id) }
+    if @will_stay(id) { has_elder(result.elders, id) }
   }
 
   proof elders_are_few(self)
-  var elders = @elders.filter(elder => @will_stay(elder.id))
+  var next = Perching { elders: @elders.filter(elder => @will_stay(elder.id)), chicks: @chicks }
   prove every id in 0..@book.birds.size {
-    if @will_stay(id) { has_elder(elders, id) }
+    if @will_stay(id) { has_elder(next.elders, id) }
   } by {
     generations_are_in_order(@book, id, @book.birds.size - 1)
     prove is_recent(@book, id)
@@ -301,18 +281,21 @@ fn Aviary.elders_with_brood(self) -> List<Elder> {
   }
 
   for i, chick in @chicks {
-    invariant elders.size <= @elders.size + i
-    invariant is_one_to_a_perch(elders, @chicks)
-    invariant every elder in elders { elder.id < @book.birds.size + i and @will_stay(elder.id) }
-    invariant every id in 0..@book.birds.size + i {
-      if @will_stay(id) { has_elder(elders, id) }
+    invariant next.elders.size <= @elders.size + i
+    invariant next.is_one_to_a_perch()
+    invariant every elder in next.elders {
+      elder.id < @book.birds.size + i and @will_stay(elder.id)
     }
 
-    perch = free_perch_near(chick.perch, elders, @chicks)
-    elders.push(Elder { id: @chick_id(i), perch })
+    invariant every id in 0..@book.birds.size + i {
+      if @will_stay(id) { has_elder(next.elders, id) }
+    }
+
+    perch = next.free_perch_near(chick.perch)
+    next.elders.push(Elder { id: @chick_id(i), perch })
   }
 
-  elders
+  next
 }
 
 // Whether a bird will still be here for the brood after this one.
@@ -360,23 +343,9 @@ fn Aviary.book_with_brood(self) -> Songbook {
   book
 }
 
-pub fn Aviary.is_free(self, perch: Perch) -> Bool { is_vacant(perch, @elders, @chicks) }
+fn Aviary.perching(self) -> Perching { Perching { elders: @elders, chicks: @chicks } }
 
-fn is_vacant(perch: Perch, elders: [Elder], chicks: [Chick]) -> Bool {
-  elders.all(elder => elder.perch != perch) and chicks.all(chick => chick.perch != perch)
-}
-
-fn free_perch_near(perch: Perch, elders: [Elder], chicks: [Chick]) -> Perch {
-  proved require elders.size + chicks.size < perch_count
-  claim is_vacant(result, elders, chicks)
-  claim never panics
-
-  spec taken = elders.map(elder => elder.perch) + chicks.map(chick => chick.perch)
-  perches = all_perches()
-  proof if perches.all(other => taken.has(other)) { pigeonhole(perches, other => other, taken) }
-  nearest(perches.filter(other => is_vacant(other, elders, chicks)), position(perch))
-    else panic("there are more perches than three broods can fill")
-}
+pub fn Aviary.is_free(self, perch: Perch) -> Bool { @perching().is_free(perch) }
 
 pub fn Aviary.elder_ids(self) -> List<BirdId> { @elders.map(elder => elder.id) }
 
@@ -433,7 +402,7 @@ pub fn Aviary.arrange(edit self, change: Change) {
     }
     :add_chick => if @chicks.size < max_chicks {
       proof elders_are_few(self)
-      @chicks.push(Chick { perch: free_perch_near(swing, @elders, @chicks) })
+      @chicks.push(Chick { perch: @perching().free_perch_near(swing) })
     }
     :remove_chick => if @chicks.size > 1 { @chicks.truncate(@chicks.size - 1) }
   }
@@ -494,72 +463,6 @@ fn Aviary.kept_perching(self, generation: Size) -> Perching? {
 
   kept = try @past.get(@past_index(generation))
   if kept.suits(@book.up_to(generation)) { kept } else { none }
-}
-
-fn Perching.suits(self, book: Songbook) -> Bool {
-  @elders.all(elder => is_recent(book, elder.id))
-    and (every id in 0..book.birds.size { not is_recent(book, id) or has_elder(@elders, id) })
-    and 1 <= @chicks.size <= max_chicks
-    and is_one_to_a_perch(@elders, @chicks)
-}
-
-// The book has the next brood's size and food. Its chicks get the perches that a new school's do,
-// and the elders gather round them.
-fn guess_perching(book: Songbook, generation: Size) -> Perching {
-  require generation < book.latest_generation()
-  claim result.suits(book.up_to(generation))
-  claim result.elders.all(elder => not elder.is_hushed)
-  claim are_fed_like_next_brood(result.chicks, book, generation)
-
-  chicks = next_brood(book, generation)
-  Perching { elders: gather_elders(book.up_to(generation), chicks), chicks }
-}
-
-spec fn are_fed_like_next_brood(chicks: [Chick], book: Songbook, generation: Size) -> Bool {
-  first = book.up_to(generation).birds.size
-  first + chicks.size <= book.birds.size and every id, bird in book.birds {
-    if first <= id < first + chicks.size {
-      bird.generation == generation + 1 and bird.food == chicks[id - first].food
-    } else {
-      bird.generation != generation + 1
-    }
-  }
-}
-
-const nests: List<Perch> = [2, 6, 16, 19, 20]
-
-fn next_brood(book: Songbook, generation: Size) -> List<Chick> {
-  require generation < book.latest_generation()
-  claim 1 <= result.size <= max_chicks and is_one_to_a_perch([], result)
-  claim are_fed_like_next_brood(result, book, generation)
-
-  (first, end) = (book.up_to(generation).birds.size, book.up_to(generation + 1).birds.size)
-  List.filled_by(end - first, i => Chick { perch: nests[i], food: book.birds[first + i].food })
-}
-
-fn gather_elders(book: Songbook, chicks: [Chick]) -> List<Elder> {
-  proved require 1 <= chicks.size <= max_chicks and is_one_to_a_perch([], chicks)
-  claim is_one_to_a_perch(result, chicks)
-  claim every elder in result { is_recent(book, elder.id) and not elder.is_hushed }
-  claim every id in 0..book.birds.size { not is_recent(book, id) or has_elder(result, id) }
-
-  oldest = max(book.birds.size - 2 * max_chicks, 0)
-  prove every id in 0..oldest { not is_recent(book, id) } by {
-    generations_are_in_order(book, id, oldest - 1)
-  }
-
-  var elders = List<Elder>()
-  for id in oldest..book.birds.size {
-    invariant every elder in elders {
-      elder.id < id and is_recent(book, elder.id) and not elder.is_hushed
-    }
-
-    if not is_recent(book, id) { continue }
-    near = if id == founder { swing } else { chicks[elders.size % chicks.size].perch }
-    elders.push(Elder { id, perch: free_perch_near(near, elders, chicks) })
-  }
-
-  elders
 }
 
 // The later aviary has the earlier one's luck, its grown birds and its past, and only adds to them.

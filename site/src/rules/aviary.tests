@@ -1,3 +1,4 @@
+import ./perches { position }
 import ./samples { hearing, note }
 
 fn new_aviary(seed: u32) -> Aviary {

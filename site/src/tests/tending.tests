@@ -1,7 +1,7 @@
 // Moving, hushing and feeding the birds during a lesson or a hurry.
 import test_tabs { BrowserTab, becomes_true, css, wait }
-import ../rules/aviary { Chick }
 import ../rules/bird { BirdId, Food }
+import ../rules/perching { Chick }
 import ../state/speaker { Speaker }
 import ./helpers/fixtures { open_school }
 import ./helpers/keeper { branch, branch_button, name_in_halo, on_shelf, picture, raise, stage }

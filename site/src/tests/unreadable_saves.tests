@@ -1,9 +1,9 @@
 // Which damaged or edited saves are refused, and what becomes of them.
 import json { Json }
 import test_tabs { BrowserTab, css, role }
-import ../rules/aviary { Chick, Elder }
 import ../rules/bird { Bird, BirdId, Spot, Syllable, founder }
 import ../rules/perches { all_perches }
+import ../rules/perching { Chick, Elder }
 import ../rules/samples { hearing }
 import ../state/speaker { Speaker }
 import ./helpers/fixtures { open_school, open_two }

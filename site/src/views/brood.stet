@@ -1,8 +1,9 @@
 // The class register: what each chick eats, and whom it can hear.
 import icons { Icon }
-import ../rules/aviary { Aviary, Chick }
+import ../rules/aviary { Aviary }
 import ../rules/bird { BirdId, Food, Hearing, clearest_first, max_chicks }
 import ../rules/names { name }
+import ../rules/perching { Chick }
 import ../state/focus
 import ../state/lesson
 import ../state/school
