@@ -1,9 +1,29 @@
 // The page as a whole, with the real speaker.
 import test_tabs { css, open_tab, wait }
 import ./tests/helpers/fixtures { open_family }
-import ./tests/helpers/keeper { branch, branch_button, on_shelf }
+import ./tests/helpers/keeper { branch, branch_button, name_on_card, on_shelf, raise, release }
 
 with test_tabs
+
+// Each new school has luck of its own.
+test "the example in README.md works as shown, whatever the luck" {
+  set_time_limit(120s)
+  tab = open_tab("/")
+  for _ in 0..4 {
+    tab.press_in("Teach it to Old Bramble", "enter")
+    expect tab.texts(css(".pupil b")) == ["Pip", "Hazel", "Moss", "Tansy"]
+    expect tab.texts(css(".hears"))[0] == "Hears Old Bramble 29%"
+    raise(tab, 1)
+    expect name_on_card(tab) == "Pip"
+    slot = tab.texts(css(".song .tile")).find_where(it => it.ends_with("from Old Bramble"))
+      else panic("Pip borrows something")
+    tab.press_in(css(".song .tile:nth-child({slot + 1})"), "enter")
+    expect tab.texts(css(".relay b")) == ["Pip", "Old Bramble"]
+    expect tab.has_text(css(".trail"), "You invented it as")
+    expect tab.has_text(css(".trail"), "1 bird later, it has drifted")
+    release(tab)
+  }
+}
 
 test "each screen fits a phone" {
   set_time_limit(120s)
