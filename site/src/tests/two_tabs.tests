@@ -80,7 +80,7 @@ test "the question about replacing a song goes away if another tab changes it" {
   expect not tab.is_visible("Replace it") and notes(tab).size == 8
 }
 
-type Deed = feed | grow | branch | show | compare | start_over | teach | reload
+type Deed = feed | grow | branch | show | compare | release | teach | reload
 
 // The page's saves, by the name of each school.
 fn schools(tab: BrowserTab) -> Map<Text, Text> {
@@ -115,7 +115,7 @@ test "whatever two tabs do in one school, no other changes, and both show the sa
         on_shelf(tab, "Compare with {others[rng.below(others.size)]}")
         tab.press_in("Hear both", "enter")
       }
-      :start_over => release(tab)
+      :release => release(tab)
       :teach if shown is none => tab.press_in("Teach it to Old Bramble", "enter")
       :teach => if before.size < 6 { on_shelf(tab, "New school") }
       :reload => tab.reload()
@@ -123,9 +123,7 @@ test "whatever two tabs do in one school, no other changes, and both show the sa
 
     after = schools(tab)
     for name, text in before {
-      if name != shown or deed is not (:feed | :grow | :start_over) {
-        expect after.get(name) == text
-      }
+      if name != shown or deed is not (:feed | :grow | :release) { expect after.get(name) == text }
     }
 
     expect on_show(tabs[0]) == on_show(tabs[1])

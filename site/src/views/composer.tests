@@ -97,7 +97,7 @@ test "a song that's still being composed outlasts a reload" {
   expect notes(tab) == ["D7 280 ms", "C6 160 ms", "G6 80 ms", "E7 320 ms"]
 }
 
-type Edit = add | remove | tune | stretch | reorder | start_over
+type Edit = add | remove | tune | stretch | reorder | release
 
 fn make_edit(tab: BrowserTab, kind: Edit, edit rng: Rng) {
   size = notes(tab).size
@@ -114,7 +114,7 @@ fn make_edit(tab: BrowserTab, kind: Edit, edit rng: Rng) {
       tab.press("right")
       tab.press("space")
     }
-    :start_over => {
+    :release => {
       tab.click("Teach it to Old Bramble")
       release(tab)
     }
